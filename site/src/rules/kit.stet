@@ -1,0 +1,56 @@
+// The tests that a visitor can run, and whether any of them tells two piles of flakes apart.
+import ./angle { Angle, notch }
+import ./optics { Flake, Setting, color_of }
+
+pub type Kit = filters_only | with_test_flake
+
+pub fn Kit.offers(self, setting: Setting) -> Bool {
+  self == :with_test_flake or setting.test_flake is none
+}
+
+// Every test that the kit offers.
+pub fn Kit.settings(self) -> List<Setting> {
+  claim every setting: Setting { result.has(setting) == @offers(setting) }
+
+  var settings = List<Setting>()
+  for bottom in 0..180 by notch {
+    invariant every s: Setting { settings.has(s) == (@offers(s) and s.bottom < bottom) }
+
+    for top in 0..180 by notch {
+      invariant every s: Setting {
+        settings.has(s) == (@offers(s) and (s.bottom, s.top) < (bottom, top))
+      }
+
+      settings.extend(@settings_at(bottom, top))
+    }
+  }
+
+  settings
+}
+
+fn Kit.settings_at(self, bottom: Angle, top: Angle) -> List<Setting> {
+  claim every s: Setting {
+    result.has(s) == (@offers(s) and s.bottom == bottom and s.top == top)
+  }
+
+  var settings: List<Setting> = [Setting { bottom, top }]
+  if self == :filters_only { return settings }
+  for grain in 0..180 by notch {
+    invariant every s: Setting {
+      settings.has(s) == (s.bottom == bottom and s.top == top and (s.test_flake else -1) < grain)
+    }
+
+    settings.push(Setting { bottom, top, test_flake: grain })
+  }
+
+  settings
+}
+
+// This tries every test, and so needs no theory of which angles look the same.
+pub fn Kit.sees_alike(self, a: [Flake], b: [Flake]) -> Bool {
+  claim result == every setting: Setting {
+    if @offers(setting) { color_of(a, setting.pose()) == color_of(b, setting.pose()) }
+  }
+
+  a == b or @settings().all(setting => color_of(a, setting.pose()) == color_of(b, setting.pose()))
+}
