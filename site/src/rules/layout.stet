@@ -1,0 +1,76 @@
+// Where the flakes of a stack lie, and the panes that their overlaps cut the stage into.
+import ./shape { Point, Shape }
+
+// The least radius of a flake's bare patch. It leaves some color showing round the flake's letter.
+pub const bare_radius = 7.0
+
+// A flake's outline, and the middle of a patch of it that no other flake is over or under.
+pub data Place { outline: Shape, bare_spot: Point }
+
+// A region where just these flakes lie, lowest first. Its outline takes in any deeper panes too.
+pub data Pane { flakes: List<Int>, outline: Shape }
+
+pub type Covered { pub flake: Int }
+
+// The panes run from the shallowest to the deepest, which is the order to paint them in.
+pub type Layout { pub readonly places: List<Place>, pub readonly panes: List<Pane> }
+  // Each flake has a patch that's within its own outline, and clear of all the others.
+  claim every place in @places { place.is_within(place.outline) }
+  claim every i, place in @places {
+    every j, other in @places { i == j or place.is_clear_of(other.outline) }
+  }
+
+fn Place.is_within(self, shape: Shape) -> Bool { shape.depth(@bare_spot) >= bare_radius }
+fn Place.is_clear_of(self, shape: Shape) -> Bool { shape.depth(@bare_spot) <= -bare_radius }
+
+pub fn Layout.new(places: [Place]) -> Layout {
+  for flake, place in places {
+    invariant every i in 0..flake {
+      every j in 0..places.size { i == j or places[i].is_clear_of(places[j].outline) }
+    }
+
+    if not place.is_within(place.outline) { fail Covered { flake } }
+    for i, other in places {
+      invariant every j in 0..i { j == flake or place.is_clear_of(places[j].outline) }
+
+      if i != flake and not place.is_clear_of(other.outline) { fail Covered { flake } }
+    }
+  }
+
+  Layout { places, panes: showing(all_overlaps(places)) }
+}
+
+// Every set of flakes that have a part in common, smallest sets first.
+fn all_overlaps(places: [Place]) -> List<Pane> {
+  var panes = List<Pane>()
+  for flake, place in places {
+    panes += panes.filter_map(pane => {
+      some(Pane { flakes: pane.flakes + [flake], outline: try pane.outline.overlap(place.outline) })
+    })
+
+    panes.push(Pane { flakes: [flake], outline: place.outline })
+  }
+
+  panes.sorted_by(pane => pane.flakes.size)
+}
+
+// Leaves out each pane that deeper ones cover completely, since no test could show it.
+fn showing(panes: [Pane]) -> List<Pane> { panes.filter(pane => own_area(pane, panes) > 1e-6) }
+
+// The area where just this pane's flakes lie, by inclusion and exclusion.
+fn own_area(pane: Pane, panes: [Pane]) -> F64 {
+  within = panes.filter(other => pane.flakes.all(flake => other.flakes.has(flake)))
+  within.sum(other => (-1.0).powi(other.flakes.size - pane.flakes.size) * other.outline.area())
+}
+
+pub fn Layout.overlaps(self) -> List<Pane> { @panes.filter(pane => pane.flakes.size > 1) }
+
+// Lowest first.
+pub fn Layout.flakes_at(self, point: Point) -> List<Int> {
+  List.filled_by(@places.size, i => i).filter(i => @places[i].outline.covers(point))
+}
+
+// The flake that someone who points here most likely means.
+pub fn Layout.pick(self, point: Point) -> Int? {
+  @flakes_at(point).min_by(i => (@places[i].bare_spot - point).length())
+}
