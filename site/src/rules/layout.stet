@@ -14,16 +14,20 @@ pub type Covered { pub flake: Int }
 
 // The panes run from the shallowest to the deepest, which is the order to paint them in.
 pub type Layout { pub readonly places: List<Place>, pub readonly panes: List<Pane> }
-  // Each flake has a patch that's within its own outline, and clear of all the others.
-  claim every place in @places { place.is_within(place.outline) }
-  claim every i, place in @places {
-    every j, other in @places { i == j or place.is_clear_of(other.outline) }
-  }
 
 fn Place.is_within(self, shape: Shape) -> Bool { shape.depth(@bare_spot) >= bare_radius }
 fn Place.is_clear_of(self, shape: Shape) -> Bool { shape.depth(@bare_spot) <= -bare_radius }
 
+// This is the only way to make a Layout, and nothing changes one.
 pub fn Layout.new(places: [Place]) -> Layout {
+  // Each flake needs a patch that's within its own outline, and clear of all the others.
+  claim succeeds == every i, place in places {
+    place.is_within(place.outline)
+      and every j, other in places { i == j or place.is_clear_of(other.outline) }
+  }
+
+  claim if succeeds { identical(result.places[..], places) }
+
   for flake, place in places {
     invariant every i in 0..flake {
       every j in 0..places.size { i == j or places[i].is_clear_of(places[j].outline) }

@@ -1,0 +1,114 @@
+// One visitor's attempt at one picture.
+import ./color { Color }
+import ./layout { Pane }
+import ./optics { Flake, Setting }
+import ./picture { Picture }
+import ./stack { are_alike, deal, differences, pane_color }
+
+// No other file can read `hidden`, so the page can show only what the methods here give out.
+pub type Game {
+  pub readonly picture: Picture,
+  hidden: List<Flake>,
+  pub readonly stack: List<Flake>,
+  pub readonly snapshots: List<Setting> = [],
+  pub readonly misses: Size = 0,
+  pub readonly last_miss: List<Flake>? = none,
+  pub readonly is_unveiled: Bool = false,
+}
+  claim @hidden.size == @picture.flake_count() and @stack.size == @hidden.size
+  claim if @last_miss is some(miss) { miss.size == @hidden.size }
+  claim @snapshots.size <= @picture.snapshot_limit
+  claim every setting in @snapshots { @picture.kit.offers(setting) }
+  claim if @is_unveiled { are_alike(@picture, @stack, @hidden) }
+
+pub fn Game.new(picture: Picture, seed: Int) -> Game { Game.hiding(picture, deal(picture, seed)) }
+
+pub fn Game.hiding(picture: Picture, hidden: [Flake]) -> Game {
+  require hidden.size == picture.flake_count()
+
+  Game { picture, hidden, stack: List.filled(hidden.size, Flake {}) }
+}
+
+pub fn Game.snapshots_left(self) -> Int { @picture.snapshot_limit - @snapshots.size }
+
+pub fn Game.can_snap(self, setting: Setting) -> Bool {
+  @snapshots_left() > 0 and @picture.kit.offers(setting) and not @snapshots.has(setting)
+}
+
+pub fn Game.snap(edit self, setting: Setting) {
+  claim identical(self, Game { ..old self, snapshots: @snapshots })
+  claim if old @can_snap(setting) {
+    @snapshots == old @snapshots + [setting]
+  } else {
+    @snapshots == old @snapshots
+  }
+
+  // A second press of the button never wastes a snapshot.
+  claim if old @snapshots.has(setting) { @snapshots_left() == old @snapshots_left() }
+
+  if @can_snap(setting) { @snapshots.push(setting) }
+}
+
+// What a pane of the hidden stack looks like, if there's a snapshot of it at this setting.
+pub fn Game.seen(self, pane: Pane, setting: Setting) -> Color? {
+  claim (result is none) == not @snapshots.has(setting)
+
+  // Both stacks obey the same optics.
+  claim if result is some(color) and @stack == @hidden {
+    color == pane_color(@stack, pane, setting.pose())
+  }
+
+  if @snapshots.has(setting) { pane_color(@hidden, pane, setting.pose()) } else { none }
+}
+
+pub fn Game.set_flake(edit self, index: Int, flake: Flake) {
+  require 0 <= index < @stack.size
+  claim identical(self, Game { ..old self, stack: @stack })
+  claim every i, now in @stack {
+    now == if i == index and not @is_unveiled { flake } else { (old @stack)[i] }
+  }
+
+  if not @is_unveiled { @stack[index] = flake }
+}
+
+pub fn Game.is_built(self) -> Bool { @stack.all(flake => flake.sheets > 0) }
+pub fn Game.was_just_refused(self) -> Bool { @last_miss == @stack }
+
+pub fn Game.try_to_unveil(edit self) {
+  // The veil lifts just when no available test could tell the stacks apart, in any pane.
+  claim @is_unveiled == every pane in @picture.layout().panes {
+    every setting: Setting {
+      if @picture.kit.offers(setting) {
+        pane_color(@stack, pane, setting.pose()) == pane_color(@hidden, pane, setting.pose())
+      }
+    }
+  }
+
+  // An exact copy is never refused, a try undoes no work, and one mistake isn't counted twice.
+  claim if @stack == @hidden { @is_unveiled and @misses == old @misses }
+  claim @stack == old @stack and @hidden == old @hidden and @snapshots == old @snapshots
+  claim if old @was_just_refused() { @misses == old @misses }
+
+  if are_alike(@picture, @stack, @hidden) {
+    @is_unveiled = true
+  } else if not @was_just_refused() {
+    @misses += 1
+    @last_miss = @stack
+  }
+}
+
+// Where the latest refused stack was wrong. A wrong flake spoils all of its overlaps, so this gives
+// only the shallowest panes.
+pub fn Game.faults(self) -> List<Pane> {
+  wrong = differences(@picture, @last_miss else return [], @hidden)
+  wrong.filter(pane => pane.flakes.size == wrong[0].flakes.size)
+}
+
+pub const max_stars = 3
+
+pub type Stars = Int where 0 <= it <= max_stars
+
+// Each miss costs a star, but the last one can't be lost.
+pub fn Game.stars(self) -> Stars {
+  if @is_unveiled { max(1, max_stars - @misses) } else { 0 }
+}

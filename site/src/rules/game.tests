@@ -1,0 +1,91 @@
+import ./angle { Angle, all_angles, turned }
+
+// The sun and the mainsail overlap. The jib and the hull lie alone.
+pub const boat: List<Flake> = [
+  Flake { sheets: 6, grain: 45 },
+  Flake { sheets: 7, grain: 120 },
+  Flake { sheets: 5, grain: 90 },
+  Flake { sheets: 3, grain: 15 },
+]
+
+pub fn built(picture: Picture, hidden: [Flake], stack: [Flake]) -> Game {
+  var game = Game.hiding(picture, hidden)
+  for i, flake in stack { game.set_flake(i, flake) }
+  game
+}
+
+pub fn quarter_turned(stack: [Flake], flakes: [Int]) -> List<Flake> {
+  var twins: List<Flake> = stack
+  for i in flakes { twins[i].grain = turned(stack[i].grain, 90) }
+  twins
+}
+
+fn tried(picture: Picture, hidden: [Flake], stack: [Flake]) -> Game {
+  var game = built(picture, hidden, stack)
+  game.try_to_unveil()
+  game
+}
+
+test "the snapshots run out, and neither a repeat nor a missing test flake uses one" {
+  var game = Game(:tulip, 1)
+  game.snap(Setting { test_flake: 45 })
+  for bottom in all_angles {
+    game.snap(Setting { bottom })
+    game.snap(Setting { bottom })
+  }
+
+  expect game.snapshots.map(setting => Int(setting.bottom)) == [0, 15, 30, 45]
+  expect game.snapshots_left() == 0
+}
+
+test "a snapshot shows the hidden stack, and there's nothing to see without one" {
+  var game = Game.hiding(:sailboat, boat)
+  sun = Picture.sailboat.layout().panes[0]
+  expect game.seen(sun, Setting {}) is none
+  game.snap(Setting {})
+  expect game.seen(sun, Setting {}) == Color { red: 251, green: 243, blue: 29 }
+}
+
+test "filters alone accept a quarter turn of a lone flake, or of all that overlap" {
+  expect tried(:sailboat, boat, quarter_turned(boat, [2])).is_unveiled
+  expect tried(:sailboat, boat, quarter_turned(boat, [0, 1, 3])).is_unveiled
+}
+
+test "a quarter turn of just one overlapping flake is blamed on the overlap" {
+  game = tried(:sailboat, boat, quarter_turned(boat, [0]))
+  expect not game.is_unveiled
+  expect game.faults().map(pane => pane.flakes) == [[0, 1]]
+}
+
+test "a whole stack's twin is accepted unless there's a test flake" {
+  picture = each(Picture.all)
+  hidden = deal(picture, each(0..3))
+  twin = quarter_turned(hidden, List.filled_by(hidden.size, i => i))
+  expect tried(picture, hidden, twin).is_unveiled == (picture is :sailboat | :tulip)
+}
+
+test "a wrong flake is blamed, and not its overlaps" {
+  var game = built(:sailboat, boat, boat)
+  game.set_flake(1, each(Flake { sheets: 8, grain: 120 }, Flake { sheets: 7, grain: 135 }))
+  game.try_to_unveil()
+  expect game.faults().map(pane => pane.flakes) == [[1]]
+
+  // Mending it says nothing new until the next try.
+  game.set_flake(1, boat[1])
+  expect game.faults().map(pane => pane.flakes) == [[1]]
+}
+
+test "each different miss costs a star, down to the last" {
+  (misses, stars) = each((0, 3), (1, 2), (2, 1), (5, 1))
+  var game = built(:sailboat, boat, boat)
+  for sheets in 1..=misses {
+    game.set_flake(0, Flake { sheets })
+    game.try_to_unveil()
+    game.try_to_unveil()
+  }
+
+  expect game.stars() == 0
+  game.set_flake(0, boat[0])
+  game.try_to_unveil()
+  expect game.stars() == stars
+}

@@ -1,0 +1,43 @@
+// A stack has one Flake for each place of a picture. Hidden stacks and visitors' are the same type.
+import random
+import ./angle { all_angles, turned }
+import ./color { Color }
+import ./layout { Pane }
+import ./optics { Flake, Pose, color_of }
+import ./picture { Picture }
+
+pub fn letter(flake: Int) -> Text { "{Char(u8(65 + flake))}" }
+
+fn layers(stack: [Flake], pane: Pane) -> List<Flake> { pane.flakes.map(flake => stack[flake]) }
+
+pub fn pane_color(stack: [Flake], pane: Pane, pose: Pose) -> Color {
+  color_of(layers(stack, pane), pose)
+}
+
+pub fn are_alike(picture: Picture, a: [Flake], b: [Flake]) -> Bool {
+  picture.layout().panes.all(pane => picture.kit.sees_alike(layers(a, pane), layers(b, pane)))
+}
+
+// The panes where some test in the picture's kit would tell the two stacks apart.
+pub fn differences(picture: Picture, a: [Flake], b: [Flake]) -> List<Pane> {
+  picture.layout().panes
+    .filter(pane => not picture.kit.sees_alike(layers(a, pane), layers(b, pane)))
+}
+
+// Grains are dealt at these angles from one secret direction. None is along it or across it, so
+// crossed filters can always be turned to light the whole picture at once.
+const slants = [15, 30, 30, 45, 45, 60, 60, 75, 105, 120, 120, 135, 135, 150, 150, 165]
+
+pub fn deal(picture: Picture, seed: Int) -> List<Flake> {
+  var rng = random.new(seed)
+  direction = any_of(all_angles, edit rng)
+  var stack = List<Flake>()
+  for piece in picture.pieces() {
+    sheets = any_of(piece.thicknesses, edit rng)
+    stack.push(Flake { sheets, grain: turned(direction, any_of(slants, edit rng)) })
+  }
+
+  stack
+}
+
+fn any_of<T: Copy>(choices: [T], edit rng: random.Rng) -> T { choices[rng.below(choices.size)] }
