@@ -1,9 +1,8 @@
 // One visitor's attempt at one picture.
-import ./color { Color }
 import ./layout { Pane }
-import ./optics { Flake, Setting }
+import ./optics { Flake, Pose, Setting }
 import ./picture { Picture }
-import ./stack { are_alike, deal, differences, pane_color }
+import ./stack { Look, are_alike, deal, differences, look_of, pane_color }
 
 // No other file can read `hidden`, so the page can show only what the methods here give out.
 pub type Game {
@@ -49,16 +48,17 @@ pub fn Game.snap(edit self, setting: Setting) {
   if @can_snap(setting) { @snapshots.push(setting) }
 }
 
-// What a pane of the hidden stack looks like, if there's a snapshot of it at this setting.
-pub fn Game.seen(self, pane: Pane, setting: Setting) -> Color? {
+// What the visitor's own stack looks like, which they may see in any light.
+pub fn Game.own_look(self, pose: Pose) -> Look { look_of(@picture, @stack, pose) }
+
+// What the hidden stack looks like, if there's a snapshot of it at this setting.
+pub fn Game.snapshot_at(self, setting: Setting) -> Look? {
   claim (result is none) == not @snapshots.has(setting)
 
   // Both stacks obey the same optics.
-  claim if result is some(color) and @stack == @hidden {
-    color == pane_color(@stack, pane, setting.pose())
-  }
+  claim if result is some(look) and @stack == @hidden { look == @own_look(setting.pose()) }
 
-  if @snapshots.has(setting) { pane_color(@hidden, pane, setting.pose()) } else { none }
+  if @snapshots.has(setting) { look_of(@picture, @hidden, setting.pose()) } else { none }
 }
 
 pub fn Game.set_flake(edit self, index: Int, flake: Flake) {

@@ -40,10 +40,9 @@ test "the snapshots run out, and neither a repeat nor a missing test flake uses 
 
 test "a snapshot shows the hidden stack, and there's nothing to see without one" {
   var game = Game.hiding(:sailboat, boat)
-  sun = Picture.sailboat.layout().panes[0]
-  expect game.seen(sun, Setting {}) is none
+  expect game.snapshot_at(Setting {}) is none
   game.snap(Setting {})
-  expect game.seen(sun, Setting {}) == Color { red: 251, green: 243, blue: 29 }
+  expect game.snapshot_at(Setting {}) is some(look) and look.panes[0].css() == "rgb(251 243 29)"
 }
 
 test "filters alone accept a quarter turn of a lone flake, or of all that overlap" {

@@ -14,6 +14,14 @@ pub fn pane_color(stack: [Flake], pane: Pane, pose: Pose) -> Color {
   color_of(layers(stack, pane), pose)
 }
 
+// A whole stack in one light: the bare stage, and each pane in its layout's order.
+pub data Look { background: Color, panes: List<Color> }
+
+pub fn look_of(picture: Picture, stack: [Flake], pose: Pose) -> Look {
+  panes = picture.layout().panes.map(pane => pane_color(stack, pane, pose))
+  Look { background: color_of([], pose), panes }
+}
+
 pub fn are_alike(picture: Picture, a: [Flake], b: [Flake]) -> Bool {
   picture.layout().panes.all(pane => picture.kit.sees_alike(layers(a, pane), layers(b, pane)))
 }

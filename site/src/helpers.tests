@@ -1,0 +1,52 @@
+// Steps and questions that the page tests share.
+import test_tabs { BrowserTab, role, wait }
+import ./rules/rings { scope_radius }
+import ./rules/shape { Point }
+
+pub const hidden_scope = role(:img, "The hidden stack")
+
+fn pixel_of(tab: BrowserTab, canvas: Str, point: Point, reach: F64) -> Point {
+  (point + Point { x: reach, y: reach }) * (tab.bounding_box(canvas).width / (2.0 * reach))
+}
+
+// Reads the pixel at a point of the stage, where the canvas has `reach` units to each side.
+pub fn color_on(
+  tab: BrowserTab,
+  canvas: Str,
+  point: Point,
+  reach: F64 = scope_radius,
+) -> (Int, Int, Int) {
+  pixel = pixel_of(tab, canvas, point, reach)
+  color = tab.color_at(canvas, pixel.x, pixel.y)
+  (color.r, color.g, color.b)
+}
+
+pub fn point_on(tab: BrowserTab, scope: Str, point: Point) {
+  pixel = pixel_of(tab, scope, point, scope_radius)
+  tab.point_at(scope, pixel.x, pixel.y)
+}
+
+pub fn drag_on(tab: BrowserTab, scope: Str, from: Point, to: Point) {
+  point_on(tab, scope, from)
+  tab.pointer_down()
+  point_on(tab, scope, to)
+  tab.pointer_up()
+}
+
+pub fn touch(tab: BrowserTab, scope: Str, point: Point, finger: Int = 1) {
+  pixel = pixel_of(tab, scope, point, scope_radius)
+  tab.finger_down(scope, pixel.x, pixel.y, finger: finger)
+}
+
+pub fn slide(tab: BrowserTab, scope: Str, point: Point, finger: Int = 1) {
+  pixel = pixel_of(tab, scope, point, scope_radius)
+  tab.finger_move(scope, pixel.x, pixel.y, finger: finger)
+}
+
+// Turns a ring, and lets it come to rest.
+pub fn turn(tab: BrowserTab, ring: Str, degrees: Int) {
+  tab.type(ring, "{degrees}")
+  wait(600ms)
+}
+
+pub fn filters(tab: BrowserTab) -> Text { "{tab.value("Bottom filter")} {tab.value("Top filter")}" }

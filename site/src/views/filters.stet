@@ -1,0 +1,47 @@
+// The sliders that turn the rings, for those who'd rather not drag them.
+import ../bench
+import ../rules/angle { Angle, nearest_angle, notch }
+import ../rules/rings { Ring }
+
+pub view AngleSlider(label: Str, angle: Angle, on.turn: Angle, ...div) {
+  <div class="slider" ...>
+    <span aria-hidden="true">{label}</span>
+    <input
+      type="range"
+      min="0"
+      max={180 - notch}
+      step={notch}
+      aria-label={label}
+      aria-valuetext="{angle} degrees"
+      value={F64(angle)}
+      on.input={on.turn(nearest_angle(value))}
+    />
+    <span class="number" aria-hidden="true">"{angle}°"</span>
+  </div>
+}
+
+pub view Filters() {
+  <section class="filters" aria-label="Filters">
+    for ring in Ring.all {
+      if ring.angle_in(bench.setting) is some(angle) {
+        <AngleSlider
+          data-ring={ring.name}
+          label={ring.label}
+          angle={angle}
+          on.turn={bench.turn(ring, value)}
+        />
+      }
+    }
+    <div class="switches">
+      <label>
+        <input
+          type="checkbox"
+          role="switch"
+          checked={bench.is_linked}
+          on.change={bench.link(checked)}
+        />
+        "Turn together"
+      </label>
+    </div>
+  </section>
+}

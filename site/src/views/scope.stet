@@ -1,0 +1,62 @@
+// A stage inside its rings, which the pointer can turn.
+import browser
+import ../bench
+import ../paint/drawing { fresh_pen }
+import ../paint/rim { paint_rim }
+import ../paint/stage { paint_clear, paint_lit }
+import ../rules/angle { nearest_angle }
+import ../rules/rings { Ring, ring_at, scope_radius }
+import ../rules/shape { Point }
+import ../rules/stack { Look }
+import ../visit
+
+// A ring keeps its offset from the pointer, so that it doesn't jump when it's taken.
+type Grip = ring(ring: Ring, offset: F64)
+
+fn stage_point(event: PointerEvent) -> Point {
+  Point { x: event.x / event.width - 0.5, y: event.y / event.height - 0.5 } * (2.0 * scope_radius)
+}
+
+// With no look, the flakes are clear.
+pub view Scope(label: Str, look: Look?) {
+  var canvas: HTMLCanvasElement? = none
+  var grips = Map<Int, Grip>()
+
+  task repaint {
+    restart on @canvas is none, look, bench.pose
+
+    pen = fresh_pen(@canvas else return, scope_radius) else return
+    layout = visit.picture.layout()
+    paint_rim(pen, bench.pose)
+    if look is some(lit) { paint_lit(pen, layout, lit) } else { paint_clear(pen, layout) }
+  }
+
+  fn press(event: PointerEvent) {
+    if event.button != 0 or not @grips.is_empty() { return }
+    point = stage_point(event)
+    if ring_at(point, bench.setting) is some(ring) and ring.angle_in(bench.setting) is some(angle) {
+      @grips[event.id] = :ring(ring, F64(angle) - point.degrees())
+    }
+  }
+
+  fn drag(event: PointerEvent) {
+    point = stage_point(event)
+    match @grips.get(event.id) else return {
+      :ring(ring, offset) => bench.turn(ring, nearest_angle(point.degrees() + offset))
+    }
+  }
+
+  <div class="scope">
+    <canvas
+      width="1000"
+      height="1000"
+      role="img"
+      aria-label={label}
+      on.mount={@canvas = element}
+      on.pointerdown={press(event)}
+      on.pointermove={drag(event)}
+      on.pointerup={@grips.swap_remove(event.id)}
+      on.pointercancel={@grips.swap_remove(event.id)}
+    ></canvas>
+  </div>
+}
