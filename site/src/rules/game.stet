@@ -25,8 +25,19 @@ pub fn Game.new(picture: Picture, seed: Int) -> Game { Game.hiding(picture, deal
 pub fn Game.hiding(picture: Picture, hidden: [Flake]) -> Game {
   require hidden.size == picture.flake_count()
 
-  Game { picture, hidden, stack: List.filled(hidden.size, Flake {}) }
+  Game { picture, hidden, stack: List.filled_by(hidden.size, first_guess) }
 }
+
+// The visitor starts with assorted flakes, so that there are colors to see as the filters turn.
+const assortment = [
+  Flake { sheets: 4, grain: 45 },
+  Flake { sheets: 6, grain: 30 },
+  Flake { sheets: 7, grain: 150 },
+  Flake { sheets: 5, grain: 135 },
+  Flake { sheets: 9, grain: 60 },
+]
+
+fn first_guess(place: Int) -> Flake { assortment[place % assortment.size] }
 
 pub fn Game.snapshots_left(self) -> Int { @picture.snapshot_limit - @snapshots.size }
 
@@ -71,7 +82,6 @@ pub fn Game.set_flake(edit self, index: Int, flake: Flake) {
   if not @is_unveiled { @stack[index] = flake }
 }
 
-pub fn Game.is_built(self) -> Bool { @stack.all(flake => flake.sheets > 0) }
 pub fn Game.was_just_refused(self) -> Bool { @last_miss == @stack }
 
 pub fn Game.try_to_unveil(edit self) {

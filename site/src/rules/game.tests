@@ -78,7 +78,7 @@ test "each different miss costs a star, down to the last" {
   (misses, stars) = each((0, 3), (1, 2), (2, 1), (5, 1))
   var game = built(:sailboat, boat, boat)
   for sheets in 1..=misses {
-    game.set_flake(0, Flake { sheets })
+    game.set_flake(0, Flake { sheets, grain: 45 })
     game.try_to_unveil()
     game.try_to_unveil()
   }
@@ -87,4 +87,10 @@ test "each different miss costs a star, down to the last" {
   game.set_flake(0, boat[0])
   game.try_to_unveil()
   expect game.stars() == stars
+}
+
+test "no deal is solved before it's begun" {
+  picture = each(Picture.all)
+  pieces = picture.pieces()
+  expect any i, flake in Game(picture, 0).stack { not pieces[i].thicknesses.has(flake.sheets) }
 }

@@ -2,7 +2,7 @@ import ./angle { all_angles, turned }
 
 test "a lone flake has a twin a quarter turn away, until the test flake goes in" {
   flake = Flake { sheets: each(1..=9), grain: each(0, 30, 135) }
-  for sheets in 0..=9 {
+  for sheets in 1..=9 {
     for grain in all_angles {
       other = Flake { sheets, grain }
       is_twin = other == Flake { ..flake, grain: turned(flake.grain, 90) }

@@ -11,10 +11,9 @@ pub const max_sheets = 9
 const delay_per_sheet = 145.0
 const test_flake_sheets = 1
 
-pub type Sheets = Int where 0 <= it <= max_sheets
+pub type Sheets = Int where 1 <= it <= max_sheets
 
-// A flake with no sheets is a place that the visitor hasn't filled yet.
-pub data Flake { sheets: Sheets = 0, grain: Angle = 45 }
+pub data Flake { sheets: Sheets, grain: Angle }
 
 // Where the two filters stand, and the test flake's grain if it's in.
 pub data Setting { bottom: Angle = 0, top: Angle = 90, test_flake: Angle? = none }

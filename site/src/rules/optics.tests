@@ -24,7 +24,6 @@ fn share_by_stokes(layers: [Flake], setting: Setting, wavelength: F64) -> F64 {
   var along = 1.0, across = 0.0, circular = 0.0, facing: Int = setting.bottom
   var all = layers.map(flake => flake)
   if setting.test_flake is some(grain) { all.push(Flake { sheets: 1, grain }) }
-  all.push(Flake { sheets: 0, grain: setting.top })
   for flake in all {
     (along, across) = rotated(along, across, F64(2 * (facing - flake.grain)).to_radians())
     (across, circular) =
@@ -32,7 +31,8 @@ fn share_by_stokes(layers: [Flake], setting: Setting, wavelength: F64) -> F64 {
     facing = flake.grain
   }
 
-  (1.0 + along) / 2.0
+  (passed, _) = rotated(along, across, F64(2 * (facing - setting.top)).to_radians())
+  (1.0 + passed) / 2.0
 }
 
 fn rotated(x: F64, y: F64, radians: F64) -> (F64, F64) {
@@ -56,7 +56,7 @@ test "the test flake adds a sheet along the grain, and takes one away across it"
   sheets = each(1..max_sheets)
   flake = Flake { sheets, grain: 45 }
   thicker = color_of([Flake { ..flake, sheets: sheets + 1 }], crossed(0))
-  thinner = color_of([Flake { ..flake, sheets: sheets - 1 }], crossed(0))
+  thinner = color_of(List.filled(sheets - 1, Flake { ..flake, sheets: 1 }), crossed(0))
   expect color_of([flake], crossed(0, test_flake: 45)) == thicker
   expect color_of([flake], crossed(0, test_flake: 135)) == thinner
 }
