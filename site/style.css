@@ -4,6 +4,7 @@
 
 /* The exhibit is a dark room on every device, since the colors are judged against black. */
 :root {
+  color-scheme: dark;
   --font-heading: "Iowan Old Style", "Palatino Linotype", Palatino, Georgia, serif;
   --font-sans: "Avenir Next", "Segoe UI", Roboto, Helvetica, Arial, sans-serif;
   --brass: #e3b766;
@@ -12,7 +13,7 @@
 }
 
 body { background: radial-gradient(120% 90% at 40% 30%, #171a28, #08090e) fixed #08090e; }
-h1, h2 { margin: 0; font-weight: 500; letter-spacing: 0; }
+h1, h2 { margin: 0; font-family: var(--font-heading); font-weight: 500; letter-spacing: 0; }
 
 .exhibit {
   display: grid;
@@ -66,7 +67,7 @@ h1, h2 { margin: 0; font-weight: 500; letter-spacing: 0; }
 .slider { display: grid; grid-template-columns: 5.5rem 1fr 2.3rem; align-items: center; gap: 0.5rem; }
 .slider input { width: 100%; min-width: 0; margin: 0; accent-color: var(--tint, #e8e8ee); }
 .slider .number { text-align: end; }
-.slider[data-ring] { color: var(--tint); }
-.slider[data-ring="bottom"] { --tint: var(--brass); }
-.slider[data-ring="top"] { --tint: #8fcfdd; }
-.slider[data-ring="test_flake"] { --tint: #f0a3c8; }
+[data-ring] { color: var(--tint); }
+[data-ring="bottom"] { --tint: var(--brass); }
+[data-ring="top"] { --tint: #8fcfdd; }
+[data-ring="test_flake"] { --tint: #f0a3c8; }

@@ -1,7 +1,7 @@
 import ./views/workbench { Workbench }
 
 view Page() {
-  <div class="exhibit dark">
+  <div class="exhibit">
     <header><h1>"Colors in Clear Mica"</h1></header>
     <Workbench/>
   </div>

@@ -1,7 +1,12 @@
 // Steps and questions that the page tests share.
-import test_tabs { BrowserTab, role, wait }
+import json
+import test_tabs { BrowserTab, open_blank_tab, role, wait }
+import ./rules/album { Album }
+import ./rules/picture { Picture }
 import ./rules/rings { scope_radius }
 import ./rules/shape { Point }
+
+const seed = 7
 
 pub const hidden_scope = role(:img, "The hidden stack")
 
@@ -50,3 +55,18 @@ pub fn turn(tab: BrowserTab, ring: Str, degrees: Int) {
 }
 
 pub fn filters(tab: BrowserTab) -> Text { "{tab.value("Bottom filter")} {tab.value("Top filter")}" }
+
+pub fn snap_at(tab: BrowserTab, bottom: Int) {
+  turn(tab, "Bottom filter", bottom)
+  tab.click("Take a snapshot")
+}
+
+// Opens the page with hidden stacks that the tests know.
+pub fn open_window(picture: Picture) -> BrowserTab {
+  var known = Album(seed)
+  known.last_opened = picture
+  tab = open_blank_tab()
+  tab.store(:local, "album", json.encode(known))
+  tab.visit("/")
+  tab
+}

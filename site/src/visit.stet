@@ -1,9 +1,18 @@
-// The game that's being played.
-import ./rules/game { Game }
-import ./rules/optics { Setting }
-import ./rules/picture { Picture }
+// The visitor's games, which the browser keeps, and which of them is open.
+import storage
+import ./rules/album { Album, Move }
 
-pub var picture = Picture.sailboat
-pub var game = Game(:sailboat, Random.below(1_000_000_000))
+var first_album = Album(new_seed())
 
-pub fn snap(setting: Setting) { @game.snap(setting) }
+live saved = storage.slot("album", @first_album)
+
+pub live album = @saved.value
+pub var picture = @album.last_opened
+pub live game = @album.game(@picture)
+
+fn new_seed() -> Int { Random.below(1_000_000_000) }
+
+pub fn play(move: Move) {
+  opened = @picture
+  @saved.change(it => it.play(opened, move))
+}

@@ -1,4 +1,5 @@
 // One visitor's attempt at one picture.
+import json { Json }
 import ./layout { Pane }
 import ./optics { Flake, Pose, Setting }
 import ./picture { Picture }
@@ -19,6 +20,8 @@ pub type Game {
   claim @snapshots.size <= @picture.snapshot_limit
   claim every setting in @snapshots { @picture.kit.offers(setting) }
   claim if @is_unveiled { are_alike(@picture, @stack, @hidden) }
+
+pub Game is Json
 
 pub fn Game.new(picture: Picture, seed: Int) -> Game { Game.hiding(picture, deal(picture, seed)) }
 

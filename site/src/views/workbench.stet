@@ -1,7 +1,7 @@
 // The screen where the visitor studies the hidden stack and builds their own.
-import icons { Icon }
 import ../bench
 import ../visit
+import ./camera { Camera }
 import ./filters { Filters }
 import ./scope { Scope }
 
@@ -12,13 +12,7 @@ pub view Workbench() {
     </div>
     <div class="instruments">
       <Filters/>
-      <button
-        class="primary"
-        disabled={not visit.game.can_snap(bench.setting)}
-        on.click={visit.snap(bench.setting)}
-      >
-        <Icon name={icons.camera}/>"Take a snapshot"
-      </button>
+      <Camera/>
     </div>
   </main>
 }
