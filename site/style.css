@@ -64,10 +64,28 @@ h1, h2 { margin: 0; font-family: var(--font-heading); font-weight: 500; letter-s
 .filters { display: flex; flex-direction: column; gap: 0.6rem; }
 .switches { display: flex; justify-content: space-between; gap: 0.5rem; margin-top: auto; white-space: nowrap; }
 
-.slider { display: grid; grid-template-columns: 5.5rem 1fr 2.3rem; align-items: center; gap: 0.5rem; }
+.slider { display: grid; grid-template-columns: var(--label-width, 5.5rem) 1fr 2.3rem; align-items: center; gap: 0.5rem; }
 .slider input { width: 100%; min-width: 0; margin: 0; accent-color: var(--tint, #e8e8ee); }
 .slider .number { text-align: end; }
 [data-ring] { color: var(--tint); }
 [data-ring="bottom"] { --tint: var(--brass); }
 [data-ring="top"] { --tint: #8fcfdd; }
 [data-ring="test_flake"] { --tint: #f0a3c8; }
+
+.note { margin: 0.3rem 0 0; font-size: 0.78rem; color: var(--muted-foreground); }
+
+.letter {
+  position: absolute;
+  display: grid;
+  place-items: center;
+  width: 1.5em;
+  height: 1.5em;
+  border-radius: 50%;
+  background: #0d0f16d9;
+  box-shadow: 0 0 0 1px #fff5;
+  font: 700 max(0.5rem, 2.7cqw) / 1 var(--font-sans);
+  translate: -50% -50%;
+  pointer-events: none;
+}
+
+.letter.chosen { background: white; box-shadow: 0 0 0 1px #000a; color: black; }

@@ -1,7 +1,8 @@
 // How the instruments stand. Both stacks lie between the same filters.
 import ./rules/angle { Angle }
-import ./rules/optics { Setting }
+import ./rules/optics { Flake, Setting, Sheets }
 import ./rules/rings { Ring, glide }
+import ./visit
 
 pub var setting = Setting {}
 pub var is_linked = true
@@ -26,3 +27,14 @@ pub fn prefers_stillness() -> Bool { Window.matches_media("(prefers-reduced-moti
 pub fn turn(ring: Ring, to: Angle) { @setting = ring.turn(@setting, to, @is_linked) }
 pub fn go_to(setting: Setting) { @setting = setting }
 pub fn link(is_linked: Bool) { @is_linked = is_linked }
+
+// The flake of the visitor's stack that they're working on.
+pub var chosen = 0
+pub live flake = visit.game.stack[@chosen]
+
+pub fn choose(index: Int) { @chosen = index }
+pub fn set_sheets(sheets: Sheets) { visit.play(:set_flake(@chosen, Flake { ..@flake, sheets })) }
+
+pub fn set_grain(grain: Angle) {
+  if grain != @flake.grain { visit.play(:set_flake(@chosen, Flake { ..@flake, grain })) }
+}

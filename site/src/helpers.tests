@@ -1,14 +1,17 @@
 // Steps and questions that the page tests share.
 import json
-import test_tabs { BrowserTab, open_blank_tab, role, wait }
+import test_tabs { BrowserTab, css, open_blank_tab, role, wait }
 import ./rules/album { Album }
 import ./rules/picture { Picture }
 import ./rules/rings { scope_radius }
 import ./rules/shape { Point }
 
+// This deals the sailboat a sun of 3 sheets at 90°, a mainsail of 7 at 105°, a jib of 9 at 135° and
+// a hull of 3 at 0°.
 const seed = 7
 
 pub const hidden_scope = role(:img, "The hidden stack")
+pub const own_scope = role(:img, "Your stack")
 
 fn pixel_of(tab: BrowserTab, canvas: Str, point: Point, reach: F64) -> Point {
   (point + Point { x: reach, y: reach }) * (tab.bounding_box(canvas).width / (2.0 * reach))
@@ -69,4 +72,12 @@ pub fn open_window(picture: Picture) -> BrowserTab {
   tab.store(:local, "album", json.encode(known))
   tab.visit("/")
   tab
+}
+
+pub fn choose(tab: BrowserTab, letter: Str) { tab.click(css(".flake b", text: letter)) }
+
+pub fn cut(tab: BrowserTab, letter: Str, sheets: Int, grain: Int) {
+  choose(tab, letter)
+  tab.click(css(".chart button", text: "{sheets}"))
+  tab.type("Grain of {letter}", "{grain}")
 }

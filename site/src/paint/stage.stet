@@ -1,9 +1,10 @@
 // Paints the flakes on the stage.
 import browser
+import ../rules/angle { Angle }
 import ../rules/layout { Layout }
-import ../rules/shape { stage_radius }
+import ../rules/shape { Shape, at, stage_radius }
 import ../rules/stack { Look }
-import ./drawing { Pen, fill, stroke, trace_circle, trace_shape }
+import ./drawing { Pen, fill, isolated, stroke, trace_circle, trace_line, trace_shape }
 
 pub fn paint_lit(pen: Pen, layout: Layout, look: Look) {
   trace_circle(pen, stage_radius)
@@ -50,4 +51,23 @@ fn paint_edges(pen: Pen, layout: Layout, color: Str) {
     trace_shape(pen, place.outline)
     stroke(pen, color, 0.6)
   }
+}
+
+// Outlines the chosen flake, and rules it along its grain if that's known.
+pub fn paint_choice(pen: Pen, outline: Shape, grain: Angle?) {
+  if grain is some(degrees) {
+    isolated(pen, () => {
+      trace_shape(pen, outline)
+      pen.clip()
+      pen.rotate(-F64(degrees).to_radians())
+      for y in -100..100 by 5 {
+        trace_line(pen, at(-100, y), at(100, y))
+        stroke(pen, "rgb(150 150 150 / 0.75)", 0.45)
+      }
+    })
+  }
+
+  trace_shape(pen, outline)
+  stroke(pen, "black", 2.4)
+  stroke(pen, "white", 1.2)
 }

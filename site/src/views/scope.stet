@@ -1,34 +1,40 @@
-// A stage inside its rings, which the pointer can turn.
+// A stage inside its rings, where the pointer can turn a ring, choose a flake or comb its grain.
 import browser
 import ../bench
 import ../paint/drawing { fresh_pen }
 import ../paint/rim { paint_rim }
-import ../paint/stage { paint_clear, paint_lit }
-import ../rules/angle { nearest_angle }
+import ../paint/stage { paint_choice, paint_clear, paint_lit }
+import ../rules/angle { Angle, nearest_angle }
 import ../rules/rings { Ring, ring_at, scope_radius }
 import ../rules/shape { Point }
-import ../rules/stack { Look }
+import ../rules/stack { Look, letter }
 import ../visit
 
 // A ring keeps its offset from the pointer, so that it doesn't jump when it's taken.
-type Grip = ring(ring: Ring, offset: F64)
+type Grip = ring(ring: Ring, offset: F64) | flake(start: Point)
+
+// A shorter stroke is taken for an unsteady click.
+const least_stroke = 12.0
 
 fn stage_point(event: PointerEvent) -> Point {
   Point { x: event.x / event.width - 0.5, y: event.y / event.height - 0.5 } * (2.0 * scope_radius)
 }
 
-// With no look, the flakes are clear.
-pub view Scope(label: Str, look: Look?) {
+fn percent(coordinate: F64) -> F64 { 50.0 + 50.0 * coordinate / scope_radius }
+
+// With no look, the flakes are clear. `grain` is the chosen flake's, if it may be seen and combed.
+pub view Scope(label: Str, look: Look?, grain: Angle? = none) {
   var canvas: HTMLCanvasElement? = none
   var grips = Map<Int, Grip>()
 
   task repaint {
-    restart on @canvas is none, look, bench.pose
+    restart on @canvas is none, look, grain, bench.pose, bench.chosen
 
     pen = fresh_pen(@canvas else return, scope_radius) else return
     layout = visit.picture.layout()
     paint_rim(pen, bench.pose)
     if look is some(lit) { paint_lit(pen, layout, lit) } else { paint_clear(pen, layout) }
+    paint_choice(pen, layout.places[bench.chosen].outline, grain)
   }
 
   fn press(event: PointerEvent) {
@@ -36,6 +42,9 @@ pub view Scope(label: Str, look: Look?) {
     point = stage_point(event)
     if ring_at(point, bench.setting) is some(ring) and ring.angle_in(bench.setting) is some(angle) {
       @grips[event.id] = :ring(ring, F64(angle) - point.degrees())
+    } else if visit.picture.layout().pick(point) is some(index) {
+      bench.choose(index)
+      if grain is not none { @grips[event.id] = :flake(point) }
     }
   }
 
@@ -43,6 +52,9 @@ pub view Scope(label: Str, look: Look?) {
     point = stage_point(event)
     match @grips.get(event.id) else return {
       :ring(ring, offset) => bench.turn(ring, nearest_angle(point.degrees() + offset))
+      :flake(start) => if (point - start).length() >= least_stroke {
+        bench.set_grain(nearest_angle((point - start).degrees()))
+      }
     }
   }
 
@@ -58,5 +70,16 @@ pub view Scope(label: Str, look: Look?) {
       on.pointerup={@grips.swap_remove(event.id)}
       on.pointercancel={@grips.swap_remove(event.id)}
     ></canvas>
+    for index, place in visit.picture.layout().places key index {
+      <span
+        class="letter"
+        class.chosen={index == bench.chosen}
+        style.left="{percent(place.bare_spot.x)}%"
+        style.top="{percent(place.bare_spot.y)}%"
+        aria-hidden="true"
+      >
+        {letter(index)}
+      </span>
+    }
   </div>
 }

@@ -1,6 +1,7 @@
 // The screen where the visitor studies the hidden stack and builds their own.
 import ../bench
 import ../visit
+import ./builder { Builder }
 import ./camera { Camera }
 import ./filters { Filters }
 import ./scope { Scope }
@@ -9,11 +10,13 @@ pub view Workbench() {
   <main class="workbench">
     <div class="scopes">
       <HiddenScope/>
+      <OwnScope/>
     </div>
     <div class="instruments">
       <Filters/>
       <Camera/>
     </div>
+    <Builder/>
   </main>
 }
 
@@ -26,5 +29,12 @@ view HiddenScope() {
   <figure id="hidden">
     <figcaption><h2>"Hidden stack"</h2><small>{@caption}</small></figcaption>
     <Scope label="The hidden stack" look={visit.game.snapshot_at(bench.setting)}/>
+  </figure>
+}
+
+view OwnScope() {
+  <figure id="own">
+    <figcaption><h2>"Your stack"</h2><small>"live, in the same light"</small></figcaption>
+    <Scope label="Your stack" look={visit.game.own_look(bench.pose)} grain={bench.flake.grain}/>
   </figure>
 }

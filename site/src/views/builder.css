@@ -1,0 +1,29 @@
+.builder {
+  grid-area: builder;
+  display: flex;
+  flex-direction: column;
+  gap: 1rem;
+  padding: 1rem;
+  border: 1px solid var(--hairline);
+  border-radius: 0.9rem;
+  background: var(--panel);
+}
+
+fieldset { display: block; min-width: 0; margin: 0; padding: 0; border: 0; }
+legend { margin-bottom: 0.5rem; padding: 0; font-weight: 600; }
+
+.flakes { display: grid; grid-template-columns: repeat(3, 1fr); gap: 0.4rem; }
+.flake { position: relative; justify-content: start; gap: 0.45rem; height: auto; padding: 0.3rem 0.5rem; }
+.flake b { width: 1rem; font: 600 1.25rem var(--font-heading); }
+.flake small { display: grid; font-size: 0.72rem; line-height: 1.25; text-align: start; }
+.flake[aria-pressed="true"] { border-color: var(--brass); background: #e3b76622; }
+
+.chart { display: grid; grid-template-columns: repeat(9, 1fr); gap: 0.3rem; }
+.chart button { display: grid; grid-template-columns: 1fr; gap: 0.3rem; min-width: 0; padding: 0; background: none; text-align: center; }
+.chart [aria-pressed="true"] { color: var(--brass); font-weight: 700; }
+
+.shades { display: grid; grid-template-rows: 1.6rem 0.9rem 0.9rem; overflow: hidden; border-radius: 0.35rem; outline-offset: 1px; forced-color-adjust: none; }
+.chart button:hover .shades { outline: 2px solid #8a91a8; }
+.chart button[aria-pressed="true"] .shades { outline: 2px solid var(--brass); }
+
+.grain { display: grid; grid-template-columns: 1fr auto; align-items: center; gap: 0.6rem; font-weight: 600; --label-width: 4.6rem; }

@@ -1,0 +1,80 @@
+// The panel where the visitor chooses a flake, and gives it a thickness and a grain.
+import icons { Icon }
+import ../bench
+import ../rules/angle { Angle, turned }
+import ../rules/optics { Flake, Setting, Sheets, color_of, max_sheets }
+import ../rules/stack { letter }
+import ../visit
+import ./filters { AngleSlider }
+
+pub view Builder() {
+  <section class="builder" aria-label="Build your stack">
+    <FlakeChooser/>
+    <ThicknessChart/>
+    <GrainControls/>
+  </section>
+}
+
+view FlakeChooser() {
+  <fieldset>
+    <legend>"Your flakes"</legend>
+    <div class="flakes">
+      for index, flake in visit.game.stack key index {
+        <button class="flake" aria-pressed={index == bench.chosen} on.click={bench.choose(index)}>
+          <b>{letter(index)}</b>
+          <small>
+            <span>{flake.sheets.with_noun("sheet", "sheets")}</span>
+            <span>"{flake.grain}°"</span>
+          </small>
+        </button>
+      }
+    </div>
+  </fieldset>
+}
+
+view ThicknessChart() {
+  <fieldset>
+    <legend>"Sheets in flake {letter(bench.chosen)}"</legend>
+    <div class="chart">
+      for sheets in 1..=max_sheets {
+        <button
+          class="plain"
+          aria-label={sheets.with_noun("sheet", "sheets")}
+          aria-pressed={sheets == bench.flake.sheets}
+          on.click={bench.set_sheets(sheets)}
+        >
+          <Shades sheets={sheets}/>"{sheets}"
+        </button>
+      }
+    </div>
+    <p class="note">"Colors between crossed filters, bright to dim."</p>
+  </fieldset>
+}
+
+const bright_to_dim: List<Angle> = [45, 30, 15]
+
+view Shades(sheets: Sheets) {
+  <span class="shades">
+    for grain in bright_to_dim {
+      color = color_of([Flake { sheets, grain }], Setting {}.pose())
+      <span style.background-color="rgb({color.red} {color.green} {color.blue})"></span>
+    }
+  </span>
+}
+
+view GrainControls() {
+  <div class="grain">
+    <AngleSlider
+      label="Grain of {letter(bench.chosen)}"
+      angle={bench.flake.grain}
+      on.turn={bench.set_grain(value)}
+    />
+    <button
+      class="small"
+      aria-label="Turn the grain 90°"
+      on.click={bench.set_grain(turned(bench.flake.grain, 90))}
+    >
+      <Icon name={icons.rotate_ccw}/>"90°"
+    </button>
+  </div>
+}

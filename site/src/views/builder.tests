@@ -1,0 +1,65 @@
+import test_tabs { css, open_tab }
+import ../helpers { color_on, cut, drag_on, hidden_scope, open_window, own_scope, snap_at, turn }
+import ../rules/shape { at }
+
+with test_tabs
+
+const jib = at(-22, 22)
+const hull = at(30, 54)
+const sun_behind_sail = at(18, -34)
+
+test "a flake takes the chart's color, and dims as its grain lines up" {
+  tab = open_window(:sailboat)
+  cut(tab, "C", 9, 135)
+  cut(tab, "D", 1, 0)
+  expect tab.texts(css(".flake small"))
+    == ["4 sheets 45°", "6 sheets 30°", "9 sheets 135°", "1 sheet 0°"]
+  expect color_on(tab, own_scope, jib) == (0, 245, 116)
+  for shade, bottom in [0, 15, 30] {
+    turn(tab, "Bottom filter", bottom)
+    (red, green, blue) = color_on(tab, own_scope, jib)
+    swatch = css(".chart button:nth-child(9) .shades :nth-child({shade + 1})")
+    expect tab.attribute(swatch, "style") == "background-color: rgb({red}, {green}, {blue});"
+  }
+
+  turn(tab, "Bottom filter", 45)
+  expect color_on(tab, own_scope, jib) == (0, 0, 0)
+}
+
+test "matching flakes overlap in the same color on both stages" {
+  tab = open_window(:sailboat)
+  snap_at(tab, 30)
+  expect color_on(tab, own_scope, sun_behind_sail) != color_on(tab, hidden_scope, sun_behind_sail)
+  cut(tab, "A", 3, 90)
+  cut(tab, "B", 7, 105)
+  cut(tab, "C", 1, 0)
+  expect color_on(tab, own_scope, sun_behind_sail) == color_on(tab, hidden_scope, sun_behind_sail)
+}
+
+test "a stroke combs a grain, but a click or a stroke on the hidden stack only chooses" {
+  tab = open_window(:sailboat)
+  drag_on(tab, own_scope, hull, hull + at(3, 2))
+  expect tab.value("Grain of D") == "135"
+  drag_on(tab, hidden_scope, jib, jib + at(0, -30))
+  expect tab.value("Grain of C") == "150"
+  drag_on(tab, own_scope, hull, hull + at(-26, 15))
+  expect tab.value("Grain of D") == "30"
+  tab.click("Turn the grain 90°")
+  expect tab.value("Grain of D") == "120"
+}
+
+test "two tabs build one stack, and share one roll of snapshots" {
+  first = open_window(:tulip)
+  second = open_tab("/")
+  cut(first, "A", 2, 15)
+  cut(second, "B", 8, 75)
+  for bottom in [0, 15] {
+    snap_at(first, bottom)
+    snap_at(second, bottom + 60)
+  }
+
+  for tab in [first, second] {
+    expect tab.texts(css(".flake small"))[..2] == ["2 sheets 15°", "8 sheets 75°"]
+    expect tab.is_visible("0 of 4 left")
+  }
+}
