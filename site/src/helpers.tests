@@ -71,6 +71,7 @@ pub fn open_window(picture: Picture) -> BrowserTab {
   tab = open_blank_tab()
   tab.store(:local, "album", json.encode(known))
   tab.visit("/")
+  tab.set_frame_rate(5)
   tab
 }
 

@@ -64,3 +64,36 @@ pub fn Color.css(self) -> Text { "rgb({@red} {@green} {@blue})" }
 expect Color.of_spectrum(_ => 1.0) == white
 expect Color.of_spectrum(_ => 0.0) == black
 expect Color.of_spectrum(_ => 0.5).css() == "rgb(188 188 188)"
+
+// A rough name, for someone who can't make out the color itself.
+pub fn Color.name(self) -> Text {
+  (red, green, blue) = (F64(@red), F64(@green), F64(@blue))
+  (most, least) = (max(red, max(green, blue)), min(red, min(green, blue)))
+  if most < 20.0 { return "black" }
+  if least > 220.0 { return "white" }
+
+  degrees = (3.0.sqrt() * (green - blue)).atan2(2.0 * red - green - blue).to_degrees()
+  hue = if least > 0.75 * most {
+    "gray"
+  } else {
+    hue_name(degrees.floor_mod(360.0).to_int_clamped())
+  }
+
+  if most < 150.0 { "dark {hue}" } else { hue }
+}
+
+table hue_name(degrees: Int) -> Str {
+  16..=48   => "orange"
+  49..=75   => "yellow"
+  76..=165  => "green"
+  166..=195 => "turquoise"
+  196..=228 => "blue"
+  229..=255 => "indigo"
+  256..=300 => "purple"
+  301..=345 => "pink"
+  else      => "red"
+}
+
+expect Color { red: 251, green: 97, blue: 190 }.name() == "pink"
+expect Color { red: 118, green: 83, blue: 0 }.name() == "dark orange"
+expect Color { red: 175, green: 196, blue: 223 }.name() == "gray"

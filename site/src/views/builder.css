@@ -16,13 +16,14 @@ legend { margin-bottom: 0.5rem; padding: 0; font-weight: 600; }
 .flake { position: relative; justify-content: start; gap: 0.45rem; height: auto; padding: 0.3rem 0.5rem; }
 .flake b { width: 1rem; font: 600 1.25rem var(--font-heading); }
 .flake small { display: grid; font-size: 0.72rem; line-height: 1.25; text-align: start; }
-.flake[aria-pressed="true"] { border-color: var(--brass); background: #e3b76622; }
+.flake :global(.fit) { position: absolute; top: -0.3rem; right: -0.2rem; }
+.flake[aria-pressed="true"] { box-shadow: inset 0 0 0 2px var(--brass); background: #e3b76622; }
 
 .chart { display: grid; grid-template-columns: repeat(9, 1fr); gap: 0.3rem; }
 .chart button { display: grid; grid-template-columns: 1fr; gap: 0.3rem; min-width: 0; padding: 0; background: none; text-align: center; }
 .chart [aria-pressed="true"] { color: var(--brass); font-weight: 700; }
 
-.shades { display: grid; grid-template-rows: 1.6rem 0.9rem 0.9rem; overflow: hidden; border-radius: 0.35rem; outline-offset: 1px; forced-color-adjust: none; }
+.shades { display: grid; grid-template-rows: 1.6rem 0.9rem 0.9rem; overflow: hidden; border-radius: 0.35rem; outline-offset: 1px; }
 .chart button:hover .shades { outline: 2px solid #8a91a8; }
 .chart button[aria-pressed="true"] .shades { outline: 2px solid var(--brass); }
 

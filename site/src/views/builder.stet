@@ -5,6 +5,7 @@ import ../rules/angle { Angle, turned }
 import ../rules/optics { Flake, Setting, Sheets, color_of, max_sheets }
 import ../rules/stack { letter }
 import ../visit
+import ./comparison { FitMark, SideBySide, Swatch }
 import ./filters { AngleSlider }
 
 pub view Builder() {
@@ -12,6 +13,7 @@ pub view Builder() {
     <FlakeChooser/>
     <ThicknessChart/>
     <GrainControls/>
+    <SideBySide/>
   </section>
 }
 
@@ -26,6 +28,7 @@ view FlakeChooser() {
             <span>{flake.sheets.with_noun("sheet", "sheets")}</span>
             <span>"{flake.grain}°"</span>
           </small>
+          <FitMark fit={visit.evidence.fits[index]}/>
         </button>
       }
     </div>
@@ -56,8 +59,7 @@ const bright_to_dim: List<Angle> = [45, 30, 15]
 view Shades(sheets: Sheets) {
   <span class="shades">
     for grain in bright_to_dim {
-      color = color_of([Flake { sheets, grain }], Setting {}.pose())
-      <span style.background-color="rgb({color.red} {color.green} {color.blue})"></span>
+      <Swatch color={color_of([Flake { sheets, grain }], Setting {}.pose())}/>
     }
   </span>
 }

@@ -1,0 +1,27 @@
+import test_tabs { BrowserTab, css }
+import ../helpers { cut, open_window, snap_at }
+
+with test_tabs
+
+fn jib_fit(tab: BrowserTab) -> Text { tab.name_of(css(".flake:nth-child(3) .fit")) }
+
+test "a flake is compared with each snapshot, until only one answer fits" {
+  tab = open_window(:sailboat)
+  expect jib_fit(tab) == "not yet compared"
+  snap_at(tab, 0)
+  snap_at(tab, 45)
+  cut(tab, "C", 7, 45)
+  expect tab.texts(css("button.pair")) == ["1 ≠", "2 ="]
+  expect tab.is_visible("In snapshot 1, hidden is green and yours is pink: not the same")
+  expect tab.attribute(css("button.pair:nth-child(2) .swatch:nth-child(2)"), "title") == "green"
+  expect jib_fit(tab) == "differs from a snapshot"
+  cut(tab, "C", 9, 45)
+  expect tab.texts(css("button.pair")) == ["1 =", "2 ="] and jib_fit(tab) == "pinned down"
+}
+
+test "a black flake says nothing about its thickness" {
+  tab = open_window(:sailboat)
+  snap_at(tab, 45)
+  cut(tab, "C", 9, 135)
+  expect jib_fit(tab) == "matches, but so would another"
+}
