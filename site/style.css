@@ -33,11 +33,14 @@ h1, h2 { margin: 0; font-family: var(--font-heading); font-weight: 500; letter-s
 .workbench {
   display: grid;
   grid-template:
-    "coach builder" auto
+    "guide builder" auto
     "scopes builder" 1fr
     "instruments builder" auto / minmax(0, 1fr) 21rem;
   gap: 0.75rem 1.25rem;
 }
+
+.guide { grid-area: guide; display: flex; align-items: center; gap: 0.8rem; min-height: 3.9rem; max-width: none; margin: 0; padding: 0.5rem 1rem; border: 1px solid #e3b76633; border-radius: 0.9rem; background: #e3b76612; color: #f4e9d0; font-size: 0.97rem; line-height: 1.4; }
+.guide svg { flex: none; width: 1.3rem; height: 1.3rem; color: var(--brass); }
 
 .scopes { grid-area: scopes; display: flex; justify-content: space-evenly; align-items: center; gap: 1rem; }
 .scopes figure { flex: 1; min-width: 0; max-width: max(17rem, 100dvh - 23.5rem); margin: 0; }

@@ -1,5 +1,5 @@
 // How the instruments stand. Both stacks lie between the same filters.
-import ./rules/angle { Angle }
+import ./rules/angle { Angle, turned }
 import ./rules/optics { Flake, Setting, Sheets }
 import ./rules/rings { Ring, glide }
 import ./visit
@@ -27,6 +27,11 @@ pub fn prefers_stillness() -> Bool { Window.matches_media("(prefers-reduced-moti
 pub fn turn(ring: Ring, to: Angle) { @setting = ring.turn(@setting, to, @is_linked) }
 pub fn go_to(setting: Setting) { @setting = setting }
 pub fn link(is_linked: Bool) { @is_linked = is_linked }
+
+// The test flake goes in at 45° to the top filter, where it shifts the colors most.
+pub fn use_test_flake(is_in: Bool) {
+  @setting.test_flake = if is_in { turned(@setting.top, -45) } else { none }
+}
 
 // The flake of the visitor's stack that they're working on.
 pub var chosen = 0

@@ -5,6 +5,7 @@ import ./rules/album { Album }
 import ./rules/picture { Picture }
 import ./rules/rings { scope_radius }
 import ./rules/shape { Point }
+import ./rules/stack
 
 // This deals the sailboat a sun of 3 sheets at 90°, a mainsail of 7 at 105°, a jib of 9 at 135° and
 // a hull of 3 at 0°.
@@ -81,4 +82,10 @@ pub fn cut(tab: BrowserTab, letter: Str, sheets: Int, grain: Int) {
   choose(tab, letter)
   tab.click(css(".chart button", text: "{sheets}"))
   tab.type("Grain of {letter}", "{grain}")
+}
+
+pub fn copy_answer(tab: BrowserTab, picture: Picture) {
+  for index, flake in stack.deal(picture, seed + Int(picture)) {
+    cut(tab, stack.letter(index), flake.sheets, flake.grain)
+  }
 }

@@ -48,6 +48,10 @@ pub fn Ring.turn(self, setting: Setting, to: Angle, is_linked: Bool) -> Setting 
 
 pub fn is_crossed(setting: Setting) -> Bool { (setting.top - setting.bottom).abs() == 90 }
 
+pub fn is_test_flake_idle(setting: Setting) -> Bool {
+  setting.test_flake is some(grain) and (grain - setting.top) % 90 == 0
+}
+
 // Moves each ring a share of the short way round to its notch.
 pub fn glide(pose: Pose, goal: Pose, share: F64) -> Pose {
   Pose {

@@ -8,6 +8,14 @@ import ./picture { Picture }
 
 pub fn letter(flake: Int) -> Text { "{Char(u8(65 + flake))}" }
 
+pub fn letters(flakes: [Int]) -> Text {
+  names = flakes.map(letter)
+  if names.size < 2 { return names.join("") }
+  "{names[..names.size - 1].join(", ")} and {names[names.size - 1]}"
+}
+
+expect letters([1]) == "B" and letters([0, 2]) == "A and C" and letters([0, 1, 3]) == "A, B and D"
+
 fn layers(stack: [Flake], pane: Pane) -> List<Flake> { pane.flakes.map(flake => stack[flake]) }
 
 pub fn pane_color(stack: [Flake], pane: Pane, pose: Pose) -> Color {

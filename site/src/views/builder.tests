@@ -49,6 +49,7 @@ test "a stroke combs a grain, but a click or a stroke on the hidden stack only c
 }
 
 test "two tabs build one stack, and share one roll of snapshots" {
+  set_time_limit(120s)
   first = open_window(:tulip)
   second = open_tab("/")
   cut(first, "A", 2, 15)

@@ -1,4 +1,5 @@
 .camera { display: flex; flex-direction: column; justify-content: space-between; gap: 0.6rem; }
+.row > small { flex: 1 1 11rem; line-height: 1.2; }
 .film { display: grid; grid-template-columns: repeat(6, minmax(0, 5.6rem)); align-items: start; min-height: 5rem; }
 
 .snapshot { position: relative; display: grid; justify-items: center; gap: 0.3rem; padding: 0; background: none; }

@@ -5,6 +5,7 @@ import ../bench
 import ../paint/drawing { fresh_pen }
 import ../paint/stage { paint_lit }
 import ../rules/optics { Setting }
+import ../rules/rings { is_test_flake_idle }
 import ../rules/shape { stage_radius }
 import ../visit
 
@@ -18,9 +19,12 @@ pub view Camera() {
       >
         <Icon name={icons.camera}/>"Take a snapshot"
       </button>
-      <span id="snapshots-left">
-        "{visit.game.snapshots_left()} of {visit.picture.snapshot_limit} left"
-      </span>
+      <span>"{visit.game.snapshots_left()} of {visit.picture.snapshot_limit} left"</span>
+      if is_test_flake_idle(bench.setting) {
+        <small data-ring="test_flake">
+          "Along or across the top filter, the test flake does nothing."
+        </small>
+      }
     </div>
     <div class="film">
       for index, setting in visit.game.snapshots key index {

@@ -2,6 +2,7 @@
 import ../bench
 import ../rules/angle { Angle, nearest_angle, notch }
 import ../rules/rings { Ring }
+import ../visit
 
 pub view AngleSlider(label: Str, angle: Angle, on.turn: Angle, ...div) {
   <div class="slider" ...>
@@ -42,6 +43,17 @@ pub view Filters() {
         />
         "Turn together"
       </label>
+      if visit.picture.kit == :with_test_flake {
+        <label>
+          <input
+            type="checkbox"
+            role="switch"
+            checked={bench.setting.test_flake is not none}
+            on.change={bench.use_test_flake(checked)}
+          />
+          "Test flake in"
+        </label>
+      }
     </div>
   </section>
 }

@@ -4,10 +4,12 @@ import ../visit
 import ./builder { Builder }
 import ./camera { Camera }
 import ./filters { Filters }
+import ./guide { Guide }
 import ./scope { Scope }
 
 pub view Workbench() {
   <main class="workbench">
+    <Guide/>
     <div class="scopes">
       <HiddenScope/>
       <OwnScope/>

@@ -1,0 +1,52 @@
+// What a museum guide would suggest next, going only by the snapshots.
+import ./color { black }
+import ./evidence { Evidence }
+import ./game { Game }
+import ./rings { is_crossed }
+
+// A snapshot is given by its index.
+pub type Advice =
+  | take_first_snapshot
+  | line_up(flake: Int, snapshot: Int)
+  | follow_test_flake(flake: Int, snapshot: Int)
+  | match_color(flake: Int, snapshot: Int)
+  | move_on(flake: Int)
+  | mend_overlap(flakes: List<Int>)
+  | use_test_flake(flake: Int)
+  | look_again(flake: Int)
+  | guess(flake: Int)
+  | unveil
+
+pub fn advise(game: Game, evidence: Evidence, chosen: Int) -> Advice {
+  if evidence.comparisons.is_empty() { return :take_first_snapshot }
+  if advise_on_flake(evidence, chosen) is some(advice) { return advice }
+  if evidence.fits.find(:differs) is some(flake) { return :move_on(flake) }
+
+  open_flake = evidence.fits.find(:possible)
+  if open_flake is some(flake) and game.snapshots_left() > 0 {
+    return if has_unused_test_flake(game) { :use_test_flake(flake) } else { :look_again(flake) }
+  }
+
+  for index, pane in game.picture.layout().panes {
+    if not evidence.comparisons.all(shot => shot.agrees(index)) {
+      return :mend_overlap(pane.flakes)
+    }
+  }
+
+  if open_flake is some(flake) { :guess(flake) } else { :unveil }
+}
+
+// Of the snapshots that the flake fails to match, this picks the one that's easiest to read.
+fn advise_on_flake(evidence: Evidence, flake: Int) -> Advice? {
+  shots = evidence.comparisons
+  missed = List.filled_by(shots.size, i => i).filter(i => not shots[i].agrees(flake))
+  plain = missed.filter(i => shots[i].setting.test_flake is none)
+  dark = plain.filter(i => is_crossed(shots[i].setting) and shots[i].hidden.panes[flake] == black)
+  if dark.first() is some(snapshot) { return :line_up(flake, snapshot) }
+  if plain.first() is some(snapshot) { return :match_color(flake, snapshot) }
+  :follow_test_flake(flake, try missed.first())
+}
+
+fn has_unused_test_flake(game: Game) -> Bool {
+  game.picture.kit == :with_test_flake and game.snapshots.all(setting => setting.test_flake is none)
+}

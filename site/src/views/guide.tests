@@ -1,0 +1,44 @@
+import test_tabs { BrowserTab, css }
+import ../helpers { copy_answer, cut, open_window, snap_at }
+
+with test_tabs
+
+fn says(tab: BrowserTab, words: Str) -> Bool { tab.has_text(css(".guide"), words) }
+
+test "the guide leads through the first window" {
+  tab = open_window(:sailboat)
+  expect says(tab, "take a snapshot")
+  snap_at(tab, 0)
+  expect says(tab, "A is black in snapshot 1, so its grain lines up with a filter, at 0° or 90°")
+  cut(tab, "A", 4, 0)
+  expect says(tab, "Now choose flake B")
+  cut(tab, "B", 7, 105)
+  cut(tab, "C", 9, 135)
+  cut(tab, "D", 3, 0)
+  expect says(tab, "Your A matches, but so would another")
+  snap_at(tab, 30)
+  cut(tab, "A", 2, 0)
+  expect says(tab, "Your A doesn't match snapshot 2")
+  cut(tab, "A", 3, 0)
+  expect says(tab, "Flakes A and B match alone, but not where they overlap")
+  tab.click("Turn the grain 90°")
+  expect says(tab, "Every flake is pinned down")
+}
+
+test "the guide brings in the test flake" {
+  tab = open_window(:fish)
+  copy_answer(tab, :fish)
+  snap_at(tab, 0)
+  expect says(tab, "Switch on the test flake")
+  tab.click("Turn the grain 90°")
+  tab.click("Test flake in")
+  snap_at(tab, 0)
+  expect says(tab, "Your E doesn't match snapshot 2. The test flake adds a sheet")
+}
+
+test "a visitor who has wasted their snapshots is told to guess" {
+  tab = open_window(:peacock)
+  for bottom in [0, 45, 90] { snap_at(tab, bottom) }
+  copy_answer(tab, :peacock)
+  expect says(tab, "You're out of snapshots, and A isn't pinned down")
+}
