@@ -92,3 +92,11 @@ h1, h2 { margin: 0; font-family: var(--font-heading); font-weight: 500; letter-s
 }
 
 .letter.chosen { background: white; box-shadow: 0 0 0 1px #000a; color: black; }
+
+.veil { display: grid; gap: 0.3rem; margin-top: auto; }
+.veil [role="alert"] { margin: 0 0 0.3rem; color: #f7b3ac; }
+.veil .lift { height: 2.75rem; font-size: 1rem; }
+.veil .note { text-align: center; }
+
+.stars { color: var(--brass); font-size: 1.2em; line-height: 1; white-space: nowrap; }
+.stars span { color: #454b5e; }

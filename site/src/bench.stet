@@ -1,5 +1,5 @@
 // How the instruments stand. Both stacks lie between the same filters.
-import ./rules/angle { Angle, turned }
+import ./rules/angle { Angle, notch, turned }
 import ./rules/optics { Flake, Setting, Sheets }
 import ./rules/rings { Ring, glide }
 import ./visit
@@ -16,15 +16,35 @@ task follow_setting {
   var last_frame = await Window.next_frame()
   loop {
     now = await Window.next_frame()
-    share = if prefers_stillness() { 1.0 } else { 1.0 - ((last_frame - now) / 60.0).exp() }
+    lag = if @is_spinning { 500.0 } else { 60.0 }
+    share = if prefers_stillness() { 1.0 } else { 1.0 - ((last_frame - now) / lag).exp() }
     last_frame = now
     @pose = glide(@pose, @setting.pose(), share)
   }
 }
 
-pub fn prefers_stillness() -> Bool { Window.matches_media("(prefers-reduced-motion: reduce)") }
+// A finished window can be left to turn by itself.
+pub var is_spinning = false
 
-pub fn turn(ring: Ring, to: Angle) { @setting = ring.turn(@setting, to, @is_linked) }
+task keep_spinning {
+  run while @is_spinning
+
+  while visit.game.is_unveiled {
+    @setting = Ring.top.turn(@setting, turned(@setting.top, notch), @is_linked)
+    await sleep(500ms)
+  }
+
+  @is_spinning = false
+}
+
+fn prefers_stillness() -> Bool { Window.matches_media("(prefers-reduced-motion: reduce)") }
+
+pub fn turn(ring: Ring, to: Angle) {
+  @is_spinning = false
+  @setting = ring.turn(@setting, to, @is_linked)
+}
+
+pub fn spin(is_spinning: Bool) { @is_spinning = is_spinning }
 pub fn go_to(setting: Setting) { @setting = setting }
 pub fn link(is_linked: Bool) { @is_linked = is_linked }
 

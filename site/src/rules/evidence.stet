@@ -29,6 +29,10 @@ pub fn Evidence.of(game: Game) -> Evidence {
   Evidence { comparisons, fits }
 }
 
+pub fn Evidence.is_conclusive(self) -> Bool {
+  @fits.all(fit => fit == :pinned) and @comparisons.all(shot => shot.hidden == shot.own)
+}
+
 const all_flakes: List<Flake> =
   all_angles.flat_map(grain => List.filled_by(max_sheets, i => Flake { sheets: i + 1, grain }))
 

@@ -122,6 +122,8 @@ pub const max_stars = 3
 pub type Stars = Int where 0 <= it <= max_stars
 
 // Each miss costs a star, but the last one can't be lost.
+pub fn Game.stars_at_stake(self) -> Stars { max(1, max_stars - @misses) }
+
 pub fn Game.stars(self) -> Stars {
-  if @is_unveiled { max(1, max_stars - @misses) } else { 0 }
+  if @is_unveiled { @stars_at_stake() } else { 0 }
 }

@@ -1,9 +1,9 @@
 // A stack has one Flake for each place of a picture. Hidden stacks and visitors' are the same type.
 import random
-import ./angle { all_angles, turned }
+import ./angle { Angle, all_angles, turned }
 import ./color { Color }
 import ./layout { Pane }
-import ./optics { Flake, Pose, color_of }
+import ./optics { Flake, Pose, Setting, color_of }
 import ./picture { Picture }
 
 pub fn letter(flake: Int) -> Text { "{Char(u8(65 + flake))}" }
@@ -57,3 +57,15 @@ pub fn deal(picture: Picture, seed: Int) -> List<Flake> {
 }
 
 fn any_of<T: Copy>(choices: [T], edit rng: random.Rng) -> T { choices[rng.below(choices.size)] }
+
+// The crossed filters that show a stack best, by lighting its dimmest flakes most.
+pub fn brightest_setting(stack: [Flake]) -> Setting {
+  best = all_angles.max_by(bottom => stack.map(flake => degrees_from_dark(flake, bottom)).sorted())
+  bottom = best else panic("there are always angles")
+  Setting { bottom, top: turned(bottom, 90) }
+}
+
+fn degrees_from_dark(flake: Flake, bottom: Angle) -> Int {
+  past = (flake.grain - bottom).floor_mod(90)
+  min(past, 90 - past)
+}

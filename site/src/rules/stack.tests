@@ -1,13 +1,10 @@
 import ./color { black }
-import ./optics { Setting, max_sheets }
+import ./optics { max_sheets }
 
 test "a deal fills every place, and can be lit all at once" (picture: Picture, seed: Int) {
   stack = deal(picture, seed)
   expect stack.size == picture.flake_count()
-  expect all_angles.any(bottom => {
-    crossed = Setting { bottom, top: turned(bottom, 90) }
-    stack.all(flake => color_of([flake], crossed.pose()) != black)
-  })
+  expect stack.all(flake => color_of([flake], brightest_setting(stack).pose()) != black)
 }
 
 test "deals differ from seed to seed" {

@@ -7,6 +7,7 @@ import ../rules/stack { letter }
 import ../visit
 import ./comparison { FitMark, SideBySide, Swatch }
 import ./filters { AngleSlider }
+import ./veil { Veil }
 
 pub view Builder() {
   <section class="builder" aria-label="Build your stack">
@@ -14,6 +15,7 @@ pub view Builder() {
     <ThicknessChart/>
     <GrainControls/>
     <SideBySide/>
+    <Veil/>
   </section>
 }
 

@@ -35,7 +35,7 @@ fn in_words(advice: Advice) -> Text {
     :mend_overlap(flakes) => "Flakes {letters(flakes)} match alone, but not where they overlap. Try turning one of their grains 90°."
     :use_test_flake(flake) => "Filters alone can't pin down {letter(flake)}. Switch on the test flake, and take a snapshot to see which way its color shifts."
     :look_again(flake) => "Your {letter(flake)} matches, but so would another. Turn the filters a notch or two, and take a new snapshot."
-    :guess(flake) => "You're out of snapshots, and {letter(flake)} isn't pinned down. Your stack matches all that you've seen, so try the veil."
-    :unveil => "Every flake is pinned down, and your stack matches every snapshot. Try the veil!"
+    :guess(flake) => "You're out of snapshots, and {letter(flake)} isn't pinned down. Your stack matches all that you've seen, so try lifting the veil."
+    :unveil => "Every flake is pinned down, and your stack matches every snapshot. Lift the veil!"
   }
 }

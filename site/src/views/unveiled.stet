@@ -1,0 +1,70 @@
+// The screen that shows a finished window.
+import browser
+import icons { Icon }
+import ../bench
+import ../paint/drawing { fresh_pen }
+import ../paint/rose { paint_rose, rose_radius }
+import ../rules/picture { Picture }
+import ../rules/stack { brightest_setting }
+import ../visit
+import ./filters { Filters }
+import ./veil { StarRow }
+
+table lesson(picture: Picture) -> Str {
+  :sailboat    => "There's no dye in these sails. Mica splits light into two waves and holds one back. The top filter brings them together, and some colors cancel out. You see what's left."
+  :tulip       => "Switch off “Turn together”, and line the top filter up with the bottom one. Every petal takes its opposite color, which is just the light that was blocked before."
+  :fish        => "Geologists use a test flake just as you did. They slide one into a microscope and watch which way the colors shift, to help name the minerals in a slice of rock."
+  :butterfly   => "The Victorians made butterflies and flowers like this from slivers of mica and gypsum. Their slides looked blank until they went between polarizing prisms."
+  :hummingbird => "A real hummingbird's flash comes from waves that cancel too, in thin layers inside its feathers. So do the colors of a soap bubble."
+  :peacock     => "Try it at home. Stick layers of clear packing tape on a glass, hold it in front of a white laptop screen, and look through polarized sunglasses."
+}
+
+pub view Unveiled() {
+  var canvas: HTMLCanvasElement? = none
+
+  task light_up { bench.go_to(brightest_setting(visit.game.stack)) }
+
+  task repaint {
+    restart on @canvas is none, bench.pose, visit.game.stack
+
+    pen = fresh_pen(@canvas else return, rose_radius) else return
+    paint_rose(pen, visit.picture, visit.game.stack, visit.game.own_look(bench.pose))
+  }
+
+  fn save_picture() {
+    png = await (@canvas else return).blob("image/png") else return
+    Files.download(File([png], "mica-{visit.picture.name}.png"))
+  }
+
+  <main class="unveiled">
+    <div class="rose">
+      <canvas
+        width="1400"
+        height="1400"
+        role="img"
+        aria-label="Your stack as a stained-glass window"
+        on.mount={@canvas = element}
+      ></canvas>
+    </div>
+    <section class="plaque">
+      <p class="eyebrow">"Window {visit.picture.number()} of {Picture.all.size}, unveiled"</p>
+      <h2 tabindex="-1" autofocus>{visit.picture.title}</h2>
+      <div class="row">
+        <StarRow stars={visit.game.stars()}/>
+        <span>
+          "{visit.game.snapshots.size.with_noun("snapshot", "snapshots")}, {(visit.game.misses + 1).with_noun("try", "tries")}"
+        </span>
+      </div>
+      <p class="lesson">{lesson(visit.picture)}</p>
+      <Filters/>
+      <div class="row">
+        <button aria-pressed={bench.is_spinning} on.click={bench.spin(not bench.is_spinning)}>
+          <Icon name={if bench.is_spinning { icons.pause } else { icons.play }}/>"Spin the filters"
+        </button>
+        <button on.click={await save_picture()}>
+          <Icon name={icons.download}/>"Save the picture"
+        </button>
+      </div>
+    </section>
+  </main>
+}

@@ -1,0 +1,61 @@
+import test_tabs { css, role, wait }
+import ../helpers { color_on, copy_answer, cut, filters, open_window, snap_at, turn }
+import ../rules/shape { at }
+
+with test_tabs
+
+const jib = at(-30, 8)
+
+test "a matching stack unveils a window in its own colors, even with a twin grain" {
+  set_time_limit(120s)
+  tab = open_window(:sailboat)
+  snap_at(tab, 0)
+  copy_answer(tab, :sailboat)
+  cut(tab, "C", 9, 45)
+  tab.click("Lift the veil")
+  expect tab.is_visible("The Sailboat") and tab.is_visible("1 snapshot, 1 try")
+  expect tab.name_of(css(".plaque .stars")) == "3 of 3 stars"
+  turn(tab, "Bottom filter", 0)
+  expect color_on(tab, css(".rose canvas"), jib, reach: rose_radius) == (0, 245, 116)
+  turn(tab, "Bottom filter", 45)
+  expect color_on(tab, css(".rose canvas"), jib, reach: rose_radius) == (0, 0, 0)
+
+  tab.reload()
+  tab.click("Save the picture")
+  expect tab.downloads() is [file]
+    and file.name == "mica-sailboat.png"
+    and file.body[1..4] == "PNG".bytes
+}
+
+test "a miss names what's wrong, and costs one star however often it's pressed" {
+  set_time_limit(120s)
+  tab = open_window(:sailboat)
+  cut(tab, "B", 7, 105)
+  cut(tab, "C", 9, 135)
+  tab.double_click("Lift the veil")
+  expect tab.texts(role(:alert)) == ["Try 1 didn't lift the veil. Look again at A and D."]
+  expect tab.name_of(css(".veil .stars")) == "2 of 3 stars"
+  cut(tab, "D", 3, 0)
+  cut(tab, "A", 3, 0)
+  tab.click("Lift the veil")
+  expect tab.texts(role(:alert))
+    == ["Try 2 didn't lift the veil. Look again at where A and B overlap."]
+  tab.click("Turn the grain 90°")
+  tab.click("Lift the veil")
+  expect tab.is_visible("0 snapshots, 3 tries")
+    and tab.name_of(css(".plaque .stars")) == "1 of 3 stars"
+}
+
+test "the filters spin until a hand takes one" {
+  set_time_limit(120s)
+  tab = open_window(:sailboat)
+  copy_answer(tab, :sailboat)
+  tab.click("Lift the veil")
+  turn(tab, "Bottom filter", 0)
+  tab.click("Spin the filters")
+  wait(1200ms)
+  expect filters(tab) == "45 135"
+  turn(tab, "Bottom filter", 15)
+  wait(1s)
+  expect filters(tab) == "15 105"
+}

@@ -1,0 +1,41 @@
+// The button that tries the veil, and what comes of a miss.
+import icons { Icon }
+import ../rules/game { Stars, max_stars }
+import ../rules/layout { Pane }
+import ../rules/stack { letters }
+import ../visit
+
+pub view StarRow(stars: Stars) {
+  <span class="stars" role="img" aria-label="{stars} of {max_stars} stars">
+    {"★".repeat(stars)}<span>{"★".repeat(max_stars - stars)}</span>
+  </span>
+}
+
+fn refusal(faults: [Pane]) -> Text? {
+  first = try faults.first()
+  if first.flakes.size > 1 {
+    return "Look again at where {letters(first.flakes)} overlap."
+  }
+
+  "Look again at {letters(faults.flat_map(pane => pane.flakes))}."
+}
+
+pub view Veil() {
+  <div class="veil">
+    if refusal(visit.game.faults()) is some(hint) {
+      <p role="alert">"Try {visit.game.misses} didn't lift the veil. {hint}"</p>
+    }
+    <button
+      class="lift"
+      class.primary={visit.evidence.is_conclusive()}
+      disabled={visit.game.was_just_refused()}
+      on.click={visit.play(:unveil)}
+    >
+      <Icon name={icons.sparkles}/>"Lift the veil"
+    </button>
+    <p class="note">
+      "Worth " <StarRow stars={visit.game.stars_at_stake()}/>
+      if visit.game.stars_at_stake() > 1 { " A miss costs a star." }
+    </p>
+  </div>
+}
