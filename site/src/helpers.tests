@@ -2,14 +2,12 @@
 import json
 import test_tabs { BrowserTab, css, open_blank_tab, role, wait }
 import ./rules/album { Album }
+import ./rules/game { Game }
+import ./rules/optics { Flake }
 import ./rules/picture { Picture }
 import ./rules/rings { scope_radius }
 import ./rules/shape { Point }
 import ./rules/stack
-
-// This deals the sailboat a sun of 3 sheets at 90°, a mainsail of 7 at 105°, a jib of 9 at 135° and
-// a hull of 3 at 0°.
-const seed = 7
 
 pub const hidden_scope = role(:img, "The hidden stack")
 pub const own_scope = role(:img, "Your stack")
@@ -65,12 +63,24 @@ pub fn snap_at(tab: BrowserTab, bottom: Int) {
   tab.click("Take a snapshot")
 }
 
-// Opens the page with hidden stacks that the tests know.
+fn answer(picture: Picture) -> List<Flake> {
+  cuts: List<(Int, Int)> = match picture {
+    :sailboat => [(3, 90), (7, 105), (9, 135), (3, 0)]
+    :fish => [(3, 30), (7, 150), (9, 120), (7, 30), (3, 135)]
+    else => return stack.deal(picture, 12)
+  }
+
+  cuts.map(((sheets, grain)) => Flake { sheets, grain })
+}
+
+// Opens the page on a hidden stack that the tests know.
 pub fn open_window(picture: Picture) -> BrowserTab {
-  var known = Album(seed)
+  var known = Album(0)
   known.last_opened = picture
+  dealt = json.encode(known.game(picture))
+  planted = json.encode(Game.hiding(picture, answer(picture)))
   tab = open_blank_tab()
-  tab.store(:local, "album", json.encode(known))
+  tab.store(:local, "album", json.encode(known).replace(dealt, planted))
   tab.visit("/")
   tab.set_frame_rate(5)
   tab
@@ -85,7 +95,5 @@ pub fn cut(tab: BrowserTab, letter: Str, sheets: Int, grain: Int) {
 }
 
 pub fn copy_answer(tab: BrowserTab, picture: Picture) {
-  for index, flake in stack.deal(picture, seed + Int(picture)) {
-    cut(tab, stack.letter(index), flake.sheets, flake.grain)
-  }
+  for index, flake in answer(picture) { cut(tab, stack.letter(index), flake.sheets, flake.grain) }
 }

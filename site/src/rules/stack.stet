@@ -40,9 +40,9 @@ pub fn differences(picture: Picture, a: [Flake], b: [Flake]) -> List<Pane> {
     .filter(pane => not picture.kit.sees_alike(layers(a, pane), layers(b, pane)))
 }
 
-// Grains are dealt at these angles from one secret direction. None is along it or across it, so
-// crossed filters can always be turned to light the whole picture at once.
-const slants = [15, 30, 30, 45, 45, 60, 60, 75, 105, 120, 120, 135, 135, 150, 150, 165]
+// Grains are dealt at these angles from one secret direction. None is nearly along it or across
+// it, so crossed filters can always be turned to light the whole picture at once.
+const slants = [30, 45, 60, 120, 135, 150]
 
 pub fn deal(picture: Picture, seed: Int) -> List<Flake> {
   var rng = random.new(seed)

@@ -5,6 +5,7 @@ test "a deal fills every place, and can be lit all at once" (picture: Picture, s
   stack = deal(picture, seed)
   expect stack.size == picture.flake_count()
   expect stack.all(flake => color_of([flake], brightest_setting(stack).pose()) != black)
+  expect stack.all(flake => degrees_from_dark(flake, brightest_setting(stack).bottom) >= 30)
 }
 
 test "deals differ from seed to seed" {
