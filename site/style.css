@@ -27,6 +27,7 @@ h1, h2 { margin: 0; font-family: var(--font-heading); font-weight: 500; letter-s
 
 .exhibit > header { display: flex; flex-wrap: wrap; align-items: center; gap: 0.5rem 1.25rem; }
 .exhibit > header h1 { margin-inline-end: auto; font-size: 1.7rem; color: #f4e9d0; }
+.tools { display: flex; }
 
 /* The workbench */
 
@@ -43,7 +44,7 @@ h1, h2 { margin: 0; font-family: var(--font-heading); font-weight: 500; letter-s
 .guide svg { flex: none; width: 1.3rem; height: 1.3rem; color: var(--brass); }
 
 .scopes { grid-area: scopes; display: flex; justify-content: space-evenly; align-items: center; gap: 1rem; }
-.scopes figure { flex: 1; min-width: 0; max-width: max(17rem, 100dvh - 23.5rem); margin: 0; }
+.scopes figure { flex: 1; min-width: 0; max-width: max(17rem, 100dvh - 22.5rem); margin: 0; }
 .scopes figcaption { display: flex; justify-content: center; align-items: baseline; gap: 0 0.6rem; margin: 0 0 0.4rem; white-space: nowrap; }
 .scopes h2 { font-size: 1.15rem; color: var(--foreground); }
 .scopes small { font-size: 0.8rem; }
@@ -68,7 +69,7 @@ h1, h2 { margin: 0; font-family: var(--font-heading); font-weight: 500; letter-s
 .switches { display: flex; justify-content: space-between; gap: 0.5rem; margin-top: auto; white-space: nowrap; }
 
 .slider { display: grid; grid-template-columns: var(--label-width, 5.5rem) 1fr 2.3rem; align-items: center; gap: 0.5rem; }
-.slider input { width: 100%; min-width: 0; margin: 0; accent-color: var(--tint, #e8e8ee); }
+.slider input { width: 100%; min-width: 0; margin: 0; --primary: var(--tint, #e8e8ee); }
 .slider .number { text-align: end; }
 [data-ring] { color: var(--tint); }
 [data-ring="bottom"] { --tint: var(--brass); }

@@ -1,10 +1,35 @@
+// Colors in Clear Mica: find each flake's thickness and grain from its colors between filters.
+import icons { Icon }
+import widgets/dialog
+import ./bench
+import ./views/gallery { Gallery }
 import ./views/unveiled { Unveiled }
 import ./views/workbench { Workbench }
 import ./visit
 
+fn ask_to_start_over() {
+  detail = "You'll get a different hidden stack and all of your snapshots back. The stack that you've built here goes, but your stars stay."
+  if await dialog.confirm("Start this window over?", detail: detail, accept: "Deal a new stack") {
+    bench.start_over()
+  }
+}
+
 view Page() {
   <div class="exhibit">
-    <header><h1>"Colors in Clear Mica"</h1></header>
-    if visit.game.is_unveiled { <Unveiled/> } else { <Workbench/> }
+    <header>
+      <h1>"Colors in Clear Mica"</h1>
+      <Gallery/>
+      <div class="tools">
+        <button class="ghost" aria-label="Start over" on.click={await ask_to_start_over()}>
+          <Icon name={icons.shuffle}/><span class="wide-only">"Start over"</span>
+        </button>
+      </div>
+    </header>
+    if visit.game.is_unveiled {
+      <Unveiled key={visit.picture}/>
+    } else {
+      <Workbench key={visit.picture}/>
+    }
+    <dialog.ConfirmDialog/>
   </div>
 }

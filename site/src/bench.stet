@@ -1,14 +1,15 @@
 // How the instruments stand. Both stacks lie between the same filters.
 import ./rules/angle { Angle, notch, turned }
 import ./rules/optics { Flake, Setting, Sheets }
+import ./rules/picture { Picture }
 import ./rules/rings { Ring, glide }
 import ./visit
 
-pub var setting = Setting {}
+pub var setting = visit.game.snapshots.last() else Setting {}
 pub var is_linked = true
 
 // Where the rings are drawn, which lags a moment behind the setting.
-pub var pose = Setting {}.pose()
+pub var pose = @setting.pose()
 
 task follow_setting {
   run while @pose != @setting.pose()
@@ -62,4 +63,18 @@ pub fn set_sheets(sheets: Sheets) { visit.play(:set_flake(@chosen, Flake { ..@fl
 
 pub fn set_grain(grain: Angle) {
   if grain != @flake.grain { visit.play(:set_flake(@chosen, Flake { ..@flake, grain })) }
+}
+
+// Each window has its own flakes and its own kit, so the instruments start afresh.
+pub fn open(picture: Picture) {
+  @chosen = 0
+  @is_linked = true
+  @is_spinning = false
+  visit.open(picture)
+  @setting = visit.game.snapshots.last() else Setting {}
+}
+
+pub fn start_over() {
+  visit.start_over()
+  open(visit.picture)
 }

@@ -2,6 +2,7 @@
 import storage
 import ./rules/album { Album, Move }
 import ./rules/evidence { Evidence }
+import ./rules/picture { Picture }
 
 var first_album = Album(new_seed())
 
@@ -17,4 +18,11 @@ fn new_seed() -> Int { Random.below(1_000_000_000) }
 pub fn play(move: Move) {
   opened = @picture
   @saved.change(it => it.play(opened, move))
+}
+
+pub fn start_over() { play(:start_over(new_seed())) }
+
+pub fn open(picture: Picture) {
+  @picture = picture
+  @saved.change(it => it.last_opened = picture)
 }

@@ -37,3 +37,9 @@ pub fn Album.play(edit self, picture: Picture, move: Move) {
 
   @best_stars[Int(picture)] = max(@best_stars[Int(picture)], played.stars())
 }
+
+// The next picture that's still veiled, going round to the start if need be.
+pub fn Album.next_after(self, picture: Picture) -> Picture? {
+  veiled = Picture.all.filter(other => not @game(other).is_unveiled)
+  veiled.min_by(other => (Int(other) - Int(picture) - 1).floor_mod(Picture.all.size))
+}

@@ -24,3 +24,15 @@ test "a saved album that breaks a rule isn't read" {
   expect saved.contains(from)
   expect json.try_decode<Album>(saved.replace(from, to)) is none
 }
+
+test "going on visits every picture once, and then stops" {
+  var album = Album(0), visited = List<Int>(), next = some(Picture.hummingbird)
+  while next is some(picture) {
+    visited.push(picture.number())
+    for i, flake in deal(picture, Int(picture)) { album.play(picture, :set_flake(i, flake)) }
+    album.play(picture, :unveil)
+    next = album.next_after(picture)
+  }
+
+  expect visited == [5, 6, 1, 2, 3, 4]
+}

@@ -23,6 +23,7 @@
 .eyebrow { margin: 0 0 -0.8rem; color: var(--brass); font-size: 0.75rem; letter-spacing: 0.14em; text-transform: uppercase; }
 h2 { outline: none; color: #f4e9d0; font-size: 2.5rem; }
 .lesson { margin: 0; padding-bottom: 1.1rem; border-bottom: 1px solid var(--hairline); font-size: 1rem; line-height: 1.55; }
+.onward { height: 2.75rem; font-size: 1rem; }
 
 @media (min-width: 56rem) {
   .rose { max-width: calc(100% - 27rem); }

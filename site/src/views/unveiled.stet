@@ -65,6 +65,13 @@ pub view Unveiled() {
           <Icon name={icons.download}/>"Save the picture"
         </button>
       </div>
+      if visit.album.next_after(visit.picture) is some(next) {
+        <button class="primary onward" on.click={bench.open(next)}>
+          "Go on to window {next.number()}"<Icon name={icons.arrow_right}/>
+        </button>
+      } else {
+        <p>"You've unveiled every window. Start one over, and it's dealt in new colors."</p>
+      }
     </section>
   </main>
 }

@@ -1,0 +1,64 @@
+import test_tabs { css, open_blank_tab, open_tab }
+import ./helpers { choose, copy_answer, filters, open_window, snap_at }
+
+with test_tabs
+
+test "each window keeps its own work, and its instruments don't follow the visitor" {
+  tab = open_window(:peacock)
+  choose(tab, "I")
+  tab.click("Test flake in")
+  snap_at(tab, 30)
+  tab.click("Window 1")
+  expect tab.is_visible("6 of 6 left") and tab.count(css(".flake")) == 4
+  expect tab.is_visible("Grain of A") and tab.is_enabled("Take a snapshot")
+  tab.reload()
+  expect tab.is_visible("6 of 6 left")
+
+  tab.click("Window 6")
+  expect tab.is_visible("2 of 3 left") and tab.value("Test flake") == "75"
+  tab.reload()
+  expect filters(tab) == "30 120"
+}
+
+test "starting over asks first" {
+  tab = open_window(:sailboat)
+  snap_at(tab, 30)
+  tab.click("Start over")
+  tab.press("escape")
+  expect tab.is_visible("5 of 6 left")
+  tab.click("Start over")
+  tab.click("Deal a new stack")
+  expect tab.is_visible("6 of 6 left") and filters(tab) == "0 90"
+}
+
+test "an unveiled window leads to the next, and its stars outlast a new deal" {
+  set_time_limit(120s)
+  tab = open_window(:tulip)
+  copy_answer(tab, :tulip)
+  tab.click("Lift the veil")
+  expect tab.texts(css(".gallery button")) == ["1", "", "3", "4", "5", "6"]
+  tab.click("Go on to window 3")
+  expect tab.has_text(css(".guide"), "Now you have a test flake")
+
+  tab.click("Window 2")
+  expect tab.is_visible("The Tulip")
+  tab.click("Start over")
+  tab.click("Deal a new stack")
+  expect tab.is_visible("4 of 4 left")
+  expect tab.name_of(css(".gallery > :nth-child(2) .stars")) == "3 of 3 stars"
+}
+
+test "a damaged save starts a new visit" {
+  tab = open_blank_tab()
+  tab.store(:local, "album", `{"games":[],"best_stars":[]}`)
+  tab.visit("/")
+  expect tab.is_visible("6 of 6 left")
+}
+
+test "the page stands up to a visitor who presses everything" {
+  set_time_limit(180s)
+  tab = open_tab("/")
+  tab.set_frame_rate(5)
+  tab.run_random_steps(60)
+  expect tab.has_text(css("body"), "Colors in Clear Mica")
+}
