@@ -16,7 +16,14 @@ pub fn letters(flakes: [Int]) -> Text {
 
 expect letters([1]) == "B" and letters([0, 2]) == "A and C" and letters([0, 1, 3]) == "A, B and D"
 
-fn layers(stack: [Flake], pane: Pane) -> List<Flake> { pane.flakes.map(flake => stack[flake]) }
+fn layers(stack: [Flake], pane: Pane) -> List<Flake> {
+  var pile = List<Flake>()
+  for index, flake in stack {
+    if pane.flakes.has(index) { pile.push(flake) }
+  }
+
+  pile
+}
 
 pub fn pane_color(stack: [Flake], pane: Pane, pose: Pose) -> Color {
   color_of(layers(stack, pane), pose)
