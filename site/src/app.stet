@@ -3,6 +3,7 @@ import icons { Icon }
 import widgets/dialog
 import ./bench
 import ./views/gallery { Gallery }
+import ./views/help { Help }
 import ./views/unveiled { Unveiled }
 import ./views/workbench { Workbench }
 import ./visit
@@ -15,11 +16,16 @@ fn ask_to_start_over() {
 }
 
 view Page() {
+  var shows_help = false
+
   <div class="exhibit">
     <header>
       <h1>"Colors in Clear Mica"</h1>
       <Gallery/>
       <div class="tools">
+        <button class="ghost" aria-label="How it works" on.click={@shows_help = true}>
+          <Icon name={icons.book_open}/><span class="wide-only">"How it works"</span>
+        </button>
         <button class="ghost" aria-label="Start over" on.click={await ask_to_start_over()}>
           <Icon name={icons.shuffle}/><span class="wide-only">"Start over"</span>
         </button>
@@ -30,6 +36,7 @@ view Page() {
     } else {
       <Workbench key={visit.picture}/>
     }
+    if @shows_help { <Help on.close={@shows_help = false}/> }
     <dialog.ConfirmDialog/>
   </div>
 }

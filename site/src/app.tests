@@ -1,4 +1,4 @@
-import test_tabs { css, open_blank_tab, open_tab }
+import test_tabs { css, open_blank_tab, open_tab, role }
 import ./helpers { choose, copy_answer, filters, open_window, snap_at }
 
 with test_tabs
@@ -46,6 +46,14 @@ test "an unveiled window leads to the next, and its stars outlast a new deal" {
   tab.click("Deal a new stack")
   expect tab.is_visible("4 of 4 left")
   expect tab.name_of(css(".gallery > :nth-child(2) .stars")) == "3 of 3 stars"
+}
+
+test "the placard opens and closes" {
+  tab = open_tab("/")
+  tab.click("How it works")
+  expect tab.has_text(role(:dialog), "Darkness gives the grain")
+  tab.click("Back to the mica")
+  expect tab.count(role(:dialog)) == 0
 }
 
 test "a damaged save starts a new visit" {
