@@ -50,7 +50,7 @@ h1, h2 { margin: 0; font-family: var(--font-heading); font-weight: 500; letter-s
 .scopes small { font-size: 0.8rem; }
 
 .scope { position: relative; container-type: inline-size; user-select: none; }
-.scope canvas { display: block; width: 100%; border-radius: 50%; box-shadow: 0 0.6rem 2rem #000a; cursor: grab; touch-action: none; }
+.scope canvas { display: block; width: 100%; aspect-ratio: 1; border-radius: 50%; box-shadow: 0 0.6rem 2rem #000a; cursor: grab; touch-action: none; }
 .scope canvas:active { cursor: grabbing; }
 
 .instruments {
@@ -101,3 +101,32 @@ h1, h2 { margin: 0; font-family: var(--font-heading); font-weight: 500; letter-s
 
 .stars { color: var(--brass); font-size: 1.2em; line-height: 1; white-space: nowrap; }
 .stars span { color: #454b5e; }
+
+@media (min-width: 106rem) and (min-height: 56rem) {
+  html { font-size: 118%; }
+}
+
+/* On a narrow screen the controls go below the stages, which stay in view while they scroll. */
+@media (max-width: 62rem) {
+  .workbench { display: flex; flex-direction: column; }
+  .scopes figure { max-width: max(11rem, 38dvh); }
+}
+
+@media (max-width: 62rem) and (min-height: 36rem) {
+  html { scroll-padding-top: min(50vw + 3rem, 45dvh); }
+  .scopes { position: sticky; top: 0; z-index: 1; padding-block: 0.4rem; border-radius: 0 0 0.9rem 0.9rem; background: #12141e; }
+}
+
+@media (max-width: 46rem) {
+  .exhibit { padding-inline: 0.5rem; }
+  .exhibit > header { column-gap: 0; }
+  .exhibit > header h1 { font-size: 1.35rem; }
+  .guide { min-height: 6rem; padding-inline: 0.7rem; font-size: 0.87rem; }
+  .scopes { gap: 0.3rem; }
+  .scopes figcaption { flex-direction: column; align-items: center; }
+  .instruments { grid-template-columns: minmax(0, 1fr); }
+}
+
+@media (prefers-reduced-motion: reduce) {
+  *, ::before, ::after { animation: none !important; }
+}

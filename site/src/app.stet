@@ -18,7 +18,15 @@ fn ask_to_start_over() {
 view Page() {
   var shows_help = false
 
-  <div class="exhibit">
+  // On a phone, the button that leads to a new screen is far below that screen's picture.
+  task scroll_to_top {
+    restart on visit.picture, visit.game.is_unveiled
+
+    await next_draw()
+    Window.scroll_to("exhibit")
+  }
+
+  <div id="exhibit" class="exhibit">
     <header>
       <h1>"Colors in Clear Mica"</h1>
       <Gallery/>

@@ -70,3 +70,16 @@ test "the page stands up to a visitor who presses everything" {
   tab.run_random_steps(60)
   expect tab.has_text(css("body"), "Colors in Clear Mica")
 }
+
+test "both screens fit a phone" {
+  set_time_limit(120s)
+  tab = open_window(:fish)
+  tab.resize(360, 740)
+  tab.click("Test flake in")
+  snap_at(tab, 120)
+  expect not tab.overflows_horizontally(css("html"))
+  copy_answer(tab, :fish)
+  tab.click("Lift the veil")
+  expect tab.is_visible("The Goldfish") and not tab.overflows_horizontally(css("html"))
+  expect tab.bounding_box(css(".rose")).y >= 0.0
+}

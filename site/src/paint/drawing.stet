@@ -5,6 +5,15 @@ import ../rules/shape { Point, Shape }
 
 pub type Pen = CanvasRenderingContext2D
 
+pub fn sharp_size(canvas: HTMLCanvasElement) -> Int {
+  (F64(canvas.client_width) * max(2.0, window.device_pixel_ratio)).to_int_clamped(1, 2048)
+}
+
+pub fn resize(canvas: HTMLCanvasElement, pixels: Int) {
+  canvas.width = pixels
+  canvas.height = pixels
+}
+
 // Wipes a square canvas, and gives a pen whose origin is in the middle, `reach` from each edge.
 pub fn fresh_pen(canvas: HTMLCanvasElement, reach: F64) -> Pen? {
   pen = try canvas.get_context("2d")

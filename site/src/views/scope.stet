@@ -1,7 +1,7 @@
 // A stage inside its rings, where the pointer can turn a ring, choose a flake or comb its grain.
 import browser
 import ../bench
-import ../paint/drawing { fresh_pen }
+import ../paint/drawing { fresh_pen, resize, sharp_size }
 import ../paint/rim { paint_rim }
 import ../paint/stage { paint_choice, paint_clear, paint_lit }
 import ../rules/angle { Angle, nearest_angle }
@@ -25,16 +25,26 @@ fn percent(coordinate: F64) -> F64 { 50.0 + 50.0 * coordinate / scope_radius }
 // With no look, the flakes are clear. `grain` is the chosen flake's, if it may be seen and combed.
 pub view Scope(label: Str, look: Look?, grain: Angle? = none) {
   var canvas: HTMLCanvasElement? = none
+  var pixels = 0
   var grips = Map<Int, Grip>()
 
   task repaint {
-    restart on @canvas is none, look, grain, bench.pose, bench.chosen
+    restart on @pixels, look, grain, bench.pose, bench.chosen
 
-    pen = fresh_pen(@canvas else return, scope_radius) else return
+    surface = @canvas else return
+    if surface.width != @pixels { resize(surface, @pixels) }
+    pen = fresh_pen(surface, scope_radius) else return
     layout = visit.picture.layout()
     paint_rim(pen, bench.pose)
     if look is some(lit) { paint_lit(pen, layout, lit) } else { paint_clear(pen, layout) }
     paint_choice(pen, layout.places[bench.chosen].outline, grain)
+  }
+
+  // The rim's fine lines break up if the browser has to shrink the canvas far.
+  fn follow_size(element: HTMLCanvasElement) {
+    @canvas = element
+    @pixels = sharp_size(element)
+    ResizeObserver(_ => @pixels = sharp_size(element)).observe(element)
   }
 
   fn press(event: PointerEvent) {
@@ -60,11 +70,9 @@ pub view Scope(label: Str, look: Look?, grain: Angle? = none) {
 
   <div class="scope">
     <canvas
-      width="1000"
-      height="1000"
       role="img"
       aria-label={label}
-      on.mount={@canvas = element}
+      on.mount={follow_size(element)}
       on.pointerdown={press(event)}
       on.pointermove={drag(event)}
       on.pointerup={@grips.swap_remove(event.id)}
