@@ -31,10 +31,11 @@ pub fn paint_clear(pen: Pen, layout: Layout) {
   pen.fill_style = glass
   pen.fill()
 
+  // The sheen is soft, since stripes would be mistaken for a grain.
   for place in layout.places {
     spot = place.bare_spot
     sheen = pen.create_linear_gradient(spot.x - 36.0, spot.y - 36.0, spot.x + 36.0, spot.y + 36.0)
-    for (offset, opacity) in [(0.0, 0.08), (0.34, 0.24), (0.35, 0.1), (0.7, 0.17), (0.71, 0.07)] {
+    for (offset, opacity) in [(0.0, 0.08), (0.35, 0.26), (0.7, 0.08), (1.0, 0.15)] {
       sheen.add_color_stop(offset, "rgb(255 248 232 / {opacity})")
     }
 

@@ -15,6 +15,7 @@ pub type Advice =
   | use_test_flake(flake: Int)
   | look_again(flake: Int)
   | guess(flake: Int)
+  | guess_again
   | unveil
 
 pub fn advise(game: Game, evidence: Evidence, chosen: Int) -> Advice {
@@ -24,7 +25,11 @@ pub fn advise(game: Game, evidence: Evidence, chosen: Int) -> Advice {
 
   open_flake = evidence.fits.find(:possible)
   if open_flake is some(flake) and game.snapshots_left() > 0 {
-    return if has_unused_test_flake(game) { :use_test_flake(flake) } else { :look_again(flake) }
+    return if needs_test_flake(game, evidence, flake) {
+      :use_test_flake(flake)
+    } else {
+      :look_again(flake)
+    }
   }
 
   for index, pane in game.picture.layout().panes {
@@ -33,6 +38,7 @@ pub fn advise(game: Game, evidence: Evidence, chosen: Int) -> Advice {
     }
   }
 
+  if game.was_just_refused() { return :guess_again }
   if open_flake is some(flake) { :guess(flake) } else { :unveil }
 }
 
@@ -47,6 +53,7 @@ fn advise_on_flake(evidence: Evidence, flake: Int) -> Advice? {
   :follow_test_flake(flake, try missed.first())
 }
 
-fn has_unused_test_flake(game: Game) -> Bool {
-  game.picture.kit == :with_test_flake and game.snapshots.all(setting => setting.test_flake is none)
+fn needs_test_flake(game: Game, evidence: Evidence, flake: Int) -> Bool {
+  game.picture.kit == :with_test_flake
+    and evidence.comparisons.all(shot => shot.allows(flake, game.stack[flake].twin()))
 }

@@ -1,5 +1,5 @@
 // What the snapshots say about the visitor's stack. Nothing here can see past the snapshots.
-import ./angle { all_angles, turned }
+import ./angle { all_angles }
 import ./game { Game }
 import ./optics { Flake, Setting, color_of, max_sheets }
 import ./stack { Look }
@@ -9,6 +9,11 @@ pub data Comparison { setting: Setting, hidden: Look, own: Look }
 
 // A layout's first panes are its lone flakes, so a flake's index is its bare pane's too.
 pub fn Comparison.agrees(self, pane: Int) -> Bool { @hidden.panes[pane] == @own.panes[pane] }
+
+// Whether the hidden flake at this index could be the candidate, for all that this snapshot shows.
+pub fn Comparison.allows(self, index: Int, candidate: Flake) -> Bool {
+  color_of([candidate], @setting.pose()) == @hidden.panes[index]
+}
 
 pub table Fit | label: Str {
   unseen      | "not yet compared"
@@ -41,13 +46,9 @@ fn fit_of(game: Game, index: Int, comparisons: [Comparison]) -> Fit {
   if not comparisons.all(shot => shot.agrees(index)) { return :differs }
 
   own = game.stack[index]
-  twin = Flake { ..own, grain: turned(own.grain, 90) }
   has_rival = all_flakes.any(other => {
-    is_same_answer = other == own or (other == twin and game.picture.kit == :filters_only)
-    not is_same_answer
-      and comparisons.all(
-        shot => color_of([other], shot.setting.pose()) == shot.hidden.panes[index]
-      )
+    is_same_answer = other == own or (other == own.twin() and game.picture.kit == :filters_only)
+    not is_same_answer and comparisons.all(shot => shot.allows(index, other))
   })
 
   if has_rival { :possible } else { :pinned }

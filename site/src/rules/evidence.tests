@@ -1,4 +1,4 @@
-import ./angle { Angle }
+import ./angle { Angle, turned }
 import ./game { built }
 import ./picture { Picture }
 import ./stack { deal }

@@ -1,7 +1,7 @@
 // What polarized light does on its way through mica, by Jones calculus. It goes from the lamp
 // through the bottom filter, each flake in turn, the test flake if that's in, and the top filter.
 import math { pi }
-import ./angle { Angle }
+import ./angle { Angle, turned }
 import ./color { Color }
 
 pub const max_sheets = 9
@@ -14,6 +14,9 @@ const test_flake_sheets = 1
 pub type Sheets = Int where 1 <= it <= max_sheets
 
 pub data Flake { sheets: Sheets, grain: Angle }
+
+// Where a flake lies alone, only the test flake can tell it from its twin.
+pub fn Flake.twin(self) -> Flake { Flake { sheets: @sheets, grain: turned(@grain, 90) } }
 
 // Where the two filters stand, and the test flake's grain if it's in.
 pub data Setting { bottom: Angle = 0, top: Angle = 90, test_flake: Angle? = none }

@@ -30,12 +30,13 @@ fn in_words(advice: Advice) -> Text {
       "Hidden {letter(flake)} is black in snapshot {snapshot + 1}, so its grain lines up with a filter, at {setting.bottom}° or {setting.top}°. Stroke your {letter(flake)} that way, or use its slider."
     }
     :match_color(flake, snapshot) => "Your {letter(flake)} doesn't match snapshot {snapshot + 1}. Change its sheets to get the right color, and turn its grain to get the right brightness."
-    :follow_test_flake(flake, snapshot) => "Your {letter(flake)} doesn't match snapshot {snapshot + 1}. The test flake adds a sheet along a grain and takes one away across it, so your grain may be 90° out."
+    :follow_test_flake(flake, snapshot) => "Your {letter(flake)} doesn't match snapshot {snapshot + 1}. The test flake adds a sheet along a grain and takes one away across it. If your thickness is right, your grain may be 90° out."
     :move_on(flake) => "That flake matches so far. Now choose flake {letter(flake)}."
     :mend_overlap(flakes) => "Flakes {letters(flakes)} match alone, but not where they overlap. Try turning one of their grains 90°."
-    :use_test_flake(flake) => "Filters alone can't pin down {letter(flake)}. Switch on the test flake, and take a snapshot to see which way its color shifts."
+    :use_test_flake(flake) => "Filters alone can't pin down {letter(flake)}. Turn them until your {letter(flake)} is bright. Then switch the test flake in, and take a snapshot to see which way its color shifts."
     :look_again(flake) => "Your {letter(flake)} matches, but so would another. Turn the filters a notch or two, and take a new snapshot."
     :guess(flake) => "You're out of snapshots, and {letter(flake)} isn't pinned down. Your stack matches all that you've seen, so try lifting the veil."
+    :guess_again => "Your stack matches your snapshots, but another test would tell it from the hidden one. Try other grains or sheets that match too."
     :unveil => "Every flake is pinned down, and your stack matches every snapshot. Lift the veil!"
   }
 }

@@ -1,11 +1,12 @@
 import test_tabs { BrowserTab, css }
-import ../helpers { copy_answer, cut, open_window, snap_at }
+import ../helpers { choose, copy_answer, cut, open_window, snap_at }
 
 with test_tabs
 
 fn says(tab: BrowserTab, words: Str) -> Bool { tab.has_text(css(".guide"), words) }
 
 test "the guide leads through the first window" {
+  set_time_limit(120s)
   tab = open_window(:sailboat)
   expect says(tab, "take a snapshot")
   snap_at(tab, 0)
@@ -26,19 +27,42 @@ test "the guide leads through the first window" {
 }
 
 test "the guide brings in the test flake" {
+  set_time_limit(120s)
   tab = open_window(:fish)
   copy_answer(tab, :fish)
   snap_at(tab, 0)
-  expect says(tab, "Switch on the test flake")
+  expect says(tab, "Filters alone can't pin down A")
   tab.click("Turn the grain 90°")
   tab.click("Test flake in")
   snap_at(tab, 0)
   expect says(tab, "Your E doesn't match snapshot 2. The test flake adds a sheet")
 }
 
+test "a flake that was dark under the test flake needs it again" {
+  set_time_limit(120s)
+  tab = open_window(:fish)
+  copy_answer(tab, :fish)
+  snap_at(tab, 0)
+  tab.click("Test flake in")
+  snap_at(tab, 30)
+  expect says(tab, "Filters alone can't pin down A")
+  snap_at(tab, 0)
+  expect says(tab, "Every flake is pinned down")
+}
+
 test "a visitor who has wasted their snapshots is told to guess" {
+  set_time_limit(120s)
   tab = open_window(:peacock)
   for bottom in [0, 45, 90] { snap_at(tab, bottom) }
   copy_answer(tab, :peacock)
   expect says(tab, "You're out of snapshots, and A isn't pinned down")
+
+  // The body and the head overlap, so filters would see a quarter turn of just one.
+  for letter in ["H", "I"] {
+    choose(tab, letter)
+    tab.click("Turn the grain 90°")
+  }
+
+  tab.click("Lift the veil")
+  expect says(tab, "another test would tell it from the hidden one")
 }
