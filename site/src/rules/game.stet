@@ -56,6 +56,11 @@ pub fn Game.snap(edit self, setting: Setting) {
     @snapshots == old @snapshots
   }
 
+  // Every snapshot up to the limit can be used, on any new test that the kit offers.
+  claim if old @snapshots.size < @picture.snapshot_limit and @picture.kit.offers(setting) {
+    @snapshots.has(setting)
+  }
+
   // A second press of the button never wastes a snapshot.
   claim if old @snapshots.has(setting) { @snapshots_left() == old @snapshots_left() }
 
