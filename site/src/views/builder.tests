@@ -1,6 +1,6 @@
 import test_tabs { css, open_tab }
 import ../helpers { color_on, cut, drag_on, hidden_scope, open_window, own_scope, snap_at, turn }
-import ../rules/shape { at }
+import ../rules/shape { at, polar }
 
 with test_tabs
 
@@ -63,4 +63,23 @@ test "two tabs build one stack, and share one roll of snapshots" {
     expect tab.texts(css(".flake small"))[..2] == ["2 sheets 15°", "8 sheets 75°"]
     expect tab.is_visible("0 of 4 left")
   }
+}
+
+test "the chosen flake is ruled along its grain, and its letter lies on it" {
+  tab = open_window(:sailboat)
+  cut(tab, "B", 4, 30)
+
+  // One of the rules runs through the middle of the stage, and they're 5 apart.
+  for distance in [10.0, 17.0, 24.0, 31.0] {
+    on_rule = polar(distance, 30.0)
+    (ruled, _, _) = color_on(tab, own_scope, on_rule + polar(15.0, -60.0))
+    (between, _, _) = color_on(tab, own_scope, on_rule + polar(17.5, -60.0))
+    expect ruled > between + 20
+  }
+
+  stage = tab.bounding_box(own_scope)
+  label = tab.bounding_box(css("#own .letter.chosen", text: "B"))
+  scale = stage.width / 274.0
+  expect (label.x + label.width / 2.0 - stage.x).is_near((137.0 + 22.0) * scale, 1.0)
+  expect (label.y + label.height / 2.0 - stage.y).is_near((137.0 + 12.0) * scale, 1.0)
 }

@@ -14,6 +14,7 @@ test "a flake is compared with each snapshot, until only one answer fits" {
   expect tab.texts(css("button.pair")) == ["1 ≠", "2 ="]
   expect tab.is_visible("In snapshot 1, hidden is green and yours is pink: not the same")
   expect tab.attribute(css("button.pair:nth-child(2) .swatch:nth-child(2)"), "title") == "green"
+  expect tab.attribute(css("button.pair:nth-child(2) .swatch:nth-child(3)"), "title") == "pink"
   expect jib_fit(tab) == "differs from a snapshot"
   cut(tab, "C", 9, 45)
   expect tab.texts(css("button.pair")) == ["1 =", "2 ="] and jib_fit(tab) == "pinned down"

@@ -22,8 +22,9 @@ test "the guide leads through the first window" {
   expect says(tab, "Your A doesn't match snapshot 2")
   cut(tab, "A", 3, 0)
   expect says(tab, "Flakes A and B match alone, but not where they overlap")
+  expect tab.count(css(".lift.primary")) == 0
   tab.click("Turn the grain 90°")
-  expect says(tab, "Every flake is pinned down")
+  expect says(tab, "Every flake is pinned down") and tab.count(css(".lift.primary")) == 1
 }
 
 test "the guide brings in the test flake" {

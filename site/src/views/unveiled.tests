@@ -15,6 +15,7 @@ test "a matching stack unveils a window in its own colors, even with a twin grai
   tab.click("Lift the veil")
   expect tab.is_visible("The Sailboat") and tab.is_visible("1 snapshot, 1 try")
   expect tab.name_of(css(".plaque .stars")) == "3 of 3 stars"
+  expect filters(tab) == "60 150"  // No other angle lights these grains as well.
   turn(tab, "Bottom filter", 0)
   expect color_on(tab, css(".rose canvas"), jib, reach: rose_radius) == (0, 245, 116)
   turn(tab, "Bottom filter", 45)
