@@ -40,17 +40,59 @@ h1, h2 { margin: 0; font-family: var(--font-heading); font-weight: 500; letter-s
   gap: 0.75rem 1.25rem;
 }
 
-.guide { grid-area: guide; display: flex; align-items: center; gap: 0.8rem; min-height: 3.9rem; max-width: none; margin: 0; padding: 0.5rem 1rem; border: 1px solid #e3b76633; border-radius: 0.9rem; background: #e3b76612; color: #f4e9d0; font-size: 0.97rem; line-height: 1.4; }
+.guide {
+  grid-area: guide;
+  display: flex;
+  align-items: center;
+  gap: 0.8rem;
+  min-height: 3.9rem;
+  max-width: none;
+  margin: 0;
+  padding: 0.5rem 1rem;
+  border: 1px solid #e3b76633;
+  border-radius: 0.9rem;
+  background: #e3b76612;
+  color: #f4e9d0;
+  font-size: 0.97rem;
+  line-height: 1.4;
+}
+
 .guide svg { flex: none; width: 1.3rem; height: 1.3rem; color: var(--brass); }
 
-.scopes { grid-area: scopes; display: flex; justify-content: space-evenly; align-items: center; gap: 1rem; }
+.scopes {
+  grid-area: scopes;
+  display: flex;
+  justify-content: space-evenly;
+  align-items: center;
+  gap: 1rem;
+}
+
 .scopes figure { flex: 1; min-width: 0; max-width: max(17rem, 100dvh - 22.5rem); margin: 0; }
-.scopes figcaption { display: flex; justify-content: center; align-items: baseline; gap: 0 0.6rem; margin: 0 0 0.4rem; white-space: nowrap; }
+
+.scopes figcaption {
+  display: flex;
+  justify-content: center;
+  align-items: baseline;
+  gap: 0 0.6rem;
+  margin: 0 0 0.4rem;
+  white-space: nowrap;
+}
+
 .scopes h2 { font-size: 1.15rem; color: var(--foreground); }
 .scopes small { font-size: 0.8rem; }
 
 .scope { position: relative; container-type: inline-size; user-select: none; }
-.scope canvas { display: block; width: 100%; aspect-ratio: 1; border-radius: 50%; box-shadow: 0 0.6rem 2rem #000a; cursor: grab; touch-action: none; }
+
+.scope canvas {
+  display: block;
+  width: 100%;
+  aspect-ratio: 1;
+  border-radius: 50%;
+  box-shadow: 0 0.6rem 2rem #000a;
+  cursor: grab;
+  touch-action: none;
+}
+
 .scope canvas:active { cursor: grabbing; }
 
 .instruments {
@@ -66,9 +108,22 @@ h1, h2 { margin: 0; font-family: var(--font-heading); font-weight: 500; letter-s
 }
 
 .filters { display: flex; flex-direction: column; gap: 0.6rem; }
-.switches { display: flex; justify-content: space-between; gap: 0.5rem; margin-top: auto; white-space: nowrap; }
 
-.slider { display: grid; grid-template-columns: var(--label-width, 5.5rem) 1fr 2.3rem; align-items: center; gap: 0.5rem; }
+.switches {
+  display: flex;
+  justify-content: space-between;
+  gap: 0.5rem;
+  margin-top: auto;
+  white-space: nowrap;
+}
+
+.slider {
+  display: grid;
+  grid-template-columns: var(--label-width, 5.5rem) 1fr 2.3rem;
+  align-items: center;
+  gap: 0.5rem;
+}
+
 .slider input { width: 100%; min-width: 0; margin: 0; --primary: var(--tint, #e8e8ee); }
 .slider .number { text-align: end; }
 [data-ring] { color: var(--tint); }
@@ -114,7 +169,15 @@ h1, h2 { margin: 0; font-family: var(--font-heading); font-weight: 500; letter-s
 
 @media (max-width: 62rem) and (min-height: 36rem) {
   html { scroll-padding-top: min(50vw + 3rem, 45dvh); }
-  .scopes { position: sticky; top: 0; z-index: 1; padding-block: 0.4rem; border-radius: 0 0 0.9rem 0.9rem; background: #12141e; }
+
+  .scopes {
+    position: sticky;
+    top: 0;
+    z-index: 1;
+    padding-block: 0.4rem;
+    border-radius: 0 0 0.9rem 0.9rem;
+    background: #12141e;
+  }
 }
 
 @media (max-width: 46rem) {

@@ -7,4 +7,10 @@ dl > div { display: block; }
 dt { color: var(--brass); font: 1.1rem var(--font-heading); }
 dd { margin: 0.2rem 0 0; }
 
-.legend { display: inline-flex; align-items: center; gap: 0.35rem; margin-inline-end: 0.5rem; color: var(--muted-foreground); }
+.legend {
+  display: inline-flex;
+  align-items: center;
+  gap: 0.35rem;
+  margin-inline-end: 0.5rem;
+  color: var(--muted-foreground);
+}

@@ -1,6 +1,20 @@
-.unveiled { display: flex; flex-wrap: wrap; justify-content: center; align-items: center; align-content: center; gap: 1.5rem 3.5rem; }
+.unveiled {
+  display: flex;
+  flex-wrap: wrap;
+  justify-content: center;
+  align-items: center;
+  align-content: center;
+  gap: 1.5rem 3.5rem;
+}
 
-.rose { position: relative; width: min(100%, max(20rem, 100dvh - 6.5rem)); overflow: hidden; border-radius: 50%; box-shadow: 0 0 7rem #8f86ff33; }
+.rose {
+  position: relative;
+  width: min(100%, max(20rem, 100dvh - 6.5rem));
+  overflow: hidden;
+  border-radius: 50%;
+  box-shadow: 0 0 7rem #8f86ff33;
+}
+
 .rose canvas { display: block; width: 100%; }
 
 /* The veil is a pair of curtains, which part as the screen appears. */
@@ -20,9 +34,25 @@
 @keyframes part { from { scale: 1 1; } }
 
 .plaque { display: grid; gap: 1.1rem; width: min(100%, 23rem); }
-.eyebrow { margin: 0 0 -0.8rem; color: var(--brass); font-size: 0.75rem; letter-spacing: 0.14em; text-transform: uppercase; }
+
+.eyebrow {
+  margin: 0 0 -0.8rem;
+  color: var(--brass);
+  font-size: 0.75rem;
+  letter-spacing: 0.14em;
+  text-transform: uppercase;
+}
+
 h2 { outline: none; color: #f4e9d0; font-size: 2.5rem; }
-.lesson { margin: 0; padding-bottom: 1.1rem; border-bottom: 1px solid var(--hairline); font-size: 1rem; line-height: 1.55; }
+
+.lesson {
+  margin: 0;
+  padding-bottom: 1.1rem;
+  border-bottom: 1px solid var(--hairline);
+  font-size: 1rem;
+  line-height: 1.55;
+}
+
 .onward { height: 2.75rem; font-size: 1rem; }
 
 @media (min-width: 56rem) {
