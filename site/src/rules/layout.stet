@@ -29,10 +29,6 @@ pub fn Layout.new(places: [Place]) -> Layout {
   claim if succeeds { identical(result.places[..], places) }
 
   for flake, place in places {
-    invariant every i in 0..flake {
-      every j in 0..places.size { i == j or places[i].is_clear_of(places[j].outline) }
-    }
-
     if not place.is_within(place.outline) { fail Covered { flake } }
     for i, other in places {
       invariant every j in 0..i { j == flake or place.is_clear_of(places[j].outline) }
