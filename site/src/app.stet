@@ -1,6 +1,7 @@
 // Colors in Clear Mica: find each flake's thickness and grain from its colors between filters.
 import icons { Icon }
 import widgets/dialog
+import widgets/tooltips
 import ./bench
 import ./views/gallery { Gallery }
 import ./views/help { Help }
@@ -46,5 +47,6 @@ view Page() {
     }
     if @shows_help { <Help on.close={@shows_help = false}/> }
     <dialog.ConfirmDialog/>
+    <tooltips.Tooltips/>
   </div>
 }

@@ -9,13 +9,13 @@ import ../visit
 pub view Swatch(color: Color) {
   <span
     class="swatch"
-    title={color.name()}
+    data-tip={color.name()}
     style.background-color="rgb({color.red} {color.green} {color.blue})"
   ></span>
 }
 
 pub view FitMark(fit: Fit) {
-  <span class="fit" data-fit={fit.name} role="img" aria-label={fit.label} title={fit.label}>
+  <span class="fit" data-fit={fit.name} role="img" aria-label={fit.label} data-tip={fit.label}>
     match fit {
       :unseen => {}
       :differs => "≠"

@@ -1,4 +1,4 @@
-import test_tabs { BrowserTab, css }
+import test_tabs { BrowserTab, css, role, wait }
 import ../helpers { cut, open_window, snap_at }
 
 with test_tabs
@@ -13,8 +13,8 @@ test "a flake is compared with each snapshot, until only one answer fits" {
   cut(tab, "C", 7, 45)
   expect tab.texts(css("button.pair")) == ["1 ≠", "2 ="]
   expect tab.is_visible("In snapshot 1, hidden is green and yours is pink: not the same")
-  expect tab.attribute(css("button.pair:nth-child(2) .swatch:nth-child(2)"), "title") == "green"
-  expect tab.attribute(css("button.pair:nth-child(2) .swatch:nth-child(3)"), "title") == "pink"
+  expect tab.attribute(css("button.pair:nth-child(2) .swatch:nth-child(2)"), "data-tip") == "green"
+  expect tab.attribute(css("button.pair:nth-child(2) .swatch:nth-child(3)"), "data-tip") == "pink"
   expect jib_fit(tab) == "differs from a snapshot"
   cut(tab, "C", 9, 45)
   expect tab.texts(css("button.pair")) == ["1 =", "2 ="] and jib_fit(tab) == "pinned down"
@@ -25,4 +25,7 @@ test "a black flake says nothing about its thickness" {
   snap_at(tab, 45)
   cut(tab, "C", 9, 135)
   expect jib_fit(tab) == "matches, but so would another"
+  tab.hover(css(".flake:nth-child(3) .fit"))
+  wait(1s)
+  expect tab.texts(role(:tooltip)) == ["matches, but so would another"]
 }
