@@ -63,24 +63,29 @@ pub fn snap_at(tab: BrowserTab, bottom: Int) {
   tab.click("Take a snapshot")
 }
 
-fn answer(picture: Picture) -> List<Flake> {
-  cuts: List<(Int, Int)> = match picture {
-    :sailboat => [(3, 90), (7, 105), (9, 135), (3, 0)]
-    :fish => [(3, 30), (7, 150), (9, 120), (7, 30), (3, 135)]
-    else => return stack.deal(picture, 12)
-  }
-
+pub fn stack_of(cuts: [(Int, Int)]) -> List<Flake> {
   cuts.map(((sheets, grain)) => Flake { sheets, grain })
+}
+
+fn answer(picture: Picture) -> List<Flake> {
+  match picture {
+    :sailboat => stack_of([(3, 90), (7, 105), (9, 135), (3, 0)])
+    :fish => stack_of([(3, 30), (7, 150), (9, 120), (7, 30), (3, 135)])
+    else => stack.deal(picture, 12)
+  }
 }
 
 // Opens the page on a hidden stack that the tests know.
 pub fn open_window(picture: Picture) -> BrowserTab {
+  open_game(Game.hiding(picture, answer(picture)))
+}
+
+pub fn open_game(game: Game) -> BrowserTab {
   var known = Album(0)
-  known.last_opened = picture
-  dealt = json.encode(known.game(picture))
-  planted = json.encode(Game.hiding(picture, answer(picture)))
+  known.last_opened = game.picture
+  dealt = json.encode(known.game(game.picture))
   tab = open_blank_tab()
-  tab.store(:local, "album", json.encode(known).replace(dealt, planted))
+  tab.store(:local, "album", json.encode(known).replace(dealt, json.encode(game)))
   tab.visit("/")
   tab.set_frame_rate(5)
   tab

@@ -1,9 +1,13 @@
 import test_tabs { BrowserTab, css }
-import ../helpers { choose, copy_answer, cut, open_window, snap_at }
+import ../helpers { choose, copy_answer, cut, open_game, open_window, snap_at, stack_of }
+import ../rules/game { built, quarter_turned }
+import ../rules/optics { Flake }
+import ../rules/picture { Picture }
 
 with test_tabs
 
 fn says(tab: BrowserTab, words: Str) -> Bool { tab.has_text(css(".guide"), words) }
+fn is_lit(tab: BrowserTab) -> Bool { tab.count(css(".lift.primary")) == 1 }
 
 test "the guide leads through the first window" {
   set_time_limit(120s)
@@ -66,4 +70,22 @@ test "a visitor who has wasted their snapshots is told to guess" {
 
   tab.click("Lift the veil")
   expect says(tab, "another test would tell it from the hidden one")
+}
+
+// A is black at 0° and 90°, and B, which overlaps it, is black a notch further on.
+const dark_boat = stack_of([(6, 90), (2, 105), (8, 90), (7, 15)])
+
+// The visitor's stack is the hidden one, but with these flakes turned 90°.
+fn after_two_snapshots(picture: Picture, hidden: [Flake], turned: [Int]) -> BrowserTab {
+  tab = open_game(built(picture, hidden, quarter_turned(hidden, turned)))
+  snap_at(tab, 0)
+  snap_at(tab, 15)
+  tab
+}
+
+test "a stack that the veil would refuse isn't sent there" {
+  tab = after_two_snapshots(:sailboat, dark_boat, [1])
+  expect not says(tab, "Lift the veil!") and not is_lit(tab)
+  tab.click("Lift the veil")
+  expect tab.is_visible("Try 1 didn't lift the veil. Look again at where A and B overlap.")
 }
