@@ -57,3 +57,16 @@ fn needs_test_flake(game: Game, evidence: Evidence, flake: Int) -> Bool {
   game.picture.kit == :with_test_flake
     and evidence.comparisons.all(shot => shot.allows(flake, game.stack[flake].twin()))
 }
+
+// A visitor who's sent to the veil, by the guide or by its lit button, lifts it and loses no star.
+pub proof fn a_sure_try_lifts_the_veil(game: Game, chosen: Int) {
+  spec evidence = Evidence.of(game)
+  claim if advise(game, evidence, chosen) == :unveil { evidence.is_conclusive() }
+  claim if evidence.is_conclusive() { would_lift(game) }
+}
+
+fn would_lift(game: Game) -> Bool {
+  var tried = copy game
+  tried.try_to_unveil()
+  tried.is_unveiled and tried.misses == game.misses
+}
