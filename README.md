@@ -20,7 +20,13 @@ It's written in Stet, whose pages are experimental. It has been tried only in Ch
    one 90° away.
 4. Lift the veil. A miss says where to look, and costs one of three stars, down to the last.
 
-A guide suggests each next step, going only by your snapshots. The browser keeps your progress.
+A guide suggests each next step. The browser keeps your progress.
+
+The guide says "Lift the veil!", and the button lights up, only when every hidden stack that fits
+your snapshots would accept yours. In windows 1 and 2, flakes that are each pinned down alone may
+still be 90° out where they overlap. The guide then names them, and asks for a snapshot with crossed
+filters that light them together. If none is left, it says that a try is a guess. Until you try the
+veil, the guide, the marks and the button go only by your snapshots and your own stack.
 
 ## The rules, and what holds them
 

@@ -2,7 +2,9 @@
 import ./color { black }
 import ./evidence { Evidence }
 import ./game { Game }
+import ./optics { Setting }
 import ./rings { is_crossed }
+import ./stack { brightest_setting }
 
 // A snapshot is given by its index.
 pub type Advice =
@@ -14,7 +16,9 @@ pub type Advice =
   | mend_overlap(flakes: List<Int>)
   | use_test_flake(flake: Int)
   | look_again(flake: Int)
+  | light_overlap(flakes: List<Int>, setting: Setting)
   | guess(flake: Int)
+  | guess_overlap(flakes: List<Int>)
   | guess_again
   | unveil
 
@@ -38,8 +42,14 @@ pub fn advise(game: Game, evidence: Evidence, chosen: Int) -> Advice {
     }
   }
 
+  doubted = evidence.flakes_in_doubt()
+  if not doubted.is_empty() and game.snapshots_left() > 0 {
+    return :light_overlap(doubted, brightest_setting(doubted.map(flake => game.stack[flake])))
+  }
+
   if game.was_just_refused() { return :guess_again }
-  if open_flake is some(flake) { :guess(flake) } else { :unveil }
+  if open_flake is some(flake) { return :guess(flake) }
+  if evidence.is_conclusive() { :unveil } else { :guess_overlap(doubted) }
 }
 
 // Of the snapshots that the flake fails to match, this picks the one that's easiest to read.

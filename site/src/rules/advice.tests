@@ -1,6 +1,6 @@
-import ./angle { Angle, turned }
+import ./angle { Angle, all_angles, turned }
 import ./game { built, quarter_turned }
-import ./optics { Flake, Setting }
+import ./optics { Flake, Setting, color_of }
 import ./picture { Picture }
 
 // A snapshot says least about a flake that it shows black, so some are aimed along a grain.
@@ -31,4 +31,66 @@ test "a visitor who's sent to the veil lifts it" (flakes: [Flake; 9], shots: [Sh
       if evidence.is_conclusive() { expect would_lift(game) }
     }
   }
+}
+
+fn snapped(picture: Picture, hidden: [Flake], own: [Flake], settings: [Setting]) -> Game {
+  var game = built(picture, hidden, own)
+  for setting in settings { game.snap(setting) }
+  game
+}
+
+// Each bit that's set turns one flake by 90°.
+fn turned_by_bits(stack: [Flake], bits: Int) -> List<Flake> {
+  List.filled_by(stack.size, i => if (bits >> i) % 2 == 1 { stack[i].twin() } else { stack[i] })
+}
+
+test "hidden stacks with the same snapshots get the same advice, which is sure if they all agree" (
+  flakes: [Flake; 5],
+  last_shot: Shot?,
+) {
+  set_time_limit(120s)
+  picture = each(Picture.sailboat, Picture.tulip)
+  own = flakes[..picture.flake_count()]
+  shots: List<Shot> = [:along(0, none), :along(1, none), last_shot else :along(1, none)]
+  settings = shots.map(shot => shot.setting(picture, own))
+  game = snapped(picture, own, own, settings)
+  evidence = Evidence.of(game)
+  advice = advise(game, evidence, 0)
+
+  var is_sure = true
+  for bits in 0..2.pow(own.size) {
+    rival = snapped(picture, turned_by_bits(own, bits), own, settings)
+    if settings.any(setting => rival.snapshot_at(setting) != game.snapshot_at(setting)) { continue }
+    expect Evidence.of(rival) == evidence and advise(rival, evidence, 0) == advice
+    is_sure = is_sure and would_lift(rival)
+  }
+
+  if not evidence.fits.has(:possible) { expect (advice == :unveil) == is_sure }
+}
+
+// So the snapshot that the guide asks for is always new, and settles the overlap.
+test "crossed filters that light two flakes show a quarter turn of one, where they overlap" {
+  set_time_limit(120s)
+  bottom = each(all_angles)
+  pose = Setting { bottom, top: turned(bottom, 90) }.pose()
+  grains = all_angles.filter(grain => grain < 90 and grain != bottom % 90)
+  lit = grains.flat_map(grain => List.filled_by(9, i => Flake { sheets: i + 1, grain }))
+  for lower in lit {
+    for upper in lit {
+      expect color_of([lower, upper], pose) != color_of([lower, upper.twin()], pose)
+    }
+  }
+}
+
+test "the snapshot that the guide asks for ends the doubt" {
+  // A is black in the first snapshot, and the others are all black in the second.
+  picture = each(Picture.sailboat, Picture.tulip)
+  grain = each(all_angles.filter(angle => angle % 90 != 0))
+  var hidden = List.filled(picture.flake_count(), Flake { sheets: each(2, 7), grain })
+  hidden[0] = Flake { sheets: 3, grain: 90 }
+  settings = [Shot.along(0, none), :along(1, none)].map(shot => shot.setting(picture, hidden))
+  var game = snapped(picture, hidden, hidden, settings)
+  :light_overlap(_, setting) = advise(game, Evidence.of(game), 0) else panic("A and B are in doubt")
+  game.snap(setting)
+  expect advise(game, Evidence.of(game), 0) == :unveil
 }

@@ -1,8 +1,10 @@
 // What the snapshots say about the visitor's stack. Nothing here can see past the snapshots.
 import ./angle { all_angles }
 import ./game { Game }
+import ./kit { Kit }
 import ./optics { Flake, Setting, color_of, max_sheets }
-import ./stack { Look }
+import ./picture { Picture }
+import ./stack { Look, differ_in, pane_color, quarter_turns }
 
 // Both stacks in the light of one snapshot.
 pub data Comparison { setting: Setting, hidden: Look, own: Look }
@@ -19,6 +21,7 @@ pub table Fit | label: Str {
   unseen      | "not yet compared"
   differs     | "differs from a snapshot"
   possible    | "matches, but so would another"
+  in_doubt    | "matches, but may be 90° out"
   pinned      | "pinned down"
 }
 
@@ -30,8 +33,11 @@ pub fn Evidence.of(game: Game) -> Evidence {
     some(Comparison { setting, hidden, own: game.own_look(setting.pose()) })
   })
 
-  fits = List.filled_by(game.stack.size, index => fit_of(game, index, comparisons))
-  Evidence { comparisons, fits }
+  Evidence { comparisons, fits: fits_of(game.picture, game.stack, comparisons) }
+}
+
+pub fn Evidence.flakes_in_doubt(self) -> List<Int> {
+  List.filled_by(@fits.size, i => i).filter(i => @fits[i] == :in_doubt)
 }
 
 pub fn Evidence.is_conclusive(self) -> Bool {
@@ -41,13 +47,49 @@ pub fn Evidence.is_conclusive(self) -> Bool {
 const all_flakes: List<Flake> =
   all_angles.flat_map(grain => List.filled_by(max_sheets, i => Flake { sheets: i + 1, grain }))
 
-fn fit_of(game: Game, index: Int, comparisons: [Comparison]) -> Fit {
+fn fits_of(picture: Picture, stack: [Flake], comparisons: [Comparison]) -> List<Fit> {
+  alone = List.filled_by(stack.size, i => fit_alone(picture.kit, stack[i], i, comparisons))
+
+  // An overlap is judged once each of its flakes is pinned down where it lies alone.
+  panes = picture.layout().panes
+  overlaps = List
+    .filled_by(panes.size, i => i)
+    .filter(i => panes[i].flakes.size > 1 and panes[i].flakes.all(flake => alone[flake] == :pinned))
+  open = open_overlaps(picture, stack, comparisons, overlaps)
+
+  List.filled_by(stack.size, flake => {
+    if open.any(i => panes[i].flakes.has(flake)) { :in_doubt } else { alone[flake] }
+  })
+}
+
+// Without the test flake, a flake that's pinned down alone may still be its twin. The veil accepts
+// either, except in an overlap, where a snapshot may have missed the difference. This gives the
+// overlaps in which some stack that fits the snapshots would refuse the visitor's.
+fn open_overlaps(
+  picture: Picture,
+  stack: [Flake],
+  comparisons: [Comparison],
+  overlaps: [Int],
+) -> List<Int> {
+  if picture.kit == :with_test_flake { return [] }
+
+  panes = picture.layout().panes
+  rivals = quarter_turns(stack, overlaps.flat_map(i => panes[i].flakes)).filter(rival => {
+    comparisons.all(shot => {
+      overlaps.all(i => pane_color(rival, panes[i], shot.setting.pose()) == shot.hidden.panes[i])
+    })
+  })
+
+  overlaps.filter(i => rivals.any(rival => differ_in(picture, panes[i], stack, rival)))
+}
+
+// What the snapshots say about a flake where it lies alone.
+fn fit_alone(kit: Kit, own: Flake, index: Int, comparisons: [Comparison]) -> Fit {
   if comparisons.is_empty() { return :unseen }
   if not comparisons.all(shot => shot.agrees(index)) { return :differs }
 
-  own = game.stack[index]
   has_rival = all_flakes.any(other => {
-    is_same_answer = other == own or (other == own.twin() and game.picture.kit == :filters_only)
+    is_same_answer = other == own or (other == own.twin() and kit == :filters_only)
     not is_same_answer and comparisons.all(shot => shot.allows(index, other))
   })
 

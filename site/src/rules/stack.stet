@@ -41,10 +41,24 @@ pub fn are_alike(picture: Picture, a: [Flake], b: [Flake]) -> Bool {
   picture.layout().panes.all(pane => picture.kit.sees_alike(layers(a, pane), layers(b, pane)))
 }
 
+pub fn differ_in(picture: Picture, pane: Pane, a: [Flake], b: [Flake]) -> Bool {
+  not picture.kit.sees_alike(layers(a, pane), layers(b, pane))
+}
+
 // The panes where some test in the picture's kit would tell the two stacks apart.
 pub fn differences(picture: Picture, a: [Flake], b: [Flake]) -> List<Pane> {
-  picture.layout().panes
-    .filter(pane => not picture.kit.sees_alike(layers(a, pane), layers(b, pane)))
+  picture.layout().panes.filter(pane => differ_in(picture, pane, a, b))
+}
+
+// Every stack that comes of turning some, all or none of these flakes by 90°.
+pub fn quarter_turns(stack: [Flake], flakes: [Int]) -> List<List<Flake>> {
+  var stacks: List<List<Flake>> = [[]]
+  for index, flake in stack {
+    turns = if flakes.has(index) { stacks.map(below => below + [flake.twin()]) } else { [] }
+    stacks = stacks.map(below => below + [flake]) + turns
+  }
+
+  stacks
 }
 
 // Grains are dealt at these angles from one secret direction. None is nearly along it or across

@@ -19,7 +19,7 @@ pub view FitMark(fit: Fit) {
     match fit {
       :unseen => {}
       :differs => "≠"
-      :possible => "?"
+      :possible | :in_doubt => "?"
       :pinned => <Icon name={icons.check}/>
     }
   </span>

@@ -22,6 +22,10 @@ table welcome(picture: Picture) -> Str {
   :peacock     => "Nine flakes, and only three snapshots. That's enough, if you spread your angles and bring in the test flake early."
 }
 
+fn doubt_about(flakes: [Int]) -> Text {
+  "Flakes {letters(flakes)} match so far, but one may be 90° out where they overlap."
+}
+
 fn in_words(advice: Advice) -> Text {
   match advice {
     :take_first_snapshot => welcome(visit.picture)
@@ -35,7 +39,9 @@ fn in_words(advice: Advice) -> Text {
     :mend_overlap(flakes) => "Flakes {letters(flakes)} match alone, but not where they overlap. Try turning one of their grains 90°."
     :use_test_flake(flake) => "Filters alone can't pin down {letter(flake)}. Turn them until your {letter(flake)} is bright. Then switch the test flake in, and take a snapshot to see which way its color shifts."
     :look_again(flake) => "Your {letter(flake)} matches, but so would another. Turn the filters a notch or two, and take a new snapshot."
+    :light_overlap(flakes, setting) => "{doubt_about(flakes)} Take another snapshot, with crossed filters that light them together, as at {setting.bottom}° and {setting.top}°."
     :guess(flake) => "You're out of snapshots, and {letter(flake)} isn't pinned down. Your stack matches all that you've seen, so try lifting the veil."
+    :guess_overlap(flakes) => "{doubt_about(flakes)} You're out of snapshots, so a try is a guess."
     :guess_again => "Your stack matches your snapshots, but another test would tell it from the hidden one. Try other grains or sheets that match too."
     :unveil => "Every flake is pinned down, and your stack matches every snapshot. Lift the veil!"
   }

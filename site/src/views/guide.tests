@@ -9,6 +9,13 @@ with test_tabs
 fn says(tab: BrowserTab, words: Str) -> Bool { tab.has_text(css(".guide"), words) }
 fn is_lit(tab: BrowserTab) -> Bool { tab.count(css(".lift.primary")) == 1 }
 
+fn marks(tab: BrowserTab) -> List<Text> {
+  List.filled_by(tab.count(css(".flake")), i => tab.name_of(css(".flake:nth-child({i + 1}) .fit")))
+}
+
+const pinned = "pinned down"
+const in_doubt = "matches, but may be 90° out"
+
 test "the guide leads through the first window" {
   set_time_limit(120s)
   tab = open_window(:sailboat)
@@ -88,4 +95,69 @@ test "a stack that the veil would refuse isn't sent there" {
   expect not says(tab, "Lift the veil!") and not is_lit(tab)
   tab.click("Lift the veil")
   expect tab.is_visible("Try 1 didn't lift the veil. Look again at where A and B overlap.")
+  expect says(tab, "Take another snapshot")
+}
+
+test "an open overlap gets the same advice and marks, whether or not the stack is right" {
+  tab = after_two_snapshots(:sailboat, dark_boat, if each(true, false) { [1] } else { [] })
+  expect tab.texts(css(".guide")) == [
+    "Flakes A and B match so far, but one may be 90° out where they overlap. Take another snapshot, with crossed filters that light them together, as at 45° and 135°.",
+  ]
+  expect marks(tab) == [in_doubt, in_doubt, pinned, pinned] and not is_lit(tab)
+}
+
+fn lifts_with_three_stars(tab: BrowserTab) -> Bool {
+  tab.click("Lift the veil")
+  tab.is_visible("The Sailboat")
+    and tab.name_of(css(".gallery > :nth-child(1) .stars")) == "3 of 3 stars"
+}
+
+test "a right stack lifts the veil even while it's in doubt" {
+  expect lifts_with_three_stars(after_two_snapshots(:sailboat, dark_boat, []))
+}
+
+test "a snapshot that lights both flakes settles their overlap, and either may be turned" {
+  set_time_limit(120s)
+  (letter, sheets, grain) = each(("B", 2, 105), ("A", 6, 0))
+  tab = after_two_snapshots(:sailboat, dark_boat, [1])
+  snap_at(tab, 30)
+  expect says(tab, "Flakes A and B match alone, but not where they overlap") and not is_lit(tab)
+  cut(tab, letter, sheets, grain)
+  expect says(tab, "Lift the veil!") and is_lit(tab)
+  expect marks(tab) == [pinned, pinned, pinned, pinned]
+  expect lifts_with_three_stars(tab)
+}
+
+test "with an overlap open and no snapshots left, a try is a guess" {
+  set_time_limit(120s)
+  hidden = stack_of([(3, 105), (2, 90), (3, 90), (9, 0), (9, 0)])
+  tab = after_two_snapshots(:tulip, hidden, [1, 2])
+  expect says(tab, "Flakes A, B and C match so far") and says(tab, "Take another snapshot")
+  expect marks(tab) == [in_doubt, in_doubt, in_doubt, pinned, pinned] and not is_lit(tab)
+
+  snap_at(tab, 90)
+  snap_at(tab, 105)
+  expect says(tab, "Flakes A, B and C match so far") and not is_lit(tab)
+  expect says(tab, "You're out of snapshots, so a try is a guess.")
+  tab.click("Lift the veil")
+  expect tab.is_visible("Try 1 didn't lift the veil. Look again at where A and B overlap.")
+  expect tab.name_of(css(".veil .stars")) == "2 of 3 stars"
+}
+
+test "two snapshots are enough if one of them lights the overlap" {
+  hidden = stack_of([(3, 90), (7, 105), (9, 135), (3, 0)])
+  tab = open_game(built(:sailboat, hidden, hidden))
+  snap_at(tab, 0)
+  snap_at(tab, 30)
+  expect says(tab, "Lift the veil!") and is_lit(tab)
+}
+
+test "two snapshots with the test flake can be enough" {
+  hidden = stack_of([(3, 30), (7, 150), (9, 120), (7, 30), (3, 135)])
+  tab = open_game(built(:fish, hidden, hidden))
+  tab.click("Test flake in")
+  snap_at(tab, 0)
+  snap_at(tab, 15)
+  expect tab.texts(css(".snapshot small")) == ["0° 90° 45°", "15° 105° 60°"]
+  expect says(tab, "Lift the veil!") and is_lit(tab)
 }
