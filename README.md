@@ -28,6 +28,11 @@ still be 90° out where they overlap. The guide then names them, and asks for a 
 filters that light them together. If none is left, it says that a try is a guess. Until you try the
 veil, the guide, the marks and the button go only by your snapshots and your own stack.
 
+Flakes in doubt get an amber question mark in place of the green check. Those that are pinned down
+alone, but differ from a snapshot where they overlap, get a red arrow. An overlap counts toward the
+marks once all of its flakes are pinned down alone, and the guide never asks you to change a flake
+that has a check.
+
 ## The rules, and what holds them
 
 | Rule | Proved | Only tested |

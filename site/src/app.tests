@@ -52,6 +52,13 @@ test "the placard opens and closes" {
   tab = open_tab("/")
   tab.click("How it works")
   expect tab.has_text(role(:dialog), "Darkness gives the grain")
+  expect tab.texts(css(".legend")) == [
+    "≠ differs from a snapshot",
+    "matches alone, but not in an overlap",
+    "? matches, but so would another",
+    "? matches, but may be 90° out",
+    "pinned down",
+  ]
   tab.click("Back to the mica")
   expect tab.count(role(:dialog)) == 0
 }

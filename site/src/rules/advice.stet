@@ -14,6 +14,7 @@ pub type Advice =
   | match_color(flake: Int, snapshot: Int)
   | move_on(flake: Int)
   | mend_overlap(flakes: List<Int>)
+  | mend_loose(flakes: List<Int>, loose: List<Int>)
   | use_test_flake(flake: Int)
   | look_again(flake: Int)
   | light_overlap(flakes: List<Int>, setting: Setting)
@@ -38,7 +39,8 @@ pub fn advise(game: Game, evidence: Evidence, chosen: Int) -> Advice {
 
   for index, pane in game.picture.layout().panes {
     if not evidence.comparisons.all(shot => shot.agrees(index)) {
-      return :mend_overlap(pane.flakes)
+      loose = pane.flakes.filter(flake => evidence.fits[flake] != :pinned)
+      return if loose == pane.flakes { :mend_overlap(loose) } else { :mend_loose(pane.flakes, loose) }
     }
   }
 

@@ -20,6 +20,7 @@ pub fn Comparison.allows(self, index: Int, candidate: Flake) -> Bool {
 pub table Fit | label: Str {
   unseen      | "not yet compared"
   differs     | "differs from a snapshot"
+  clashes     | "matches alone, but not in an overlap"
   possible    | "matches, but so would another"
   in_doubt    | "matches, but may be 90° out"
   pinned      | "pinned down"
@@ -55,9 +56,11 @@ fn fits_of(picture: Picture, stack: [Flake], comparisons: [Comparison]) -> List<
   overlaps = List
     .filled_by(panes.size, i => i)
     .filter(i => panes[i].flakes.size > 1 and panes[i].flakes.all(flake => alone[flake] == :pinned))
+  clashing = overlaps.filter(i => not comparisons.all(shot => shot.agrees(i)))
   open = open_overlaps(picture, stack, comparisons, overlaps)
 
   List.filled_by(stack.size, flake => {
+    if clashing.any(i => panes[i].flakes.has(flake)) { return :clashes }
     if open.any(i => panes[i].flakes.has(flake)) { :in_doubt } else { alone[flake] }
   })
 }

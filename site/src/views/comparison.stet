@@ -19,6 +19,7 @@ pub view FitMark(fit: Fit) {
     match fit {
       :unseen => {}
       :differs => "≠"
+      :clashes => <Icon name={icons.rotate_ccw}/>
       :possible | :in_doubt => "?"
       :pinned => <Icon name={icons.check}/>
     }

@@ -37,6 +37,7 @@ fn in_words(advice: Advice) -> Text {
     :follow_test_flake(flake, snapshot) => "Your {letter(flake)} doesn't match snapshot {snapshot + 1}. The test flake adds a sheet along a grain and takes one away across it. If your thickness is right, your grain may be 90° out."
     :move_on(flake) => "That flake matches so far. Now choose flake {letter(flake)}."
     :mend_overlap(flakes) => "Flakes {letters(flakes)} match alone, but not where they overlap. Try turning one of their grains 90°."
+    :mend_loose(flakes, loose) => "Flakes {letters(flakes)} match alone, but not where they overlap. Try other grains or sheets for {letters(loose)}."
     :use_test_flake(flake) => "Filters alone can't pin down {letter(flake)}. Turn them until your {letter(flake)} is bright. Then switch the test flake in, and take a snapshot to see which way its color shifts."
     :look_again(flake) => "Your {letter(flake)} matches, but so would another. Turn the filters a notch or two, and take a new snapshot."
     :light_overlap(flakes, setting) => "{doubt_about(flakes)} Take another snapshot, with crossed filters that light them together, as at {setting.bottom}° and {setting.top}°."

@@ -1,7 +1,7 @@
 import test_tabs { BrowserTab, css }
 import ../helpers { choose, copy_answer, cut, open_game, open_window, snap_at, stack_of }
 import ../rules/game { built, quarter_turned }
-import ../rules/optics { Flake }
+import ../rules/optics { Flake, Setting }
 import ../rules/picture { Picture }
 
 with test_tabs
@@ -14,6 +14,7 @@ fn marks(tab: BrowserTab) -> List<Text> {
 }
 
 const pinned = "pinned down"
+const clashes = "matches alone, but not in an overlap"
 const in_doubt = "matches, but may be 90° out"
 
 test "the guide leads through the first window" {
@@ -122,6 +123,7 @@ test "a snapshot that lights both flakes settles their overlap, and either may b
   tab = after_two_snapshots(:sailboat, dark_boat, [1])
   snap_at(tab, 30)
   expect says(tab, "Flakes A and B match alone, but not where they overlap") and not is_lit(tab)
+  expect marks(tab) == [clashes, clashes, pinned, pinned]
   cut(tab, letter, sheets, grain)
   expect says(tab, "Lift the veil!") and is_lit(tab)
   expect marks(tab) == [pinned, pinned, pinned, pinned]
@@ -142,6 +144,18 @@ test "with an overlap open and no snapshots left, a try is a guess" {
   tab.click("Lift the veil")
   expect tab.is_visible("Try 1 didn't lift the veil. Look again at where A and B overlap.")
   expect tab.name_of(css(".veil .stars")) == "2 of 3 stars"
+}
+
+test "the guide doesn't ask for a change to a flake that's pinned down" {
+  // B lies along the bottom filter in all four snapshots, so only an overlap shows its sheets.
+  hidden = stack_of([(3, 45), (2, 0), (3, 45), (9, 45), (9, 45)])
+  var game = built(:tulip, hidden, hidden)
+  game.set_flake(1, Flake { sheets: 3, grain: 0 })
+  for (bottom, top) in [(0, 90), (0, 30), (0, 60), (0, 0)] { game.snap(Setting { bottom, top }) }
+  tab = open_game(game)
+  expect marks(tab) == [pinned, "matches, but so would another", pinned, pinned, pinned]
+  expect tab.texts(css(".guide"))
+    == ["Flakes A and B match alone, but not where they overlap. Try other grains or sheets for B."]
 }
 
 test "two snapshots are enough if one of them lights the overlap" {
