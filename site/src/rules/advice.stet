@@ -1,7 +1,8 @@
 // What a museum guide would suggest next, going only by the snapshots.
 import ./color { black }
-import ./evidence { Evidence }
+import ./evidence { Evidence, conclusive_evidence_is_right }
 import ./game { Game }
+import ./kit { twins_look_alike }
 import ./optics { Setting }
 import ./rings { is_crossed }
 import ./stack { brightest_setting }
@@ -40,7 +41,11 @@ pub fn advise(game: Game, evidence: Evidence, chosen: Int) -> Advice {
   for index, pane in game.picture.layout().panes {
     if not evidence.comparisons.all(shot => shot.agrees(index)) {
       loose = pane.flakes.filter(flake => evidence.fits[flake] != :pinned)
-      return if loose == pane.flakes { :mend_overlap(loose) } else { :mend_loose(pane.flakes, loose) }
+      return if loose == pane.flakes {
+        :mend_overlap(loose)
+      } else {
+        :mend_loose(pane.flakes, loose)
+      }
     }
   }
 
@@ -72,9 +77,14 @@ fn needs_test_flake(game: Game, evidence: Evidence, flake: Int) -> Bool {
 
 // A visitor who's sent to the veil, by the guide or by its lit button, lifts it and loses no star.
 pub proof fn a_sure_try_lifts_the_veil(game: Game, chosen: Int) {
+  require twins_look_alike()
+  require Evidence.of(game) returns _
+
   spec evidence = Evidence.of(game)
-  claim if advise(game, evidence, chosen) == :unveil { evidence.is_conclusive() }
-  claim if evidence.is_conclusive() { would_lift(game) }
+  claim if advise(game, evidence, chosen) returns :unveil { evidence.is_conclusive() }
+  claim if would_lift(game) returns lifts { lifts or not evidence.is_conclusive() }
+
+  if evidence.is_conclusive() { conclusive_evidence_is_right(game) }
 }
 
 fn would_lift(game: Game) -> Bool {

@@ -2,9 +2,12 @@
 import ./angle { all_angles }
 import ./game { Game }
 import ./kit { Kit }
+import ./layout { Pane }
 import ./optics { Flake, Setting, color_of, max_sheets }
 import ./picture { Picture }
 import ./stack { Look, differ_in, pane_color, quarter_turns }
+
+part proofs/evidence
 
 // Both stacks in the light of one snapshot.
 pub data Comparison { setting: Setting, hidden: Look, own: Look }
@@ -50,12 +53,8 @@ const all_flakes: List<Flake> =
 
 fn fits_of(picture: Picture, stack: [Flake], comparisons: [Comparison]) -> List<Fit> {
   alone = List.filled_by(stack.size, i => fit_alone(picture.kit, stack[i], i, comparisons))
-
-  // An overlap is judged once each of its flakes is pinned down where it lies alone.
   panes = picture.layout().panes
-  overlaps = List
-    .filled_by(panes.size, i => i)
-    .filter(i => panes[i].flakes.size > 1 and panes[i].flakes.all(flake => alone[flake] == :pinned))
+  overlaps = overlaps_to_judge(panes, alone)
   clashing = overlaps.filter(i => not comparisons.all(shot => shot.agrees(i)))
   open = open_overlaps(picture, stack, comparisons, overlaps)
 
@@ -63,6 +62,12 @@ fn fits_of(picture: Picture, stack: [Flake], comparisons: [Comparison]) -> List<
     if clashing.any(i => panes[i].flakes.has(flake)) { return :clashes }
     if open.any(i => panes[i].flakes.has(flake)) { :in_doubt } else { alone[flake] }
   })
+}
+
+// An overlap is judged once each of its flakes is pinned down where it lies alone.
+fn overlaps_to_judge(panes: [Pane], alone: [Fit]) -> List<Int> {
+  overlaps = List.filled_by(panes.size, i => i).filter(i => panes[i].flakes.size > 1)
+  overlaps.filter(i => panes[i].flakes.all(flake => alone[flake] == :pinned))
 }
 
 // Without the test flake, a flake that's pinned down alone may still be its twin. The veil accepts

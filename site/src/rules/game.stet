@@ -42,6 +42,9 @@ const assortment = [
 
 fn first_guess(place: Int) -> Flake { assortment[place % assortment.size] }
 
+// This lets proofs in other files speak of the hidden stack. No running code can call it.
+pub spec fn Game.answer(self) -> [Flake] { @hidden }
+
 pub fn Game.snapshots_left(self) -> Int { @picture.snapshot_limit - @snapshots.size }
 
 pub fn Game.can_snap(self, setting: Setting) -> Bool {
@@ -101,6 +104,9 @@ pub fn Game.try_to_unveil(edit self) {
       }
     }
   }
+
+  // A try that lifts the veil costs no star.
+  claim if @is_unveiled { @misses == old @misses }
 
   // An exact copy is never refused, a try undoes no work, and one mistake isn't counted twice.
   claim if @stack == @hidden { @is_unveiled and @misses == old @misses }

@@ -54,3 +54,8 @@ pub fn Kit.sees_alike(self, a: [Flake], b: [Flake]) -> Bool {
 
   a == b or @settings().all(setting => color_of(a, setting.pose()) == color_of(b, setting.pose()))
 }
+
+// The prover can't follow the optics, so proofs take this as given. kit.tests tries every case.
+pub spec fn twins_look_alike() -> Bool {
+  every flake: Flake { Kit.filters_only.sees_alike([flake], [flake.twin()]) }
+}

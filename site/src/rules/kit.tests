@@ -1,4 +1,5 @@
 import ./angle { all_angles, turned }
+import ./optics { max_sheets }
 
 test "a lone flake has a twin a quarter turn away, until the test flake goes in" {
   flake = Flake { sheets: each(1..=9), grain: each(0, 30, 135) }
@@ -10,6 +11,12 @@ test "a lone flake has a twin a quarter turn away, until the test flake goes in"
       expect Kit.with_test_flake.sees_alike([flake], [other]) == (other == flake)
     }
   }
+}
+
+// The proof that a sure try lifts the veil rests on this, so it has to try every flake.
+test "filters alone can't tell any flake from its twin" {
+  flake = Flake { sheets: each(1..=max_sheets), grain: each(all_angles) }
+  expect Kit.filters_only.sees_alike([flake], [flake.twin()])
 }
 
 test "where two flakes overlap, filters see a quarter turn of one but not of both" {

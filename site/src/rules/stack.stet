@@ -6,6 +6,8 @@ import ./layout { Pane }
 import ./optics { Flake, Pose, Setting, color_of }
 import ./picture { Picture }
 
+part proofs/stack
+
 pub fn letter(flake: Int) -> Text { "{Char(u8(65 + flake))}" }
 
 pub fn letters(flakes: [Int]) -> Text {
@@ -50,10 +52,33 @@ pub fn differences(picture: Picture, a: [Flake], b: [Flake]) -> List<Pane> {
   picture.layout().panes.filter(pane => differ_in(picture, pane, a, b))
 }
 
+pub spec fn is_turned_from(other: [Flake], stack: [Flake]) -> Bool {
+  other.size == stack.size
+    and every i, flake in stack { other[i] == flake or other[i] == flake.twin() }
+}
+
+pub spec fn agree_on(flakes: [Int], a: [Flake], b: [Flake], size: Int) -> Bool {
+  a.size == size <= b.size and every i in 0..size {
+    if flakes.has(i) { a[i] == b[i] }
+  }
+}
+
 // Every stack that comes of turning some, all or none of these flakes by 90°.
 pub fn quarter_turns(stack: [Flake], flakes: [Int]) -> List<List<Flake>> {
+  claim every other: List<Flake> {
+    if is_turned_from(other, stack) {
+      any found in result { agree_on(flakes, found, other, stack.size) }
+    }
+  }
+
   var stacks: List<List<Flake>> = [[]]
   for index, flake in stack {
+    invariant every other: List<Flake> {
+      if is_turned_from(other, stack) {
+        any found in stacks { agree_on(flakes, found, other, index) }
+      }
+    }
+
     turns = if flakes.has(index) { stacks.map(below => below + [flake.twin()]) } else { [] }
     stacks = stacks.map(below => below + [flake]) + turns
   }

@@ -1,0 +1,153 @@
+// Why conclusive evidence is right. Each hidden flake is the visitor's or its twin, so one of the
+// rivals that were tried has the hidden stack's overlaps.
+part of evidence
+
+import ../stack {
+  a_lone_pane_shows_its_flake, a_pane_shows_only_its_flakes, agree_on, are_alike, is_turned_from,
+}
+
+spec fn fits_snapshots(picture: Picture, hidden: [Flake], comparisons: [Comparison]) -> Bool {
+  every shot in comparisons {
+    shot.hidden.panes.size == picture.layout().panes.size
+      and every i, pane in picture.layout().panes {
+        shot.hidden.panes[i] == pane_color(hidden, pane, shot.setting.pose())
+      }
+  }
+}
+
+pub proof fn conclusive_evidence_is_right(game: Game) {
+  require Evidence.of(game) returns _
+
+  spec evidence = Evidence.of(game)
+
+  require evidence.is_conclusive()
+  require kit.twins_look_alike()
+
+  claim are_alike(game.picture, game.stack, game.answer())
+
+  every_fitting_stack_accepts(game.picture, game.stack, game.answer(), evidence.comparisons)
+}
+
+proof fn every_fitting_stack_accepts(
+  picture: Picture,
+  own: [Flake],
+  hidden: List<Flake>,
+  comparisons: [Comparison],
+) {
+  require kit.twins_look_alike()
+  require own.size == hidden.size == picture.flake_count()
+  require fits_snapshots(picture, hidden, comparisons)
+  require every fit in fits_of(picture, own, comparisons) { fit == :pinned }
+  claim are_alike(picture, own, hidden)
+
+  panes = picture.layout().panes
+  fits = fits_of(picture, own, comparisons)
+  alone = List.filled_by(own.size, i => fit_alone(picture.kit, own[i], i, comparisons))
+  lone_panes_come_first(picture)
+  prove every i in 0..own.size { fits[i] == :pinned and alone[i] == :pinned }
+  prove every i in 0..own.size {
+    hidden[i] == own[i] or (hidden[i] == own[i].twin() and picture.kit == :filters_only)
+  } by {
+    prove alone[i] == :pinned
+    pinned_alone(picture, own[i], hidden, i, comparisons)
+  }
+
+  if picture.kit == :with_test_flake {
+    prove hidden == own
+  } else {
+    prove every i in 0..own.size { not differ_in(picture, panes[i], own, hidden) } by {
+      a_lone_pane_shows_its_flake(panes[i], own, i)
+      a_lone_pane_shows_its_flake(panes[i], hidden, i)
+    }
+
+    overlaps = overlaps_to_judge(panes, alone)
+    prove every i in own.size..panes.size { overlaps.has(i) }
+    open = open_overlaps(picture, own, comparisons, overlaps)
+    if open.first() is some(i) { prove fits[panes[i].flakes[0]] != :pinned }
+    no_open_overlaps(picture, own, hidden, comparisons, overlaps)
+    prove every i in 0..panes.size { not differ_in(picture, panes[i], own, hidden) }
+  }
+}
+
+proof fn pinned_alone(
+  picture: Picture,
+  own: Flake,
+  hidden: [Flake],
+  index: Int,
+  comparisons: [Comparison],
+) {
+  require 0 <= index < hidden.size == picture.flake_count()
+  require fits_snapshots(picture, hidden, comparisons)
+  require fit_alone(picture.kit, own, index, comparisons) == :pinned
+  claim hidden[index] == own or (hidden[index] == own.twin() and picture.kit == :filters_only)
+
+  lone_panes_come_first(picture)
+  a_lone_pane_shows_its_flake(picture.layout().panes[index], hidden, index)
+  is_listed(hidden[index])
+}
+
+proof fn no_open_overlaps(
+  picture: Picture,
+  own: [Flake],
+  hidden: List<Flake>,
+  comparisons: [Comparison],
+  overlaps: [Int],
+) {
+  spec panes = picture.layout().panes
+
+  require picture.kit == :filters_only and is_turned_from(hidden, own)
+  require fits_snapshots(picture, hidden, comparisons)
+  require every i in overlaps { 0 <= i < panes.size }
+  require open_overlaps(picture, own, comparisons, overlaps).is_empty()
+
+  claim every i in overlaps { not differ_in(picture, panes[i], own, hidden) }
+
+  flakes = overlaps.flat_map(i => panes[i].flakes)
+  prove any rival in quarter_turns(own, flakes) { agree_on(flakes, rival, hidden, own.size) }
+  if quarter_turns(own, flakes).first_where(rival => agree_on(flakes, rival, hidden, own.size))
+      is some(rival) {
+    prove every i in overlaps {
+      differ_in(picture, panes[i], own, rival) == differ_in(picture, panes[i], own, hidden)
+        and every shot in comparisons {
+          pane_color(rival, panes[i], shot.setting.pose()) == shot.hidden.panes[i]
+        }
+    } by {
+      a_pane_shows_only_its_flakes(picture, panes[i], own, rival, hidden)
+    }
+  }
+}
+
+proof fn is_listed(flake: Flake) {
+  claim all_flakes.has(flake)
+
+  prove all_flakes[flake.grain / 15 * max_sheets + flake.sheets - 1] == flake
+}
+
+// The build checks this of every picture, since the prover can't follow the geometry.
+fn has_lone_panes_first(picture: Picture) -> Bool {
+  panes = picture.layout().panes
+  count = picture.flake_count()
+  for i, pane in panes {
+    if i < count and pane.flakes != [i] { return false }
+    if i >= count and pane.flakes.size < 2 { return false }
+    if not pane.flakes.all(flake => 0 <= flake < count) { return false }
+  }
+
+  count <= panes.size
+}
+
+const all_have_lone_panes_first: Bool = Picture.all.all(has_lone_panes_first)
+
+proof fn lone_panes_come_first(picture: Picture) {
+  claim picture.flake_count() <= picture.layout().panes.size
+  claim every i, pane in picture.layout().panes {
+    if i < picture.flake_count() { pane.flakes == [i] } else { pane.flakes.size > 1 }
+  }
+
+  claim every pane in picture.layout().panes {
+    every flake in pane.flakes { 0 <= flake < picture.flake_count() }
+  }
+
+  prove all_have_lone_panes_first
+  prove has_lone_panes_first(picture)
+}

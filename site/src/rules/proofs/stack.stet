@@ -1,0 +1,33 @@
+// A pane's color depends on the flakes that lie there, and on no others.
+part of stack
+
+pub proof fn a_pane_shows_only_its_flakes(
+  picture: Picture,
+  pane: Pane,
+  own: [Flake],
+  a: [Flake],
+  b: [Flake],
+) {
+  require agree_on(pane.flakes, a, b, b.size)
+  claim every pose: Pose { pane_color(a, pane, pose) == pane_color(b, pane, pose) }
+  claim differ_in(picture, pane, own, a) == differ_in(picture, pane, own, b)
+
+  same_layers(pane, a, b)
+}
+
+proof fn same_layers(pane: Pane, a: [Flake], b: [Flake]) {
+  require a.size == b.size and every i in 0..a.size {
+    if pane.flakes.has(i) { a[i] == b[i] }
+  }
+
+  claim layers(a, pane) == layers(b, pane)
+}
+
+pub proof fn a_lone_pane_shows_its_flake(pane: Pane, stack: [Flake], index: Int) {
+  require 0 <= index < stack.size and pane.flakes == [index]
+  claim layers(stack, pane) == [stack[index]]
+
+  prove every n in 0..=stack.size {
+    layers.given(stack, pane).after(n).pile == if n <= index { [] } else { [stack[index]] }
+  }
+}
