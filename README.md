@@ -43,6 +43,7 @@ that has a check.
 | Angles that look identical are accepted equally | The veil lifts exactly when every pane has the same color in both stacks, under every setting that the window offers. An exact copy is never refused. | Finding the panes, which are the regions that overlaps make. Which angles turn out to look alike. |
 | Each flake has an uncovered part | This is checked whenever a layout is made. The check passes just those layouts where each flake's marked spot measures well inside it, and well clear of the others. | Measuring those distances. |
 | "Lift the veil!" is never wrong | If the guide says it, or the button is to be lit, a try lifts the veil and costs no star, in every window and after any snapshots. The proof takes as given that filters alone can't tell a lone flake from the one 90° away. | That given fact, for all 108 flakes. That the guide does say it once the flakes are pinned down and their overlaps are settled. That the snapshot it asks for settles them. |
+| The guide gives nothing away | Two games of a window that have the same snapshots, the same stack of yours and the same last miss, if any, get the same marks, advice and button, whatever they hide. | The page shows just those. |
 
 Without the test flake, a grain looks just like the one 90° away, so windows 1 and 2 accept either.
 Flakes that overlap must be turned together, though, since their overlap shows the difference.
@@ -62,7 +63,7 @@ The hidden stack is saved in the browser's storage, where a determined visitor c
 ## The code
 
 - site/src/rules has the optics, the geometry and the game, with no vars or views. Start at
-  game.stet.
+  game.stet. The longer proofs are in its proofs folder.
 - site/src/visit.stet keeps the saved games, and bench.stet the state of the instruments.
 - site/src/paint draws on the canvases, and site/src/views has the markup and most page tests.
 

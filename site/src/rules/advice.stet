@@ -75,6 +75,22 @@ fn needs_test_flake(game: Game, evidence: Evidence, flake: Int) -> Bool {
     and evidence.comparisons.all(shot => shot.allows(flake, game.stack[flake].twin()))
 }
 
+// Games that look the same to the visitor get the same marks and advice, whatever they hide.
+pub proof fn nothing_hidden_is_given_away(a: Game, b: Game, chosen: Int) {
+  require a.picture == b.picture and a.stack == b.stack and a.last_miss == b.last_miss
+  require a.snapshots == b.snapshots
+  require every setting in a.snapshots { a.snapshot_at(setting) == b.snapshot_at(setting) }
+  require Evidence.of(a) returns _ and Evidence.of(b) returns _
+  claim Evidence.of(a) == Evidence.of(b)
+  claim if advise(a, Evidence.of(a), chosen) returns advice {
+    advise(b, Evidence.of(b), chosen) == advice
+  }
+
+  prove identical(a.stack, b.stack)
+  prove identical(Evidence.of(a).comparisons, Evidence.of(b).comparisons)
+  prove identical(Evidence.of(a), Evidence.of(b))
+}
+
 // A visitor who's sent to the veil, by the guide or by its lit button, lifts it and loses no star.
 pub proof fn a_sure_try_lifts_the_veil(game: Game, chosen: Int) {
   require twins_look_alike()
