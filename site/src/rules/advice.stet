@@ -86,9 +86,7 @@ pub proof fn nothing_hidden_is_given_away(a: Game, b: Game, chosen: Int) {
     advise(b, Evidence.of(b), chosen) == advice
   }
 
-  prove identical(a.stack, b.stack)
   prove identical(Evidence.of(a).comparisons, Evidence.of(b).comparisons)
-  prove identical(Evidence.of(a), Evidence.of(b))
 }
 
 // A visitor who's sent to the veil, by the guide or by its lit button, lifts it and loses no star.

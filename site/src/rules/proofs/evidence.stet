@@ -103,7 +103,6 @@ proof fn no_open_overlaps(
   claim every i in overlaps { not differ_in(picture, panes[i], own, hidden) }
 
   flakes = overlaps.flat_map(i => panes[i].flakes)
-  prove any rival in quarter_turns(own, flakes) { agree_on(flakes, rival, hidden, own.size) }
   if quarter_turns(own, flakes).first_where(rival => agree_on(flakes, rival, hidden, own.size))
       is some(rival) {
     prove every i in overlaps {
@@ -149,5 +148,4 @@ proof fn lone_panes_come_first(picture: Picture) {
   }
 
   prove all_have_lone_panes_first
-  prove has_lone_panes_first(picture)
 }
