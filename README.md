@@ -31,7 +31,8 @@ veil, the guide, the marks and the button go only by your snapshots and your own
 Flakes in doubt get an amber question mark in place of the green check. Those that are pinned down
 alone, but differ from a snapshot where they overlap, get a red arrow. An overlap counts toward the
 marks once all of its flakes are pinned down alone, and the guide never asks you to change a flake
-that has a check.
+that has a check. The guide errs toward doubt, since it reads each flake where it lies alone: one
+that only an overlap could pin down keeps its gray question mark.
 
 ## The rules, and what holds them
 
@@ -42,8 +43,8 @@ that has a check.
 | Both stacks use the same optics | If your stack equals the hidden one, it has the same colors in every snapshot. | The optics themselves, against Malus's law, the textbook formula for one flake, and Stokes's calculus for a pile. |
 | Angles that look identical are accepted equally | The veil lifts exactly when every pane has the same color in both stacks, under every setting that the window offers. An exact copy is never refused. | Finding the panes, which are the regions that overlaps make. Which angles turn out to look alike. |
 | Each flake has an uncovered part | This is checked whenever a layout is made. The check passes just those layouts where each flake's marked spot measures well inside it, and well clear of the others. | Measuring those distances. |
-| "Lift the veil!" is never wrong | If the guide says it, or the button is to be lit, a try lifts the veil and costs no star, in every window and after any snapshots. The proof takes as given that filters alone can't tell a lone flake from the one 90° away. | That given fact, for all 108 flakes. That the guide does say it once the flakes are pinned down and their overlaps are settled. That the snapshot it asks for settles them. |
-| The guide gives nothing away | Two games of a window that have the same snapshots, the same stack of yours and the same last miss, if any, get the same marks, advice and button, whatever they hide. | The page shows just those. |
+| "Lift the veil!" is never wrong | If the guide says it, or the button is to be lit, a try lifts the veil and costs no star, in every window and after any snapshots. The proof takes as given that filters alone can't tell a lone flake from the one 90° away. | That given fact, for all 108 flakes. That the guide does say it once the flakes are pinned down and their overlaps are settled. That the snapshot it asks for settles them. The guide's words, and the button's light. |
+| The guide gives nothing away | Two games of a window that have the same snapshots, the same stack of yours and the same last miss, if any, get the same marks, advice and button, whatever they hide. | That the page draws them so. |
 
 Without the test flake, a grain looks just like the one 90° away, so windows 1 and 2 accept either.
 Flakes that overlap must be turned together, though, since their overlap shows the difference.

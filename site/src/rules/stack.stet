@@ -57,6 +57,7 @@ pub spec fn is_turned_from(other: [Flake], stack: [Flake]) -> Bool {
     and every i, flake in stack { other[i] == flake or other[i] == flake.twin() }
 }
 
+// Stack a has `size` flakes, and those of them that are listed are the same as in b.
 pub spec fn agree_on(flakes: [Int], a: [Flake], b: [Flake], size: Int) -> Bool {
   a.size == size <= b.size and every i in 0..size {
     if flakes.has(i) { a[i] == b[i] }
