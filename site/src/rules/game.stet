@@ -20,10 +20,34 @@ pub type Game {
   claim @snapshots.size <= @picture.snapshot_limit
   claim every setting in @snapshots { @picture.kit.offers(setting) }
   claim if @is_unveiled { are_alike(@picture, @stack, @hidden) }
+  // Nothing swaps the hidden stack, hands back a snapshot or a star, or takes two stars at once.
+  claim every method {
+    @picture == old @picture
+      and @hidden == old @hidden
+      and @snapshots.size >= old @snapshots.size
+      and old @stars_at_stake() - 1 <= @stars_at_stake() <= old @stars_at_stake()
+  }
+  // Only a refused stack costs a star, and a window that's been won stays as it was won.
+  claim every method {
+    if @misses != old @misses { not are_alike(@picture, @stack, @hidden) }
+  }
+  claim every method {
+    if old @is_unveiled { @stack == old @stack and @stars() == old @stars() }
+  }
 
 pub Game is Json
 
-pub fn Game.new(picture: Picture, seed: Int) -> Game { Game.hiding(picture, deal(picture, seed)) }
+pub fn Game.new(picture: Picture, seed: Int) -> Game {
+  claim result.picture == picture and result.hidden == deal(picture, seed)
+  claim result.is_fresh()
+
+  Game.hiding(picture, deal(picture, seed))
+}
+
+// It's veiled, with all of its snapshots and stars to come.
+pub spec fn Game.is_fresh(self) -> Bool {
+  not @is_unveiled and @snapshots.is_empty() and @misses == 0 and @last_miss is none
+}
 
 pub fn Game.hiding(picture: Picture, hidden: [Flake]) -> Game {
   require hidden.size == picture.flake_count()
@@ -113,6 +137,16 @@ pub fn Game.try_to_unveil(edit self) {
   claim @stack == old @stack and @hidden == old @hidden and @snapshots == old @snapshots
   claim if old @was_just_refused() { @misses == old @misses }
 
+  // A new miss costs just one star, unless that's the last, and is remembered.
+  claim if not @is_unveiled and old @last_miss != @stack {
+    @misses == old @misses + 1 and @stars_at_stake() == max(1, old @stars_at_stake() - 1)
+  }
+
+  claim if not @is_unveiled { @last_miss == @stack }
+
+  // A try that lifts the veil wins the stars that the visitor was shown.
+  claim @stars() == if @is_unveiled { old @stars_at_stake() } else { 0 }
+
   if are_alike(@picture, @stack, @hidden) {
     @is_unveiled = true
   } else if not @was_just_refused() {
@@ -133,8 +167,18 @@ pub const max_stars = 3
 pub type Stars = Int where 0 <= it <= max_stars
 
 // Each miss costs a star, but the last one can't be lost.
-pub fn Game.stars_at_stake(self) -> Stars { max(1, max_stars - @misses) }
+pub fn Game.stars_at_stake(self) -> Stars {
+  claim result == match @misses {
+    0 => 3
+    1 => 2
+    else => 1
+  }
+
+  max(1, max_stars - @misses)
+}
 
 pub fn Game.stars(self) -> Stars {
+  claim (result > 0) == @is_unveiled
+
   if @is_unveiled { @stars_at_stake() } else { 0 }
 }

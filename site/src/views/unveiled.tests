@@ -1,4 +1,4 @@
-import test_tabs { css, role, wait }
+import test_tabs { css, open_tab, role, wait }
 import ../helpers { color_on, copy_answer, cut, filters, open_window, snap_at, turn }
 import ../rules/shape { at }
 
@@ -45,6 +45,21 @@ test "a miss names what's wrong, and costs one star however often it's pressed" 
   tab.click("Lift the veil")
   expect tab.is_visible("0 snapshots, 3 tries")
     and tab.name_of(css(".plaque .stars")) == "1 of 3 stars"
+}
+
+test "misses in two tabs add up, and the same stack isn't charged in both" {
+  set_time_limit(120s)
+  first = open_window(:sailboat)
+  second = open_tab("/")
+  first.click("Lift the veil")
+  expect second.is_disabled("Lift the veil")
+  expect second.name_of(css(".veil .stars")) == "2 of 3 stars"
+  cut(second, "A", 3, 90)
+  second.click("Lift the veil")
+  for tab in [first, second] {
+    expect tab.texts(role(:alert)) == ["Try 2 didn't lift the veil. Look again at B, C and D."]
+    expect tab.name_of(css(".veil .stars")) == "1 of 3 stars"
+  }
 }
 
 test "the filters spin until a hand takes one" {
