@@ -12,6 +12,28 @@ test "starting over deals a new stack and keeps the stars" {
   expect album.best(:sailboat) == 3 and album.best(:tulip) == 0
 }
 
+// Deals the tulip afresh, misses so many times, and then builds the right stack without trying it.
+fn solve_after(edit album: Album, misses: Int) {
+  album.play(:tulip, :start_over(3))
+  for i, flake in deal(:tulip, 3) { album.play(:tulip, :set_flake(i, flake)) }
+  for miss in 0..misses {
+    album.play(:tulip, :set_flake(0, Flake { sheets: 1, grain: 15 * miss }))
+    album.play(:tulip, :unveil)
+  }
+
+  album.play(:tulip, :set_flake(0, deal(:tulip, 3)[0]))
+}
+
+test "a window's best stars are those of its best win, and come only when the veil lifts" {
+  var album = Album(7)
+  for (misses, before, after) in [(2, 0, 1), (1, 1, 2), (4, 2, 2), (0, 2, 3)] {
+    solve_after(edit album, misses)
+    expect album.best(:tulip) == before
+    album.play(:tulip, :unveil)
+    expect Picture.all.map(picture => Int(album.best(picture))) == [0, after, 0, 0, 0, 0]
+  }
+}
+
 test "a saved album that breaks a rule isn't read" {
   saved = json.encode(Album(7))
   (from, to) = each(
