@@ -34,6 +34,17 @@ test "a window's best stars are those of its best win, and come only when the ve
   }
 }
 
+// A save is checked against the rules as it's read, so a stricter rule could lose a visitor's work.
+// In this one, the sailboat was won with twin grains, and the tulip was refused for an overlap.
+const earlier_save: Str = embed "samples/album.json"
+
+test "an album that an earlier version saved is still read" {
+  album = json.try_decode<Album>(earlier_save) else panic("the save was refused")
+  expect album.game(:sailboat).stars() == 2 and album.best(:sailboat) == 2
+  expect album.game(:tulip).faults().map(pane => pane.flakes) == [[0, 1]]
+  expect album.game(:fish).was_just_refused() and album.game(:fish).snapshots_left() == 5
+}
+
 test "a saved album that breaks a rule isn't read" {
   saved = json.encode(Album(7))
   (from, to) = each(

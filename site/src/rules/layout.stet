@@ -10,10 +10,21 @@ pub data Place { outline: Shape, bare_spot: Point }
 // A region where just these flakes lie, lowest first. Its outline takes in any deeper panes too.
 pub data Pane { flakes: List<Int>, outline: Shape }
 
+// These are some of a stack's `count` flakes, each listed once, lowest first.
+pub spec fn is_pile(flakes: [Int], count: Int) -> Bool {
+  flakes.size > 0 and every i, flake in flakes {
+    0 <= flake < count and every below in 0..i { flakes[below] < flake }
+  }
+}
+
 pub type Covered { pub flake: Int }
 
 // The panes run from the shallowest to the deepest, which is the order to paint them in.
 pub type Layout { pub readonly places: List<Place>, pub readonly panes: List<Pane> }
+  claim every pane in @panes { is_pile(pane.flakes, @places.size) }
+  claim every i, pane in @panes {
+    every earlier in 0..i { @panes[earlier].flakes.size <= pane.flakes.size }
+  }
 
 fn Place.is_within(self, shape: Shape) -> Bool { shape.depth(@bare_spot) >= bare_radius }
 fn Place.is_clear_of(self, shape: Shape) -> Bool { shape.depth(@bare_spot) <= -bare_radius }
@@ -44,6 +55,8 @@ pub fn Layout.new(places: [Place]) -> Layout {
 fn all_overlaps(places: [Place]) -> List<Pane> {
   var panes = List<Pane>()
   for flake, place in places {
+    invariant every pane in panes { is_pile(pane.flakes, flake) }
+
     panes += panes.filter_map(pane => {
       some(Pane { flakes: pane.flakes + [flake], outline: try pane.outline.overlap(place.outline) })
     })

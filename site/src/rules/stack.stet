@@ -2,7 +2,7 @@
 import random
 import ./angle { Angle, all_angles, turned }
 import ./color { Color }
-import ./layout { Pane }
+import ./layout { Pane, is_pile }
 import ./optics { Flake, Pose, Setting, color_of }
 import ./picture { Picture }
 
@@ -18,6 +18,13 @@ pub fn letters(flakes: [Int]) -> Text {
 
 expect letters([1]) == "B" and letters([0, 2]) == "A and C" and letters([0, 1, 3]) == "A, B and D"
 
+// The color of a stack where just these flakes lie, with the light passing them in this order.
+pub spec fn color_through(stack: [Flake], flakes: [Int], pose: Pose) -> Color {
+  require is_pile(flakes, stack.size)
+
+  color_of(flakes.map(index => stack[index]), pose)
+}
+
 fn layers(stack: [Flake], pane: Pane) -> List<Flake> {
   var pile = List<Flake>()
   for index, flake in stack {
@@ -28,6 +35,9 @@ fn layers(stack: [Flake], pane: Pane) -> List<Flake> {
 }
 
 pub fn pane_color(stack: [Flake], pane: Pane, pose: Pose) -> Color {
+  claim if is_pile(pane.flakes, stack.size) { result == color_through(stack, pane.flakes, pose) }
+
+  proof layers_follow_the_pane(stack, pane)
   color_of(layers(stack, pane), pose)
 }
 
@@ -35,6 +45,16 @@ pub fn pane_color(stack: [Flake], pane: Pane, pose: Pose) -> Color {
 pub data Look { background: Color, panes: List<Color> }
 
 pub fn look_of(picture: Picture, stack: [Flake], pose: Pose) -> Look {
+  claim result.background == color_of([], pose)
+  claim result.panes.size == picture.layout().panes.size
+
+  // Each pane's color comes from all of its own flakes, lowest first, and from no others.
+  claim if stack.size == picture.flake_count() {
+    every i, pane in picture.layout().panes {
+      result.panes[i] == color_through(stack, pane.flakes, pose)
+    }
+  }
+
   panes = picture.layout().panes.map(pane => pane_color(stack, pane, pose))
   Look { background: color_of([], pose), panes }
 }

@@ -12,6 +12,20 @@ test "deals differ from seed to seed" {
   expect Set.of(List.filled_by(20, seed => deal(:sailboat, seed))).size == 20
 }
 
+test "light passes a pane's flakes from the lowest up, and the order shows" {
+  low = Flake { sheets: 3, grain: 15 }
+  middle = Flake { sheets: 6, grain: 60 }
+  high = Flake { sheets: 7, grain: 135 }
+  leaf = Flake { sheets: 5, grain: 45 }
+  pose = Setting { bottom: 0, top: 60 }.pose()
+  index = Picture.tulip.layout().panes.find_where(pane => pane.flakes == [0, 1, 2])
+    else panic("the three petals overlap")
+
+  shown = look_of(:tulip, [low, middle, high, leaf, leaf], pose).panes[index]
+  expect shown == color_of([low, middle, high], pose)
+  expect shown != color_of([high, middle, low], pose) and shown != color_of([low, middle], pose)
+}
+
 fn contrast(a: Color, b: Color) -> Int {
   (Int(a.red) - b.red).abs() + (Int(a.green) - b.green).abs() + (Int(a.blue) - b.blue).abs()
 }

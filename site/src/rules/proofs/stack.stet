@@ -31,3 +31,24 @@ pub proof fn a_lone_pane_shows_its_flake(pane: Pane, stack: [Flake], index: Int)
     layers.given(stack, pane).after(n).pile == if n <= index { [] } else { [stack[index]] }
   }
 }
+
+proof fn layers_follow_the_pane(stack: [Flake], pane: Pane) {
+  claim if is_pile(pane.flakes, stack.size) {
+    layers(stack, pane) == pane.flakes.map(index => stack[index])
+  }
+
+  if is_pile(pane.flakes, stack.size) {
+    prove every n in 0..=stack.size {
+      is_gathered(layers.given(stack, pane).after(n).pile, stack, pane.flakes, n)
+    }
+  }
+}
+
+// The pile has the listed flakes that lie below this height.
+spec fn is_gathered(pile: [Flake], stack: [Flake], flakes: [Int], height: Int) -> Bool {
+  require is_pile(flakes, stack.size)
+
+  pile.size <= flakes.size and every i, flake in flakes {
+    if i < pile.size { flake < height and pile[i] == stack[flake] } else { flake >= height }
+  }
+}
