@@ -5,7 +5,7 @@ import ./kit { Kit }
 import ./layout { Pane }
 import ./optics { Flake, Setting, color_of, max_sheets }
 import ./picture { Picture }
-import ./stack { Look, differ_in, pane_color, quarter_turns }
+import ./stack { Look, differ_in, pane_color, quarter_turns, shows }
 
 part proofs/evidence
 
@@ -32,6 +32,14 @@ pub table Fit | label: Str {
 pub data Evidence { comparisons: List<Comparison>, fits: List<Fit> }
 
 pub fn Evidence.of(game: Game) -> Evidence {
+  // There's a comparison for each snapshot, in order, with both stacks in that snapshot's light.
+  claim result.comparisons.size == game.snapshots.size
+  claim every i, shot in result.comparisons {
+    shot.setting == game.snapshots[i]
+      and shows(shot.hidden, game.picture, game.answer(), shot.setting.pose())
+      and shows(shot.own, game.picture, game.stack, shot.setting.pose())
+  }
+
   comparisons = game.snapshots.filter_map(setting => {
     hidden = try game.snapshot_at(setting)
     some(Comparison { setting, hidden, own: game.own_look(setting.pose()) })

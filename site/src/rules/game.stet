@@ -3,7 +3,7 @@ import json { Json }
 import ./layout { Pane }
 import ./optics { Flake, Pose, Setting }
 import ./picture { Picture }
-import ./stack { Look, are_alike, deal, differences, look_of, pane_color }
+import ./stack { Look, are_alike, deal, differences, look_of, pane_color, shows }
 
 // No other file can read `hidden`, so the page can show only what the methods here give out.
 pub type Game {
@@ -95,14 +95,28 @@ pub fn Game.snap(edit self, setting: Setting) {
 }
 
 // What the visitor's own stack looks like, which they may see in any light.
-pub fn Game.own_look(self, pose: Pose) -> Look { look_of(@picture, @stack, pose) }
+pub fn Game.own_look(self, pose: Pose) -> Look {
+  claim shows(result, @picture, @stack, pose)
+
+  look_of(@picture, @stack, pose)
+}
 
 // What the hidden stack looks like, if there's a snapshot of it at this setting.
 pub fn Game.snapshot_at(self, setting: Setting) -> Look? {
   claim (result is none) == not @snapshots.has(setting)
 
   // Both stacks obey the same optics.
+  claim if result is some(look) { shows(look, @picture, @hidden, setting.pose()) }
   claim if result is some(look) and @stack == @hidden { look == @own_look(setting.pose()) }
+
+  // A pane whose own flakes are right has the same color in both, however wrong the rest may be.
+  claim if result is some(look) {
+    every i, pane in @picture.layout().panes {
+      if every flake in pane.flakes { @stack[flake] == @hidden[flake] } {
+        look.panes[i] == @own_look(setting.pose()).panes[i]
+      }
+    }
+  }
 
   if @snapshots.has(setting) { look_of(@picture, @hidden, setting.pose()) } else { none }
 }

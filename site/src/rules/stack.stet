@@ -44,16 +44,18 @@ pub fn pane_color(stack: [Flake], pane: Pane, pose: Pose) -> Color {
 // A whole stack in one light: the bare stage, and each pane in its layout's order.
 pub data Look { background: Color, panes: List<Color> }
 
-pub fn look_of(picture: Picture, stack: [Flake], pose: Pose) -> Look {
-  claim result.background == color_of([], pose)
-  claim result.panes.size == picture.layout().panes.size
-
-  // Each pane's color comes from all of its own flakes, lowest first, and from no others.
-  claim if stack.size == picture.flake_count() {
-    every i, pane in picture.layout().panes {
-      result.panes[i] == color_through(stack, pane.flakes, pose)
+// Each pane's color comes from all of its own flakes, lowest first, and from no others.
+pub spec fn shows(look: Look, picture: Picture, stack: [Flake], pose: Pose) -> Bool {
+  stack.size == picture.flake_count()
+    and look.background == color_of([], pose)
+    and look.panes.size == picture.layout().panes.size
+    and every i, pane in picture.layout().panes {
+      look.panes[i] == color_through(stack, pane.flakes, pose)
     }
-  }
+}
+
+pub fn look_of(picture: Picture, stack: [Flake], pose: Pose) -> Look {
+  claim if stack.size == picture.flake_count() { shows(result, picture, stack, pose) }
 
   panes = picture.layout().panes.map(pane => pane_color(stack, pane, pose))
   Look { background: color_of([], pose), panes }
