@@ -3,7 +3,9 @@ import json { Json }
 import ./layout { Pane }
 import ./optics { Flake, Pose, Setting }
 import ./picture { Picture }
-import ./stack { Look, are_alike, deal, differences, look_of, pane_color, shows }
+import ./stack {
+  Look, agree_on, are_alike, deal, differ_in, differences, look_of, pane_color, shows,
+}
 
 // No other file can read `hidden`, so the page can show only what the methods here give out.
 pub type Game {
@@ -27,10 +29,13 @@ pub type Game {
       and @snapshots.size >= old @snapshots.size
       and old @stars_at_stake() - 1 <= @stars_at_stake() <= old @stars_at_stake()
   }
-  // Only a refused stack costs a star, and a window that's been won stays as it was won.
+  // Only a refused stack costs a star or counts as a miss.
   claim every method {
-    if @misses != old @misses { not are_alike(@picture, @stack, @hidden) }
+    if @misses != old @misses or @last_miss != old @last_miss {
+      @last_miss == @stack and not are_alike(@picture, @stack, @hidden)
+    }
   }
+  // A window that's been won stays as it was won.
   claim every method {
     if old @is_unveiled { @stack == old @stack and @stars() == old @stars() }
   }
@@ -151,12 +156,13 @@ pub fn Game.try_to_unveil(edit self) {
   claim @stack == old @stack and @hidden == old @hidden and @snapshots == old @snapshots
   claim if old @was_just_refused() { @misses == old @misses }
 
-  // A new miss costs just one star, unless that's the last, and is remembered.
+  // A new miss costs just one star, unless that's the last.
   claim if not @is_unveiled and old @last_miss != @stack {
     @misses == old @misses + 1 and @stars_at_stake() == max(1, old @stars_at_stake() - 1)
   }
 
-  claim if not @is_unveiled { @last_miss == @stack }
+  // A miss is remembered, and always gets a hint.
+  claim if not @is_unveiled { @last_miss == @stack and not @faults().is_empty() }
 
   // A try that lifts the veil wins the stars that the visitor was shown.
   claim @stars() == if @is_unveiled { old @stars_at_stake() } else { 0 }
@@ -172,6 +178,35 @@ pub fn Game.try_to_unveil(edit self) {
 // Where the latest refused stack was wrong. A wrong flake spoils all of its overlaps, so this gives
 // only the shallowest panes.
 pub fn Game.faults(self) -> List<Pane> {
+  claim if @last_miss is none { result.is_empty() }
+
+  // The hint names only real panes, where a test would have shown the refused stack to be wrong.
+  claim every fault in result {
+    any pane in @picture.layout().panes { identical(pane, fault) }
+  }
+
+  claim if @last_miss is some(miss) {
+    every fault in result { differ_in(@picture, fault, miss, @hidden) }
+  }
+
+  // It never sends a visitor to a pane whose flakes were all right.
+  claim if @last_miss is some(miss) {
+    every fault in result { not agree_on(fault.flakes, miss, @hidden, miss.size) }
+  }
+
+  // It names every wrong pane of the least depth, and no deeper one.
+  claim if @last_miss is some(miss) {
+    every pane in @picture.layout().panes {
+      if differ_in(@picture, pane, miss, @hidden) {
+        any fault in result {
+          identical(fault, pane) or fault.flakes.size < pane.flakes.size
+        }
+      }
+    }
+  }
+
+  claim every fault in result { fault.flakes.size == result[0].flakes.size }
+
   wrong = differences(@picture, @last_miss else return [], @hidden)
   wrong.filter(pane => pane.flakes.size == wrong[0].flakes.size)
 }

@@ -66,11 +66,21 @@ pub fn are_alike(picture: Picture, a: [Flake], b: [Flake]) -> Bool {
 }
 
 pub fn differ_in(picture: Picture, pane: Pane, a: [Flake], b: [Flake]) -> Bool {
+  claim result == any setting: Setting {
+    picture.kit.offers(setting)
+      and pane_color(a, pane, setting.pose()) != pane_color(b, pane, setting.pose())
+  }
+
+  // A pane is never wrong if its flakes are all right.
+  claim if agree_on(pane.flakes, a, b, b.size) { not result } by { same_layers(pane, a, b) }
+
   not picture.kit.sees_alike(layers(a, pane), layers(b, pane))
 }
 
 // The panes where some test in the picture's kit would tell the two stacks apart.
 pub fn differences(picture: Picture, a: [Flake], b: [Flake]) -> List<Pane> {
+  claim every fault in result { result[0].flakes.size <= fault.flakes.size }
+
   picture.layout().panes.filter(pane => differ_in(picture, pane, a, b))
 }
 
