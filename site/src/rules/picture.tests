@@ -31,4 +31,7 @@ test "the last pane to be painted at a point has just the flakes that lie there"
 test "an overlap that has to be read is large enough to see" {
   picture = each(Picture.all.filter(picture => picture.kit == :filters_only))
   expect picture.layout().overlaps().all(pane => pane.outline.area() > 300.0)
+
+  // An outline takes in the deeper panes too, so this measures just the part that shows.
+  expect picture.regions().all(region => region.flakes.size == 1 or region.area > 300.0)
 }
