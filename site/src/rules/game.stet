@@ -4,7 +4,8 @@ import ./layout { Pane }
 import ./optics { Flake, Pose, Setting }
 import ./picture { Picture }
 import ./stack {
-  Look, agree_on, are_alike, deal, differ_in, differences, look_of, pane_color, shows,
+  Look, agree_on, are_alike, deal, differ_in, differences, look_alike_everywhere, look_of,
+  panes_speak_for_the_stage, pane_color, shows,
 }
 
 // No other file can read `hidden`, so the page can show only what the methods here give out.
@@ -148,6 +149,9 @@ pub fn Game.try_to_unveil(edit self) {
     }
   }
 
+  // So no difference slips between the panes, and none that can't be seen is held against a stack.
+  claim @is_unveiled == look_alike_everywhere(@picture, @stack, @hidden)
+
   // A try that lifts the veil costs no star.
   claim if @is_unveiled { @misses == old @misses }
 
@@ -167,6 +171,7 @@ pub fn Game.try_to_unveil(edit self) {
   // A try that lifts the veil wins the stars that the visitor was shown.
   claim @stars() == if @is_unveiled { old @stars_at_stake() } else { 0 }
 
+  proof panes_speak_for_the_stage(@picture, @stack, @hidden)
   if are_alike(@picture, @stack, @hidden) {
     @is_unveiled = true
   } else if not @was_just_refused() {

@@ -4,7 +4,7 @@ import ./angle { Angle, all_angles, turned }
 import ./color { Color }
 import ./layout { Pane, is_pile }
 import ./optics { Flake, Pose, Setting, color_of }
-import ./picture { Picture }
+import ./picture { Picture, panes_are_the_regions }
 
 part proofs/stack
 
@@ -59,6 +59,20 @@ pub fn look_of(picture: Picture, stack: [Flake], pose: Pose) -> Look {
 
   panes = picture.layout().panes.map(pane => pane_color(stack, pane, pose))
   Look { background: color_of([], pose), panes }
+}
+
+// No test in the picture's kit shows a difference, wherever flakes lie. This goes by the survey's
+// regions, and so doesn't depend on how panes are found or colored.
+pub spec fn look_alike_everywhere(picture: Picture, a: [Flake], b: [Flake]) -> Bool {
+  every region in picture.regions() { look_alike_through(picture, region.flakes, a, b) }
+}
+
+spec fn look_alike_through(picture: Picture, flakes: [Int], a: [Flake], b: [Flake]) -> Bool {
+  is_pile(flakes, a.size) and a.size == b.size and every setting: Setting {
+    if picture.kit.offers(setting) {
+      color_through(a, flakes, setting.pose()) == color_through(b, flakes, setting.pose())
+    }
+  }
 }
 
 pub fn are_alike(picture: Picture, a: [Flake], b: [Flake]) -> Bool {

@@ -1,6 +1,14 @@
 import test_tabs { css, open_tab }
-import ../helpers { color_on, drag_on, filters, hidden_scope, point_on, slide, touch, turn }
+import ../helpers {
+  choose, color_on, drag_on, filters, hidden_scope, open_game, own_scope, point_on, slide, touch,
+  turn,
+}
+import ../rules/game { built }
+import ../rules/layout { Layout }
+import ../rules/optics { Flake, Setting, color_of }
+import ../rules/picture { Picture }
 import ../rules/shape { at, polar }
+import ../rules/stack { deal }
 
 with test_tabs
 
@@ -45,4 +53,49 @@ test "the hidden stack is lit only at the angles of a snapshot" {
   turn(tab, "Bottom filter", 15)
   expect color_on(tab, hidden_scope, empty_stage) == unlit and unlit != (0, 0, 0)
   expect tab.texts(css("#hidden small")) == ["no snapshot at these angles"]
+}
+
+// A point for each pile of flakes that has one clear of the lines that are drawn along the edges.
+fn clear_spots(layout: Layout) -> Map<List<Int>, Point> {
+  var spots = Map<List<Int>, Point>()
+  for x in -99..100 by 2 {
+    for y in -99..100 by 2 {
+      point = at(x, y)
+      flakes = layout.flakes_at(point)
+      if flakes.is_empty() or spots.has(flakes) { continue }
+      if layout.places.all(place => place.outline.depth(point).abs() > 2.0) {
+        spots[flakes] = point
+      }
+    }
+  }
+
+  spots
+}
+
+test "both stages show each pile in the color of all its flakes, lowest first" {
+  set_time_limit(120s)
+  picture = each(Picture.all)
+
+  // Crossed filters would show a pile the same either way up.
+  setting = Setting { bottom: 15, top: 45, test_flake: if picture.number() > 2 { 0 } else { none } }
+  (hidden, own) = (deal(picture, 1), deal(picture, 2))
+  var game = built(picture, hidden, own)
+  game.snap(setting)
+  tab = open_game(game)
+
+  spots = clear_spots(picture.layout())
+  expect picture.regions().all(region => region.area < 50.0 or spots.has(region.flakes))
+  for flakes, point in spots {
+    expect color_on(tab, hidden_scope, point) == lit(flakes.map(i => hidden[i]), setting)
+
+    // The chosen flake is ruled along its grain, so this chooses one that lies elsewhere.
+    elsewhere = List.filled_by(own.size, i => i).first_where(i => not flakes.has(i))
+    choose(tab, letter(elsewhere else panic("no pile has every flake")))
+    expect color_on(tab, own_scope, point) == lit(flakes.map(i => own[i]), setting)
+  }
+}
+
+fn lit(pile: [Flake], setting: Setting) -> (Int, Int, Int) {
+  color = color_of(pile, setting.pose())
+  (color.red, color.green, color.blue)
 }

@@ -1,4 +1,5 @@
-// A pane's color depends on the flakes that lie there, and on no others.
+// A pane's color depends on the flakes that lie there, and on no others. Together the panes speak
+// for the whole stage.
 part of stack
 
 pub proof fn a_pane_shows_only_its_flakes(
@@ -50,5 +51,15 @@ spec fn is_gathered(pile: [Flake], stack: [Flake], flakes: [Int], height: Int) -
 
   pile.size <= flakes.size and every i, flake in flakes {
     if i < pile.size { flake < height and pile[i] == stack[flake] } else { flake >= height }
+  }
+}
+
+pub proof fn panes_speak_for_the_stage(picture: Picture, a: [Flake], b: [Flake]) {
+  require a.size == b.size == picture.flake_count()
+  claim are_alike(picture, a, b) == look_alike_everywhere(picture, a, b)
+
+  panes_are_the_regions(picture)
+  prove every pane in picture.layout().panes {
+    differ_in(picture, pane, a, b) != look_alike_through(picture, pane.flakes, a, b)
   }
 }
