@@ -101,6 +101,26 @@ pub proof fn a_sure_try_lifts_the_veil(game: Game, chosen: Int) {
   if evidence.is_conclusive() { conclusive_evidence_is_right(game) }
 }
 
+// The flakes that the guide's words ask the visitor to change.
+spec fn asks_to_change(advice: Advice, flake: Int) -> Bool {
+  match advice {
+    :line_up(named, _) | :follow_test_flake(named, _) | :match_color(named, _) | :move_on(named) =>
+      named == flake
+    :mend_overlap(named) | :mend_loose(_, named) => named.has(flake)
+    else => false
+  }
+}
+
+pub proof fn a_checked_flake_is_left_alone(game: Game, chosen: Int, flake: Int) {
+  require 0 <= flake < game.stack.size
+  require Evidence.of(game) returns _
+
+  spec evidence = Evidence.of(game)
+  claim if advise(game, evidence, chosen) returns advice {
+    if asks_to_change(advice, flake) { evidence.fits[flake] != :pinned }
+  }
+}
+
 fn would_lift(game: Game) -> Bool {
   var tried = copy game
   tried.try_to_unveil()

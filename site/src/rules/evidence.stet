@@ -48,6 +48,28 @@ pub fn Evidence.of(game: Game) -> Evidence {
   Evidence { comparisons, fits: fits_of(game.picture, game.stack, comparisons) }
 }
 
+// A visitor works on one flake at a time, so its mark has to be true whatever the others are.
+pub proof fn a_mark_is_true(game: Game, flake: Int) {
+  require 0 <= flake < game.stack.size
+  require Evidence.of(game) returns _
+
+  spec fit = Evidence.of(game).fits[flake]
+  spec own = game.stack[flake]
+  spec hidden = game.answer()[flake]
+  claim if fit == :differs { own != hidden }
+  claim if fit is :pinned | :in_doubt | :clashes {
+    hidden == own or (hidden == own.twin() and game.picture.kit == :filters_only)
+  }
+
+  marks_follow_the_lone_pane(
+    game.picture,
+    game.stack,
+    game.answer(),
+    Evidence.of(game).comparisons,
+    flake,
+  )
+}
+
 pub fn Evidence.flakes_in_doubt(self) -> List<Int> {
   List.filled_by(@fits.size, i => i).filter(i => @fits[i] == :in_doubt)
 }

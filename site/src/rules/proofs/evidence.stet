@@ -69,6 +69,33 @@ proof fn every_fitting_stack_accepts(
   }
 }
 
+proof fn marks_follow_the_lone_pane(
+  picture: Picture,
+  own: [Flake],
+  hidden: [Flake],
+  comparisons: [Comparison],
+  flake: Int,
+) {
+  require own.size == hidden.size == picture.flake_count() and 0 <= flake < own.size
+  require fits_snapshots(picture, hidden, comparisons)
+  require every shot in comparisons { shows(shot.own, picture, own, shot.setting.pose()) }
+  require fits_of(picture, own, comparisons) returns _
+
+  spec fit = fits_of(picture, own, comparisons)[flake]
+  claim if fit == :differs { own[flake] != hidden[flake] }
+  claim if fit is :pinned | :in_doubt | :clashes {
+    hidden[flake] == own[flake]
+      or (hidden[flake] == own[flake].twin() and picture.kit == :filters_only)
+  }
+
+  lone_panes_come_first(picture)
+  alone = fit_alone(picture.kit, own[flake], flake, comparisons)
+  prove fit == alone or (alone == :pinned and fit is :in_doubt | :clashes)
+  if alone == :pinned {
+    pinned_alone(picture, own[flake], hidden, flake, comparisons)
+  }
+}
+
 proof fn pinned_alone(
   picture: Picture,
   own: Flake,
