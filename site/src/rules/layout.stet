@@ -53,6 +53,11 @@ pub fn Layout.new(places: [Place]) -> Layout {
 
 // Every set of flakes that have a part in common, smallest sets first.
 fn all_overlaps(places: [Place]) -> List<Pane> {
+  claim every pane in result { is_pile(pane.flakes, places.size) }
+  claim every i, pane in result {
+    every earlier in 0..i { result[earlier].flakes.size <= pane.flakes.size }
+  }
+
   var panes = List<Pane>()
   for flake, place in places {
     invariant every pane in panes { is_pile(pane.flakes, flake) }

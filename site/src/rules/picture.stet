@@ -42,7 +42,7 @@ pub fn Picture.flake_count(self) -> Size { @layout().places.size }
 pub fn Picture.regions(self) -> read List<Region> { regions[Int(self)] }
 
 const regions: List<List<Region>> =
-  layouts.map(layout => { survey(layout.places.map(place => place.outline)) })
+  layouts.map(layout => survey(layout.places.map(place => place.outline)))
 
 // The build checks this of every picture, since the prover can't follow the geometry.
 fn has_a_pane_for_each_region(picture: Picture) -> Bool {

@@ -93,6 +93,15 @@ pub fn differ_in(picture: Picture, pane: Pane, a: [Flake], b: [Flake]) -> Bool {
 
 // The panes where some test in the picture's kit would tell the two stacks apart.
 pub fn differences(picture: Picture, a: [Flake], b: [Flake]) -> List<Pane> {
+  claim every pane in picture.layout().panes {
+    differ_in(picture, pane, a, b) == any fault in result { identical(fault, pane) }
+  }
+
+  claim every fault in result {
+    any pane in picture.layout().panes { identical(pane, fault) }
+  }
+
+  // The first of them is among the shallowest.
   claim every fault in result { result[0].flakes.size <= fault.flakes.size }
 
   picture.layout().panes.filter(pane => differ_in(picture, pane, a, b))

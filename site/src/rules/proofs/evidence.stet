@@ -138,6 +138,9 @@ proof fn no_open_overlaps(
           pane_color(rival, panes[i], shot.setting.pose()) == shot.hidden.panes[i]
         }
     } by {
+      // The rival matches the hidden stack in every overlap, and so in this one.
+      prove every flake in panes[i].flakes { flakes.has(flake) }
+      prove agree_on(panes[i].flakes, rival, hidden, hidden.size)
       a_pane_shows_only_its_flakes(picture, panes[i], own, rival, hidden)
     }
   }

@@ -13,6 +13,7 @@ pub proof fn a_pane_shows_only_its_flakes(
   claim every pose: Pose { pane_color(a, pane, pose) == pane_color(b, pane, pose) }
   claim differ_in(picture, pane, own, a) == differ_in(picture, pane, own, b)
 
+  // Both claims hold because the light passes the same flakes.
   same_layers(pane, a, b)
 }
 
@@ -61,5 +62,15 @@ pub proof fn panes_speak_for_the_stage(picture: Picture, a: [Flake], b: [Flake])
   panes_are_the_regions(picture)
   prove every pane in picture.layout().panes {
     differ_in(picture, pane, a, b) != look_alike_through(picture, pane.flakes, a, b)
+  } by {
+    a_pane_speaks_for_its_pile(picture, pane, a, b)
   }
+}
+
+proof fn a_pane_speaks_for_its_pile(picture: Picture, pane: Pane, a: [Flake], b: [Flake]) {
+  require is_pile(pane.flakes, a.size) and a.size == b.size
+  claim differ_in(picture, pane, a, b) != look_alike_through(picture, pane.flakes, a, b)
+
+  layers_follow_the_pane(a, pane)
+  layers_follow_the_pane(b, pane)
 }
