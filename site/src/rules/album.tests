@@ -58,6 +58,14 @@ test "a saved album that breaks a rule isn't read" {
   expect json.try_decode<Album>(saved.replace(from, to)) is none
 }
 
+test "a save may have the peacock's three snapshots, but not a fourth" {
+  count = each(3, 4)
+  shots = List.filled_by(count, i => `{"bottom":` + "{15 * i}" + `,"top":90}`).join(",")
+  saved = json.encode(Game(:peacock, 7)).replace(`"snapshots":[]`, `"snapshots":[` + shots + "]")
+  expect json.try_decode<Game>(saved).map(game => game.snapshots_left())
+    == if count == 3 { some(0) } else { none }
+}
+
 test "going on visits every picture once, and then stops" {
   var album = Album(0), visited = List<Int>(), next = some(Picture.hummingbird)
   while next is some(picture) {
