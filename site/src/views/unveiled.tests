@@ -1,4 +1,4 @@
-import test_tabs { css, open_tab, role, wait }
+import test_tabs { becomes_true, css, open_tab, role, wait }
 import ../helpers { color_on, copy_answer, cut, filters, open_window, snap_at, turn }
 import ../rules/shape { at }
 
@@ -23,6 +23,9 @@ test "a matching stack unveils a window in its own colors, even with a twin grai
 
   tab.reload()
   tab.click("Save the picture")
+
+  // The browser encodes the picture in real time, which on a busy machine outlasts the click.
+  expect becomes_true(60s, () => not tab.downloads().is_empty())
   expect tab.downloads() is [file]
     and file.name == "mica-sailboat.png"
     and file.body[1..4] == "PNG".bytes
