@@ -40,17 +40,28 @@ that only an overlap could pin down keeps its gray question mark.
 |-|-|-|
 | Thicknesses are whole sheets | A flake's type allows only 1 to 9 sheets. | A save with a fraction of a sheet is refused. |
 | Snapshots are limited | A game never has more than its limit, all of them can be used, and a repeat costs none. The game gives a view of the hidden stack just at the settings of its snapshots. | The page shows the right count and the right snapshot. Three good snapshots separate any two lone flakes that the window's tests can. |
-| Both stacks use the same optics | If your stack equals the hidden one, it has the same colors in every snapshot. | The optics themselves, against Malus's law, the textbook formula for one flake, and Stokes's calculus for a pile. |
-| Angles that look identical are accepted equally | The veil lifts exactly when every pane has the same color in both stacks, under every setting that the window offers. An exact copy is never refused. | Finding the panes, which are the regions that overlaps make. Which angles turn out to look alike. |
+| Both stacks use the same optics | A pane whose own flakes are right has the same color in both stacks, in every snapshot, however wrong the rest of your stack is. Each snapshot is compared with your stack in that snapshot's light. | The optics themselves, against Malus's law, the textbook formula for one flake, and Stokes's calculus for a pile. |
+| A pane's color comes from its own flakes | In both stacks, the optics are given all of a pane's flakes, lowest first, and no others. | That both stages paint each pane so, in all six windows. Five thin overlaps are too narrow to read back. |
+| The panes take in every overlap that shows | The build checks this of each window, and the proofs go on from there. A survey finds the overlaps by a second method, and has to find just the same ones. | The geometry of both methods, by hand and against each other on generated layouts. Both ignore an overlap of far less than a pixel. |
+| Angles that look identical are accepted equally | The veil lifts exactly when both stacks have the same color, in every region that the survey finds, under every setting that the window offers. An exact copy is never refused. | Which angles turn out to look alike. |
 | Each flake has an uncovered part | This is checked whenever a layout is made. The check passes just those layouts where each flake's marked spot measures well inside it, and well clear of the others. | Measuring those distances. |
+| A miss costs one star | A miss costs just one star, down to the last, unless it repeats the stack of your latest miss, which costs none. Nothing else in a game costs a star. A win earns the stars that were at stake, and no later move in that game changes its stack or its stars. | The stars and the count of tries on the page, in one tab and in two. |
+| The hint after a miss is true | Every miss gets a hint. It has only panes where some test would tell the refused stack from the hidden one, and never one whose flakes were all right. Of those, it has just the ones with the fewest flakes. | Its words, which name each of its lone flakes, or the first of its overlaps. |
+| A window's best stars were won | They start at none, and change only by rising to the stars of that window's game while it stands unveiled. Every win counts toward them. | The stars in the gallery. |
+| Each move does what it says | A snapshot, a change to a flake or a try has just its own effect on that window's game, and starting over deals a fresh one. No move touches another window's game or stars. | That each control makes its move, and that the browser keeps the result. |
+| A flake's mark is true | A right flake is never marked as differing. One with a check, an amber question mark or a red arrow is the hidden flake, or in windows 1 and 2 may be the one 90° away. The guide never asks for a change to a flake with a check. | That a flake does get each mark when it should. The guide's words. |
 | "Lift the veil!" is never wrong | If the guide says it, or the button is to be lit, a try lifts the veil and costs no star, in every window and after any snapshots. The proof takes as given that filters alone can't tell a lone flake from the one 90° away. | That given fact, for all 108 flakes. That the guide does say it once the flakes are pinned down and their overlaps are settled. That the snapshot it asks for settles them. The guide's words, and the button's light. |
 | The guide gives nothing away | Two games of a window that have the same snapshots, the same stack of yours and the same last miss, if any, get the same marks, advice and button, whatever they hide. | That the page draws them so. |
 
 Without the test flake, a grain looks just like the one 90° away, so windows 1 and 2 accept either.
 Flakes that overlap must be turned together, though, since their overlap shows the difference.
 
-All that's drawn is only tested, as are the guide's other advice and the marks on the flakes. The
-page tests read back text and pixels.
+All that's drawn is only tested, as is the guide's other advice. The page tests read back text and
+pixels. The proofs are about calls that return, so they don't rule out a panic.
+
+The rules about stars are proved of play. A save is checked as it's read, and is refused if it has
+too many snapshots, or an unveiled stack that doesn't match. Its misses and best stars are taken on
+trust, so someone who edits it can award themselves stars.
 
 ## The optics
 
@@ -64,12 +75,13 @@ The hidden stack is saved in the browser's storage, where a determined visitor c
 ## The code
 
 - site/src/rules has the optics, the geometry and the game, with no vars or views. Start at
-  game.stet. The longer proofs are in its proofs folder.
+  game.stet. The longer proofs are in its proofs folder. survey.stet is a slow check of
+  layout.stet, which the page never runs. Keep the two apart.
 - site/src/visit.stet keeps the saved games, and bench.stet the state of the instruments.
 - site/src/paint draws on the canvases, and site/src/views has the markup and most page tests.
 
 A saved game is checked against the rules as it's read, so a change to the optics or to a picture
-needs `stet accept`.
+needs `stet accept`. A test reads a save from an earlier version, in site/src/rules/samples.
 
 The page uses Stet's look, icons and dialogs. It leaves out extra/gestures, which pans and zooms but
 doesn't turn a ring; extra/data_table, since the swatches are a row of buttons with nothing to sort;
