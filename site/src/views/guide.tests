@@ -175,3 +175,30 @@ test "two snapshots with the test flake can be enough" {
   expect tab.texts(css(".snapshot small")) == ["0° 90° 45°", "15° 105° 60°"]
   expect says(tab, "Lift the veil!") and is_lit(tab)
 }
+
+// These four snapshots can't tell a grain of 30° from one of 60°.
+fn after_every_45_degrees(hidden: [Flake], own: [Flake]) -> BrowserTab {
+  tab = open_game(built(:tulip, hidden, own))
+  for bottom in [0, 45, 90, 135] { snap_at(tab, bottom) }
+  tab
+}
+
+test "the guide doesn't suggest a try until all that the hint named has been changed" {
+  set_time_limit(120s)
+  petals = stack_of([(3, 45), (2, 45), (7, 135)])
+  tab = after_every_45_degrees(
+    petals + stack_of([(5, 30), (9, 60)]),
+    petals + stack_of([(5, 60), (9, 30)]),
+  )
+
+  tab.click("Lift the veil")
+  expect tab.is_visible("Try 1 didn't lift the veil. Look again at D and E.")
+  cut(tab, "D", 5, 30)
+  expect says(tab, "another test would tell it from the hidden one")
+
+  // Without the test flake, a quarter turn of a lone flake changes nothing.
+  cut(tab, "E", 9, 120)
+  expect says(tab, "another test would tell it from the hidden one")
+  cut(tab, "E", 9, 60)
+  expect says(tab, "so try lifting the veil")
+}
