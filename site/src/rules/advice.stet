@@ -5,7 +5,7 @@ import ./game { Game }
 import ./kit { twins_look_alike }
 import ./optics { Setting }
 import ./rings { is_crossed }
-import ./stack { brightest_setting }
+import ./stack { brightest_setting, differ_in }
 
 // A snapshot is given by its index.
 pub type Advice =
@@ -99,6 +99,17 @@ pub proof fn a_sure_try_lifts_the_veil(game: Game, chosen: Int) {
   claim if would_lift(game) returns lifts { lifts or not evidence.is_conclusive() }
 
   if evidence.is_conclusive() { conclusive_evidence_is_right(game) }
+}
+
+// A try is sure to miss while any pane that the hint named looks just as it did when it was
+// refused.
+pub proof fn no_try_is_suggested_against_the_hint(game: Game, chosen: Int) {
+  require Evidence.of(game) returns _
+  claim if advise(game, Evidence.of(game), chosen) returns advice {
+    if advice is :guess(_) | :guess_overlap(_) | :unveil and game.last_miss is some(miss) {
+      every pane in game.hint() { differ_in(game.picture, pane, game.stack, miss) }
+    }
+  }
 }
 
 // The flakes that the guide's words ask the visitor to change.

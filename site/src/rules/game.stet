@@ -216,6 +216,17 @@ pub fn Game.faults(self) -> List<Pane> {
   wrong.filter(pane => pane.flakes.size == wrong[0].flakes.size)
 }
 
+// The faults that the visitor is told of: all of the lone flakes, or else just the first overlap.
+pub fn Game.hint(self) -> List<Pane> {
+  claim result.is_empty() == @faults().is_empty()
+  claim every named in result {
+    any fault in @faults() { identical(fault, named) }
+  }
+
+  faults = @faults()
+  if faults is [first, ..] and first.flakes.size > 1 { [first] } else { faults }
+}
+
 pub const max_stars = 3
 
 pub type Stars = Int where 0 <= it <= max_stars

@@ -11,18 +11,19 @@ pub view StarRow(stars: Stars) {
   </span>
 }
 
-fn refusal(faults: [Pane]) -> Text? {
-  first = try faults.first()
+fn refusal(hint: [Pane]) -> Text? {
+  first = try hint.first()
+  named = letters(hint.flat_map(pane => pane.flakes))
   if first.flakes.size > 1 {
-    return "Look again at where {letters(first.flakes)} overlap."
+    "Look again at where {named} overlap."
+  } else {
+    "Look again at {named}."
   }
-
-  "Look again at {letters(faults.flat_map(pane => pane.flakes))}."
 }
 
 pub view Veil() {
   <div class="veil">
-    if refusal(visit.game.faults()) is some(hint) {
+    if refusal(visit.game.hint()) is some(hint) {
       <p role="alert">"Try {visit.game.misses} didn't lift the veil. {hint}"</p>
     }
     <button

@@ -6,7 +6,7 @@ import ../rules/picture { Picture }
 fn hint(picture: Picture, hidden: [Flake], own: [Flake]) -> Text? {
   var game = built(picture, hidden, own)
   game.try_to_unveil()
-  refusal(game.faults())
+  refusal(game.hint())
 }
 
 type Slip = right | quarter_turn | other(Flake)
