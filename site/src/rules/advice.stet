@@ -1,11 +1,11 @@
-// What a museum guide would suggest next, going only by the snapshots.
+// What a museum guide would suggest next, going only by the snapshots and the latest hint.
 import ./color { black }
 import ./evidence { Evidence, conclusive_evidence_is_right }
 import ./game { Game }
 import ./kit { twins_look_alike }
 import ./optics { Setting }
 import ./rings { is_crossed }
-import ./stack { brightest_setting, differ_in }
+import ./stack { are_alike, brightest_setting, differ_in }
 
 // A snapshot is given by its index.
 pub type Advice =
@@ -54,7 +54,7 @@ pub fn advise(game: Game, evidence: Evidence, chosen: Int) -> Advice {
     return :light_overlap(doubted, brightest_setting(doubted.map(flake => game.stack[flake])))
   }
 
-  if game.was_just_refused() { return :guess_again }
+  if keeps_a_fault(game, evidence) { return :guess_again }
   if open_flake is some(flake) { return :guess(flake) }
   if evidence.is_conclusive() { :unveil } else { :guess_overlap(doubted) }
 }
@@ -75,13 +75,18 @@ fn needs_test_flake(game: Game, evidence: Evidence, flake: Int) -> Bool {
     and evidence.comparisons.all(shot => shot.allows(flake, game.stack[flake].twin()))
 }
 
+fn keeps_a_fault(game: Game, evidence: Evidence) -> Bool {
+  miss = game.last_miss else return false
+  evidence.hint.any(pane => not differ_in(game.picture, pane, game.stack, miss))
+}
+
 // Games that look the same to the visitor get the same marks and advice, whatever they hide.
 pub proof fn nothing_hidden_is_given_away(a: Game, b: Game, chosen: Int) {
   require a.picture == b.picture and a.stack == b.stack and a.last_miss == b.last_miss
-  require a.snapshots == b.snapshots
+  require a.snapshots == b.snapshots and identical(a.hint(), b.hint())
   require every setting in a.snapshots { a.snapshot_at(setting) == b.snapshot_at(setting) }
   require Evidence.of(a) returns _ and Evidence.of(b) returns _
-  claim Evidence.of(a) == Evidence.of(b)
+  claim identical(Evidence.of(a), Evidence.of(b))
   claim if advise(a, Evidence.of(a), chosen) returns advice {
     advise(b, Evidence.of(b), chosen) == advice
   }
@@ -109,6 +114,21 @@ pub proof fn no_try_is_suggested_against_the_hint(game: Game, chosen: Int) {
     if advice is :guess(_) | :guess_overlap(_) | :unveil and game.last_miss is some(miss) {
       every pane in game.hint() { differ_in(game.picture, pane, game.stack, miss) }
     }
+  }
+}
+
+// Nor is a visitor talked out of a try that would have won.
+pub proof fn a_right_stack_is_not_sent_back(game: Game, chosen: Int) {
+  require Evidence.of(game) returns _
+  claim if advise(game, Evidence.of(game), chosen) returns :guess_again {
+    not are_alike(game.picture, game.stack, game.answer())
+  }
+
+  if game.last_miss is some(miss)
+      and game.hint().first_where(pane => not differ_in(game.picture, pane, game.stack, miss))
+        is some(kept) {
+    prove differ_in(game.picture, kept, miss, game.answer())
+    prove differ_in(game.picture, kept, game.stack, game.answer())
   }
 }
 

@@ -1,4 +1,4 @@
-// What the snapshots say about the visitor's stack. Nothing here can see past the snapshots.
+// What the snapshots and the latest hint say of the visitor's stack. Nothing here sees past them.
 import ./angle { all_angles }
 import ./game { Game }
 import ./kit { Kit }
@@ -29,7 +29,7 @@ pub table Fit | label: Str {
   pinned      | "pinned down"
 }
 
-pub data Evidence { comparisons: List<Comparison>, fits: List<Fit> }
+pub data Evidence { comparisons: List<Comparison>, fits: List<Fit>, hint: List<Pane> }
 
 pub fn Evidence.of(game: Game) -> Evidence {
   // There's a comparison for each snapshot, in order, with both stacks in that snapshot's light.
@@ -45,7 +45,7 @@ pub fn Evidence.of(game: Game) -> Evidence {
     some(Comparison { setting, hidden, own: game.own_look(setting.pose()) })
   })
 
-  Evidence { comparisons, fits: fits_of(game.picture, game.stack, comparisons) }
+  Evidence { comparisons, fits: fits_of(game.picture, game.stack, comparisons), hint: game.hint() }
 }
 
 // A visitor works on one flake at a time, so its mark has to be true whatever the others are.

@@ -23,7 +23,7 @@ fn refusal(hint: [Pane]) -> Text? {
 
 pub view Veil() {
   <div class="veil">
-    if refusal(visit.game.hint()) is some(hint) {
+    if refusal(visit.evidence.hint) is some(hint) {
       <p role="alert">"Try {visit.game.misses} didn't lift the veil. {hint}"</p>
     }
     <button
