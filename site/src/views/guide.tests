@@ -14,6 +14,7 @@ fn marks(tab: BrowserTab) -> List<Text> {
 }
 
 const pinned = "pinned down"
+const possible = "matches, but so would another"
 const clashes = "matches alone, but not in an overlap"
 const in_doubt = "matches, but may be 90° out"
 
@@ -153,7 +154,7 @@ test "the guide doesn't ask for a change to a flake that's pinned down" {
   game.set_flake(1, Flake { sheets: 3, grain: 0 })
   for (bottom, top) in [(0, 90), (0, 30), (0, 60), (0, 0)] { game.snap(Setting { bottom, top }) }
   tab = open_game(game)
-  expect marks(tab) == [pinned, "matches, but so would another", pinned, pinned, pinned]
+  expect marks(tab) == [pinned, possible, pinned, pinned, pinned]
   expect tab.texts(css(".guide"))
     == ["Flakes A and B match alone, but not where they overlap. Try other grains or sheets for B."]
 }
@@ -201,4 +202,16 @@ test "the guide doesn't suggest a try until all that the hint named has been cha
   expect says(tab, "another test would tell it from the hidden one")
   cut(tab, "E", 9, 60)
   expect says(tab, "so try lifting the veil")
+}
+
+test "two flakes that are 90° out from each other lose their checks, though a loose one joins them" {
+  set_time_limit(120s)
+
+  // A and C overlap only where B does too. With C turned, no B at all would match.
+  hidden = stack_of([(3, 45), (2, 30), (7, 135), (5, 45), (9, 135)])
+  tab = after_every_45_degrees(hidden, quarter_turned(hidden, [2]))
+  expect marks(tab) == [clashes, possible, clashes, pinned, pinned]
+  expect says(tab, "Flakes B and C match alone") and not says(tab, "for B.")
+  cut(tab, "C", 7, 135)
+  expect marks(tab) == [pinned, possible, pinned, pinned, pinned]
 }
