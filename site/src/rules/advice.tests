@@ -68,6 +68,28 @@ test "hidden stacks with the same snapshots get the same advice, which is sure i
   if not evidence.fits.has(:possible) { expect (advice == :unveil) == is_sure }
 }
 
+// The prover can't tell which turns an overlap shows, so this asks the veil.
+test "a visitor can always win without changing a flake that has a check" (
+  flakes: [Flake; 9],
+  turns: u16,
+  shots: [Shot; 3],
+) {
+  set_time_limit(120s)
+  picture = each(Picture.all)
+  hidden = flakes[..picture.flake_count()]
+  own = turned_by_bits(hidden, turns)
+  var game = built(picture, hidden, own)
+  for shot in shots {
+    game.snap(shot.setting(picture, hidden))
+    fits = Evidence.of(game).fits
+    expect any bits in 0..2.pow(own.size) {
+      stack = turned_by_bits(hidden, bits)
+      (every i, fit in fits { fit != :pinned or stack[i] == own[i] })
+        and would_lift(built(picture, hidden, stack))
+    }
+  }
+}
+
 // So the snapshot that the guide asks for is always new, and settles the overlap.
 test "crossed filters that light two flakes show a quarter turn of one, where they overlap" {
   set_time_limit(120s)
