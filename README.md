@@ -30,9 +30,9 @@ veil, the guide, the marks and the button go only by your snapshots and your own
 the guide goes by the latest hint too, and suggests no try until you've changed all that it named.
 
 Flakes in doubt get an amber question mark in place of the green check. Those that are pinned down
-alone, but differ from a snapshot where they overlap, get a red arrow. An overlap counts toward the
-marks once all of its flakes are pinned down alone, and the guide never asks you to change a flake
-that has a check. The guide errs toward doubt, since it reads each flake where it lies alone: one
+alone, but can't all be right where they overlap, get a red arrow. That includes two that meet only
+through a third, so you can always win without changing a flake that has a check, and the guide
+never asks you to. The guide errs toward doubt, since it reads each flake where it lies alone: one
 that only an overlap could pin down keeps its gray question mark.
 
 ## The rules, and what holds them
@@ -50,7 +50,7 @@ that only an overlap could pin down keeps its gray question mark.
 | The hint after a miss is true | Every miss gets a hint. It has only panes where some test would tell the refused stack from the hidden one, and never one whose flakes were all right. Of those, it has just the ones with the fewest flakes. | Its words, which name each of its lone flakes, or the first of its overlaps. |
 | A window's best stars were won | They start at none, and change only by rising to the stars of that window's game while it stands unveiled. Every win counts toward them. | The stars in the gallery. |
 | Each move does what it says | A snapshot, a change to a flake or a try has just its own effect on that window's game, and starting over deals a fresh one. No move touches another window's game or stars. | That each control makes its move, and that the browser keeps the result. |
-| A flake's mark is true | A right flake is never marked as differing. One with a check, an amber question mark or a red arrow is the hidden flake, or in windows 1 and 2 may be the one 90° away. The guide never asks for a change to a flake with a check. | That a flake does get each mark when it should. The guide's words. |
+| A flake's mark is true | A right flake is never marked as differing. One with a check, an amber question mark or a red arrow is the hidden flake, or in windows 1 and 2 may be the one 90° away. The guide never asks for a change to a flake with a check. | That the checks agree with each other, so that a winning stack keeps them all. That a flake does get each mark when it should. The guide's words. |
 | "Lift the veil!" is never wrong | If the guide says it, or the button is to be lit, a try lifts the veil and costs no star, in every window and after any snapshots. The proof takes as given that filters alone can't tell a lone flake from the one 90° away. | That given fact, for all 108 flakes. That the guide does say it once the flakes are pinned down and their overlaps are settled. That the snapshot it asks for settles them. The guide's words, and the button's light. |
 | The guide heeds the hint | It suggests no try while a pane that the latest hint named looks as it did when it was refused. If it says that another test would tell your stack from the hidden one, that's true. | The guide's words. |
 | The guide gives nothing away | Two games of a window that have the same snapshots, the same stack of yours and the same last miss and hint, if any, get the same marks, advice and button, whatever they hide. | That the page draws them so. |

@@ -87,17 +87,21 @@ fn fits_of(picture: Picture, stack: [Flake], comparisons: [Comparison]) -> List<
   overlaps = overlaps_to_judge(panes, alone)
   clashing = overlaps.filter(i => not comparisons.all(shot => shot.agrees(i)))
   open = open_overlaps(picture, stack, comparisons, overlaps)
+  linked = marked_across_a_loose_flake(picture, stack, comparisons, alone)
 
   List.filled_by(stack.size, flake => {
     if clashing.any(i => panes[i].flakes.has(flake)) { return :clashes }
-    if open.any(i => panes[i].flakes.has(flake)) { :in_doubt } else { alone[flake] }
+    if open.any(i => panes[i].flakes.has(flake)) { :in_doubt } else { linked[flake] }
   })
+}
+
+fn all_overlaps(panes: [Pane]) -> List<Int> {
+  List.filled_by(panes.size, i => i).filter(i => panes[i].flakes.size > 1)
 }
 
 // An overlap is judged once each of its flakes is pinned down where it lies alone.
 fn overlaps_to_judge(panes: [Pane], alone: [Fit]) -> List<Int> {
-  overlaps = List.filled_by(panes.size, i => i).filter(i => panes[i].flakes.size > 1)
-  overlaps.filter(i => panes[i].flakes.all(flake => alone[flake] == :pinned))
+  all_overlaps(panes).filter(i => panes[i].flakes.all(flake => alone[flake] == :pinned))
 }
 
 // Without the test flake, a flake that's pinned down alone may still be its twin. The veil accepts
@@ -112,13 +116,54 @@ fn open_overlaps(
   if picture.kit == :with_test_flake { return [] }
 
   panes = picture.layout().panes
-  rivals = quarter_turns(stack, overlaps.flat_map(i => panes[i].flakes)).filter(rival => {
-    comparisons.all(shot => {
-      overlaps.all(i => pane_color(rival, panes[i], shot.setting.pose()) == shot.hidden.panes[i])
-    })
-  })
+  rivals = quarter_turns(stack, overlaps.flat_map(i => panes[i].flakes))
+    .filter(rival => fits_overlaps(panes, rival, comparisons, overlaps))
 
   overlaps.filter(i => rivals.any(rival => differ_in(picture, panes[i], stack, rival)))
+}
+
+// Two flakes that are pinned down alone may be 90° out from each other, though they meet only
+// through a loose one. This marks them, going by every flake that the loose one could be. At most
+// three flakes overlap in a window with no test flake, so two loose ones leave nothing to compare.
+fn marked_across_a_loose_flake(
+  picture: Picture,
+  stack: [Flake],
+  comparisons: [Comparison],
+  alone: [Fit],
+) -> List<Fit> {
+  claim result.size == alone.size
+  claim every i, fit in result {
+    fit == alone[i] or (alone[i] == :pinned and fit is :in_doubt | :clashes)
+  }
+
+  if picture.kit == :with_test_flake { return alone }
+
+  panes = picture.layout().panes
+  overlaps = all_overlaps(panes)
+  overlapping = Set.of(overlaps.flat_map(i => panes[i].flakes)).keys()
+  [loose] = overlapping.filter(flake => alone[flake] != :pinned) else return alone
+  joined = overlapping.filter(flake => alone[flake] == :pinned)
+  candidates = all_flakes.filter(other => comparisons.all(shot => shot.allows(loose, other)))
+
+  // Turning them all makes no difference, so the first can stay as it is.
+  rivals = quarter_turns(stack, joined[1..]).filter(rival => candidates.any(candidate => {
+    fits_overlaps(panes, rival[..loose] + [candidate] + rival[loose + 1..], comparisons, overlaps)
+  }))
+
+  if rivals == [stack] { return alone }
+  mark = if rivals.has(stack) { Fit.in_doubt } else { Fit.clashes }
+  List.filled_by(alone.size, flake => if joined.has(flake) { mark } else { alone[flake] })
+}
+
+fn fits_overlaps(
+  panes: [Pane],
+  stack: [Flake],
+  comparisons: [Comparison],
+  overlaps: [Int],
+) -> Bool {
+  comparisons.all(shot => {
+    overlaps.all(i => pane_color(stack, panes[i], shot.setting.pose()) == shot.hidden.panes[i])
+  })
 }
 
 // What the snapshots say about a flake where it lies alone.

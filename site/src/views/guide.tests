@@ -14,6 +14,7 @@ fn marks(tab: BrowserTab) -> List<Text> {
 }
 
 const pinned = "pinned down"
+const differs = "differs from a snapshot"
 const possible = "matches, but so would another"
 const clashes = "matches alone, but not in an overlap"
 const in_doubt = "matches, but may be 90° out"
@@ -214,4 +215,16 @@ test "two flakes that are 90° out from each other lose their checks, though a l
   expect says(tab, "Flakes B and C match alone") and not says(tab, "for B.")
   cut(tab, "C", 7, 135)
   expect marks(tab) == [pinned, possible, pinned, pinned, pinned]
+}
+
+test "two flakes are in doubt until a snapshot ties them together, even through a wrong one" {
+  set_time_limit(120s)
+
+  // B is black in the first snapshot, and A in the second.
+  hidden = stack_of([(7, 15), (6, 90), (3, 0), (9, 165), (9, 15)])
+  tab = after_two_snapshots(:tulip, hidden, [])
+  cut(tab, "B", 1, 0)
+  expect marks(tab)[..3] == [in_doubt, differs, in_doubt]
+  snap_at(tab, 45)
+  expect marks(tab)[..3] == [pinned, differs, pinned]
 }
