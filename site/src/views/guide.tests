@@ -1,5 +1,5 @@
 import test_tabs { BrowserTab, css }
-import ../helpers { choose, copy_answer, cut, open_game, open_window, snap_at, stack_of }
+import ../helpers { choose, copy_answer, cut, open_game, open_window, snap_at, stack_of, turn }
 import ../rules/game { built, quarter_turned }
 import ../rules/optics { Flake, Setting }
 import ../rules/picture { Picture }
@@ -227,4 +227,21 @@ test "two flakes are in doubt until a snapshot ties them together, even through 
   expect marks(tab)[..3] == [in_doubt, differs, in_doubt]
   snap_at(tab, 45)
   expect marks(tab)[..3] == [pinned, differs, pinned]
+}
+
+test "the guide doesn't ask for a quarter turn where a grain is 30° out" {
+  set_time_limit(120s)
+  others = stack_of([(2, 30), (7, 135), (5, 45), (9, 135)])
+  tab = after_every_45_degrees(stack_of([(3, 30)]) + others, stack_of([(3, 60)]) + others)
+  expect tab.texts(css(".guide")) == [
+    "Flakes A and B match alone, but not where they overlap. Try other grains or sheets for A and B.",
+  ]
+}
+
+test "the guide doesn't blame a test flake that did nothing" {
+  tab = open_window(:fish)
+  tab.click("Test flake in")
+  turn(tab, "Test flake", 90)
+  tab.click("Take a snapshot")
+  expect says(tab, "Your A doesn't match snapshot 1. Change its sheets")
 }
