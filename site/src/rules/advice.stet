@@ -132,6 +132,18 @@ pub proof fn a_right_stack_is_not_sent_back(game: Game, chosen: Int) {
   }
 }
 
+// The guide asks for quarter turns in an overlap only if nothing else is wrong with its flakes.
+pub proof fn only_a_turn_is_left(game: Game, chosen: Int, flake: Int) {
+  require 0 <= flake < game.stack.size
+  require Evidence.of(game) returns _
+
+  spec own = game.stack[flake]
+  spec hidden = game.answer()[flake]
+  claim if advise(game, Evidence.of(game), chosen) returns :mend_overlap(flakes) {
+    if flakes.has(flake) { hidden == own or hidden == own.twin() }
+  }
+}
+
 // The flakes that the guide's words ask the visitor to change.
 spec fn asks_to_change(advice: Advice, flake: Int) -> Bool {
   match advice {

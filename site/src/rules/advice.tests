@@ -90,6 +90,22 @@ test "a visitor can always win without changing a flake that has a check" (
   }
 }
 
+test "the guide speaks of the test flake only where it changed a color" (
+  flakes: [Flake; 5],
+  setting: Setting,
+) {
+  game = snapped(:fish, flakes, [], [setting])
+  if advise(game, Evidence.of(game), 0) is :follow_test_flake(..) {
+    without = Setting { ..setting, test_flake: none }
+    expect any sheets in 1..=2 {
+      any grain in all_angles {
+        pile = [Flake { sheets, grain }]
+        color_of(pile, setting.pose()) != color_of(pile, without.pose())
+      }
+    }
+  }
+}
+
 // So the snapshot that the guide asks for is always new, and settles the overlap.
 test "crossed filters that light two flakes show a quarter turn of one, where they overlap" {
   set_time_limit(120s)
