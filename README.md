@@ -52,6 +52,7 @@ that only an overlap could pin down keeps its gray question mark.
 | Each move does what it says | A snapshot, a change to a flake or a try has just its own effect on that window's game, and starting over deals a fresh one. No move touches another window's game or stars. | That each control makes its move, and that the browser keeps the result. |
 | A flake's mark is true | A right flake is never marked as differing. One with a check, an amber question mark or a red arrow is the hidden flake, or in windows 1 and 2 may be the one 90° away. The guide never asks for a change to a flake with a check. | That the checks agree with each other, so that a winning stack keeps them all. That a flake does get each mark when it should. The guide's words. |
 | "Lift the veil!" is never wrong | If the guide says it, or the button is to be lit, a try lifts the veil and costs no star, in every window and after any snapshots. The proof takes as given that filters alone can't tell a lone flake from the one 90° away. | That given fact, for all 108 flakes. That the guide does say it once the flakes are pinned down and their overlaps are settled. That the snapshot it asks for settles them. The guide's words, and the button's light. |
+| The guide's quarter turns are worth trying | If it says to turn one of an overlap's flakes 90°, each of them is the hidden flake or the one 90° away. | That it speaks of the test flake only where that changed a color. |
 | The guide heeds the hint | It suggests no try while a pane that the latest hint named looks as it did when it was refused. If it says that another test would tell your stack from the hidden one, that's true. | The guide's words. |
 | The guide gives nothing away | Two games of a window that have the same snapshots, the same stack of yours and the same last miss and hint, if any, get the same marks, advice and button, whatever they hide. | That the page draws them so. |
 

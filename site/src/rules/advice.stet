@@ -1,10 +1,10 @@
 // What a museum guide would suggest next, going only by the snapshots and the latest hint.
 import ./color { black }
-import ./evidence { Evidence, conclusive_evidence_is_right }
+import ./evidence { Evidence, conclusive_evidence_is_right, right_but_for_a_turn }
 import ./game { Game }
 import ./kit { twins_look_alike }
 import ./optics { Setting }
-import ./rings { is_crossed }
+import ./rings { is_crossed, is_test_flake_idle }
 import ./stack { are_alike, brightest_setting, differ_in }
 
 // A snapshot is given by its index.
@@ -41,7 +41,8 @@ pub fn advise(game: Game, evidence: Evidence, chosen: Int) -> Advice {
   for index, pane in game.picture.layout().panes {
     if not evidence.comparisons.all(shot => shot.agrees(index)) {
       loose = pane.flakes.filter(flake => evidence.fits[flake] != :pinned)
-      return if loose == pane.flakes {
+      needs_a_turn = loose.all(flake => evidence.leaves_only_a_turn(flake, game.stack[flake]))
+      return if loose == pane.flakes and needs_a_turn {
         :mend_overlap(loose)
       } else {
         :mend_loose(pane.flakes, loose)
@@ -63,7 +64,8 @@ pub fn advise(game: Game, evidence: Evidence, chosen: Int) -> Advice {
 fn advise_on_flake(evidence: Evidence, flake: Int) -> Advice? {
   shots = evidence.comparisons
   missed = List.filled_by(shots.size, i => i).filter(i => not shots[i].agrees(flake))
-  plain = missed.filter(i => shots[i].setting.test_flake is none)
+  plain =
+    missed.filter(i => shots[i].setting.test_flake is none or is_test_flake_idle(shots[i].setting))
   dark = plain.filter(i => is_crossed(shots[i].setting) and shots[i].hidden.panes[flake] == black)
   if dark.first() is some(snapshot) { return :line_up(flake, snapshot) }
   if plain.first() is some(snapshot) { return :match_color(flake, snapshot) }
@@ -142,6 +144,8 @@ pub proof fn only_a_turn_is_left(game: Game, chosen: Int, flake: Int) {
   claim if advise(game, Evidence.of(game), chosen) returns :mend_overlap(flakes) {
     if flakes.has(flake) { hidden == own or hidden == own.twin() }
   }
+
+  if Evidence.of(game).leaves_only_a_turn(flake, own) { right_but_for_a_turn(game, flake) }
 }
 
 // The flakes that the guide's words ask the visitor to change.

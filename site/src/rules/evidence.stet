@@ -74,6 +74,11 @@ pub fn Evidence.flakes_in_doubt(self) -> List<Int> {
   List.filled_by(@fits.size, i => i).filter(i => @fits[i] == :in_doubt)
 }
 
+// Whether the hidden flake at this index has to be the visitor's own, or its twin.
+pub fn Evidence.leaves_only_a_turn(self, index: Int, own: Flake) -> Bool {
+  fit_alone(:filters_only, own, index, @comparisons) == :pinned
+}
+
 pub fn Evidence.is_conclusive(self) -> Bool {
   @fits.all(fit => fit == :pinned) and @comparisons.all(shot => shot.hidden == shot.own)
 }

@@ -245,3 +245,10 @@ test "the guide doesn't blame a test flake that did nothing" {
   tab.click("Take a snapshot")
   expect says(tab, "Your A doesn't match snapshot 1. Change its sheets")
 }
+
+test "a visitor who never used the test flake is still told to try a quarter turn" {
+  hidden = stack_of([(3, 30), (7, 150), (9, 120), (7, 30), (3, 135)])
+  var game = built(:fish, hidden, quarter_turned(hidden, [2]))
+  for bottom in 0..90 by 15 { game.snap(Setting { bottom, top: bottom + 90 }) }
+  expect says(open_game(game), "Try turning one of their grains 90°.")
+}

@@ -49,7 +49,7 @@ proof fn every_fitting_stack_accepts(
     hidden[i] == own[i] or (hidden[i] == own[i].twin() and picture.kit == :filters_only)
   } by {
     prove alone[i] == :pinned
-    pinned_alone(picture, own[i], hidden, i, comparisons)
+    pinned_alone(picture, picture.kit, own[i], hidden, i, comparisons)
   }
 
   if picture.kit == :with_test_flake {
@@ -92,12 +92,33 @@ proof fn marks_follow_the_lone_pane(
   alone = fit_alone(picture.kit, own[flake], flake, comparisons)
   prove fit == alone or (alone == :pinned and fit is :in_doubt | :clashes)
   if alone == :pinned {
-    pinned_alone(picture, own[flake], hidden, flake, comparisons)
+    pinned_alone(picture, picture.kit, own[flake], hidden, flake, comparisons)
   }
+}
+
+pub proof fn right_but_for_a_turn(game: Game, flake: Int) {
+  require 0 <= flake < game.stack.size
+  require Evidence.of(game) returns _
+
+  spec own = game.stack[flake]
+
+  require Evidence.of(game).leaves_only_a_turn(flake, own)
+
+  claim game.answer()[flake] == own or game.answer()[flake] == own.twin()
+
+  pinned_alone(
+    game.picture,
+    :filters_only,
+    own,
+    game.answer(),
+    flake,
+    Evidence.of(game).comparisons,
+  )
 }
 
 proof fn pinned_alone(
   picture: Picture,
+  kit: Kit,
   own: Flake,
   hidden: [Flake],
   index: Int,
@@ -105,8 +126,8 @@ proof fn pinned_alone(
 ) {
   require 0 <= index < hidden.size == picture.flake_count()
   require fits_snapshots(picture, hidden, comparisons)
-  require fit_alone(picture.kit, own, index, comparisons) == :pinned
-  claim hidden[index] == own or (hidden[index] == own.twin() and picture.kit == :filters_only)
+  require fit_alone(kit, own, index, comparisons) == :pinned
+  claim hidden[index] == own or (hidden[index] == own.twin() and kit == :filters_only)
 
   lone_panes_come_first(picture)
   a_lone_pane_shows_its_flake(picture.layout().panes[index], hidden, index)
