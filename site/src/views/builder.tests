@@ -1,5 +1,7 @@
 import test_tabs { css, open_tab }
-import ../helpers { color_on, cut, drag_on, hidden_scope, open_window, own_scope, snap_at, turn }
+import ../helpers {
+  color_on, cut, drag_on, hidden_scope, open_window, own_scope, slide, snap_at, touch, turn,
+}
 import ../rules/shape { at, polar }
 
 with test_tabs
@@ -46,6 +48,14 @@ test "a stroke combs a grain, but a click or a stroke on the hidden stack only c
   expect tab.value("Grain of D") == "30"
   tab.click("Turn the grain 90°")
   expect tab.value("Grain of D") == "120"
+}
+
+test "a stroke stays on its flake when a second finger chooses another" {
+  tab = open_window(:sailboat)
+  touch(tab, own_scope, hull)
+  touch(tab, hidden_scope, jib, finger: 2)
+  slide(tab, own_scope, hull + at(20, 0))
+  expect tab.texts(css(".flake small"))[2..] == ["7 sheets 150°", "5 sheets 0°"]
 }
 
 test "two tabs build one stack, and share one roll of snapshots" {
