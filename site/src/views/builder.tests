@@ -1,6 +1,6 @@
-import test_tabs { css, open_tab }
+import test_tabs { BrowserTab, css, open_tab }
 import ../helpers {
-  color_on, cut, drag_on, hidden_scope, open_window, own_scope, slide, snap_at, touch, turn,
+  choose, color_on, cut, drag_on, hidden_scope, open_window, own_scope, slide, snap_at, touch, turn,
 }
 import ../rules/shape { at, polar }
 
@@ -9,6 +9,7 @@ with test_tabs
 const jib = at(-22, 22)
 const hull = at(30, 54)
 const sun_behind_sail = at(18, -34)
+const grain_slider = css(".grain input")
 
 test "a flake takes the chart's color, and dims as its grain lines up" {
   tab = open_window(:sailboat)
@@ -56,6 +57,40 @@ test "a stroke stays on its flake when a second finger chooses another" {
   touch(tab, hidden_scope, jib, finger: 2)
   slide(tab, own_scope, hull + at(20, 0))
   expect tab.texts(css(".flake small"))[2..] == ["7 sheets 150°", "5 sheets 0°"]
+}
+
+type Drag = stroke | slider
+
+fn Drag.press(self, tab: BrowserTab) {
+  match self {
+    :stroke => touch(tab, own_scope, hull)
+    :slider => tab.finger_down(grain_slider, 10.0, tab.bounding_box(grain_slider).height / 2.0)
+  }
+}
+
+fn Drag.move(self, tab: BrowserTab) {
+  match self {
+    :stroke => slide(tab, own_scope, hull + at(0, -20))
+    :slider => tab.finger_move(grain_slider, 70.0, tab.bounding_box(grain_slider).height / 2.0)
+  }
+}
+
+test "no drag changes a flake that it didn't start on, however another is chosen meanwhile" {
+  set_time_limit(120s)
+  drag = each(Drag.all)
+  tab = open_window(:sailboat)
+  choose(tab, "D")
+  before = tab.texts(css(".flake small"))
+  drag.press(tab)
+  match each("hidden stage", "own stage", "keyboard") {
+    "hidden stage" => touch(tab, hidden_scope, jib, finger: 2)
+    "own stage" => touch(tab, own_scope, jib, finger: 2)
+    else => tab.press_in(css(".flake:nth-child(3)"), "enter")
+  }
+
+  drag.move(tab)
+  after = tab.texts(css(".flake small"))
+  expect after[..3] == before[..3] and after[3] != before[3]
 }
 
 test "two tabs build one stack, and share one roll of snapshots" {
