@@ -61,8 +61,10 @@ pub live flake = visit.game.stack[@chosen]
 pub fn choose(index: Int) { @chosen = index }
 pub fn set_sheets(sheets: Sheets) { visit.play(:set_flake(@chosen, Flake { ..@flake, sheets })) }
 
-pub fn set_grain(grain: Angle) {
-  if grain != @flake.grain { visit.play(:set_flake(@chosen, Flake { ..@flake, grain })) }
+// This names its flake, since another hand may choose a different one partway through a drag.
+pub fn set_grain(index: Int, grain: Angle) {
+  was = visit.game.stack[index]
+  if grain != was.grain { visit.play(:set_flake(index, Flake { ..was, grain })) }
 }
 
 // Each window has its own flakes and its own kit, so the instruments start afresh.

@@ -68,15 +68,17 @@ view Shades(sheets: Sheets) {
 
 view GrainControls() {
   <div class="grain">
+    // Each flake gets a new slider, which ends any drag of the last one's.
     <AngleSlider
+      key={bench.chosen}
       label="Grain of {letter(bench.chosen)}"
       angle={bench.flake.grain}
-      on.turn={bench.set_grain(value)}
+      on.turn={bench.set_grain(bench.chosen, value)}
     />
     <button
       class="small"
       aria-label="Turn the grain 90°"
-      on.click={bench.set_grain(turned(bench.flake.grain, 90))}
+      on.click={bench.set_grain(bench.chosen, turned(bench.flake.grain, 90))}
     >
       <Icon name={icons.rotate_ccw}/>"90°"
     </button>

@@ -11,7 +11,7 @@ import ../rules/stack { Look, letter }
 import ../visit
 
 // A ring keeps its offset from the pointer, so that it doesn't jump when it's taken.
-type Grip = ring(ring: Ring, offset: F64) | flake(start: Point)
+type Grip = ring(ring: Ring, offset: F64) | flake(index: Int, start: Point)
 
 // A shorter stroke is taken for an unsteady click.
 const least_stroke = 12.0
@@ -54,7 +54,7 @@ pub view Scope(label: Str, look: Look?, grain: Angle? = none) {
       @grips[event.id] = :ring(ring, F64(angle) - point.degrees())
     } else if visit.picture.layout().pick(point) is some(index) {
       bench.choose(index)
-      if grain is not none { @grips[event.id] = :flake(point) }
+      if grain is not none { @grips[event.id] = :flake(index, point) }
     }
   }
 
@@ -62,8 +62,8 @@ pub view Scope(label: Str, look: Look?, grain: Angle? = none) {
     point = stage_point(event)
     match @grips.get(event.id) else return {
       :ring(ring, offset) => bench.turn(ring, nearest_angle(point.degrees() + offset))
-      :flake(start) => if (point - start).length() >= least_stroke {
-        bench.set_grain(nearest_angle((point - start).degrees()))
+      :flake(index, start) => if (point - start).length() >= least_stroke {
+        bench.set_grain(index, nearest_angle((point - start).degrees()))
       }
     }
   }
