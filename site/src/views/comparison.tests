@@ -29,3 +29,17 @@ test "a black flake says nothing about its thickness" {
   wait(1s)
   expect tab.texts(role(:tooltip)) == ["matches, but so would another"]
 }
+
+test "the keyboard brings up the names of the colors, as the pointer does" {
+  tab = open_window(:sailboat)
+  snap_at(tab, 0)
+  tab.focus("Turn the grain 90°")
+  tab.press("tab")
+  wait(1s)
+  expect tab.texts(role(:tooltip)) == ["Hidden is black, and yours is indigo"]
+
+  tab.focus("8 sheets")
+  tab.press("tab")
+  wait(1s)
+  expect tab.texts(role(:tooltip)) == ["green, green, dark green"]
+}
