@@ -43,3 +43,11 @@ test "the keyboard brings up the names of the colors, as the pointer does" {
   wait(1s)
   expect tab.texts(role(:tooltip)) == ["green, green, dark green"]
 }
+
+// A flake's mark is let off, since "How it works" has the same words in its legend.
+test "whatever has a tooltip is, or is in, a button that shows one to the keyboard" {
+  tab = open_window(:fish)
+  snap_at(tab, 0)
+  expect tab.count(css("[data-tip]:not(.fit)")) > 0
+  expect tab.count(css("[data-tip]:not(.fit, button, button[data-tip] *)")) == 0
+}
