@@ -2,6 +2,7 @@
 import icons { Icon }
 import ../bench
 import ../rules/angle { Angle, turned }
+import ../rules/color { Color }
 import ../rules/optics { Flake, Setting, Sheets, color_of, max_sheets }
 import ../rules/stack { letter }
 import ../visit
@@ -45,6 +46,7 @@ view ThicknessChart() {
         <button
           class="plain"
           aria-label={sheets.with_noun("sheet", "sheets")}
+          data-tip={shades_of(sheets).map(color => color.name()).join(", ")}
           aria-pressed={sheets == bench.flake.sheets}
           on.click={bench.set_sheets(sheets)}
         >
@@ -58,11 +60,13 @@ view ThicknessChart() {
 
 const bright_to_dim: List<Angle> = [45, 30, 15]
 
+fn shades_of(sheets: Sheets) -> List<Color> {
+  bright_to_dim.map(grain => color_of([Flake { sheets, grain }], Setting {}.pose()))
+}
+
 view Shades(sheets: Sheets) {
   <span class="shades">
-    for grain in bright_to_dim {
-      <Swatch color={color_of([Flake { sheets, grain }], Setting {}.pose())}/>
-    }
+    for index, color in shades_of(sheets) key index { <Swatch color={color}/> }
   </span>
 }
 

@@ -55,6 +55,7 @@ view Pair(number: Int, shot: Comparison) {
     class="plain pair"
     class.same={hidden == own}
     aria-label="In snapshot {number}, hidden is {hidden.name()} and yours is {own.name()}: {verdict}"
+    data-tip="Hidden is {hidden.name()}, and yours is {own.name()}"
     aria-pressed={shot.setting == bench.setting}
     on.click={bench.go_to(shot.setting)}
   >
