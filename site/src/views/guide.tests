@@ -252,3 +252,17 @@ test "a visitor who never used the test flake is still told to try a quarter tur
   for bottom in 0..90 by 15 { game.snap(Setting { bottom, top: bottom + 90 }) }
   expect says(open_game(game), "Try turning one of their grains 90°.")
 }
+
+test "a quarter turn of crossed filters repeats a snapshot only without the test flake" {
+  set_time_limit(120s)
+  is_in = each(false, true)
+  tab = open_window(:butterfly)
+  welcome = tab.texts(css(".guide"))
+  if is_in { tab.click("Test flake in") }
+  for bottom in [0, 90] { snap_at(tab, bottom) }
+  colors = [2, 3].map(i => tab.attribute(css(".pair:nth-child({i}) > :nth-child(2)"), "style"))
+  expect (colors[0] == colors[1]) == not is_in
+  expect welcome == [
+    "Without the test flake, crossed filters show the same colors after a turn of 90°, so don't spend a snapshot on that.",
+  ]
+}
