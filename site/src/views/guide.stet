@@ -17,7 +17,7 @@ table welcome(picture: Picture) -> Str {
   :sailboat    => "Both stacks are clear mica. Drag a ring to turn the filters, and watch your stack change. Then take a snapshot to light up the hidden one, and make yours match it."
   :tulip       => "Three of these flakes overlap. Read each one where it lies alone, beside its letter. Start with a snapshot."
   :fish        => "Now you have a test flake, one sheet thick. It tells a grain from the one 90° away, so from here on that counts. Start with a snapshot or two without it."
-  :butterfly   => "Crossed filters show the same colors after a turn of 90°, so don't spend a snapshot on that."
+  :butterfly   => "Without the test flake, crossed filters show the same colors after a turn of 90°, so don't spend a snapshot on that."
   :hummingbird => "Seven flakes, and four snapshots. Try a setting on your own stack before you spend one on it."
   :peacock     => "Nine flakes, and only three snapshots. That's enough, if you spread your angles and bring in the test flake early."
 }
