@@ -11,6 +11,21 @@ It's written in Stet, whose pages are experimental. It has been tried only in Ch
     stet test           # the page tests need Chromium
     stet prove
 
+## Questions for the owner
+
+1. **Should a miss that looks just like the last one be free?** Only an exact repeat is. In windows 1
+   and 2, turning a lone flake 90° and trying again costs a star, though no test could tell the two.
+2. **Should earlier misses be remembered?** Only the latest is, with its hint. Going back to an
+   earlier one counts as another try, and the guide may suggest it. By then one star is left, so it
+   costs none.
+3. **Should a visitor be told when their save can't be read?** They start again with no games or
+   stars, and no message. The old text is kept in the browser, under "album.unread".
+4. **Does it matter that a save can be read and edited?** It holds the hidden stacks, and its stars
+   are taken on trust. Only a server could prevent that.
+5. **Should the smallest parts be drawn larger?** On a phone, the letter covers most of the peacock's
+   head, whose color is easier to read in the swatches. Five overlaps in windows 3, 4 and 6 are
+   slivers too. No win depends on them, but they count when a stack is compared with a snapshot.
+
 ## How to play
 
 1. Turn the filters by their rings or sliders, and take a snapshot of the hidden stack.
@@ -26,8 +41,8 @@ The guide says "Lift the veil!", and the button lights up, only when every hidde
 your snapshots would accept yours. In windows 1 and 2, flakes that are each pinned down alone may
 still be 90° out where they overlap. The guide then names them, and asks for a snapshot with crossed
 filters that light them together. If none is left, it says that a try is a guess. Until you try the
-veil, the guide, the marks and the button go only by your snapshots and your own stack. After a miss,
-the guide goes by the latest hint too, and suggests no try until you've changed all that it named.
+veil, the guide, the marks and the button go only by your snapshots and your own stack. After a
+miss, the guide heeds the latest hint too, and suggests no try until you've changed all it named.
 
 Flakes in doubt get an amber question mark in place of the green check. Those that are pinned down
 alone, but can't all be right where they overlap, get a red arrow. That includes two that meet only
@@ -72,8 +87,6 @@ Colors come from Jones calculus over 31 wavelengths, with a fit to the CIE 1931 
 is ideal: each sheet delays light by 145 nm, and absorbs and reflects none. The test flake is one
 sheet. Grains and filters move in steps of 15°. In an unveiled window, the picture's flakes and the
 petals round it follow the filters, and the scenery is ordinary colored glass.
-
-The hidden stack is saved in the browser's storage, where a determined visitor could read it.
 
 ## The code
 

@@ -128,8 +128,8 @@ fn open_overlaps(
 }
 
 // Two flakes that are pinned down alone may be 90° out from each other, though they meet only
-// through a loose one. This marks them, going by every flake that the loose one could be. At most
-// three flakes overlap in a window with no test flake, so two loose ones leave nothing to compare.
+// through a loose one. This marks them, going by every flake that the loose one could be. Windows 1
+// and 2 have at most three overlapping flakes in all, so two loose ones leave nothing to compare.
 fn marked_across_a_loose_flake(
   picture: Picture,
   stack: [Flake],
