@@ -60,6 +60,7 @@ fn all_overlaps(places: [Place]) -> List<Pane> {
 
   var panes = List<Pane>()
   for flake, place in places {
+    // The panes so far have only lower flakes, so adding this one keeps each in order.
     invariant every pane in panes { is_pile(pane.flakes, flake) }
 
     panes += panes.filter_map(pane => {

@@ -161,6 +161,8 @@ proof fn no_open_overlaps(
     } by {
       // The rival matches the hidden stack in every overlap, and so in this one.
       prove every flake in panes[i].flakes { flakes.has(flake) }
+
+      // The lemma asks for it in this form.
       prove agree_on(panes[i].flakes, rival, hidden, hidden.size)
       a_pane_shows_only_its_flakes(picture, panes[i], own, rival, hidden)
     }

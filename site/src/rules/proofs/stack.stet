@@ -71,6 +71,9 @@ proof fn a_pane_speaks_for_its_pile(picture: Picture, pane: Pane, a: [Flake], b:
   require is_pile(pane.flakes, a.size) and a.size == b.size
   claim differ_in(picture, pane, a, b) != look_alike_through(picture, pane.flakes, a, b)
 
+  // Both sides pass the light through the same layers of the first stack,
   layers_follow_the_pane(a, pane)
+
+  // and of the second.
   layers_follow_the_pane(b, pane)
 }
