@@ -1,4 +1,5 @@
-import ../helpers { stack_of }
+import test_tabs { BrowserTab, css, role }
+import ../helpers { cut, open_game, stack_of }
 import ../rules/game { built, quarter_turned }
 import ../rules/optics { Flake }
 import ../rules/picture { Picture }
@@ -47,4 +48,78 @@ test "with several overlaps wrong, a hint names one of them, and doesn't run the
 test "a stack that's accepted gets no hint" {
   hidden = stack_of([(3, 30), (6, 60), (7, 135), (5, 45), (9, 120)])
   expect hint(:tulip, hidden, quarter_turned(hidden, [0, 1, 2, 4])) is none
+}
+
+const boat = stack_of([(3, 90), (7, 105), (9, 135), (3, 0)])
+const looks_the_same = "Every test shows this stack just like your last try."
+
+// The visitor has tried the hidden stack, but with a sheet too few in C.
+fn after_a_miss(picture: Picture, hidden: [Flake]) -> BrowserTab {
+  var game = built(picture, hidden, hidden)
+  game.set_flake(2, Flake { ..hidden[2], sheets: 8 })
+  tab = open_game(game)
+  tab.click("Lift the veil")
+  expect stands_at(tab, tries: 1, stars: 2)
+  expect tab.is_disabled("Lift the veil") and not tab.is_visible(looks_the_same)
+  tab
+}
+
+fn stands_at(tab: BrowserTab, tries: Int, stars: Int) -> Bool {
+  tab.texts(role(:alert)) == ["Try {tries} didn't lift the veil. Look again at C."]
+    and tab.name_of(css(".veil .stars")) == "{stars} of 3 stars"
+}
+
+fn is_held_back(tab: BrowserTab) -> Bool {
+  tab.is_disabled("Lift the veil") and tab.is_visible(looks_the_same)
+}
+
+test "a quarter turn of a lone flake is the same miss, and costs nothing" with test_tabs {
+  set_time_limit(120s)
+  tab = after_a_miss(:sailboat, boat)
+  cut(tab, "C", 8, 45)
+  expect is_held_back(tab) and stands_at(tab, tries: 1, stars: 2)
+  tab.reload()
+  expect is_held_back(tab) and stands_at(tab, tries: 1, stars: 2)
+
+  cut(tab, "C", 9, 45)
+  expect not tab.is_visible(looks_the_same)
+  tab.click("Lift the veil")
+  expect tab.name_of(css(".plaque .stars")) == "2 of 3 stars"
+}
+
+test "a quarter turn of all that overlap is the same miss" with test_tabs {
+  set_time_limit(120s)
+  tab = after_a_miss(:sailboat, boat)
+  cut(tab, "A", 3, 0)
+  cut(tab, "B", 7, 15)
+  expect is_held_back(tab) and stands_at(tab, tries: 1, stars: 2)
+}
+
+test "a turn that only an overlap shows is a new miss" with test_tabs {
+  set_time_limit(120s)
+  tab = after_a_miss(:sailboat, boat)
+  cut(tab, "A", 3, 0)
+  expect not tab.is_visible(looks_the_same)
+  tab.click("Lift the veil")
+  expect stands_at(tab, tries: 2, stars: 1)
+}
+
+test "a turn that only the test flake shows is a new miss" with test_tabs {
+  set_time_limit(120s)
+  tab = after_a_miss(:fish, stack_of([(3, 30), (7, 150), (9, 120), (7, 30), (3, 135)]))
+  cut(tab, "C", 8, 30)
+  expect not tab.is_visible(looks_the_same)
+  tab.click("Lift the veil")
+  expect stands_at(tab, tries: 2, stars: 1)
+}
+
+test "only the latest miss is remembered" with test_tabs {
+  set_time_limit(120s)
+  tab = after_a_miss(:sailboat, boat)
+  for sheets in [5, 8] {
+    cut(tab, "C", sheets, 135)
+    tab.click("Lift the veil")
+  }
+
+  expect stands_at(tab, tries: 3, stars: 1)
 }
