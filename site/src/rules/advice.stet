@@ -82,13 +82,15 @@ fn keeps_a_fault(game: Game, evidence: Evidence) -> Bool {
   evidence.hint.any(pane => not differ_in(game.picture, pane, game.stack, miss))
 }
 
-// Games that look the same to the visitor get the same marks and advice, whatever they hide.
+// Games that look the same to the visitor get the same marks, advice and button, whatever they
+// hide.
 pub proof fn nothing_hidden_is_given_away(a: Game, b: Game, chosen: Int) {
   require a.picture == b.picture and a.stack == b.stack and a.last_miss == b.last_miss
   require a.snapshots == b.snapshots and identical(a.hint(), b.hint())
   require every setting in a.snapshots { a.snapshot_at(setting) == b.snapshot_at(setting) }
   require Evidence.of(a) returns _ and Evidence.of(b) returns _
   claim identical(Evidence.of(a), Evidence.of(b))
+  claim a.was_just_refused() == b.was_just_refused()
   claim if advise(a, Evidence.of(a), chosen) returns advice {
     advise(b, Evidence.of(b), chosen) == advice
   }

@@ -137,7 +137,21 @@ pub fn Game.set_flake(edit self, index: Int, flake: Flake) {
   if not @is_unveiled { @stack[index] = flake }
 }
 
-pub fn Game.was_just_refused(self) -> Bool { @last_miss == @stack }
+// No available test could tell the visitor's stack from the latest refused one, in any region.
+spec fn Game.looks_like_last_miss(self) -> Bool {
+  @last_miss is some(miss) and look_alike_everywhere(@picture, @stack, miss)
+}
+
+// While this is true, the visitor can't try the veil.
+pub fn Game.was_just_refused(self) -> Bool {
+  spec would_lift = look_alike_everywhere(@picture, @stack, @hidden)
+
+  // A stack that would lift the veil is never kept from trying.
+  claim if would_lift { not result }
+  claim if not would_lift { result == @looks_like_last_miss() }
+
+  @last_miss == @stack
+}
 
 pub fn Game.try_to_unveil(edit self) {
   // The veil lifts just when no available test could tell the stacks apart, in any pane.
@@ -160,13 +174,18 @@ pub fn Game.try_to_unveil(edit self) {
   claim @stack == old @stack and @hidden == old @hidden and @snapshots == old @snapshots
   claim if old @was_just_refused() { @misses == old @misses }
 
-  // A new miss costs just one star, unless that's the last.
-  claim if not @is_unveiled and old @last_miss != @stack {
-    @misses == old @misses + 1 and @stars_at_stake() == max(1, old @stars_at_stake() - 1)
+  // A miss that looks just like the last one changes nothing, so it's free and keeps its hint.
+  claim if not @is_unveiled and old @looks_like_last_miss() { identical(self, old self) }
+
+  // Any other miss is remembered, and costs just one star, unless that's the last.
+  claim if not @is_unveiled and not old @looks_like_last_miss() {
+    @last_miss == @stack
+      and @misses == old @misses + 1
+      and @stars_at_stake() == max(1, old @stars_at_stake() - 1)
   }
 
-  // A miss is remembered, and always gets a hint.
-  claim if not @is_unveiled { @last_miss == @stack and not @faults().is_empty() }
+  // A miss always has a hint.
+  claim if not @is_unveiled { not @faults().is_empty() }
 
   // A try that lifts the veil wins the stars that the visitor was shown.
   claim @stars() == if @is_unveiled { old @stars_at_stake() } else { 0 }
