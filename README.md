@@ -13,16 +13,11 @@ It's written in Stet, whose pages are experimental. It has been tried only in Ch
 
 ## Questions for the owner
 
-1. **Should a miss that looks just like the last one be free?** Only an exact repeat is. In windows 1
-   and 2, turning a lone flake 90° and trying again costs a star, though no test could tell the two.
-2. **Should earlier misses be remembered?** Only the latest is, with its hint. Going back to an
-   earlier one counts as another try, and the guide may suggest it. By then one star is left, so it
-   costs none.
-3. **Should a visitor be told when their save can't be read?** They start again with no games or
+1. **Should a visitor be told when their save can't be read?** They start again with no games or
    stars, and no message. The old text is kept in the browser, under "album.unread".
-4. **Does it matter that a save can be read and edited?** It holds the hidden stacks, and its stars
+2. **Does it matter that a save can be read and edited?** It holds the hidden stacks, and its stars
    are taken on trust. Only a server could prevent that.
-5. **Should the smallest parts be drawn larger?** On a phone, the letter covers most of the peacock's
+3. **Should the smallest parts be drawn larger?** On a phone, the letter covers most of the peacock's
    head, whose color is easier to read in the swatches. Five overlaps in windows 3, 4 and 6 are
    slivers too. No win depends on them, but they count when a stack is compared with a snapshot.
 
@@ -34,6 +29,10 @@ It's written in Stet, whose pages are experimental. It has been tried only in Ch
 3. From window 3, the test flake shifts a color up or down the chart, which tells a grain from the
    one 90° away.
 4. Lift the veil. A miss says where to look, and costs one of three stars, down to the last.
+
+A stack that no test in the window could tell from your latest miss counts as that miss. The button
+is disabled for it, and unless it's an exact repeat, a line says why. Only the latest miss is
+remembered, so going back to an earlier one is another try.
 
 A guide suggests each next step. The browser keeps your progress.
 
@@ -61,15 +60,15 @@ that only an overlap could pin down keeps its gray question mark.
 | The panes take in every overlap that shows | The build checks this of each window, and the proofs go on from there. A survey finds the overlaps by a second method, and has to find just the same ones. | The geometry of both methods, by hand and against each other on generated layouts. Both ignore an overlap of far less than a pixel. |
 | Angles that look identical are accepted equally | The veil lifts exactly when both stacks have the same color, in every region that the survey finds, under every setting that the window offers. An exact copy is never refused. | Which angles turn out to look alike. |
 | Each flake has an uncovered part | This is checked whenever a layout is made. The check passes just those layouts where each flake's marked spot measures well inside it, and well clear of the others. | Measuring those distances. |
-| A miss costs one star | A miss costs just one star, down to the last, unless it repeats the stack of your latest miss, which costs none. Nothing else in a game costs a star. A win earns the stars that were at stake, and no later move in that game changes its stack or its stars. | The stars and the count of tries on the page, in one tab and in two. |
+| A miss costs one star | A wrong stack that has the same color as your latest miss, in every region and under every setting that the window offers, is kept from trying, and a try of it would change nothing. Any other wrong stack may try, counts as a miss, and costs just one star, down to the last. A stack that would lift the veil is never kept from trying. Nothing else in a game costs a star. A win earns the stars that were at stake, and no later move in that game changes its stack or its stars. | The stars and the count of tries on the page, in one tab and in two. That the button is disabled when a stack is kept from trying, and the line that says why. |
 | The hint after a miss is true | Every miss gets a hint. It has only panes where some test would tell the refused stack from the hidden one, and never one whose flakes were all right. Of those, it has just the ones with the fewest flakes. | Its words, which name each of its lone flakes, or the first of its overlaps. |
 | A window's best stars were won | They start at none, and change only by rising to the stars of that window's game while it stands unveiled. Every win counts toward them. | The stars in the gallery. |
 | Each move does what it says | A snapshot, a change to a flake or a try has just its own effect on that window's game, and starting over deals a fresh one. No move touches another window's game or stars. | That each control makes its move, and that the browser keeps the result. |
 | A flake's mark is true | A right flake is never marked as differing. One with a check, an amber question mark or a red arrow is the hidden flake, or in windows 1 and 2 may be the one 90° away. The guide never asks for a change to a flake with a check. | That the checks agree with each other, so that a winning stack keeps them all. That a flake does get each mark when it should. The guide's words. |
 | "Lift the veil!" is never wrong | If the guide says it, or the button is to be lit, a try lifts the veil and costs no star, in every window and after any snapshots. The proof takes as given that filters alone can't tell a lone flake from the one 90° away. | That given fact, for all 108 flakes. That the guide does say it once the flakes are pinned down and their overlaps are settled. That the snapshot it asks for settles them. The guide's words, and the button's light. |
 | The guide's quarter turns are worth trying | If it says to turn one of an overlap's flakes 90°, each of them is the hidden flake or the one 90° away. | That it speaks of the test flake only where that changed a color. |
-| The guide heeds the hint | It suggests no try while a pane that the latest hint named looks as it did when it was refused. If it says that another test would tell your stack from the hidden one, that's true. | The guide's words. |
-| The guide gives nothing away | Two games of a window that have the same snapshots, the same stack of yours and the same last miss and hint, if any, get the same marks, advice and button, whatever they hide. | That the page draws them so. |
+| The guide heeds the hint | It suggests no try while a pane that the latest hint named looks as it did when it was refused, and so none that the button would bar. If it says that another test would tell your stack from the hidden one, that's true. | The guide's words. |
+| The guide gives nothing away | Two games of a window that have the same snapshots, the same stack of yours and the same last miss and hint, if any, get the same marks and advice, and the same answer to whether you may try, whatever they hide. | That the page draws them so. |
 
 Without the test flake, a grain looks just like the one 90° away, so windows 1 and 2 accept either.
 Flakes that overlap must be turned together, though, since their overlap shows the difference.

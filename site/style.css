@@ -150,7 +150,8 @@ h1, h2 { margin: 0; font-family: var(--font-heading); font-weight: 500; letter-s
 .letter.chosen { background: white; box-shadow: 0 0 0 1px #000a; color: black; }
 
 .veil { display: grid; gap: 0.3rem; margin-top: auto; }
-.veil [role="alert"] { margin: 0 0 0.3rem; color: #f7b3ac; }
+.veil p[role] { margin: 0 0 0.3rem; }
+.veil [role="alert"] { color: #f7b3ac; }
 .veil .lift { height: 2.75rem; font-size: 1rem; }
 .veil .note { text-align: center; }
 

@@ -119,6 +119,11 @@ pub proof fn no_try_is_suggested_against_the_hint(game: Game, chosen: Int) {
       every pane in game.hint() { differ_in(game.picture, pane, game.stack, miss) }
     }
   }
+
+  // So the guide never points to a button that's disabled.
+  claim if advise(game, Evidence.of(game), chosen) returns advice {
+    if advice is :guess(_) | :guess_overlap(_) | :unveil { not game.was_just_refused() }
+  }
 }
 
 // Nor is a visitor talked out of a try that would have won.
@@ -133,6 +138,8 @@ pub proof fn a_right_stack_is_not_sent_back(game: Game, chosen: Int) {
         is some(kept) {
     prove differ_in(game.picture, kept, miss, game.answer())
     prove differ_in(game.picture, kept, game.stack, game.answer())
+    prove any pane in game.picture.layout().panes { identical(pane, kept) }
+    prove not are_alike(game.picture, game.stack, game.answer())
   }
 }
 

@@ -4,8 +4,8 @@ import ./layout { Pane }
 import ./optics { Flake, Pose, Setting }
 import ./picture { Picture }
 import ./stack {
-  Look, agree_on, are_alike, deal, differ_in, differences, look_alike_everywhere, look_of,
-  panes_speak_for_the_stage, pane_color, shows,
+  Look, agree_on, are_alike, deal, differ_in, differences, likeness_carries_over,
+  look_alike_everywhere, look_of, panes_speak_for_the_stage, pane_color, shows,
 }
 
 // No other file can read `hidden`, so the page can show only what the methods here give out.
@@ -150,7 +150,13 @@ pub fn Game.was_just_refused(self) -> Bool {
   claim if would_lift { not result }
   claim if not would_lift { result == @looks_like_last_miss() }
 
-  @last_miss == @stack
+  miss = @last_miss else return false
+  proof panes_speak_for_the_stage(@picture, @stack, miss)
+  proof likeness_carries_over(@picture, @stack, miss, @hidden)
+  proof panes_speak_for_the_stage(@picture, @stack, @hidden)
+
+  // An edited save can have a miss with no faults, which mustn't bar the way to a win.
+  are_alike(@picture, @stack, miss) and not @faults().is_empty()
 }
 
 pub fn Game.try_to_unveil(edit self) {
@@ -193,7 +199,11 @@ pub fn Game.try_to_unveil(edit self) {
   proof panes_speak_for_the_stage(@picture, @stack, @hidden)
   if are_alike(@picture, @stack, @hidden) {
     @is_unveiled = true
-  } else if not @was_just_refused() {
+    return
+  }
+
+  prove any pane in @picture.layout().panes { differ_in(@picture, pane, @stack, @hidden) }
+  if not @was_just_refused() {
     @misses += 1
     @last_miss = @stack
   }
@@ -203,6 +213,7 @@ pub fn Game.try_to_unveil(edit self) {
 // only the shallowest panes.
 pub fn Game.faults(self) -> List<Pane> {
   claim if @last_miss is none { result.is_empty() }
+  claim if @last_miss is some(miss) { result.is_empty() == are_alike(@picture, miss, @hidden) }
 
   // The hint names only real panes, where a test would have shown the refused stack to be wrong.
   claim every fault in result {

@@ -89,6 +89,41 @@ test "each different miss costs a star, down to the last" {
   expect game.stars() == stars
 }
 
+test "a second miss is free just if it's the first with turns that the placard says don't count" (
+  flakes: [Flake; 9],
+  turns: u16,
+) {
+  picture = each(Picture.sailboat, Picture.tulip, Picture.fish)
+  hidden = deal(picture, 0)
+  first = flakes[..hidden.size]
+  var game = tried(picture, hidden, first)
+  before = copy game
+  moved = List.filled_by(first.size, i => i).filter(i => (turns >> i) % 2 == 1)
+  for i, flake in quarter_turned(first, moved) { game.set_flake(i, flake) }
+
+  // This uses none of the optics.
+  is_free = if picture.kit == :with_test_flake {
+    moved.is_empty()
+  } else {
+    picture.regions().all(region => Set.of(region.flakes.map(i => moved.has(i))).size == 1)
+  }
+
+  if before.is_unveiled { return }
+  expect game.was_just_refused() == is_free
+  game.try_to_unveil()
+  expect game.misses == if is_free or game.is_unveiled { 1 } else { 2 }
+  if is_free {
+    expect game.last_miss == before.last_miss and game.hint() == before.hint()
+  }
+}
+
+test "a save that's been edited so that its last miss is right can still be won" {
+  var game = Game { ..built(:sailboat, boat, boat), misses: 1, last_miss: boat }
+  game.set_flake(2, each(boat[2], boat[2].twin()))
+  expect json.try_decode<Game>(json.encode(game)) == game
+  expect not game.was_just_refused()
+}
+
 test "no deal is solved before it's begun" {
   picture = each(Picture.all)
   pieces = picture.pieces()

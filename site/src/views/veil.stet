@@ -22,14 +22,19 @@ fn refusal(hint: [Pane]) -> Text? {
 }
 
 pub view Veil() {
+  live is_repeat = visit.game.was_just_refused()
+
   <div class="veil">
     if refusal(visit.evidence.hint) is some(hint) {
       <p role="alert">"Try {visit.game.misses} didn't lift the veil. {hint}"</p>
     }
+    if @is_repeat and visit.game.last_miss != visit.game.stack {
+      <p role="status">"Every test shows this stack just like your last try."</p>
+    }
     <button
       class="lift"
       class.primary={visit.evidence.is_conclusive()}
-      disabled={visit.game.was_just_refused()}
+      disabled={@is_repeat}
       on.click={visit.play(:unveil)}
     >
       <Icon name={icons.sparkles}/>"Lift the veil"

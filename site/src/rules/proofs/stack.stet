@@ -17,6 +17,18 @@ pub proof fn a_pane_shows_only_its_flakes(
   same_layers(pane, a, b)
 }
 
+pub proof fn likeness_carries_over(picture: Picture, a: [Flake], b: [Flake], other: [Flake]) {
+  claim if are_alike(picture, a, b) { are_alike(picture, a, other) == are_alike(picture, b, other) }
+
+  if are_alike(picture, a, b) {
+    prove every pane in picture.layout().panes {
+      differ_in(picture, pane, a, other) == differ_in(picture, pane, b, other)
+    } by {
+      prove not differ_in(picture, pane, a, b)
+    }
+  }
+}
+
 proof fn same_layers(pane: Pane, a: [Flake], b: [Flake]) {
   require a.size == b.size and every i in 0..a.size {
     if pane.flakes.has(i) { a[i] == b[i] }
