@@ -1,4 +1,4 @@
-import test_tabs { css, open_blank_tab, open_tab, role }
+import test_tabs { BrowserTab, css, open_blank_tab, open_tab, role, wait }
 import ./helpers { choose, copy_answer, filters, open_window, snap_at }
 
 with test_tabs
@@ -63,12 +63,43 @@ test "the placard opens and closes" {
   expect tab.count(role(:dialog)) == 0
 }
 
-test "a damaged save starts a new visit" {
+const damaged = `{"games":[],"best_stars":[]}`
+
+fn open_save(save: Str?) -> BrowserTab {
   tab = open_blank_tab()
-  tab.store(:local, "album", `{"games":[],"best_stars":[]}`)
+  tab.store(:local, "album", save)
   tab.visit("/")
-  expect tab.is_visible("6 of 6 left")
+  tab
 }
+
+fn is_told(tab: BrowserTab) -> Bool {
+  tab.texts(role(:alert)).has("Your saved games couldn't be read, so you're starting afresh.")
+}
+
+test "a damaged save starts a new visit, and says so until a move has been saved" {
+  tab = open_save(damaged)
+  expect tab.is_visible("6 of 6 left") and tab.count(css(".flake")) == 4 and is_told(tab)
+  tab.reload()
+  expect is_told(tab)
+
+  tab.click("Take a snapshot")
+  tab.reload()
+  expect tab.is_visible("5 of 6 left") and not is_told(tab)
+  expect tab.stored(:local, "album.unread") == damaged
+}
+
+test "the message about a damaged save stays until it's dismissed" {
+  tab = open_save(damaged)
+  tab.click("Take a snapshot")
+  wait(1m)
+  expect is_told(tab)
+  tab.click("Dismiss")
+  expect not is_told(tab)
+  snap_at(tab, 30)
+  expect tab.is_visible("4 of 6 left") and not is_told(tab)
+}
+
+test "a first visit has no message" { expect not is_told(open_save(none)) }
 
 test "the page stands up to a visitor who presses everything" {
   set_time_limit(180s)
