@@ -1,5 +1,7 @@
+import json
 import test_tabs { BrowserTab, css, open_blank_tab, open_tab, role, wait }
 import ./helpers { choose, copy_answer, filters, open_window, snap_at }
+import ./rules/album { Album }
 
 with test_tabs
 
@@ -100,6 +102,34 @@ test "the message about a damaged save stays until it's dismissed" {
 }
 
 test "a first visit has no message" { expect not is_told(open_save(none)) }
+
+// A tab that's asleep misses another's write, and meets it only when it next saves.
+type Meeting = on_opening | while_open | on_a_move | on_changing_window
+
+test "a visitor either keeps their stars or is told, whatever the save and whenever it's met" {
+  set_time_limit(120s)
+  good = json.encode(Album(7)).replace(`"best_stars":[0`, `"best_stars":[2`)
+  save: Text = each(
+    good,
+    "",
+    "null",
+    good[..good.size / 2],
+    good.replace(`"sheets":4`, `"sheets":40`),
+    good.replace(`"is_unveiled":false`, `"is_unveiled":true`),
+  )
+
+  meeting = each(Meeting.all)
+  tab = open_save(if meeting == :on_opening { save } else { good })
+  if meeting != :on_opening {
+    tab.store(:local, "album", save, is_heard: meeting == :while_open)
+  }
+
+  if meeting == :on_a_move { tab.click("Take a snapshot") }
+  if meeting == :on_changing_window { tab.click("Window 2") }
+
+  has_stars = tab.name_of(css(".gallery > :nth-child(1) .stars")) == "2 of 3 stars"
+  expect has_stars == (save == good) and is_told(tab) == not has_stars
+}
 
 test "the page stands up to a visitor who presses everything" {
   set_time_limit(180s)
