@@ -13,11 +13,9 @@ It's written in Stet, whose pages are experimental. It has been tried only in Ch
 
 ## Questions for the owner
 
-1. **Should a visitor be told when their save can't be read?** They start again with no games or
-   stars, and no message. The old text is kept in the browser, under "album.unread".
-2. **Does it matter that a save can be read and edited?** It holds the hidden stacks, and its stars
+1. **Does it matter that a save can be read and edited?** It holds the hidden stacks, and its stars
    are taken on trust. Only a server could prevent that.
-3. **Should the smallest parts be drawn larger?** On a phone, the letter covers most of the peacock's
+2. **Should the smallest parts be drawn larger?** On a phone, the letter covers most of the peacock's
    head, whose color is easier to read in the swatches. Five overlaps in windows 3, 4 and 6 are
    slivers too. No win depends on them, but they count when a stack is compared with a snapshot.
 
@@ -34,7 +32,10 @@ A stack that no test in the window could tell from your latest miss counts as th
 is disabled for it, and unless it's an exact repeat, a line says why. Only the latest miss is
 remembered, so going back to an earlier one is another try.
 
-A guide suggests each next step. The browser keeps your progress.
+A guide suggests each next step. The browser keeps your progress. If your save can't be read, you
+start afresh, and a message says so until you dismiss it. A reload brings it back only until a move
+or a change of window has been saved. The old text is then kept in the browser, under
+"album.unread". A tab that was already open goes on with the games that it had, and needs no message.
 
 The guide says "Lift the veil!", and the button lights up, only when every hidden stack that fits
 your snapshots would accept yours. In windows 1 and 2, flakes that are each pinned down alone may
@@ -64,6 +65,7 @@ that only an overlap could pin down keeps its gray question mark.
 | The hint after a miss is true | Every miss gets a hint. It has only panes where some test would tell the refused stack from the hidden one, and never one whose flakes were all right. Of those, it has just the ones with the fewest flakes. | Its words, which name each of its lone flakes, or the first of its overlaps. |
 | A window's best stars were won | They start at none, and change only by rising to the stars of that window's game while it stands unveiled. Every win counts toward them. | The stars in the gallery. |
 | Each move does what it says | A snapshot, a change to a flake or a try has just its own effect on that window's game, and starting over deals a fresh one. No move touches another window's game or stars. | That each control makes its move, and that the browser keeps the result. |
+| If your save can't be read, you're told | Nothing. | That you either keep your stars or get the message, for five kinds of damage, whenever the page meets them. That it's marked as an alert, which hasn't been tried with a screen reader. |
 | A flake's mark is true | A right flake is never marked as differing. One with a check, an amber question mark or a red arrow is the hidden flake, or in windows 1 and 2 may be the one 90° away. The guide never asks for a change to a flake with a check. | That the checks agree with each other, so that a winning stack keeps them all. That a flake does get each mark when it should. The guide's words. |
 | "Lift the veil!" is never wrong | If the guide says it, or the button is to be lit, a try lifts the veil and costs no star, in every window and after any snapshots. The proof takes as given that filters alone can't tell a lone flake from the one 90° away. | That given fact, for all 108 flakes. That the guide does say it once the flakes are pinned down and their overlaps are settled. That the snapshot it asks for settles them. The guide's words, and the button's light. |
 | The guide's quarter turns are worth trying | If it says to turn one of an overlap's flakes 90°, each of them is the hidden flake or the one 90° away. | That it speaks of the test flake only where that changed a color. |
@@ -100,4 +102,5 @@ needs `stet accept`. A test reads a save from an earlier version, in site/src/ru
 
 The page uses Stet's look, icons and dialogs. It leaves out extra/gestures, which pans and zooms but
 doesn't turn a ring; extra/data_table, since the swatches are a row of buttons with nothing to sort;
-and widgets/tabs, since the gallery is navigation between whole screens.
+widgets/tabs, since the gallery is navigation between whole screens; and widgets/toasts, since the
+message about a lost save has to stay without blocking play, and a toast lies over "Lift the veil".

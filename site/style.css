@@ -29,6 +29,9 @@ h1, h2 { margin: 0; font-family: var(--font-heading); font-weight: 500; letter-s
 .exhibit > header h1 { margin-inline-end: auto; font-size: 1.7rem; color: #f4e9d0; }
 .tools { display: flex; }
 
+.exhibit:has(> .lost-games) { grid-template-rows: auto auto 1fr; }
+.lost-games { display: flex; justify-content: space-between; align-items: center; padding-block: 0.4rem; }
+
 /* The workbench */
 
 .workbench {

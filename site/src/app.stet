@@ -16,6 +16,13 @@ fn ask_to_start_over() {
   }
 }
 
+view LostGames() {
+  <div class="alert warning lost-games">
+    <span role="alert">"Your saved games couldn't be read, so you're starting afresh."</span>
+    <button class="ghost small" on.click={visit.dismiss_lost_games()}>"Dismiss"</button>
+  </div>
+}
+
 view Page() {
   var shows_help = false
 
@@ -40,6 +47,7 @@ view Page() {
         </button>
       </div>
     </header>
+    if visit.has_lost_games { <LostGames/> }
     if visit.game.is_unveiled {
       <Unveiled key={visit.picture}/>
     } else {

@@ -101,6 +101,16 @@ test "the message about a damaged save stays until it's dismissed" {
   expect tab.is_visible("4 of 6 left") and not is_told(tab)
 }
 
+test "the message about a damaged save is in view, and covers nothing" {
+  (width, height) = each((360, 740), (1280, 800))
+  tab = open_save(damaged)
+  tab.resize(width, height)
+  message = tab.bounding_box(css(".lost-games"))
+  expect 0.0 <= message.y and message.y + message.height <= F64(height)
+  expect not tab.bounding_boxes(css("header, main")).any(box => box.overlaps(message))
+  expect not tab.overflows_horizontally(css("html"))
+}
+
 test "a first visit has no message" { expect not is_told(open_save(none)) }
 
 // A tab that's asleep misses another's write, and meets it only when it next saves.
@@ -128,7 +138,10 @@ test "a visitor either keeps their stars or is told, whatever the save and whene
   if meeting == :on_changing_window { tab.click("Window 2") }
 
   has_stars = tab.name_of(css(".gallery > :nth-child(1) .stars")) == "2 of 3 stars"
-  expect has_stars == (save == good) and is_told(tab) == not has_stars
+  expect is_told(tab) == not has_stars
+
+  // A tab that has already read the games keeps them.
+  expect has_stars == (save == good or meeting != :on_opening)
 }
 
 test "the page stands up to a visitor who presses everything" {
