@@ -1,7 +1,7 @@
-import test_tabs { css, open_tab }
+import test_tabs { BrowserTab, css, open_tab }
 import ../helpers {
-  choose, color_on, drag_on, filters, hidden_scope, open_game, own_scope, point_on, slide, touch,
-  turn,
+  choose, color_on, drag_on, filters, hidden_scope, open_game, open_window, own_scope, point_on,
+  slide, touch, turn,
 }
 import ../rules/game { built }
 import ../rules/layout { Layout }
@@ -98,4 +98,65 @@ test "both stages show each pile in the color of all its flakes, lowest first" {
 fn lit(pile: [Flake], setting: Setting) -> (Int, Int, Int) {
   color = color_of(pile, setting.pose())
   (color.red, color.green, color.blue)
+}
+
+// The disc that a letter hides, in the stage's units.
+data Badge { center: Point, radius: F64 }
+
+fn badges(tab: BrowserTab, stage: Str) -> List<Badge> {
+  canvas = tab.bounding_box(css("#{stage} canvas"))
+  scale = 2.0 * scope_radius / canvas.width
+  tab.bounding_boxes(css("#{stage} .letter")).map(box => {
+    x = box.x + box.width / 2.0 - canvas.x - canvas.width / 2.0
+    y = box.y + box.height / 2.0 - canvas.y - canvas.height / 2.0
+
+    // A letter has a ring of one pixel round its box.
+    Badge { center: Point { x, y } * scale, radius: (box.width / 2.0 + 1.0) * scale }
+  })
+}
+
+fn Badge.hides(self, point: Point) -> Bool { (point - @center).length() <= @radius }
+
+// For each flake, the points of a fine grid where it lies alone.
+fn lone_points(layout: Layout) -> List<List<Point>> {
+  var points = List.filled(layout.places.size, List<Point>())
+  for x in -99..100 {
+    for y in -99..100 {
+      if layout.flakes_at(at(x, y)) is [flake] { points[flake].push(at(x, y)) }
+    }
+  }
+
+  points
+}
+
+fn in_view(points: [Point], letters: [Badge]) -> List<Point> {
+  points.filter(point => not letters.any(badge => badge.hides(point)))
+}
+
+test "on a phone, half of the peacock's head is in view, in its own color on each stage" {
+  set_time_limit(120s)
+  var hidden = deal(:peacock, 1), own = deal(:peacock, 1)
+  hidden[8] = Flake { sheets: 8, grain: 45 }
+  own[8] = Flake { sheets: 5, grain: 45 }
+  tab = open_game(built(:peacock, hidden, own))
+  tab.resize(360, 740, pixel_ratio: 3.0)
+  tab.click("Take a snapshot")
+
+  head = lone_points(Picture.peacock.layout())[8]
+  for (stage, color) in [("hidden", (39, 131, 247)), ("own", (106, 229, 241))] {
+    seen = in_view(head, badges(tab, stage))
+    expect 2 * seen.size >= head.size
+    middle = Point { x: seen.sum(point => point.x), y: seen.sum(point => point.y) } / F64(seen.size)
+    expect color_on(tab, css("#{stage} canvas"), middle) == color
+  }
+}
+
+test "on a phone, half of the butterfly's head is in view" {
+  set_time_limit(120s)
+  tab = open_window(:butterfly)
+  tab.resize(360, 740)
+  head = lone_points(Picture.butterfly.layout())[5]
+  for stage in ["hidden", "own"] {
+    expect 2 * in_view(head, badges(tab, stage)).size >= head.size
+  }
 }
