@@ -160,3 +160,41 @@ test "on a phone, half of the butterfly's head is in view" {
     expect 2 * in_view(head, badges(tab, stage)).size >= head.size
   }
 }
+
+// The first is what a scroll bar leaves of 360 px.
+const screens = [(345, 740), (360, 740), (414, 896), (740, 360), (1000, 500), (1920, 1080)]
+
+test "on any screen, letters leave half of each flake's lone part in view, and lie on their own" {
+  set_time_limit(120s)
+  picture = each(Picture.all)
+  parts = lone_points(picture.layout())
+  tab = open_window(picture)
+  for (width, height) in screens {
+    tab.resize(width, height)
+    for stage in ["hidden", "own"] {
+      least_width = max(12.0, 0.04 * tab.bounding_box(css("#{stage} canvas")).width)
+      expect tab.bounding_boxes(css("#{stage} .letter")).all(box => box.width >= least_width)
+
+      letters = badges(tab, stage)
+      for flake, points in parts {
+        expect 2 * in_view(points, letters).size >= points.size
+
+        // A letter lies far more on its own flake than on all of the others together.
+        under = parts.map(part => part.count(point => letters[flake].hides(point)))
+        expect under[flake] > 2 * (under.sum() - under[flake])
+      }
+    }
+  }
+}
+
+test "a press on any letter chooses its flake" {
+  set_time_limit(120s)
+  tab = open_window(each(Picture.all))
+  tab.resize(360, 740)
+  for flake, badge in reverse badges(tab, "own") {
+    point_on(tab, own_scope, badge.center)
+    tab.pointer_down()
+    tab.pointer_up()
+    expect tab.texts(css("#own .letter.chosen")) == [letter(flake)]
+  }
+}
