@@ -11,14 +11,6 @@ It's written in Stet, whose pages are experimental. It has been tried only in Ch
     stet test           # the page tests need Chromium
     stet prove
 
-## Questions for the owner
-
-1. **Does it matter that a save can be read and edited?** It holds the hidden stacks, and its stars
-   are taken on trust. Only a server could prevent that.
-2. **Should the smallest parts be drawn larger?** On a phone, the letter covers most of the peacock's
-   head, whose color is easier to read in the swatches. Five overlaps in windows 3, 4 and 6 are
-   slivers too. No win depends on them, but they count when a stack is compared with a snapshot.
-
 ## How to play
 
 1. Turn the filters by their rings or sliders, and take a snapshot of the hidden stack.
@@ -29,8 +21,7 @@ It's written in Stet, whose pages are experimental. It has been tried only in Ch
 4. Lift the veil. A miss says where to look, and costs one of three stars, down to the last.
 
 A stack that no test in the window could tell from your latest miss counts as that miss. The button
-is disabled for it, and unless it's an exact repeat, a line says why. Only the latest miss is
-remembered, so going back to an earlier one is another try.
+is disabled for it, and unless it's an exact repeat, a line says why.
 
 A guide suggests each next step. The browser keeps your progress. If your save can't be read, you
 start afresh, and a message says so until you dismiss it. A reload brings it back only until a move
@@ -61,6 +52,7 @@ that only an overlap could pin down keeps its gray question mark.
 | The panes take in every overlap that shows | The build checks this of each window, and the proofs go on from there. A survey finds the overlaps by a second method, and has to find just the same ones. | The geometry of both methods, by hand and against each other on generated layouts. Both ignore an overlap of far less than a pixel. |
 | Angles that look identical are accepted equally | The veil lifts exactly when both stacks have the same color, in every region that the survey finds, under every setting that the window offers. An exact copy is never refused. | Which angles turn out to look alike. |
 | Each flake has an uncovered part | This is checked whenever a layout is made. The check passes just those layouts where each flake's marked spot measures well inside it, and well clear of the others. | Measuring those distances. |
+| Letters leave the colors in view | Nothing. | On both stages of every window, on six screens from 360 px wide up, at least half of the part where each flake lies alone is clear of all letters. Each letter lies on its own flake, or across its edge if that's small, and a press on it chooses that flake. |
 | A miss costs one star | A wrong stack that has the same color as your latest miss, in every region and under every setting that the window offers, is kept from trying, and a try of it would change nothing. Any other wrong stack may try, counts as a miss, and costs just one star, down to the last. A stack that would lift the veil is never kept from trying. Nothing else in a game costs a star. A win earns the stars that were at stake, and no later move in that game changes its stack or its stars. | The stars and the count of tries on the page, in one tab and in two. That the button is disabled when a stack is kept from trying, and the line that says why. |
 | The hint after a miss is true | Every miss gets a hint. It has only panes where some test would tell the refused stack from the hidden one, and never one whose flakes were all right. Of those, it has just the ones with the fewest flakes. | Its words, which name each of its lone flakes, or the first of its overlaps. |
 | A window's best stars were won | They start at none, and change only by rising to the stars of that window's game while it stands unveiled. Every win counts toward them. | The stars in the gallery. |
@@ -79,8 +71,20 @@ All that's drawn is only tested, as is the guide's other advice. The page tests 
 pixels. The proofs are about calls that return, so they don't rule out a panic.
 
 The rules about stars are proved of play. A save is checked as it's read, and is refused if it has
-too many snapshots, or an unveiled stack that doesn't match. Its misses and best stars are taken on
-trust, so someone who edits it can award themselves stars.
+too many snapshots, or an unveiled stack that doesn't match.
+
+## Limits
+
+- Only the latest miss is remembered, with its hint. Going back to an earlier one counts as another
+  try, and the guide may suggest it. By then one star is left, so it costs none.
+- A save can be read and edited. It holds the hidden stacks, and its misses and best stars are taken
+  on trust, so someone who edits it can award themselves stars. Only a server could prevent that.
+- Five overlaps in windows 3, 4 and 6 are slivers. No win depends on them, but they count when a
+  stack is compared with a snapshot.
+- The proof of "Lift the veil!" takes as given a fact that's tested on all 108 flakes.
+- The guide goes by the latest hint, as well as by your snapshots.
+- Letters grow with the browser's text size, so on a phone with enlarged text they can hide more
+  than half of a small flake.
 
 ## The optics
 

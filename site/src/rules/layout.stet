@@ -1,7 +1,7 @@
 // Where the flakes of a stack lie, and the panes that their overlaps cut the stage into.
 import ./shape { Point, Shape }
 
-// The least radius of a flake's bare patch. It leaves some color showing round the flake's letter.
+// The least radius of a flake's bare patch.
 pub const bare_radius = 7.0
 
 // A flake's outline, and the middle of a patch of it that no other flake is over or under.

@@ -25,7 +25,7 @@ test "an overlap that a third flake hides isn't a pane" {
     == [[0, 2], [1, 2], [0, 1, 2]]
 }
 
-test "pointing at an overlap picks the flake whose letter is nearer" {
+test "pointing at an overlap picks the flake whose bare spot is nearer" {
   layout = Layout([left, Place { outline: square(20, 0, 40), bare_spot: at(50, 10) }])
   expect layout.pick(at(25, 10)) == 0 and layout.pick(at(35, 10)) == 1
   expect layout.pick(at(10, 50)) is none

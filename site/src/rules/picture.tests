@@ -6,7 +6,7 @@ test "every flake is on the stage" {
   }
 }
 
-test "all round its letter, a flake lies alone" {
+test "all round its bare spot, a flake lies alone" {
   layout = each(Picture.all).layout()
   for flake, place in layout.places {
     for degrees in 0..360 by 20 {

@@ -5,6 +5,7 @@ import ../paint/drawing { fresh_pen, resize, sharp_size }
 import ../paint/rim { paint_rim }
 import ../paint/stage { paint_choice, paint_clear, paint_lit }
 import ../rules/angle { Angle, nearest_angle }
+import ../rules/lettering { letter_at, letter_spots }
 import ../rules/rings { Ring, ring_at, scope_radius }
 import ../rules/shape { Point }
 import ../rules/stack { Look, letter }
@@ -18,6 +19,11 @@ const least_stroke = 12.0
 
 fn stage_point(event: PointerEvent) -> Point {
   Point { x: event.x / event.width - 0.5, y: event.y / event.height - 0.5 } * (2.0 * scope_radius)
+}
+
+// A letter may reach past its flake's edge, and still stands for it there.
+fn flake_under(point: Point) -> Int? {
+  visit.picture.layout().pick(point) else letter_at(visit.picture, point)
 }
 
 fn percent(coordinate: F64) -> F64 { 50.0 + 50.0 * coordinate / scope_radius }
@@ -52,7 +58,7 @@ pub view Scope(label: Str, look: Look?, grain: Angle? = none) {
     point = stage_point(event)
     if ring_at(point, bench.setting) is some(ring) and ring.angle_in(bench.setting) is some(angle) {
       @grips[event.id] = :ring(ring, F64(angle) - point.degrees())
-    } else if visit.picture.layout().pick(point) is some(index) {
+    } else if flake_under(point) is some(index) {
       bench.choose(index)
       if grain is not none { @grips[event.id] = :flake(index, point) }
     }
@@ -78,12 +84,12 @@ pub view Scope(label: Str, look: Look?, grain: Angle? = none) {
       on.pointerup={@grips.swap_remove(event.id)}
       on.pointercancel={@grips.swap_remove(event.id)}
     ></canvas>
-    for index, place in visit.picture.layout().places key index {
+    for index, spot in letter_spots(visit.picture) key index {
       <span
         class="letter"
         class.chosen={index == bench.chosen}
-        style.left="{percent(place.bare_spot.x)}%"
-        style.top="{percent(place.bare_spot.y)}%"
+        style.left="{percent(spot.x)}%"
+        style.top="{percent(spot.y)}%"
         aria-hidden="true"
       >
         {letter(index)}
