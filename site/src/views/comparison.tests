@@ -51,3 +51,10 @@ test "whatever has a tooltip is, or is in, a button that shows one to the keyboa
   expect tab.count(css("[data-tip]:not(.fit)")) > 0
   expect tab.count(css("[data-tip]:not(.fit, button, button[data-tip] *)")) == 0
 }
+
+test "the two marks of doubt differ in more than color" {
+  tab = open_window(:sailboat)
+  tab.click("How it works")
+  expect tab.texts(css(`.legend [data-fit="possible"]`))
+    != tab.texts(css(`.legend [data-fit="in_doubt"]`))
+}
