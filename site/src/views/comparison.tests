@@ -58,3 +58,18 @@ test "the two marks of doubt differ in more than color" {
   expect tab.texts(css(`.legend [data-fit="possible"]`))
     != tab.texts(css(`.legend [data-fit="in_doubt"]`))
 }
+
+// What's left of a mark without its color: its text, or else the first stroke of its icon.
+fn sign_of(tab: BrowserTab, mark: Str) -> Text {
+  if tab.count(css("{mark} svg")) == 0 { return tab.texts(css(mark)).join("") }
+  tab.attribute(css("{mark} svg > :first-child"), "d") else panic("an icon starts with a path")
+}
+
+test "every mark has a sign of its own" {
+  tab = open_window(:sailboat)
+  tab.click("How it works")
+  signs =
+    Fit.all.filter(fit => fit != :unseen).map(fit => sign_of(tab, ".legend [data-fit={fit.name}]"))
+
+  expect not signs.has("") and Set.of(signs).size == signs.size
+}
