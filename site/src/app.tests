@@ -58,7 +58,7 @@ test "the placard opens and closes" {
     "≠ differs from a snapshot",
     "matches alone, but not in an overlap",
     "? matches, but so would another",
-    "? matches, but may be 90° out",
+    "90? matches, but may be 90° out",
     "pinned down",
   ]
   tab.click("Back to the mica")

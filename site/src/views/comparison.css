@@ -17,8 +17,14 @@ h3 { margin: 0 0 0.3rem; font: inherit; font-weight: 600; }
 .fit :global(svg) { width: 0.72rem; height: 0.72rem; stroke-width: 3.5; }
 .fit[data-fit="differs"], .fit[data-fit="clashes"] { background: #f08f86; }
 .fit[data-fit="possible"] { background: #d9dce6; }
-.fit[data-fit="in_doubt"] { background: #f2c14e; }
 .fit[data-fit="pinned"] { background: #7fdca4; }
+
+.fit[data-fit="in_doubt"] {
+  width: 1.35rem;
+  border-radius: 0.15rem;
+  background: #f2c14e;
+  font-size: 0.66rem;
+}
 
 .side-by-side {
   display: grid;

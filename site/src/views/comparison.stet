@@ -20,7 +20,8 @@ pub view FitMark(fit: Fit) {
       :unseen => {}
       :differs => "≠"
       :clashes => <Icon name={icons.rotate_ccw}/>
-      :possible | :in_doubt => "?"
+      :possible => "?"
+      :in_doubt => "90?"
       :pinned => <Icon name={icons.check}/>
     }
   </span>

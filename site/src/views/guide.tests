@@ -107,6 +107,7 @@ test "an open overlap gets the same advice and marks, whether or not the stack i
     "Flakes A and B match so far, but one may be 90° out where they overlap. Take another snapshot, with crossed filters that light them together, as at 45° and 135°.",
   ]
   expect marks(tab) == [in_doubt, in_doubt, pinned, pinned] and not is_lit(tab)
+  expect tab.texts(css(".flake .fit"))[..2] == ["90?", "90?"]
 }
 
 fn lifts_with_three_stars(tab: BrowserTab) -> Bool {
