@@ -1,4 +1,4 @@
-import test_tabs { BrowserTab, css, role }
+import test_tabs { BrowserTab, css, open_tab, role }
 import ../helpers { cut, open_game, stack_of }
 import ../rules/game { built, quarter_turned }
 import ../rules/optics { Flake }
@@ -111,6 +111,20 @@ test "a turn that only the test flake shows is a new miss" with test_tabs {
   expect not tab.is_visible(looks_the_same)
   tab.click("Lift the veil")
   expect stands_at(tab, tries: 2, stars: 1)
+}
+
+test "a tab that's out of date isn't charged for a miss that looks like the last" with test_tabs {
+  set_time_limit(120s)
+  first = after_a_miss(:sailboat, boat)
+  cut(first, "C", 8, 45)
+  turned = first.stored(:local, "album")
+
+  // The second tab sleeps through the last change, and so still offers a try.
+  cut(first, "C", 5, 45)
+  second = open_tab("/")
+  second.store(:local, "album", turned, is_heard: false)
+  second.click("Lift the veil")
+  expect is_held_back(second) and stands_at(second, tries: 1, stars: 2)
 }
 
 test "only the latest miss is remembered" with test_tabs {
