@@ -26,7 +26,7 @@ is disabled for it, and unless it's an exact repeat, a line says why.
 A guide suggests each next step. The browser keeps your progress. If your save can't be read, you
 start afresh, and a message says so until you dismiss it. A reload brings it back only until a move
 or a change of window has been saved. The old text is then kept in the browser, under
-"album.unread". A tab that was already open goes on with the games that it had, and needs no message.
+"album.unread". A tab that had already read your games goes on with them, and shows no message.
 
 The guide says "Lift the veil!", and the button lights up, only when every hidden stack that fits
 your snapshots would accept yours. In windows 1 and 2, flakes that are each pinned down alone may
@@ -52,7 +52,7 @@ that only an overlap could pin down keeps its gray question mark.
 | The panes take in every overlap that shows | The build checks this of each window, and the proofs go on from there. A survey finds the overlaps by a second method, and has to find just the same ones. | The geometry of both methods, by hand and against each other on generated layouts. Both ignore an overlap of far less than a pixel. |
 | Angles that look identical are accepted equally | The veil lifts exactly when both stacks have the same color, in every region that the survey finds, under every setting that the window offers. An exact copy is never refused. | Which angles turn out to look alike. |
 | Each flake has an uncovered part | This is checked whenever a layout is made. The check passes just those layouts where each flake's marked spot measures well inside it, and well clear of the others. | Measuring those distances. |
-| Letters leave the colors in view | Nothing. | On both stages of every window, on six screens from 360 px wide up, at least half of the part where each flake lies alone is clear of all letters. Each letter lies on its own flake, or across its edge if that's small, and a press on it chooses that flake. |
+| Letters leave the colors in view | Nothing. | On both stages of every window, on six screens from 360 px wide up, at least half of the part where each flake lies alone is clear of all letters. Each letter lies on its own flake, though on three small ones it straddles the edge, and a press on it chooses that flake. |
 | A miss costs one star | A wrong stack that has the same color as your latest miss, in every region and under every setting that the window offers, is kept from trying, and a try of it would change nothing. Any other wrong stack may try, counts as a miss, and costs just one star, down to the last. A stack that would lift the veil is never kept from trying. Nothing else in a game costs a star. A win earns the stars that were at stake, and no later move in that game changes its stack or its stars. | The stars and the count of tries on the page, in one tab and in two. That the button is disabled when a stack is kept from trying, and the line that says why. |
 | The hint after a miss is true | Every miss gets a hint. It has only panes where some test would tell the refused stack from the hidden one, and never one whose flakes were all right. Of those, it has just the ones with the fewest flakes. | Its words, which name each of its lone flakes, or the first of its overlaps. |
 | A window's best stars were won | They start at none, and change only by rising to the stars of that window's game while it stands unveiled. Every win counts toward them. | The stars in the gallery. |
@@ -62,7 +62,7 @@ that only an overlap could pin down keeps its gray question mark.
 | "Lift the veil!" is never wrong | If the guide says it, or the button is to be lit, a try lifts the veil and costs no star, in every window and after any snapshots. The proof takes as given that filters alone can't tell a lone flake from the one 90° away. | That given fact, for all 108 flakes. That the guide does say it once the flakes are pinned down and their overlaps are settled. That the snapshot it asks for settles them. The guide's words, and the button's light. |
 | The guide's quarter turns are worth trying | If it says to turn one of an overlap's flakes 90°, each of them is the hidden flake or the one 90° away. | That it speaks of the test flake only where that changed a color. |
 | The guide heeds the hint | It suggests no try while a pane that the latest hint named looks as it did when it was refused, and so none that the button would bar. If it says that another test would tell your stack from the hidden one, that's true. | The guide's words. |
-| The guide gives nothing away | Two games of a window that have the same snapshots, the same stack of yours and the same last miss and hint, if any, get the same marks and advice, and the same answer to whether you may try, whatever they hide. | That the page draws them so. |
+| The guide gives nothing away | Two games of a window that have the same snapshots, the same stack of yours and the same last miss and hint, if any, get the same marks, advice and button, down to whether you may try, whatever they hide. | That the page draws them so. |
 
 Without the test flake, a grain looks just like the one 90° away, so windows 1 and 2 accept either.
 Flakes that overlap must be turned together, though, since their overlap shows the difference.

@@ -8,21 +8,18 @@ pub fn Kit.offers(self, setting: Setting) -> Bool {
   self == :with_test_flake or setting.test_flake is none
 }
 
-// Every test that the kit offers. The bounds on its size show the prover that this returns.
+// Every test that the kit offers.
 pub fn Kit.settings(self) -> List<Setting> {
   claim every setting: Setting { result.has(setting) == @offers(setting) }
 
   var settings = List<Setting>()
   for bottom in 0..180 by notch {
     invariant every s: Setting { settings.has(s) == (@offers(s) and s.bottom < bottom) }
-    invariant settings.size <= 180 * bottom
 
     for top in 0..180 by notch {
       invariant every s: Setting {
         settings.has(s) == (@offers(s) and (s.bottom, s.top) < (bottom, top))
       }
-
-      invariant settings.size <= 180 * bottom + top
 
       settings.extend(@settings_at(bottom, top))
     }
@@ -36,7 +33,8 @@ fn Kit.settings_at(self, bottom: Angle, top: Angle) -> List<Setting> {
     result.has(s) == (@offers(s) and s.bottom == bottom and s.top == top)
   }
 
-  claim result.size <= notch
+  // A bound shows the prover that comparing two stacks never runs out of room.
+  claim result.size <= 1 + 180 / notch
 
   var settings: List<Setting> = [Setting { bottom, top }]
   if self == :filters_only { return settings }
@@ -44,8 +42,6 @@ fn Kit.settings_at(self, bottom: Angle, top: Angle) -> List<Setting> {
     invariant every s: Setting {
       settings.has(s) == (s.bottom == bottom and s.top == top and (s.test_flake else -1) < grain)
     }
-
-    invariant settings.size <= 1 + grain / notch
 
     settings.push(Setting { bottom, top, test_flake: grain })
   }
