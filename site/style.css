@@ -30,7 +30,13 @@ h1, h2 { margin: 0; font-family: var(--font-heading); font-weight: 500; letter-s
 .tools { display: flex; }
 
 .exhibit:has(> .lost-games) { grid-template-rows: auto auto 1fr; }
-.lost-games { display: flex; justify-content: space-between; align-items: center; padding-block: 0.4rem; }
+
+.lost-games {
+  display: flex;
+  justify-content: space-between;
+  align-items: center;
+  padding-block: 0.4rem;
+}
 
 /* The workbench */
 
