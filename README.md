@@ -3,7 +3,7 @@
 A science museum puzzle. Clear mica shows vivid colors between polarizing filters, and from a few
 snapshots of a hidden stack you work out each flake's thickness and grain. Build a stack that
 matches, and it's unveiled as a stained-glass window. There are six windows, and each can be dealt
-again with a new hidden stack.
+again with a new hidden stack. You can also make a window of your own, and hide it for a friend.
 
 It's written in Stet, whose pages are experimental. It has been tried only in Chromium.
 
@@ -40,6 +40,35 @@ down alone, but can't all be right where they overlap, get a red arrow. That inc
 only through a third, so you can always win without changing a flake that has a check, and the guide
 never asks you to. The guide errs toward doubt, since it reads each flake where it lies alone: one
 that only an overlap could pin down keeps its gray question mark.
+
+## Making a window
+
+"Make a window" opens the studio, which is always lit. A draft has 2 to 9 flakes, lettered from the
+lowest, and the browser keeps it. Each is a disc, a leaf, a drop, a square or a triangle, in one of
+three sizes. Its outline turns in steps of 15°, which leaves its grain alone.
+
+Move a flake by dragging it, with the arrow buttons or with the arrow keys, in steps of 5. Its
+position is (x, y) from the middle of a stage of radius 100, with y downward. It stops at the edge,
+and if a new shape, size or turn wouldn't fit, it moves to the nearest place where that does. Since
+a stroke moves a flake here, its grain is set with the slider.
+
+**Each flake needs room for a circle of radius 17 where it lies alone,** and the studio names those
+that have none. A letter's radius is at most 12, so it hides less than half of that circle. The
+circle's middle is looked for on a grid of 2.5, so room for a radius of 19 is always found.
+
+"Hide it for a friend" asks for a title of 1 to 30 characters once trimmed, where an emoji or an
+accented letter counts as one, and for 3 to 6 snapshots. The window joins the gallery, veiled, and
+the studio goes back to its first draft. It's played as ours are, always with the test flake. Its
+title shows once it's unveiled. Only then can it be started over, which asks first, veils the same
+stack afresh and keeps its best stars.
+
+"Copy the link" gives a link that carries the window, and nobody's progress. Opening it adds the
+window and goes there. Two windows are the same if their titles, snapshot counts and flakes are.
+Opening or hiding one that's already in the gallery goes to its game as it stands. A link that's
+damaged, or is for a window that the studio couldn't hide, gets a message and changes nothing.
+
+The gallery holds six made windows, numbered from 7 in the order that they came, and refuses
+another until one is removed. Removing one asks first, and forgets its game and its stars.
 
 ## The rules, and what holds them
 
@@ -79,6 +108,9 @@ too many snapshots, or an unveiled stack that doesn't match.
   try, and the guide may suggest it. By then one star is left, so it costs none.
 - A save can be read and edited. It holds the hidden stacks, and its misses and best stars are taken
   on trust, so someone who edits it can award themselves stars. Only a server could prevent that.
+- Once a made window has been removed, its link starts it afresh, with all of its snapshots and
+  stars. So does opening the link in another browser.
+- A link can be decoded. It keeps the title, sheets and grains from a glance, and no more.
 - Five overlaps in windows 3, 4 and 6 are slivers. No win depends on them, but they count when a
   stack is compared with a snapshot.
 - The proof of "Lift the veil!" takes as given a fact that's tested on all 108 flakes.
