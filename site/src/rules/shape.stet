@@ -16,6 +16,7 @@ pub fn polar(radius: F64, degrees: F64) -> Point {
 pub fn Point.degrees(self) -> F64 { (-@y).atan2(@x).to_degrees() }
 pub fn Point.length(self) -> F64 { (@x * @x + @y * @y).sqrt() }
 
+fn dot(a: Point, b: Point) -> F64 { a.x * b.x + a.y * b.y }
 fn cross(a: Point, b: Point) -> F64 { a.x * b.y - a.y * b.x }
 
 // A convex polygon, whose corners run clockwise on the screen.
@@ -83,6 +84,20 @@ pub fn Shape.depth(self, point: Point) -> F64 {
 }
 
 pub fn Shape.covers(self, point: Point) -> Bool { @depth(point) >= 0.0 }
+
+// How far outside the point is. Beyond a corner, that's more than its depth says.
+pub fn Shape.distance_to(self, point: Point) -> F64 {
+  var least = F64.infinity(), is_outside = false
+  for i, corner in @corners {
+    (edge, offset) = (@corner_after(i) - corner, point - corner)
+    if cross(edge, offset) >= 0.0 { continue }
+    is_outside = true
+    share = (dot(offset, edge) / dot(edge, edge)).clamp(0.0, 1.0)
+    least = min(least, (offset - edge * share).length())
+  }
+
+  if is_outside { least } else { 0.0 }
+}
 
 pub fn Shape.area(self) -> F64 {
   var doubled = 0.0

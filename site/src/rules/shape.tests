@@ -16,6 +16,12 @@ test "depth is the distance to the nearest edge" {
   expect square(0, 0, 10).depth(at(14, 5)) == -4.0
 }
 
+test "distance is to the nearest edge or corner, and is none from inside" {
+  expect square(0, 0, 10).distance_to(at(14, 5)) == 4.0
+  expect square(0, 0, 10).distance_to(at(-3, 14)) == 5.0
+  expect square(0, 0, 10).distance_to(at(3, 5)) == 0.0
+}
+
 test "curved shapes have the areas that geometry gives" {
   expect disc(at(5, 5), 10.0).area().is_near(100.0 * pi, 2.0)
   expect leaf(at(0, 0), at(30, 40), 12.0).area().is_near(400.0, 2.0)
