@@ -25,11 +25,15 @@ pub type Layout { pub readonly places: List<Place>, pub readonly panes: List<Pan
   claim every i, pane in @panes {
     every earlier in 0..i { @panes[earlier].flakes.size <= pane.flakes.size }
   }
+  // Each flake's own pane has its index.
+  claim @places.size <= @panes.size and every i, pane in @panes {
+    if i < @places.size { pane.flakes == [i] } else { pane.flakes.size > 1 }
+  }
 
 fn Place.is_within(self, shape: Shape) -> Bool { shape.depth(@bare_spot) >= bare_radius }
 fn Place.is_clear_of(self, shape: Shape) -> Bool { shape.depth(@bare_spot) <= -bare_radius }
 
-// This is the only way to make a Layout, and nothing changes one.
+// Our six windows are laid out by this, and nothing changes a Layout.
 pub fn Layout.new(places: [Place]) -> Layout {
   // Each flake needs a patch that's within its own outline, and clear of all the others.
   claim succeeds == every i, place in places {
@@ -48,7 +52,18 @@ pub fn Layout.new(places: [Place]) -> Layout {
     }
   }
 
-  Layout { places, panes: showing(all_overlaps(places)) }
+  Layout.sketch(places)
+}
+
+// In the studio a flake may be covered, so this checks nothing.
+pub fn Layout.sketch(places: [Place]) -> Layout {
+  claim identical(result.places[..], places)
+
+  lone = List.filled_by(places.size, i => Pane { flakes: [i], outline: places[i].outline })
+  Layout {
+    places,
+    panes: lone + showing(all_overlaps(places)).filter(pane => pane.flakes.size > 1),
+  }
 }
 
 // Every set of flakes that have a part in common, smallest sets first.

@@ -2,7 +2,7 @@
 import random
 import ./angle { Angle, all_angles, turned }
 import ./color { Color }
-import ./layout { Pane, is_pile }
+import ./layout { Layout, Pane, is_pile }
 import ./optics { Flake, Pose, Setting, color_of }
 import ./picture { Picture, panes_are_the_regions }
 
@@ -57,7 +57,11 @@ pub spec fn shows(look: Look, picture: Picture, stack: [Flake], pose: Pose) -> B
 pub fn look_of(picture: Picture, stack: [Flake], pose: Pose) -> Look {
   claim if stack.size == picture.flake_count() { shows(result, picture, stack, pose) }
 
-  panes = picture.layout().panes.map(pane => pane_color(stack, pane, pose))
+  Look.of(picture.layout(), stack, pose)
+}
+
+pub fn Look.of(layout: Layout, stack: [Flake], pose: Pose) -> Look {
+  panes = layout.panes.map(pane => pane_color(stack, pane, pose))
   Look { background: color_of([], pose), panes }
 }
 

@@ -43,7 +43,6 @@ proof fn every_fitting_stack_accepts(
   panes = picture.layout().panes
   fits = fits_of(picture, own, comparisons)
   alone = List.filled_by(own.size, i => fit_alone(picture.kit, own[i], i, comparisons))
-  lone_panes_come_first(picture)
   prove every i in 0..own.size { fits[i] == :pinned and alone[i] == :pinned }
   prove every i in 0..own.size {
     hidden[i] == own[i] or (hidden[i] == own[i].twin() and picture.kit == :filters_only)
@@ -88,7 +87,6 @@ proof fn marks_follow_the_lone_pane(
       or (hidden[flake] == own[flake].twin() and picture.kit == :filters_only)
   }
 
-  lone_panes_come_first(picture)
   alone = fit_alone(picture.kit, own[flake], flake, comparisons)
   prove fit == alone or (alone == :pinned and fit is :in_doubt | :clashes)
   if alone == :pinned {
@@ -129,7 +127,6 @@ proof fn pinned_alone(
   require fit_alone(kit, own, index, comparisons) == :pinned
   claim hidden[index] == own or (hidden[index] == own.twin() and kit == :filters_only)
 
-  lone_panes_come_first(picture)
   a_lone_pane_shows_its_flake(picture.layout().panes[index], hidden, index)
   is_listed(hidden[index])
 }
@@ -173,32 +170,4 @@ proof fn is_listed(flake: Flake) {
   claim all_flakes.has(flake)
 
   prove all_flakes[flake.grain / 15 * max_sheets + flake.sheets - 1] == flake
-}
-
-// The build checks this of every picture, since the prover can't follow the geometry.
-fn has_lone_panes_first(picture: Picture) -> Bool {
-  panes = picture.layout().panes
-  count = picture.flake_count()
-  for i, pane in panes {
-    if i < count and pane.flakes != [i] { return false }
-    if i >= count and pane.flakes.size < 2 { return false }
-    if not pane.flakes.all(flake => 0 <= flake < count) { return false }
-  }
-
-  count <= panes.size
-}
-
-const all_have_lone_panes_first: Bool = Picture.all.all(has_lone_panes_first)
-
-proof fn lone_panes_come_first(picture: Picture) {
-  claim picture.flake_count() <= picture.layout().panes.size
-  claim every i, pane in picture.layout().panes {
-    if i < picture.flake_count() { pane.flakes == [i] } else { pane.flakes.size > 1 }
-  }
-
-  claim every pane in picture.layout().panes {
-    every flake in pane.flakes { 0 <= flake < picture.flake_count() }
-  }
-
-  prove all_have_lone_panes_first
 }
