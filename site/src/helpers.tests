@@ -81,9 +81,10 @@ pub fn open_window(picture: Picture) -> BrowserTab {
 }
 
 pub fn open_game(game: Game) -> BrowserTab {
+  :ours(picture) = game.puzzle else panic("a made window is opened by its link")
   var known = Album(0)
-  known.last_opened = game.picture
-  dealt = json.encode(known.game(game.picture))
+  known.last_opened = picture
+  dealt = json.encode(known.game(picture))
   tab = open_blank_tab()
   tab.store(:local, "album", json.encode(known).replace(dealt, json.encode(game)))
   tab.visit("/")

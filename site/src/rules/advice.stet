@@ -38,7 +38,7 @@ pub fn advise(game: Game, evidence: Evidence, chosen: Int) -> Advice {
     }
   }
 
-  for index, pane in game.picture.layout().panes {
+  for index, pane in game.puzzle.layout().panes {
     if not evidence.comparisons.all(shot => shot.agrees(index)) {
       loose = pane.flakes.filter(flake => evidence.fits[flake] != :pinned)
       needs_a_turn = loose.all(flake => evidence.leaves_only_a_turn(flake, game.stack[flake]))
@@ -73,19 +73,19 @@ fn advise_on_flake(evidence: Evidence, flake: Int) -> Advice? {
 }
 
 fn needs_test_flake(game: Game, evidence: Evidence, flake: Int) -> Bool {
-  game.picture.kit == :with_test_flake
+  game.puzzle.kit() == :with_test_flake
     and evidence.comparisons.all(shot => shot.allows(flake, game.stack[flake].twin()))
 }
 
 fn keeps_a_fault(game: Game, evidence: Evidence) -> Bool {
   miss = game.last_miss else return false
-  evidence.hint.any(pane => not differ_in(game.picture, pane, game.stack, miss))
+  evidence.hint.any(pane => not differ_in(game.puzzle, pane, game.stack, miss))
 }
 
 // Games that look the same to the visitor get the same marks, advice and button, whatever they
 // hide.
 pub proof fn nothing_hidden_is_given_away(a: Game, b: Game, chosen: Int) {
-  require a.picture == b.picture and a.stack == b.stack and a.last_miss == b.last_miss
+  require a.puzzle == b.puzzle and a.stack == b.stack and a.last_miss == b.last_miss
   require a.snapshots == b.snapshots and identical(a.hint(), b.hint())
   require every setting in a.snapshots { a.snapshot_at(setting) == b.snapshot_at(setting) }
   require Evidence.of(a) returns _ and Evidence.of(b) returns _
@@ -116,7 +116,7 @@ pub proof fn no_try_is_suggested_against_the_hint(game: Game, chosen: Int) {
   require Evidence.of(game) returns _
   claim if advise(game, Evidence.of(game), chosen) returns advice {
     if advice is :guess(_) | :guess_overlap(_) | :unveil and game.last_miss is some(miss) {
-      every pane in game.hint() { differ_in(game.picture, pane, game.stack, miss) }
+      every pane in game.hint() { differ_in(game.puzzle, pane, game.stack, miss) }
     }
   }
 
@@ -130,16 +130,16 @@ pub proof fn no_try_is_suggested_against_the_hint(game: Game, chosen: Int) {
 pub proof fn a_right_stack_is_not_sent_back(game: Game, chosen: Int) {
   require Evidence.of(game) returns _
   claim if advise(game, Evidence.of(game), chosen) returns :guess_again {
-    not are_alike(game.picture, game.stack, game.answer())
+    not are_alike(game.puzzle, game.stack, game.answer())
   }
 
   if game.last_miss is some(miss)
-      and game.hint().first_where(pane => not differ_in(game.picture, pane, game.stack, miss))
+      and game.hint().first_where(pane => not differ_in(game.puzzle, pane, game.stack, miss))
         is some(kept) {
-    prove differ_in(game.picture, kept, miss, game.answer())
-    prove differ_in(game.picture, kept, game.stack, game.answer())
-    prove any pane in game.picture.layout().panes { identical(pane, kept) }
-    prove not are_alike(game.picture, game.stack, game.answer())
+    prove differ_in(game.puzzle, kept, miss, game.answer())
+    prove differ_in(game.puzzle, kept, game.stack, game.answer())
+    prove any pane in game.puzzle.layout().panes { identical(pane, kept) }
+    prove not are_alike(game.puzzle, game.stack, game.answer())
   }
 }
 

@@ -8,7 +8,7 @@ pub type Move = snap(Setting) | set_flake(index: Int, flake: Flake) | unveil | s
 
 pub type Album { games: List<Game>, best_stars: List<Stars>, pub last_opened: Picture = :sailboat }
   claim @games.size == Picture.all.size and @best_stars.size == Picture.all.size
-  claim every i, game in @games { Int(game.picture) == i }
+  claim every i, game in @games { game.puzzle is :ours(picture) and Int(picture) == i }
   // Best stars change only by rising to those of a game that stands unveiled.
   claim every method {
     every i, best in @best_stars {
@@ -32,7 +32,7 @@ pub fn Album.new(seed: Int) -> Album {
 }
 
 pub fn Album.game(self, picture: Picture) -> Game {
-  claim result.picture == picture
+  claim result.puzzle == :ours(picture)
 
   @games[Int(picture)]
 }

@@ -1,10 +1,9 @@
 // What the snapshots and the latest hint say of the visitor's stack. Nothing here sees past them.
-import ./angle { all_angles }
 import ./game { Game }
-import ./kit { Kit }
+import ./kit { Kit, all_flakes, is_listed }
 import ./layout { Pane }
-import ./optics { Flake, Setting, color_of, max_sheets }
-import ./picture { Picture }
+import ./optics { Flake, Setting, color_of }
+import ./puzzle { Puzzle }
 import ./stack { Look, differ_in, pane_color, quarter_turns, shows }
 
 part proofs/evidence
@@ -36,8 +35,8 @@ pub fn Evidence.of(game: Game) -> Evidence {
   claim result.comparisons.size == game.snapshots.size
   claim every i, shot in result.comparisons {
     shot.setting == game.snapshots[i]
-      and shows(shot.hidden, game.picture, game.answer(), shot.setting.pose())
-      and shows(shot.own, game.picture, game.stack, shot.setting.pose())
+      and shows(shot.hidden, game.puzzle, game.answer(), shot.setting.pose())
+      and shows(shot.own, game.puzzle, game.stack, shot.setting.pose())
   }
 
   comparisons = game.snapshots.filter_map(setting => {
@@ -45,7 +44,7 @@ pub fn Evidence.of(game: Game) -> Evidence {
     some(Comparison { setting, hidden, own: game.own_look(setting.pose()) })
   })
 
-  Evidence { comparisons, fits: fits_of(game.picture, game.stack, comparisons), hint: game.hint() }
+  Evidence { comparisons, fits: fits_of(game.puzzle, game.stack, comparisons), hint: game.hint() }
 }
 
 // A visitor works on one flake at a time, so its mark has to be true whatever the others are.
@@ -58,11 +57,11 @@ pub proof fn a_mark_is_true(game: Game, flake: Int) {
   spec hidden = game.answer()[flake]
   claim if fit == :differs { own != hidden }
   claim if fit is :pinned | :in_doubt | :clashes {
-    hidden == own or (hidden == own.twin() and game.picture.kit == :filters_only)
+    hidden == own or (hidden == own.twin() and game.puzzle.kit() == :filters_only)
   }
 
   marks_follow_the_lone_pane(
-    game.picture,
+    game.puzzle,
     game.stack,
     game.answer(),
     Evidence.of(game).comparisons,
@@ -83,16 +82,13 @@ pub fn Evidence.is_conclusive(self) -> Bool {
   @fits.all(fit => fit == :pinned) and @comparisons.all(shot => shot.hidden == shot.own)
 }
 
-const all_flakes: List<Flake> =
-  all_angles.flat_map(grain => List.filled_by(max_sheets, i => Flake { sheets: i + 1, grain }))
-
-fn fits_of(picture: Picture, stack: [Flake], comparisons: [Comparison]) -> List<Fit> {
-  alone = List.filled_by(stack.size, i => fit_alone(picture.kit, stack[i], i, comparisons))
-  panes = picture.layout().panes
+fn fits_of(puzzle: Puzzle, stack: [Flake], comparisons: [Comparison]) -> List<Fit> {
+  alone = List.filled_by(stack.size, i => fit_alone(puzzle.kit(), stack[i], i, comparisons))
+  panes = puzzle.layout().panes
   overlaps = overlaps_to_judge(panes, alone)
   clashing = overlaps.filter(i => not comparisons.all(shot => shot.agrees(i)))
-  open = open_overlaps(picture, stack, comparisons, overlaps)
-  linked = marked_across_a_loose_flake(picture, stack, comparisons, alone)
+  open = open_overlaps(puzzle, stack, comparisons, overlaps)
+  linked = marked_across_a_loose_flake(puzzle, stack, comparisons, alone)
 
   List.filled_by(stack.size, flake => {
     if clashing.any(i => panes[i].flakes.has(flake)) { return :clashes }
@@ -113,25 +109,25 @@ fn overlaps_to_judge(panes: [Pane], alone: [Fit]) -> List<Int> {
 // either, except in an overlap, where a snapshot may have missed the difference. This gives the
 // overlaps in which some stack that fits the snapshots would refuse the visitor's.
 fn open_overlaps(
-  picture: Picture,
+  puzzle: Puzzle,
   stack: [Flake],
   comparisons: [Comparison],
   overlaps: [Int],
 ) -> List<Int> {
-  if picture.kit == :with_test_flake { return [] }
+  if puzzle.kit() == :with_test_flake { return [] }
 
-  panes = picture.layout().panes
+  panes = puzzle.layout().panes
   rivals = quarter_turns(stack, overlaps.flat_map(i => panes[i].flakes))
     .filter(rival => fits_overlaps(panes, rival, comparisons, overlaps))
 
-  overlaps.filter(i => rivals.any(rival => differ_in(picture, panes[i], stack, rival)))
+  overlaps.filter(i => rivals.any(rival => differ_in(puzzle, panes[i], stack, rival)))
 }
 
 // Two flakes that are pinned down alone may be 90° out from each other, though they meet only
 // through a loose one. This marks them, going by every flake that the loose one could be. Windows 1
 // and 2 have at most three overlapping flakes in all, so two loose ones leave nothing to compare.
 fn marked_across_a_loose_flake(
-  picture: Picture,
+  puzzle: Puzzle,
   stack: [Flake],
   comparisons: [Comparison],
   alone: [Fit],
@@ -141,9 +137,9 @@ fn marked_across_a_loose_flake(
     fit == alone[i] or (alone[i] == :pinned and fit is :in_doubt | :clashes)
   }
 
-  if picture.kit == :with_test_flake { return alone }
+  if puzzle.kit() == :with_test_flake { return alone }
 
-  panes = picture.layout().panes
+  panes = puzzle.layout().panes
   overlaps = all_overlaps(panes)
   overlapping = Set.of(overlaps.flat_map(i => panes[i].flakes)).keys()
   [loose] = overlapping.filter(flake => alone[flake] != :pinned) else return alone

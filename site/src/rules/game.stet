@@ -1,8 +1,9 @@
-// One visitor's attempt at one picture.
+// One visitor's attempt at one window.
 import json { Json }
 import ./layout { Pane }
 import ./optics { Flake, Pose, Setting }
 import ./picture { Picture }
+import ./puzzle { Puzzle }
 import ./stack {
   Look, agree_on, are_alike, deal, differ_in, differences, likeness_carries_over,
   look_alike_everywhere, look_of, panes_speak_for_the_stage, pane_color, shows,
@@ -10,7 +11,7 @@ import ./stack {
 
 // No other file can read `hidden`, so the page can show only what the methods here give out.
 pub type Game {
-  pub readonly picture: Picture,
+  pub readonly puzzle: Puzzle,
   hidden: List<Flake>,
   pub readonly stack: List<Flake>,
   pub readonly snapshots: List<Setting> = [],
@@ -18,14 +19,14 @@ pub type Game {
   pub readonly last_miss: List<Flake>? = none,
   pub readonly is_unveiled: Bool = false,
 }
-  claim @hidden.size == @picture.flake_count() and @stack.size == @hidden.size
+  claim @hidden.size == @puzzle.flake_count() and @stack.size == @hidden.size
   claim if @last_miss is some(miss) { miss.size == @hidden.size }
-  claim @snapshots.size <= @picture.snapshot_limit
-  claim every setting in @snapshots { @picture.kit.offers(setting) }
-  claim if @is_unveiled { are_alike(@picture, @stack, @hidden) }
+  claim @snapshots.size <= @puzzle.snapshot_limit()
+  claim every setting in @snapshots { @puzzle.kit().offers(setting) }
+  claim if @is_unveiled { are_alike(@puzzle, @stack, @hidden) }
   // Nothing swaps the hidden stack, hands back a snapshot or a star, or takes two stars at once.
   claim every method {
-    @picture == old @picture
+    identical(@puzzle, old @puzzle)
       and @hidden == old @hidden
       and @snapshots.size >= old @snapshots.size
       and old @stars_at_stake() - 1 <= @stars_at_stake() <= old @stars_at_stake()
@@ -33,7 +34,7 @@ pub type Game {
   // Only a refused stack costs a star or counts as a miss.
   claim every method {
     if @misses != old @misses or @last_miss != old @last_miss {
-      @last_miss == @stack and not are_alike(@picture, @stack, @hidden)
+      @last_miss == @stack and not are_alike(@puzzle, @stack, @hidden)
     }
   }
   // A window that's been won stays as it was won.
@@ -41,10 +42,10 @@ pub type Game {
     if old @is_unveiled { @stack == old @stack and @stars() == old @stars() }
   }
 
-pub Game is Json
+pub Game is Json { puzzle as "picture" }
 
 pub fn Game.new(picture: Picture, seed: Int) -> Game {
-  claim result.picture == picture and result.hidden == deal(picture, seed)
+  claim result.puzzle == :ours(picture) and result.hidden == deal(picture, seed)
   claim result.is_fresh()
 
   Game.hiding(picture, deal(picture, seed))
@@ -56,9 +57,13 @@ pub spec fn Game.is_fresh(self) -> Bool {
 }
 
 pub fn Game.hiding(picture: Picture, hidden: [Flake]) -> Game {
-  require hidden.size == picture.flake_count()
+  Game.veiling(:ours(picture), hidden)
+}
 
-  Game { picture, hidden, stack: List.filled_by(hidden.size, first_guess) }
+pub fn Game.veiling(puzzle: Puzzle, hidden: [Flake]) -> Game {
+  require hidden.size == puzzle.flake_count()
+
+  Game { puzzle, hidden, stack: List.filled_by(hidden.size, first_guess) }
 }
 
 // The visitor starts with assorted flakes, so that there are colors to see as the filters turn.
@@ -75,10 +80,10 @@ fn first_guess(place: Int) -> Flake { assortment[place % assortment.size] }
 // This lets proofs in other files speak of the hidden stack. No running code can call it.
 pub spec fn Game.answer(self) -> [Flake] { @hidden }
 
-pub fn Game.snapshots_left(self) -> Int { @picture.snapshot_limit - @snapshots.size }
+pub fn Game.snapshots_left(self) -> Int { @puzzle.snapshot_limit() - @snapshots.size }
 
 pub fn Game.can_snap(self, setting: Setting) -> Bool {
-  @snapshots_left() > 0 and @picture.kit.offers(setting) and not @snapshots.has(setting)
+  @snapshots_left() > 0 and @puzzle.kit().offers(setting) and not @snapshots.has(setting)
 }
 
 pub fn Game.snap(edit self, setting: Setting) {
@@ -90,7 +95,7 @@ pub fn Game.snap(edit self, setting: Setting) {
   }
 
   // Every snapshot up to the limit can be used, on any new test that the kit offers.
-  claim if old @snapshots.size < @picture.snapshot_limit and @picture.kit.offers(setting) {
+  claim if old @snapshots.size < @puzzle.snapshot_limit() and @puzzle.kit().offers(setting) {
     @snapshots.has(setting)
   }
 
@@ -102,9 +107,9 @@ pub fn Game.snap(edit self, setting: Setting) {
 
 // What the visitor's own stack looks like, which they may see in any light.
 pub fn Game.own_look(self, pose: Pose) -> Look {
-  claim shows(result, @picture, @stack, pose)
+  claim shows(result, @puzzle, @stack, pose)
 
-  look_of(@picture, @stack, pose)
+  look_of(@puzzle, @stack, pose)
 }
 
 // What the hidden stack looks like, if there's a snapshot of it at this setting.
@@ -112,19 +117,19 @@ pub fn Game.snapshot_at(self, setting: Setting) -> Look? {
   claim (result is none) == not @snapshots.has(setting)
 
   // Both stacks obey the same optics.
-  claim if result is some(look) { shows(look, @picture, @hidden, setting.pose()) }
+  claim if result is some(look) { shows(look, @puzzle, @hidden, setting.pose()) }
   claim if result is some(look) and @stack == @hidden { look == @own_look(setting.pose()) }
 
   // A pane whose own flakes are right has the same color in both, however wrong the rest may be.
   claim if result is some(look) {
-    every i, pane in @picture.layout().panes {
+    every i, pane in @puzzle.layout().panes {
       if every flake in pane.flakes { @stack[flake] == @hidden[flake] } {
         look.panes[i] == @own_look(setting.pose()).panes[i]
       }
     }
   }
 
-  if @snapshots.has(setting) { look_of(@picture, @hidden, setting.pose()) } else { none }
+  if @snapshots.has(setting) { look_of(@puzzle, @hidden, setting.pose()) } else { none }
 }
 
 pub fn Game.set_flake(edit self, index: Int, flake: Flake) {
@@ -139,38 +144,38 @@ pub fn Game.set_flake(edit self, index: Int, flake: Flake) {
 
 // No available test could tell the visitor's stack from the latest refused one, in any region.
 spec fn Game.looks_like_last_miss(self) -> Bool {
-  @last_miss is some(miss) and look_alike_everywhere(@picture, @stack, miss)
+  @last_miss is some(miss) and look_alike_everywhere(@puzzle, @stack, miss)
 }
 
 // While this is true, the visitor can't try the veil.
 pub fn Game.was_just_refused(self) -> Bool {
-  spec would_lift = look_alike_everywhere(@picture, @stack, @hidden)
+  spec would_lift = look_alike_everywhere(@puzzle, @stack, @hidden)
 
   // A stack that would lift the veil is never kept from trying.
   claim if would_lift { not result }
   claim if not would_lift { result == @looks_like_last_miss() }
 
   miss = @last_miss else return false
-  proof panes_speak_for_the_stage(@picture, @stack, miss)
-  proof likeness_carries_over(@picture, @stack, miss, @hidden)
-  proof panes_speak_for_the_stage(@picture, @stack, @hidden)
+  proof panes_speak_for_the_stage(@puzzle, @stack, miss)
+  proof likeness_carries_over(@puzzle, @stack, miss, @hidden)
+  proof panes_speak_for_the_stage(@puzzle, @stack, @hidden)
 
   // An edited save can have a miss with no faults, which mustn't bar the way to a win.
-  are_alike(@picture, @stack, miss) and not @faults().is_empty()
+  are_alike(@puzzle, @stack, miss) and not @faults().is_empty()
 }
 
 pub fn Game.try_to_unveil(edit self) {
   // The veil lifts just when no available test could tell the stacks apart, in any pane.
-  claim @is_unveiled == every pane in @picture.layout().panes {
+  claim @is_unveiled == every pane in @puzzle.layout().panes {
     every setting: Setting {
-      if @picture.kit.offers(setting) {
+      if @puzzle.kit().offers(setting) {
         pane_color(@stack, pane, setting.pose()) == pane_color(@hidden, pane, setting.pose())
       }
     }
   }
 
   // So no difference slips between the panes, and none that can't be seen is held against a stack.
-  claim @is_unveiled == look_alike_everywhere(@picture, @stack, @hidden)
+  claim @is_unveiled == look_alike_everywhere(@puzzle, @stack, @hidden)
 
   // A try that lifts the veil costs no star.
   claim if @is_unveiled { @misses == old @misses }
@@ -196,13 +201,13 @@ pub fn Game.try_to_unveil(edit self) {
   // A try that lifts the veil wins the stars that the visitor was shown.
   claim @stars() == if @is_unveiled { old @stars_at_stake() } else { 0 }
 
-  proof panes_speak_for_the_stage(@picture, @stack, @hidden)
-  if are_alike(@picture, @stack, @hidden) {
+  proof panes_speak_for_the_stage(@puzzle, @stack, @hidden)
+  if are_alike(@puzzle, @stack, @hidden) {
     @is_unveiled = true
     return
   }
 
-  prove any pane in @picture.layout().panes { differ_in(@picture, pane, @stack, @hidden) }
+  prove any pane in @puzzle.layout().panes { differ_in(@puzzle, pane, @stack, @hidden) }
   if not @was_just_refused() {
     @misses += 1
     @last_miss = @stack
@@ -213,15 +218,15 @@ pub fn Game.try_to_unveil(edit self) {
 // only the shallowest panes.
 pub fn Game.faults(self) -> List<Pane> {
   claim if @last_miss is none { result.is_empty() }
-  claim if @last_miss is some(miss) { result.is_empty() == are_alike(@picture, miss, @hidden) }
+  claim if @last_miss is some(miss) { result.is_empty() == are_alike(@puzzle, miss, @hidden) }
 
   // The hint names only real panes, where a test would have shown the refused stack to be wrong.
   claim every fault in result {
-    any pane in @picture.layout().panes { identical(pane, fault) }
+    any pane in @puzzle.layout().panes { identical(pane, fault) }
   }
 
   claim if @last_miss is some(miss) {
-    every fault in result { differ_in(@picture, fault, miss, @hidden) }
+    every fault in result { differ_in(@puzzle, fault, miss, @hidden) }
   }
 
   // It never sends a visitor to a pane whose flakes were all right.
@@ -231,8 +236,8 @@ pub fn Game.faults(self) -> List<Pane> {
 
   // It names every wrong pane of the least depth, and no deeper one.
   claim if @last_miss is some(miss) {
-    every pane in @picture.layout().panes {
-      if differ_in(@picture, pane, miss, @hidden) {
+    every pane in @puzzle.layout().panes {
+      if differ_in(@puzzle, pane, miss, @hidden) {
         any fault in result {
           identical(fault, pane) or fault.flakes.size < pane.flakes.size
         }
@@ -242,7 +247,7 @@ pub fn Game.faults(self) -> List<Pane> {
 
   claim every fault in result { fault.flakes.size == result[0].flakes.size }
 
-  wrong = differences(@picture, @last_miss else return [], @hidden)
+  wrong = differences(@puzzle, @last_miss else return [], @hidden)
   wrong.filter(pane => pane.flakes.size == wrong[0].flakes.size)
 }
 

@@ -1,10 +1,12 @@
-// A stack has one Flake for each place of a picture. Hidden stacks and visitors' are the same type.
+// A stack has one Flake for each place of a window. Hidden stacks and visitors' are the same type.
 import random
 import ./angle { Angle, all_angles, turned }
 import ./color { Color }
+import ./kit { three_snapshots_tell_flakes_apart }
 import ./layout { Layout, Pane, is_pile }
 import ./optics { Flake, Pose, Setting, color_of }
 import ./picture { Picture, panes_are_the_regions }
+import ./puzzle { Puzzle }
 
 part proofs/stack
 
@@ -45,19 +47,19 @@ pub fn pane_color(stack: [Flake], pane: Pane, pose: Pose) -> Color {
 pub data Look { background: Color, panes: List<Color> }
 
 // Each pane's color comes from all of its own flakes, lowest first, and from no others.
-pub spec fn shows(look: Look, picture: Picture, stack: [Flake], pose: Pose) -> Bool {
-  stack.size == picture.flake_count()
+pub spec fn shows(look: Look, puzzle: Puzzle, stack: [Flake], pose: Pose) -> Bool {
+  stack.size == puzzle.flake_count()
     and look.background == color_of([], pose)
-    and look.panes.size == picture.layout().panes.size
-    and every i, pane in picture.layout().panes {
+    and look.panes.size == puzzle.layout().panes.size
+    and every i, pane in puzzle.layout().panes {
       look.panes[i] == color_through(stack, pane.flakes, pose)
     }
 }
 
-pub fn look_of(picture: Picture, stack: [Flake], pose: Pose) -> Look {
-  claim if stack.size == picture.flake_count() { shows(result, picture, stack, pose) }
+pub fn look_of(puzzle: Puzzle, stack: [Flake], pose: Pose) -> Look {
+  claim if stack.size == puzzle.flake_count() { shows(result, puzzle, stack, pose) }
 
-  Look.of(picture.layout(), stack, pose)
+  Look.of(puzzle.layout(), stack, pose)
 }
 
 pub fn Look.of(layout: Layout, stack: [Flake], pose: Pose) -> Look {
@@ -65,50 +67,58 @@ pub fn Look.of(layout: Layout, stack: [Flake], pose: Pose) -> Look {
   Look { background: color_of([], pose), panes }
 }
 
-// No test in the picture's kit shows a difference, wherever flakes lie. This goes by the survey's
-// regions, and so doesn't depend on how panes are found or colored.
-pub spec fn look_alike_everywhere(picture: Picture, a: [Flake], b: [Flake]) -> Bool {
-  every region in picture.regions() { look_alike_through(picture, region.flakes, a, b) }
+// No test in the window's kit shows a difference, wherever flakes lie. This goes by the survey's
+// regions, or in a made window by every pile that there could be, and so doesn't depend on how
+// panes are found or colored.
+pub spec fn look_alike_everywhere(puzzle: Puzzle, a: [Flake], b: [Flake]) -> Bool {
+  match puzzle {
+    :ours(picture) => every region in picture.regions() {
+      look_alike_through(puzzle, region.flakes, a, b)
+    }
+    :made(_) => every flakes: List<Int> {
+      if is_pile(flakes, a.size) { look_alike_through(puzzle, flakes, a, b) }
+    }
+  }
 }
 
-spec fn look_alike_through(picture: Picture, flakes: [Int], a: [Flake], b: [Flake]) -> Bool {
+spec fn look_alike_through(puzzle: Puzzle, flakes: [Int], a: [Flake], b: [Flake]) -> Bool {
   is_pile(flakes, a.size) and a.size == b.size and every setting: Setting {
-    if picture.kit.offers(setting) {
+    if puzzle.kit().offers(setting) {
       color_through(a, flakes, setting.pose()) == color_through(b, flakes, setting.pose())
     }
   }
 }
 
-pub fn are_alike(picture: Picture, a: [Flake], b: [Flake]) -> Bool {
-  picture.layout().panes.all(pane => picture.kit.sees_alike(layers(a, pane), layers(b, pane)))
+pub fn are_alike(puzzle: Puzzle, a: [Flake], b: [Flake]) -> Bool {
+  puzzle.layout().panes.all(pane => puzzle.kit().sees_alike(layers(a, pane), layers(b, pane)))
 }
 
-pub fn differ_in(picture: Picture, pane: Pane, a: [Flake], b: [Flake]) -> Bool {
+pub fn differ_in(puzzle: Puzzle, pane: Pane, a: [Flake], b: [Flake]) -> Bool {
   claim result == any setting: Setting {
-    picture.kit.offers(setting)
+    puzzle.kit().offers(setting)
       and pane_color(a, pane, setting.pose()) != pane_color(b, pane, setting.pose())
   }
 
   // A pane is never wrong if its flakes are all right.
   claim if agree_on(pane.flakes, a, b, b.size) { not result } by { same_layers(pane, a, b) }
 
-  not picture.kit.sees_alike(layers(a, pane), layers(b, pane))
+  not puzzle.kit().sees_alike(layers(a, pane), layers(b, pane))
 }
 
-// The panes where some test in the picture's kit would tell the two stacks apart.
-pub fn differences(picture: Picture, a: [Flake], b: [Flake]) -> List<Pane> {
-  claim every pane in picture.layout().panes {
-    differ_in(picture, pane, a, b) == any fault in result { identical(fault, pane) }
+// The panes where some test in the window's kit would tell the two stacks apart.
+pub fn differences(puzzle: Puzzle, a: [Flake], b: [Flake]) -> List<Pane> {
+  claim every pane in puzzle.layout().panes {
+    differ_in(puzzle, pane, a, b) == any fault in result { identical(fault, pane) }
   }
 
   claim every fault in result {
-    any pane in picture.layout().panes { identical(pane, fault) }
+    any pane in puzzle.layout().panes { identical(pane, fault) }
   }
 
   // The first of them is among the shallowest.
   claim every fault in result { result[0].flakes.size <= fault.flakes.size }
 
-  picture.layout().panes.filter(pane => differ_in(picture, pane, a, b))
+  puzzle.layout().panes.filter(pane => differ_in(puzzle, pane, a, b))
 }
 
 pub spec fn is_turned_from(other: [Flake], stack: [Flake]) -> Bool {

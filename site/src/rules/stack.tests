@@ -21,7 +21,7 @@ test "light passes a pane's flakes from the lowest up, and the order shows" {
   index = Picture.tulip.layout().panes.find_where(pane => pane.flakes == [0, 1, 2])
     else panic("the three petals overlap")
 
-  shown = look_of(:tulip, [low, middle, high, leaf, leaf], pose).panes[index]
+  shown = look_of(:ours(:tulip), [low, middle, high, leaf, leaf], pose).panes[index]
   expect shown == color_of([low, middle, high], pose)
   expect shown != color_of([high, middle, low], pose) and shown != color_of([low, middle], pose)
 }

@@ -39,7 +39,7 @@ view Miniature(picture: Picture) {
     restart on @canvas is none, @flakes
 
     pen = fresh_pen(@canvas else return, stage_radius) else return
-    look = look_of(picture, @flakes, brightest_setting(@flakes).pose())
+    look = look_of(:ours(picture), @flakes, brightest_setting(@flakes).pose())
     paint_medallion(pen, picture, @flakes, look)
   }
 

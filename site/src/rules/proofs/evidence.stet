@@ -6,10 +6,10 @@ import ../stack {
   a_lone_pane_shows_its_flake, a_pane_shows_only_its_flakes, agree_on, are_alike, is_turned_from,
 }
 
-spec fn fits_snapshots(picture: Picture, hidden: [Flake], comparisons: [Comparison]) -> Bool {
+spec fn fits_snapshots(puzzle: Puzzle, hidden: [Flake], comparisons: [Comparison]) -> Bool {
   every shot in comparisons {
-    shot.hidden.panes.size == picture.layout().panes.size
-      and every i, pane in picture.layout().panes {
+    shot.hidden.panes.size == puzzle.layout().panes.size
+      and every i, pane in puzzle.layout().panes {
         shot.hidden.panes[i] == pane_color(hidden, pane, shot.setting.pose())
       }
   }
@@ -23,74 +23,74 @@ pub proof fn conclusive_evidence_is_right(game: Game) {
   require evidence.is_conclusive()
   require kit.twins_look_alike()
 
-  claim are_alike(game.picture, game.stack, game.answer())
+  claim are_alike(game.puzzle, game.stack, game.answer())
 
-  every_fitting_stack_accepts(game.picture, game.stack, game.answer(), evidence.comparisons)
+  every_fitting_stack_accepts(game.puzzle, game.stack, game.answer(), evidence.comparisons)
 }
 
 proof fn every_fitting_stack_accepts(
-  picture: Picture,
+  puzzle: Puzzle,
   own: [Flake],
   hidden: List<Flake>,
   comparisons: [Comparison],
 ) {
   require kit.twins_look_alike()
-  require own.size == hidden.size == picture.flake_count()
-  require fits_snapshots(picture, hidden, comparisons)
-  require every fit in fits_of(picture, own, comparisons) { fit == :pinned }
-  claim are_alike(picture, own, hidden)
+  require own.size == hidden.size == puzzle.flake_count()
+  require fits_snapshots(puzzle, hidden, comparisons)
+  require every fit in fits_of(puzzle, own, comparisons) { fit == :pinned }
+  claim are_alike(puzzle, own, hidden)
 
-  panes = picture.layout().panes
-  fits = fits_of(picture, own, comparisons)
-  alone = List.filled_by(own.size, i => fit_alone(picture.kit, own[i], i, comparisons))
+  panes = puzzle.layout().panes
+  fits = fits_of(puzzle, own, comparisons)
+  alone = List.filled_by(own.size, i => fit_alone(puzzle.kit(), own[i], i, comparisons))
   prove every i in 0..own.size { fits[i] == :pinned and alone[i] == :pinned }
   prove every i in 0..own.size {
-    hidden[i] == own[i] or (hidden[i] == own[i].twin() and picture.kit == :filters_only)
+    hidden[i] == own[i] or (hidden[i] == own[i].twin() and puzzle.kit() == :filters_only)
   } by {
     prove alone[i] == :pinned
-    pinned_alone(picture, picture.kit, own[i], hidden, i, comparisons)
+    pinned_alone(puzzle, puzzle.kit(), own[i], hidden, i, comparisons)
   }
 
-  if picture.kit == :with_test_flake {
+  if puzzle.kit() == :with_test_flake {
     prove hidden == own
   } else {
-    prove every i in 0..own.size { not differ_in(picture, panes[i], own, hidden) } by {
+    prove every i in 0..own.size { not differ_in(puzzle, panes[i], own, hidden) } by {
       a_lone_pane_shows_its_flake(panes[i], own, i)
       a_lone_pane_shows_its_flake(panes[i], hidden, i)
     }
 
     overlaps = overlaps_to_judge(panes, alone)
     prove every i in own.size..panes.size { overlaps.has(i) }
-    open = open_overlaps(picture, own, comparisons, overlaps)
+    open = open_overlaps(puzzle, own, comparisons, overlaps)
     if open.first() is some(i) { prove fits[panes[i].flakes[0]] != :pinned }
-    no_open_overlaps(picture, own, hidden, comparisons, overlaps)
-    prove every i in 0..panes.size { not differ_in(picture, panes[i], own, hidden) }
+    no_open_overlaps(puzzle, own, hidden, comparisons, overlaps)
+    prove every i in 0..panes.size { not differ_in(puzzle, panes[i], own, hidden) }
   }
 }
 
 proof fn marks_follow_the_lone_pane(
-  picture: Picture,
+  puzzle: Puzzle,
   own: [Flake],
   hidden: [Flake],
   comparisons: [Comparison],
   flake: Int,
 ) {
-  require own.size == hidden.size == picture.flake_count() and 0 <= flake < own.size
-  require fits_snapshots(picture, hidden, comparisons)
-  require every shot in comparisons { shows(shot.own, picture, own, shot.setting.pose()) }
-  require fits_of(picture, own, comparisons) returns _
+  require own.size == hidden.size == puzzle.flake_count() and 0 <= flake < own.size
+  require fits_snapshots(puzzle, hidden, comparisons)
+  require every shot in comparisons { shows(shot.own, puzzle, own, shot.setting.pose()) }
+  require fits_of(puzzle, own, comparisons) returns _
 
-  spec fit = fits_of(picture, own, comparisons)[flake]
+  spec fit = fits_of(puzzle, own, comparisons)[flake]
   claim if fit == :differs { own[flake] != hidden[flake] }
   claim if fit is :pinned | :in_doubt | :clashes {
     hidden[flake] == own[flake]
-      or (hidden[flake] == own[flake].twin() and picture.kit == :filters_only)
+      or (hidden[flake] == own[flake].twin() and puzzle.kit() == :filters_only)
   }
 
-  alone = fit_alone(picture.kit, own[flake], flake, comparisons)
+  alone = fit_alone(puzzle.kit(), own[flake], flake, comparisons)
   prove fit == alone or (alone == :pinned and fit is :in_doubt | :clashes)
   if alone == :pinned {
-    pinned_alone(picture, picture.kit, own[flake], hidden, flake, comparisons)
+    pinned_alone(puzzle, puzzle.kit(), own[flake], hidden, flake, comparisons)
   }
 }
 
@@ -104,54 +104,47 @@ pub proof fn right_but_for_a_turn(game: Game, flake: Int) {
 
   claim game.answer()[flake] == own or game.answer()[flake] == own.twin()
 
-  pinned_alone(
-    game.picture,
-    :filters_only,
-    own,
-    game.answer(),
-    flake,
-    Evidence.of(game).comparisons,
-  )
+  pinned_alone(game.puzzle, :filters_only, own, game.answer(), flake, Evidence.of(game).comparisons)
 }
 
 proof fn pinned_alone(
-  picture: Picture,
+  puzzle: Puzzle,
   kit: Kit,
   own: Flake,
   hidden: [Flake],
   index: Int,
   comparisons: [Comparison],
 ) {
-  require 0 <= index < hidden.size == picture.flake_count()
-  require fits_snapshots(picture, hidden, comparisons)
+  require 0 <= index < hidden.size == puzzle.flake_count()
+  require fits_snapshots(puzzle, hidden, comparisons)
   require fit_alone(kit, own, index, comparisons) == :pinned
   claim hidden[index] == own or (hidden[index] == own.twin() and kit == :filters_only)
 
-  a_lone_pane_shows_its_flake(picture.layout().panes[index], hidden, index)
+  a_lone_pane_shows_its_flake(puzzle.layout().panes[index], hidden, index)
   is_listed(hidden[index])
 }
 
 proof fn no_open_overlaps(
-  picture: Picture,
+  puzzle: Puzzle,
   own: [Flake],
   hidden: List<Flake>,
   comparisons: [Comparison],
   overlaps: [Int],
 ) {
-  spec panes = picture.layout().panes
+  spec panes = puzzle.layout().panes
 
-  require picture.kit == :filters_only and is_turned_from(hidden, own)
-  require fits_snapshots(picture, hidden, comparisons)
+  require puzzle.kit() == :filters_only and is_turned_from(hidden, own)
+  require fits_snapshots(puzzle, hidden, comparisons)
   require every i in overlaps { 0 <= i < panes.size }
-  require open_overlaps(picture, own, comparisons, overlaps).is_empty()
+  require open_overlaps(puzzle, own, comparisons, overlaps).is_empty()
 
-  claim every i in overlaps { not differ_in(picture, panes[i], own, hidden) }
+  claim every i in overlaps { not differ_in(puzzle, panes[i], own, hidden) }
 
   flakes = overlaps.flat_map(i => panes[i].flakes)
   if quarter_turns(own, flakes).first_where(rival => agree_on(flakes, rival, hidden, own.size))
       is some(rival) {
     prove every i in overlaps {
-      differ_in(picture, panes[i], own, rival) == differ_in(picture, panes[i], own, hidden)
+      differ_in(puzzle, panes[i], own, rival) == differ_in(puzzle, panes[i], own, hidden)
         and every shot in comparisons {
           pane_color(rival, panes[i], shot.setting.pose()) == shot.hidden.panes[i]
         }
@@ -161,13 +154,7 @@ proof fn no_open_overlaps(
 
       // The lemma asks for it in this form.
       prove agree_on(panes[i].flakes, rival, hidden, hidden.size)
-      a_pane_shows_only_its_flakes(picture, panes[i], own, rival, hidden)
+      a_pane_shows_only_its_flakes(puzzle, panes[i], own, rival, hidden)
     }
   }
-}
-
-proof fn is_listed(flake: Flake) {
-  claim all_flakes.has(flake)
-
-  prove all_flakes[flake.grain / 15 * max_sheets + flake.sheets - 1] == flake
 }

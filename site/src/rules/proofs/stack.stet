@@ -3,7 +3,7 @@
 part of stack
 
 pub proof fn a_pane_shows_only_its_flakes(
-  picture: Picture,
+  puzzle: Puzzle,
   pane: Pane,
   own: [Flake],
   a: [Flake],
@@ -11,20 +11,20 @@ pub proof fn a_pane_shows_only_its_flakes(
 ) {
   require agree_on(pane.flakes, a, b, b.size)
   claim every pose: Pose { pane_color(a, pane, pose) == pane_color(b, pane, pose) }
-  claim differ_in(picture, pane, own, a) == differ_in(picture, pane, own, b)
+  claim differ_in(puzzle, pane, own, a) == differ_in(puzzle, pane, own, b)
 
   // Both claims hold because the light passes the same flakes.
   same_layers(pane, a, b)
 }
 
-pub proof fn likeness_carries_over(picture: Picture, a: [Flake], b: [Flake], other: [Flake]) {
-  claim if are_alike(picture, a, b) { are_alike(picture, a, other) == are_alike(picture, b, other) }
+pub proof fn likeness_carries_over(puzzle: Puzzle, a: [Flake], b: [Flake], other: [Flake]) {
+  claim if are_alike(puzzle, a, b) { are_alike(puzzle, a, other) == are_alike(puzzle, b, other) }
 
-  if are_alike(picture, a, b) {
-    prove every pane in picture.layout().panes {
-      differ_in(picture, pane, a, other) == differ_in(picture, pane, b, other)
+  if are_alike(puzzle, a, b) {
+    prove every pane in puzzle.layout().panes {
+      differ_in(puzzle, pane, a, other) == differ_in(puzzle, pane, b, other)
     } by {
-      prove not differ_in(picture, pane, a, b)
+      prove not differ_in(puzzle, pane, a, b)
     }
   }
 }
@@ -67,21 +67,35 @@ spec fn is_gathered(pile: [Flake], stack: [Flake], flakes: [Int], height: Int) -
   }
 }
 
-pub proof fn panes_speak_for_the_stage(picture: Picture, a: [Flake], b: [Flake]) {
-  require a.size == b.size == picture.flake_count()
-  claim are_alike(picture, a, b) == look_alike_everywhere(picture, a, b)
+pub proof fn panes_speak_for_the_stage(puzzle: Puzzle, a: [Flake], b: [Flake]) {
+  require a.size == b.size == puzzle.flake_count()
+  claim are_alike(puzzle, a, b) == look_alike_everywhere(puzzle, a, b)
 
-  panes_are_the_regions(picture)
-  prove every pane in picture.layout().panes {
-    differ_in(picture, pane, a, b) != look_alike_through(picture, pane.flakes, a, b)
+  if puzzle is :ours(picture) { panes_are_the_regions(picture) }
+  if puzzle is :made(_) { the_test_flake_accepts_only_a_copy(puzzle, a, b) }
+  prove every pane in puzzle.layout().panes {
+    differ_in(puzzle, pane, a, b) != look_alike_through(puzzle, pane.flakes, a, b)
   } by {
-    a_pane_speaks_for_its_pile(picture, pane, a, b)
+    a_pane_speaks_for_its_pile(puzzle, pane, a, b)
   }
 }
 
-proof fn a_pane_speaks_for_its_pile(picture: Picture, pane: Pane, a: [Flake], b: [Flake]) {
+pub proof fn the_test_flake_accepts_only_a_copy(puzzle: Puzzle, a: [Flake], b: [Flake]) {
+  require a.size == b.size == puzzle.flake_count() and puzzle.kit() == :with_test_flake
+  claim are_alike(puzzle, a, b) == (a == b)
+
+  if are_alike(puzzle, a, b) {
+    prove every i in 0..a.size { a[i] == b[i] } by {
+      a_lone_pane_shows_its_flake(puzzle.layout().panes[i], a, i)
+      a_lone_pane_shows_its_flake(puzzle.layout().panes[i], b, i)
+      three_snapshots_tell_flakes_apart(a[i], b[i])
+    }
+  }
+}
+
+proof fn a_pane_speaks_for_its_pile(puzzle: Puzzle, pane: Pane, a: [Flake], b: [Flake]) {
   require is_pile(pane.flakes, a.size) and a.size == b.size
-  claim differ_in(picture, pane, a, b) != look_alike_through(picture, pane.flakes, a, b)
+  claim differ_in(puzzle, pane, a, b) != look_alike_through(puzzle, pane.flakes, a, b)
 
   // Both sides pass the light through the same layers of the first stack,
   layers_follow_the_pane(a, pane)

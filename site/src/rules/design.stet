@@ -1,0 +1,34 @@
+// A whole made window, with its hidden stack. This is what tells one made window from another.
+import json { Json }
+import ./cut { Cut }
+import ./game { Game }
+import ./optics { Flake }
+import ./puzzle { Made, Plan, SnapshotLimit }
+
+// No other file can read `flakes`, except by playing the game.
+pub type Design { plan: Plan, flakes: List<Flake> }
+
+pub Design is Json
+
+pub fn Design.new(
+  title: Str,
+  snapshot_limit: SnapshotLimit,
+  cuts: [Cut],
+  flakes: [Flake],
+) -> Design {
+  Design { plan: Plan { title, snapshot_limit, cuts }, flakes }
+}
+
+// The game has just this title, this many snapshots, these outlines and this hidden stack.
+pub spec fn Design.is_hidden_in(self, game: Game) -> Bool {
+  game.puzzle is :made(made) and made.plan == @plan and game.answer() == @flakes
+}
+
+// It's none if the studio couldn't have hidden this.
+pub fn Design.game(self) -> Game? {
+  claim (result is none) == (@flakes.size != @plan.cuts.size or Made.of(@plan) is none)
+  claim if result is some(game) { @is_hidden_in(game) and game.is_fresh() }
+
+  if @flakes.size != @plan.cuts.size { return none }
+  Game.veiling(:made(try Made.of(@plan)), @flakes)
+}
