@@ -1,12 +1,29 @@
-// All of a visitor's games, one for each picture. This is what the browser saves.
+// All of a visitor's games, one for each window, and their draft. This is what the browser saves.
 import json { Json }
+import unicode
+import ./design { Design }
+import ./draft { Draft }
 import ./game { Game, Stars }
 import ./optics { Flake, Setting }
 import ./picture { Picture }
+import ./puzzle { SnapshotLimit, is_title }
+import ./shelf { Progress, Refusal, Shelf }
 
 pub type Move = snap(Setting) | set_flake(index: Int, flake: Flake) | unveil | start_over(seed: Int)
 
-pub type Album { games: List<Game>, best_stars: List<Stars>, pub last_opened: Picture = :sailboat }
+pub type WindowId = ours(Picture) | made(Design)
+
+// `games` and `best_stars` are those of our six. A reload goes back to the studio if the visitor
+// was there, or else to `last_made` if there's one, or else to `last_opened`.
+pub type Album {
+  games: List<Game>,
+  best_stars: List<Stars>,
+  pub readonly made: Shelf = Shelf(),
+  pub draft: Draft = Draft(),
+  pub last_opened: Picture = :sailboat,
+  pub last_made: Design? = none,
+  pub is_in_studio: Bool = false,
+}
   claim @games.size == Picture.all.size and @best_stars.size == Picture.all.size
   claim every i, game in @games { game.puzzle is :ours(picture) and Int(picture) == i }
   // Best stars change only by rising to those of a game that stands unveiled.
@@ -56,7 +73,7 @@ pub fn Album.play(edit self, picture: Picture, move: Move) {
   // The stars of a win are recorded, for this picture alone.
   claim @best(picture) == max((old self).best(picture), @game(picture).stars())
   claim every other: Picture { other == picture or @best(other) == (old self).best(other) }
-  claim @last_opened == old @last_opened
+  claim @last_opened == old @last_opened and identical(@made, old @made)
 
   edit played = @games[Int(picture)]
   match move {
@@ -70,29 +87,97 @@ pub fn Album.play(edit self, picture: Picture, move: Move) {
 }
 
 // A claim can't call a method that edits, so these say what Game's methods leave.
-fn after_snap(take game: Game, setting: Setting) -> Game {
+pub fn after_snap(take game: Game, setting: Setting) -> Game {
   game.snap(setting)
   game
 }
 
-fn after_set_flake(take game: Game, index: Int, flake: Flake) -> Game {
+pub fn after_set_flake(take game: Game, index: Int, flake: Flake) -> Game {
   game.set_flake(index, flake)
   game
 }
 
-fn after_try(take game: Game) -> Game {
+pub fn after_try(take game: Game) -> Game {
   game.try_to_unveil()
   game
 }
 
-// The next picture that's still veiled, going round to the start if need be.
-pub fn Album.next_after(self, picture: Picture) -> Picture? {
-  claim if result is some(next) {
-    not @game(next).is_unveiled
-  } else {
-    every other: Picture { @game(other).is_unveiled }
+// Every window in the gallery, in order.
+pub fn Album.windows(self) -> List<WindowId> {
+  Picture.all.map(picture => WindowId.ours(picture))
+    + @made.designs().map(design => WindowId.made(design))
+}
+
+pub fn Album.number(self, id: WindowId) -> Int? { @windows().find(id).map(index => index + 1) }
+
+pub fn Album.progress(self, id: WindowId) -> Progress? {
+  match id {
+    :ours(picture) => Progress { game: @game(picture), best: @best(picture) }
+    :made(design) => @made.progress(design)
+  }
+}
+
+// Every window but this one has the game and the stars that it had.
+spec fn Album.keeps_others(self, was: Album, id: WindowId) -> Bool {
+  every other: WindowId {
+    other == id or identical(@progress(other), was.progress(other))
+  }
+}
+
+pub fn Album.play_made(edit self, design: Design, move: Move) {
+  claim @keeps_others(old self, :made(design))
+
+  @made.play(design, move)
+}
+
+// This is what a link does.
+pub fn Album.add(edit self, design: Design) {
+  claim @keeps_others(old self, :made(design)) and @draft == old @draft
+  claim if fails or old @made.has(design) { identical(self, old self) }
+  claim if succeeds {
+    @made.progress(design) is some(added) and design.is_hidden_in(added.game)
   }
 
-  veiled = Picture.all.filter(other => not @game(other).is_unveiled)
-  veiled.min_by(other => (Int(other) - Int(picture) - 1).floor_mod(Picture.all.size))
+  @made.add(design)
+}
+
+pub fn Album.hide(edit self, title: Str, snapshot_limit: SnapshotLimit) -> Design {
+  spec drafted = Design(unicode.trim(title), snapshot_limit, old @draft.cuts, old @draft.flakes)
+  claim @keeps_others(old self, :made(drafted))
+  claim if fails { identical(self, old self) }
+  claim if succeeds {
+    result == drafted and @made.has(drafted) and @draft == Draft()
+  }
+
+  claim if old @made.has(drafted) { identical(@made, old @made) }
+
+  if not is_title(unicode.trim(title)) { fail Refusal.bad_title }
+  design = Design(unicode.trim(title), snapshot_limit, @draft.cuts, @draft.flakes)
+  @add(design)
+  @draft = Draft()
+  design
+}
+
+pub fn Album.remove(edit self, design: Design) {
+  claim @progress(:made(design)) is none
+  claim @keeps_others(old self, :made(design)) and @draft == old @draft
+
+  @made.remove(design)
+}
+
+pub fn Album.is_veiled(self, id: WindowId) -> Bool {
+  @progress(id) is some(progress) and not progress.game.is_unveiled
+}
+
+// The next window that's still veiled, going round to the start if need be.
+pub fn Album.next_after(self, id: WindowId) -> WindowId? {
+  claim if result is some(next) {
+    @is_veiled(next)
+  } else {
+    every other: WindowId { not @is_veiled(other) }
+  }
+
+  windows = @windows()
+  later = windows[@number(id) else 0..]
+  later.first_where(other => @is_veiled(other)) else windows.first_where(other => @is_veiled(other))
 }

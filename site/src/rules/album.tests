@@ -43,6 +43,7 @@ test "an album that an earlier version saved is still read" {
   expect album.game(:sailboat).stars() == 2 and album.best(:sailboat) == 2
   expect album.game(:tulip).faults().map(pane => pane.flakes) == [[0, 1]]
   expect album.game(:fish).was_just_refused() and album.game(:fish).snapshots_left() == 5
+  expect album.windows().size == 6 and album.draft == Draft() and not album.is_in_studio
 }
 
 test "a saved album that breaks a rule isn't read" {
@@ -67,13 +68,13 @@ test "a save may have the peacock's three snapshots, but not a fourth" {
 }
 
 test "going on visits every picture once, and then stops" {
-  var album = Album(0), visited = List<Int>(), next = some(Picture.hummingbird)
-  while next is some(picture) {
+  var album = Album(0), visited = List<Int>(), next = some(WindowId.ours(:hummingbird))
+  while next is some(:ours(picture)) {
     visited.push(picture.number())
     for i, flake in deal(picture, Int(picture)) { album.play(picture, :set_flake(i, flake)) }
     album.play(picture, :unveil)
-    next = album.next_after(picture)
+    next = album.next_after(:ours(picture))
   }
 
-  expect visited == [5, 6, 1, 2, 3, 4]
+  expect visited == [5, 6, 1, 2, 3, 4] and next is none
 }

@@ -60,11 +60,14 @@ pub fn Game.hiding(picture: Picture, hidden: [Flake]) -> Game {
   Game.veiling(:ours(picture), hidden)
 }
 
-pub fn Game.veiling(puzzle: Puzzle, hidden: [Flake]) -> Game {
+pub fn Game.veiling(take puzzle: Puzzle, hidden: [Flake]) -> Game {
   require hidden.size == puzzle.flake_count()
 
   Game { puzzle, hidden, stack: List.filled_by(hidden.size, first_guess) }
 }
+
+// The same hidden stack, for the next player.
+pub fn Game.afresh(take self) -> Game { Game.veiling(@puzzle, @hidden) }
 
 // The visitor starts with assorted flakes, so that there are colors to see as the filters turn.
 const assortment = [

@@ -65,7 +65,7 @@ pub view Unveiled() {
           <Icon name={icons.download}/>"Save the picture"
         </button>
       </div>
-      if visit.album.next_after(visit.picture) is some(next) {
+      if visit.album.next_after(:ours(visit.picture)) is some(:ours(next)) {
         <button class="primary onward" on.click={bench.open(next)}>
           "Go on to window {next.number()}"<Icon name={icons.arrow_right}/>
         </button>
