@@ -116,6 +116,20 @@ h1, h2 { margin: 0; font-family: var(--font-heading); font-weight: 500; letter-s
   background: var(--panel);
 }
 
+.builder {
+  grid-area: builder;
+  display: flex;
+  flex-direction: column;
+  gap: 1rem;
+  padding: 1rem;
+  border: 1px solid var(--hairline);
+  border-radius: 0.9rem;
+  background: var(--panel);
+}
+
+fieldset { display: block; min-width: 0; margin: 0; padding: 0; border: 0; }
+legend { margin-bottom: 0.5rem; padding: 0; font-weight: 600; }
+
 .filters { display: flex; flex-direction: column; gap: 0.6rem; }
 
 .switches {

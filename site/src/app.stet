@@ -5,6 +5,7 @@ import widgets/tooltips
 import ./bench
 import ./views/gallery { Gallery }
 import ./views/help { Help }
+import ./views/studio { Studio }
 import ./views/unveiled { Unveiled }
 import ./views/workbench { Workbench }
 import ./visit
@@ -28,7 +29,7 @@ view Page() {
 
   // On a phone, the button that leads to a new screen is far below that screen's picture.
   task scroll_to_top {
-    restart on visit.picture, visit.game.is_unveiled
+    restart on visit.picture, visit.game.is_unveiled, visit.is_in_studio
 
     await next_draw()
     Window.scroll_to("exhibit")
@@ -39,16 +40,28 @@ view Page() {
       <h1>"Colors in Clear Mica"</h1>
       <Gallery/>
       <div class="tools">
+        <button
+          class="ghost"
+          aria-label="Make a window"
+          aria-pressed={visit.is_in_studio}
+          on.click={if not visit.is_in_studio { bench.open_studio() }}
+        >
+          <Icon name={icons.paintbrush}/><span class="wide-only">"Make a window"</span>
+        </button>
         <button class="ghost" aria-label="How it works" on.click={@shows_help = true}>
           <Icon name={icons.book_open}/><span class="wide-only">"How it works"</span>
         </button>
-        <button class="ghost" aria-label="Start over" on.click={await ask_to_start_over()}>
-          <Icon name={icons.shuffle}/><span class="wide-only">"Start over"</span>
-        </button>
+        if not visit.is_in_studio {
+          <button class="ghost" aria-label="Start over" on.click={await ask_to_start_over()}>
+            <Icon name={icons.shuffle}/><span class="wide-only">"Start over"</span>
+          </button>
+        }
       </div>
     </header>
     if visit.has_lost_games { <LostGames/> }
-    if visit.game.is_unveiled {
+    if visit.is_in_studio {
+      <Studio/>
+    } else if visit.game.is_unveiled {
       <Unveiled key={visit.picture}/>
     } else {
       <Workbench key={visit.picture}/>

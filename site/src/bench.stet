@@ -5,7 +5,11 @@ import ./rules/picture { Picture }
 import ./rules/rings { Ring, glide }
 import ./visit
 
-pub var setting = visit.game.snapshots.last() else Setting {}
+fn first_setting() -> Setting {
+  if visit.is_in_studio { Setting {} } else { visit.game.snapshots.last() else Setting {} }
+}
+
+pub var setting = first_setting()
 pub var is_linked = true
 
 // Where the rings are drawn, which lags a moment behind the setting.
@@ -55,25 +59,37 @@ pub fn use_test_flake(is_in: Bool) {
 }
 
 // The flake of the visitor's stack that they're working on.
-pub var chosen = 0
-pub live flake = visit.game.stack[@chosen]
+var choice = 0
 
-pub fn choose(index: Int) { @chosen = index }
-pub fn set_sheets(sheets: Sheets) { visit.play(:set_flake(@chosen, Flake { ..@flake, sheets })) }
+// The flake that was chosen may since have been removed, here or in another tab.
+pub live chosen = min(@choice, visit.stack.size - 1)
+pub live flake = visit.stack[@chosen]
+
+pub fn choose(index: Int) { @choice = index }
+pub fn set_sheets(sheets: Sheets) { visit.set_flake(@chosen, Flake { ..@flake, sheets }) }
 
 // This names its flake, since another hand may choose a different one partway through a drag.
 pub fn set_grain(index: Int, grain: Angle) {
-  was = visit.game.stack[index]
-  if grain != was.grain { visit.play(:set_flake(index, Flake { ..was, grain })) }
+  was = visit.stack[index]
+  if grain != was.grain { visit.set_flake(index, Flake { ..was, grain }) }
 }
 
 // Each window has its own flakes and its own kit, so the instruments start afresh.
-pub fn open(picture: Picture) {
-  @chosen = 0
+fn reset() {
+  @choice = 0
   @is_linked = true
   @is_spinning = false
+  @setting = first_setting()
+}
+
+pub fn open(picture: Picture) {
   visit.open(picture)
-  @setting = visit.game.snapshots.last() else Setting {}
+  reset()
+}
+
+pub fn open_studio() {
+  visit.open_studio()
+  reset()
 }
 
 pub fn start_over() {

@@ -1,6 +1,6 @@
 // Steps and questions that the page tests share.
 import json
-import test_tabs { BrowserTab, css, open_blank_tab, role, wait }
+import test_tabs { BrowserTab, css, open_blank_tab, open_tab, role, wait }
 import ./rules/album { Album }
 import ./rules/game { Game }
 import ./rules/optics { Flake }
@@ -91,6 +91,25 @@ pub fn open_game(game: Game) -> BrowserTab {
   tab.set_frame_rate(5)
   tab
 }
+
+pub const studio_scope = role(:img, "Your window")
+
+pub fn open_studio() -> BrowserTab {
+  tab = open_tab("/")
+  tab.set_frame_rate(5)
+  tab.click("Make a window")
+  tab
+}
+
+pub fn open_album(album: Album) -> BrowserTab {
+  tab = open_blank_tab()
+  tab.store(:local, "album", json.encode(album))
+  tab.visit("/")
+  tab.set_frame_rate(5)
+  tab
+}
+
+pub fn flakes_shown(tab: BrowserTab) -> List<Text> { tab.texts(css(".flake small")) }
 
 pub fn choose(tab: BrowserTab, letter: Str) { tab.click(css(".flake b", text: letter)) }
 

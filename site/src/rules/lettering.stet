@@ -1,5 +1,6 @@
 // Where each flake's letter goes on the stage.
 import ./picture { Picture }
+import ./puzzle { Puzzle }
 import ./shape { Point, at }
 
 // Letters don't shrink with the stage, so on a phone one reaches nearly this far from its middle.
@@ -13,11 +14,12 @@ table spot_at_edge(picture: Picture, flake: Int) -> Point? {
   _            | _ => none
 }
 
-pub fn letter_spots(picture: Picture) -> List<Point> {
-  places = picture.layout().places
+pub fn letter_spots(puzzle: Puzzle) -> List<Point> {
+  places = puzzle.layout().places
+  :ours(picture) = puzzle else return places.map(place => place.bare_spot)
   List.filled_by(places.size, flake => spot_at_edge(picture, flake) else places[flake].bare_spot)
 }
 
-pub fn letter_at(picture: Picture, point: Point) -> Int? {
-  letter_spots(picture).find_where(spot => (spot - point).length() <= letter_reach)
+pub fn letter_at(spots: [Point], point: Point) -> Int? {
+  spots.find_where(spot => (spot - point).length() <= letter_reach)
 }

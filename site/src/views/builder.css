@@ -1,17 +1,3 @@
-.builder {
-  grid-area: builder;
-  display: flex;
-  flex-direction: column;
-  gap: 1rem;
-  padding: 1rem;
-  border: 1px solid var(--hairline);
-  border-radius: 0.9rem;
-  background: var(--panel);
-}
-
-fieldset { display: block; min-width: 0; margin: 0; padding: 0; border: 0; }
-legend { margin-bottom: 0.5rem; padding: 0; font-weight: 600; }
-
 .flakes { display: grid; grid-template-columns: repeat(3, 1fr); gap: 0.4rem; }
 
 .flake {

@@ -20,25 +20,25 @@ pub view Builder() {
   </section>
 }
 
-view FlakeChooser() {
+pub view FlakeChooser() {
   <fieldset>
     <legend>"Your flakes"</legend>
     <div class="flakes">
-      for index, flake in visit.game.stack key index {
+      for index, flake in visit.stack key index {
         <button class="flake" aria-pressed={index == bench.chosen} on.click={bench.choose(index)}>
           <b>{letter(index)}</b>
           <small>
             <span>{flake.sheets.with_noun("sheet", "sheets")}</span>
             <span>"{flake.grain}°"</span>
           </small>
-          <FitMark fit={visit.evidence.fits[index]}/>
+          if not visit.is_in_studio { <FitMark fit={visit.evidence.fits[index]}/> }
         </button>
       }
     </div>
   </fieldset>
 }
 
-view ThicknessChart() {
+pub view ThicknessChart() {
   <fieldset>
     <legend>"Sheets in flake {letter(bench.chosen)}"</legend>
     <div class="chart">
@@ -70,7 +70,7 @@ view Shades(sheets: Sheets) {
   </span>
 }
 
-view GrainControls() {
+pub view GrainControls() {
   <div class="grain">
     // Each flake gets a new slider, which ends any drag of the last one's.
     <AngleSlider

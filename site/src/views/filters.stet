@@ -43,7 +43,7 @@ pub view Filters() {
         />
         "Turn together"
       </label>
-      if visit.picture.kit == :with_test_flake {
+      if visit.kit == :with_test_flake {
         <label>
           <input
             type="checkbox"

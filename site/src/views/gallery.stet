@@ -12,12 +12,13 @@ import ./veil { StarRow }
 pub view Gallery() {
   <nav class="gallery" aria-label="Windows">
     for picture in Picture.all {
+      is_open = picture == visit.picture and not visit.is_in_studio
       <div>
         <button
           class="plain"
           aria-label="Window {picture.number()}"
-          aria-pressed={picture == visit.picture}
-          on.click={if picture != visit.picture { bench.open(picture) }}
+          aria-pressed={is_open}
+          on.click={if not is_open { bench.open(picture) }}
         >
           if visit.album.game(picture).is_unveiled {
             <Miniature picture={picture}/>

@@ -5,7 +5,7 @@ import ../paint/drawing { fresh_pen, resize, sharp_size }
 import ../paint/rim { paint_rim }
 import ../paint/stage { paint_choice, paint_clear, paint_lit }
 import ../rules/angle { Angle, nearest_angle }
-import ../rules/lettering { letter_at, letter_spots }
+import ../rules/lettering { letter_at }
 import ../rules/rings { Ring, ring_at, scope_radius }
 import ../rules/shape { Point }
 import ../rules/stack { Look, letter }
@@ -23,7 +23,7 @@ fn stage_point(event: PointerEvent) -> Point {
 
 // A letter may reach past its flake's edge, and still stands for it there.
 fn flake_under(point: Point) -> Int? {
-  visit.picture.layout().pick(point) else letter_at(visit.picture, point)
+  visit.layout.pick(point) else letter_at(visit.letters, point)
 }
 
 fn percent(coordinate: F64) -> F64 { 50.0 + 50.0 * coordinate / scope_radius }
@@ -35,12 +35,12 @@ pub view Scope(label: Str, look: Look?, grain: Angle? = none) {
   var grips = Map<Int, Grip>()
 
   task repaint {
-    restart on @pixels, look, grain, bench.pose, bench.chosen
+    restart on @pixels, visit.layout, look, grain, bench.pose, bench.chosen
 
     surface = @canvas else return
     if surface.width != @pixels { resize(surface, @pixels) }
     pen = fresh_pen(surface, scope_radius) else return
-    layout = visit.picture.layout()
+    layout = visit.layout
     paint_rim(pen, bench.pose)
     if look is some(lit) { paint_lit(pen, layout, lit) } else { paint_clear(pen, layout) }
     paint_choice(pen, layout.places[bench.chosen].outline, grain)
@@ -84,7 +84,7 @@ pub view Scope(label: Str, look: Look?, grain: Angle? = none) {
       on.pointerup={@grips.swap_remove(event.id)}
       on.pointercancel={@grips.swap_remove(event.id)}
     ></canvas>
-    for index, spot in letter_spots(visit.picture) key index {
+    for index, spot in visit.letters key index {
       <span
         class="letter"
         class.chosen={index == bench.chosen}

@@ -1,0 +1,67 @@
+// The screen where the visitor makes a window of their own.
+import icons { Icon }
+import ../bench
+import ../rules/room { crowded }
+import ../rules/stack { Look, letter, letters }
+import ../visit
+import ./builder { FlakeChooser, GrainControls, ThicknessChart }
+import ./filters { Filters }
+import ./scope { Scope }
+
+pub view Studio() {
+  live named = crowded(visit.layout.places)
+
+  <main class="workbench studio">
+    <p class="guide" role="status">
+      <Icon name={if @named.is_empty() { icons.lightbulb } else { icons.triangle_alert }}/>
+      <span>{in_words(@named)}</span>
+    </p>
+    <div class="scopes">
+      <figure id="own">
+        <figcaption><h2>"Your window"</h2><small>"live"</small></figcaption>
+        <Scope
+          label="Your window"
+          look={Look.of(visit.layout, visit.stack, bench.pose)}
+          grain={bench.flake.grain}
+        />
+      </figure>
+    </div>
+    <div class="instruments"><Filters/></div>
+    <section class="builder" aria-label="Make your window">
+      <FlakeChooser/>
+      <AddAndRemove/>
+      <ThicknessChart/>
+      <GrainControls/>
+    </section>
+  </main>
+}
+
+fn in_words(named: [Int]) -> Text {
+  match named {
+    [] => "Every flake has a part that lies alone, where your friend can read its color."
+    [_] => "Flake {letters(named)} needs a larger part that lies alone."
+    else => "Flakes {letters(named)} each need a larger part that lies alone."
+  }
+}
+
+fn add_flake() {
+  visit.change_draft(draft => draft.add())
+  bench.choose(visit.stack.size - 1)
+}
+
+fn remove_flake(index: Size) { visit.change_draft(draft => draft.remove(index)) }
+
+view AddAndRemove() {
+  <div class="row">
+    <button class="small" disabled={not visit.album.draft.can_add()} on.click={add_flake()}>
+      <Icon name={icons.plus}/>"Add a flake"
+    </button>
+    <button
+      class="small"
+      disabled={not visit.album.draft.can_remove()}
+      on.click={remove_flake(bench.chosen)}
+    >
+      <Icon name={icons.trash_2}/>"Remove flake {letter(bench.chosen)}"
+    </button>
+  </div>
+}
