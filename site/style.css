@@ -193,6 +193,7 @@ legend { margin-bottom: 0.5rem; padding: 0; font-weight: 600; }
 
 @media (max-width: 62rem) and (min-height: 36rem) {
   html { scroll-padding-top: min(50vw + 3rem, 45dvh); }
+  html:has(.studio) { scroll-padding-top: calc(38dvh + 4.5rem); }
 
   .scopes {
     position: sticky;

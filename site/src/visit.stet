@@ -1,6 +1,7 @@
 // The visitor's games and draft, which the browser keeps, and which of them is open.
 import storage
 import ./rules/album { Album, Move }
+import ./rules/cut { Cut }
 import ./rules/draft { Draft }
 import ./rules/evidence { Evidence }
 import ./rules/kit { Kit }
@@ -52,6 +53,10 @@ pub fn play(move: Move) {
 }
 
 pub fn change_draft(change: pure fn(edit Draft)) { @saved.change(it => change(edit it.draft)) }
+
+pub fn set_cut(index: Size, cut: Cut) {
+  if @cuts.get(index) != cut { change_draft(draft => draft.set_cut(index, cut)) }
+}
 
 pub fn set_flake(index: Size, flake: Flake) {
   if @is_in_studio {

@@ -1,4 +1,5 @@
 // A stage inside its rings, where the pointer can turn a ring, choose a flake or comb its grain.
+// In the studio, a stroke carries the flake instead.
 import browser
 import ../bench
 import ../paint/drawing { fresh_pen, resize, sharp_size }
@@ -7,12 +8,16 @@ import ../paint/stage { paint_choice, paint_clear, paint_lit }
 import ../rules/angle { Angle, nearest_angle }
 import ../rules/lettering { letter_at }
 import ../rules/rings { Ring, ring_at, scope_radius }
+import ../rules/room { lies_alone }
 import ../rules/shape { Point }
 import ../rules/stack { Look, letter }
 import ../visit
 
-// A ring keeps its offset from the pointer, so that it doesn't jump when it's taken.
-type Grip = ring(ring: Ring, offset: F64) | flake(index: Int, start: Point)
+// A ring or a cut keeps its offset from the pointer, so that it doesn't jump when it's taken.
+type Grip =
+  | ring(ring: Ring, offset: F64)
+  | flake(index: Int, start: Point)
+  | cut(index: Int, offset: Point)
 
 // A shorter stroke is taken for an unsteady click.
 const least_stroke = 12.0
@@ -23,7 +28,13 @@ fn stage_point(event: PointerEvent) -> Point {
 
 // A letter may reach past its flake's edge, and still stands for it there.
 fn flake_under(point: Point) -> Int? {
+  if visit.is_in_studio and is_buried_here(bench.chosen, point) { return bench.chosen }
   visit.layout.pick(point) else letter_at(visit.letters, point)
+}
+
+// Such a flake could lose every press to those that cover it, and so never be pulled out.
+fn is_buried_here(flake: Int, point: Point) -> Bool {
+  not lies_alone(visit.layout.places, flake) and visit.layout.places[flake].outline.covers(point)
 }
 
 fn percent(coordinate: F64) -> F64 { 50.0 + 50.0 * coordinate / scope_radius }
@@ -60,7 +71,11 @@ pub view Scope(label: Str, look: Look?, grain: Angle? = none) {
       @grips[event.id] = :ring(ring, F64(angle) - point.degrees())
     } else if flake_under(point) is some(index) {
       bench.choose(index)
-      if grain is not none { @grips[event.id] = :flake(index, point) }
+      if visit.is_in_studio {
+        @grips[event.id] = :cut(index, visit.cuts[index].middle() - point)
+      } else if grain is not none {
+        @grips[event.id] = :flake(index, point)
+      }
     }
   }
 
@@ -71,6 +86,7 @@ pub view Scope(label: Str, look: Look?, grain: Angle? = none) {
       :flake(index, start) => if (point - start).length() >= least_stroke {
         bench.set_grain(index, nearest_angle((point - start).degrees()))
       }
+      :cut(index, offset) => visit.set_cut(index, visit.cuts[index].put_near(point + offset))
     }
   }
 

@@ -5,6 +5,7 @@ import ../rules/room { crowded }
 import ../rules/stack { Look, letter, letters }
 import ../visit
 import ./builder { FlakeChooser, GrainControls, ThicknessChart }
+import ./cutter { Cutter, step_by_key }
 import ./filters { Filters }
 import ./scope { Scope }
 
@@ -12,14 +13,25 @@ pub view Studio() {
   live named = crowded(visit.layout.places)
 
   <main class="workbench studio">
-    <p class="guide" role="status">
+    <p class="guide" class.crowded={not @named.is_empty()} role="status">
       <Icon name={if @named.is_empty() { icons.lightbulb } else { icons.triangle_alert }}/>
       <span>{in_words(@named)}</span>
     </p>
     <div class="scopes">
-      <figure id="own">
-        <figcaption><h2>"Your window"</h2><small>"live"</small></figcaption>
+      <figure id="own" tabindex="0" on.keydown={step_by_key(event)}>
+        <figcaption>
+          <h2>"Your window"</h2>
+
+          // On a phone this stays in view, when the line above has scrolled away.
+          if @named.is_empty() {
+            <small>"Drag a flake, or use the arrow keys"</small>
+          } else {
+            <small class="danger">"Too crowded: {letters(@named)}"</small>
+          }
+        </figcaption>
+        // Removing a flake changes the others' letters, so it ends any drag.
         <Scope
+          key={visit.cuts.size}
           label="Your window"
           look={Look.of(visit.layout, visit.stack, bench.pose)}
           grain={bench.flake.grain}
@@ -28,8 +40,9 @@ pub view Studio() {
     </div>
     <div class="instruments"><Filters/></div>
     <section class="builder" aria-label="Make your window">
-      <FlakeChooser/>
+      <div on.keydown={step_by_key(event)}><FlakeChooser/></div>
       <AddAndRemove/>
+      <Cutter/>
       <ThicknessChart/>
       <GrainControls/>
     </section>
