@@ -11,9 +11,14 @@ import ./views/workbench { Workbench }
 import ./visit
 
 fn ask_to_start_over() {
-  detail = "You'll get a different hidden stack and all of your snapshots back. The stack that you've built here goes, but your stars stay."
-  if await dialog.confirm("Start this window over?", detail: detail, accept: "Deal a new stack") {
-    bench.start_over()
+  id = visit.opened
+  (detail, accept) = match id {
+    :ours(_) => ("You'll get a different hidden stack and all of your snapshots back. The stack that you've built here goes, but your stars stay.", "Deal a new stack")
+    :made(_) => ("It's veiled afresh for the next player, with the same hidden stack. Its best stars stay.", "Veil it again")
+  }
+
+  if await dialog.confirm("Start this window over?", detail: detail, accept: accept) {
+    bench.start_over(id)
   }
 }
 
@@ -29,7 +34,7 @@ view Page() {
 
   // On a phone, the button that leads to a new screen is far below that screen's picture.
   task scroll_to_top {
-    restart on visit.picture, visit.game.is_unveiled, visit.is_in_studio
+    restart on visit.opened, visit.game.is_unveiled, visit.is_in_studio
 
     await next_draw()
     Window.scroll_to("exhibit")
@@ -51,7 +56,7 @@ view Page() {
         <button class="ghost" aria-label="How it works" on.click={@shows_help = true}>
           <Icon name={icons.book_open}/><span class="wide-only">"How it works"</span>
         </button>
-        if not visit.is_in_studio {
+        if not visit.is_in_studio and (visit.opened is :ours(_) or visit.game.is_unveiled) {
           <button class="ghost" aria-label="Start over" on.click={await ask_to_start_over()}>
             <Icon name={icons.shuffle}/><span class="wide-only">"Start over"</span>
           </button>
@@ -62,9 +67,9 @@ view Page() {
     if visit.is_in_studio {
       <Studio/>
     } else if visit.game.is_unveiled {
-      <Unveiled key={visit.picture}/>
+      <Unveiled key={visit.opened}/>
     } else {
-      <Workbench key={visit.picture}/>
+      <Workbench key={visit.opened}/>
     }
     if @shows_help { <Help on.close={@shows_help = false}/> }
     <dialog.ConfirmDialog/>

@@ -1,7 +1,7 @@
 // How the instruments stand. Both stacks lie between the same filters.
+import ./rules/album { WindowId }
 import ./rules/angle { Angle, notch, turned }
 import ./rules/optics { Flake, Setting, Sheets }
-import ./rules/picture { Picture }
 import ./rules/rings { Ring, glide }
 import ./visit
 
@@ -82,8 +82,8 @@ fn reset() {
   @setting = first_setting()
 }
 
-pub fn open(picture: Picture) {
-  visit.open(picture)
+pub fn open(id: WindowId) {
+  visit.open(id)
   reset()
 }
 
@@ -92,7 +92,8 @@ pub fn open_studio() {
   reset()
 }
 
-pub fn start_over() {
-  visit.start_over()
-  open(visit.picture)
+// This names its window, since another tab may remove the open one while the visitor is asked.
+pub fn start_over(id: WindowId) {
+  visit.start_over(id)
+  open(id)
 }

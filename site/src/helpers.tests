@@ -109,6 +109,17 @@ pub fn open_album(album: Album) -> BrowserTab {
   tab
 }
 
+pub fn hide(tab: BrowserTab, title: Str, snapshots: Int = 3) {
+  tab.click("Hide it for a friend")
+  tab.type("Title", title)
+  tab.type("Snapshots", "{snapshots}")
+  tab.click("Hide it")
+}
+
+pub fn stars_of(tab: BrowserTab, window: Int) -> Text {
+  tab.name_of(css(".gallery > :nth-child({window}) .stars"))
+}
+
 pub fn flakes_shown(tab: BrowserTab) -> List<Text> { tab.texts(css(".flake small")) }
 
 pub fn choose(tab: BrowserTab, letter: Str) { tab.click(css(".flake b", text: letter)) }

@@ -1,6 +1,6 @@
 // The visitor's games and draft, which the browser keeps, and which of them is open.
 import storage
-import ./rules/album { Album, Move }
+import ./rules/album { Album, Move, WindowId }
 import ./rules/cut { Cut }
 import ./rules/draft { Draft }
 import ./rules/evidence { Evidence }
@@ -8,7 +8,7 @@ import ./rules/kit { Kit }
 import ./rules/layout { Layout }
 import ./rules/lettering { letter_spots }
 import ./rules/optics { Flake }
-import ./rules/picture { Picture }
+import ./rules/puzzle { SnapshotLimit }
 import ./rules/room { places_of }
 
 var first_album = Album(new_seed())
@@ -16,8 +16,14 @@ var first_album = Album(new_seed())
 live saved = storage.slot("album", @first_album)
 
 pub live album = @saved.value
-pub var picture = @album.last_opened
-pub live game = @album.game(@picture)
+
+var wanted = @album.last_made.map(design => WindowId.made(design)) else :ours(@album.last_opened)
+
+// Another tab may remove the window that this one has open.
+live is_gone = @wanted is :made(design) and not @album.made.has(design)
+pub live opened = if @is_gone { WindowId.ours(@album.last_opened) } else { @wanted }
+pub live number = @album.number(@opened) else panic("the open window is in the gallery")
+pub live game = @album.progress(@opened)?.game else panic("the open window is in the gallery")
 pub live puzzle = @game.puzzle
 pub live evidence = Evidence.of(@game)
 
@@ -47,9 +53,13 @@ pub fn dismiss_lost_games() { @has_lost_games = false }
 
 fn new_seed() -> Int { Random.below(1_000_000_000) }
 
-pub fn play(move: Move) {
-  opened = @picture
-  @saved.change(it => it.play(opened, move))
+pub fn play(move: Move) { play_in(@opened, move) }
+
+fn play_in(id: WindowId, move: Move) {
+  @saved.change(it => match id {
+    :ours(picture) => it.play(picture, move)
+    :made(design) => it.play_made(design, move)
+  })
 }
 
 pub fn change_draft(change: pure fn(edit Draft)) { @saved.change(it => change(edit it.draft)) }
@@ -66,13 +76,18 @@ pub fn set_flake(index: Size, flake: Flake) {
   }
 }
 
-pub fn start_over() { play(:start_over(new_seed())) }
+pub fn start_over(id: WindowId) { play_in(id, :start_over(new_seed())) }
 
-pub fn open(picture: Picture) {
-  @picture = picture
+pub fn hide(title: Str, snapshot_limit: SnapshotLimit) -> WindowId {
+  :made(@saved.change(it => it.hide(title, snapshot_limit)))
+}
+
+pub fn open(id: WindowId) {
+  @wanted = id
   @is_in_studio = false
   @saved.change(it => {
-    it.last_opened = picture
+    if id is :ours(picture) { it.last_opened = picture }
+    it.last_made = if id is :made(design) { design } else { none }
     it.is_in_studio = false
   })
 }

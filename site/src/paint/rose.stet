@@ -3,7 +3,7 @@ import browser
 import ../rules/color { Color }
 import ../rules/layout { Place }
 import ../rules/optics { Flake }
-import ../rules/picture { Picture }
+import ../rules/puzzle { Puzzle }
 import ../rules/shape { Shape, at, disc, drop, polar, stage_radius }
 import ../rules/stack { Look }
 import ./drawing { Pen, fill, isolated, stroke, trace_circle, trace_line, trace_shape }
@@ -16,9 +16,9 @@ const lead = "#0b0b10"
 const brass = "#a5844a"
 const petal_count = 16
 
-pub fn paint_rose(pen: Pen, picture: Picture, flakes: [Flake], look: Look) {
+pub fn paint_rose(pen: Pen, puzzle: Puzzle, flakes: [Flake], look: Look) {
   trace_circle(pen, rose_radius - 1.0)
-  fill(pen, "hsl({scenery_of(picture).sky_hue} 45% 13%)")
+  fill(pen, "hsl({scenery_of(puzzle).sky_hue} 45% 13%)")
   stroke(pen, brass, 2.0)
   for petal in 0..petal_count {
     isolated(pen, () => {
@@ -29,7 +29,7 @@ pub fn paint_rose(pen: Pen, picture: Picture, flakes: [Flake], look: Look) {
 
   trace_circle(pen, stage_radius + 2.5)
   stroke(pen, brass, 2.0)
-  paint_medallion(pen, picture, flakes, look)
+  paint_medallion(pen, puzzle, flakes, look)
 }
 
 // One lancet pointing up, with the roundel and the jewels that lie clockwise of it.
@@ -48,15 +48,15 @@ fn paint_petal(pen: Pen, colors: [Color]) {
   }
 }
 
-pub fn paint_medallion(pen: Pen, picture: Picture, flakes: [Flake], look: Look) {
-  scene = scenery_of(picture)
-  places = picture.layout().places
+pub fn paint_medallion(pen: Pen, puzzle: Puzzle, flakes: [Flake], look: Look) {
+  scene = scenery_of(puzzle)
+  places = puzzle.layout().places
   isolated(pen, () => {
     trace_circle(pen, stage_radius)
     pen.clip()
     paint_sky(pen, scene)
     paint_ornaments(pen, scene.behind)
-    paint_panes(pen, picture.layout(), look)
+    paint_panes(pen, puzzle.layout(), look)
     for index, place in places { paint_streaks(pen, place, flakes[index]) }
     for place in places { paint_leading(pen, place.outline) }
     paint_ornaments(pen, scene.in_front)

@@ -1,5 +1,5 @@
 // The ordinary colored glass that's set round each picture once it's unveiled.
-import ../rules/picture { Picture }
+import ../rules/puzzle { Puzzle }
 import ../rules/shape { Point, at, polar }
 
 // A piece of glass with lead round it, as an SVG path. With no color it's just a line of lead.
@@ -13,7 +13,10 @@ const ivory = "#f3ecd8"
 const moss = "#2c7a45"
 const dark_moss = "#17502f"
 
-pub fn scenery_of(picture: Picture) -> Scenery {
+const plain_glass = Scenery { sky_hue: 225, focus: at(0, 0), behind: [], in_front: [] }
+
+pub fn scenery_of(puzzle: Puzzle) -> Scenery {
+  :ours(picture) = puzzle else return plain_glass
   match picture {
     :sailboat => sea()
     :tulip => garden()

@@ -8,7 +8,11 @@ pub const most_made = 6
 
 pub data Progress { game: Game, best: Stars = 0 }
 
-pub type Refusal = bad_title | not_a_window | full
+pub table Refusal | words: Str {
+  bad_title | "A title needs 1 to 30 characters."
+  not_a_window | "That link isn't a window that we can open."
+  full | "The gallery is full. Remove a window first."
+}
 
 // A window is found by its design and not by its number, which another tab may change.
 pub type Shelf { windows: Map<Design, Progress> = Map() }

@@ -19,7 +19,7 @@ pub view Camera() {
       >
         <Icon name={icons.camera}/>"Take a snapshot"
       </button>
-      <span>"{visit.game.snapshots_left()} of {visit.picture.snapshot_limit} left"</span>
+      <span>"{visit.game.snapshots_left()} of {visit.puzzle.snapshot_limit()} left"</span>
       if is_test_flake_idle(bench.setting) {
         <small data-ring="test_flake">
           "Along or across the top filter, the test flake does nothing."
@@ -30,7 +30,7 @@ pub view Camera() {
       for index, setting in visit.game.snapshots key index {
         <Snapshot number={index + 1} setting={setting}/>
       }
-      for index in visit.game.snapshots.size..visit.picture.snapshot_limit {
+      for index in visit.game.snapshots.size..visit.puzzle.snapshot_limit() {
         <span class="unexposed" aria-hidden="true">"{index + 1}"</span>
       }
     </div>
@@ -51,7 +51,7 @@ view Snapshot(number: Int, setting: Setting) {
     restart on @canvas is none, @look
 
     pen = fresh_pen(@canvas else return, stage_radius) else return
-    paint_lit(pen, visit.picture.layout(), @look else return)
+    paint_lit(pen, visit.puzzle.layout(), @look else return)
   }
 
   <button

@@ -17,9 +17,10 @@ test "a flake is dragged in steps of 5, is named while it's crowded, and stops a
   drag_on(tab, studio_scope, at(40, 10), at(-4, 11))
   expect position(tab) == "B is at (-20, 0)"
   expect guide(tab) == "Flakes A and B each need a larger part that lies alone."
-  expect tab.is_visible("Too crowded: A and B")
+  expect tab.is_visible("Too crowded: A and B") and tab.is_disabled("Hide it for a friend")
   drag_on(tab, studio_scope, at(-20, 0), at(25, 0))
   expect position(tab) == "B is at (25, 0)" and guide(tab).starts_with("Every flake has a part")
+  expect tab.is_enabled("Hide it for a friend")
   drag_on(tab, studio_scope, at(25, 0), at(130, 0))
   expect position(tab) == "B is at (65, 0)"
   expect flakes_shown(tab) == ["4 sheets 45°", "3 sheets 45°"]

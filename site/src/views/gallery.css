@@ -20,5 +20,11 @@ button[aria-pressed="true"] { box-shadow: 0 0 0 2px var(--brass); color: var(--b
 canvas { width: 100%; }
 
 @media (max-width: 46rem) {
-  .gallery { order: 1; width: 100%; justify-content: space-evenly; }
+  .gallery {
+    display: grid;
+    grid-template-columns: repeat(6, auto);
+    order: 1;
+    width: 100%;
+    justify-content: space-evenly;
+  }
 }

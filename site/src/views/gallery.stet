@@ -3,7 +3,8 @@ import browser
 import ../bench
 import ../paint/drawing { fresh_pen }
 import ../paint/rose { paint_medallion }
-import ../rules/picture { Picture }
+import ../rules/optics { Flake }
+import ../rules/puzzle { Puzzle }
 import ../rules/shape { stage_radius }
 import ../rules/stack { brightest_setting, look_of }
 import ../visit
@@ -11,37 +12,37 @@ import ./veil { StarRow }
 
 pub view Gallery() {
   <nav class="gallery" aria-label="Windows">
-    for picture in Picture.all {
-      is_open = picture == visit.picture and not visit.is_in_studio
+    for index, id in visit.album.windows() key id {
+      progress = visit.album.progress(id) else continue
+      is_open = id == visit.opened and not visit.is_in_studio
       <div>
         <button
           class="plain"
-          aria-label="Window {picture.number()}"
+          aria-label="Window {index + 1}"
           aria-pressed={is_open}
-          on.click={if not is_open { bench.open(picture) }}
+          on.click={if not is_open { bench.open(id) }}
         >
-          if visit.album.game(picture).is_unveiled {
-            <Miniature picture={picture}/>
+          if progress.game.is_unveiled {
+            <Miniature puzzle={progress.game.puzzle} flakes={progress.game.stack}/>
           } else {
-            "{picture.number()}"
+            "{index + 1}"
           }
         </button>
-        <StarRow stars={visit.album.best(picture)}/>
+        <StarRow stars={progress.best}/>
       </div>
     }
   </nav>
 }
 
-view Miniature(picture: Picture) {
+view Miniature(puzzle: Puzzle, flakes: [Flake]) {
   var canvas: HTMLCanvasElement? = none
-  live flakes = visit.album.game(picture).stack
 
   task repaint {
-    restart on @canvas is none, @flakes
+    restart on @canvas is none, flakes
 
     pen = fresh_pen(@canvas else return, stage_radius) else return
-    look = look_of(:ours(picture), @flakes, brightest_setting(@flakes).pose())
-    paint_medallion(pen, picture, @flakes, look)
+    look = look_of(puzzle, flakes, brightest_setting(flakes).pose())
+    paint_medallion(pen, puzzle, flakes, look)
   }
 
   <canvas width="108" height="108" on.mount={@canvas = element}></canvas>

@@ -28,7 +28,10 @@ fn doubt_about(flakes: [Int]) -> Text {
 
 fn in_words(advice: Advice) -> Text {
   match advice {
-    :take_first_snapshot => welcome(visit.picture)
+    :take_first_snapshot => match visit.opened {
+      :ours(picture) => welcome(picture)
+      :made(_) => "Someone has hidden this window for you. Three snapshots are enough, if you spread your angles and bring in the test flake early."
+    }
     :line_up(flake, snapshot) => {
       setting = visit.game.snapshots[snapshot]
       "Hidden {letter(flake)} is black in snapshot {snapshot + 1}, so its grain lines up with a filter, at {setting.bottom}° or {setting.top}°. Stroke your {letter(flake)} that way, or use its slider."

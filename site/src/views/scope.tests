@@ -101,9 +101,9 @@ fn lit(pile: [Flake], setting: Setting) -> (Int, Int, Int) {
 }
 
 // The disc that a letter hides, in the stage's units.
-data Badge { center: Point, radius: F64 }
+pub data Badge { center: Point, radius: F64 }
 
-fn badges(tab: BrowserTab, stage: Str) -> List<Badge> {
+pub fn badges(tab: BrowserTab, stage: Str) -> List<Badge> {
   canvas = tab.bounding_box(css("#{stage} canvas"))
   scale = 2.0 * scope_radius / canvas.width
   tab.bounding_boxes(css("#{stage} .letter")).map(box => {
@@ -118,7 +118,7 @@ fn badges(tab: BrowserTab, stage: Str) -> List<Badge> {
 fn Badge.hides(self, point: Point) -> Bool { (point - @center).length() <= @radius }
 
 // For each flake, the points of a fine grid where it lies alone.
-fn lone_points(layout: Layout) -> List<List<Point>> {
+pub fn lone_points(layout: Layout) -> List<List<Point>> {
   var points = List.filled(layout.places.size, List<Point>())
   for x in -99..100 {
     for y in -99..100 {
@@ -129,7 +129,7 @@ fn lone_points(layout: Layout) -> List<List<Point>> {
   points
 }
 
-fn in_view(points: [Point], letters: [Badge]) -> List<Point> {
+pub fn in_view(points: [Point], letters: [Badge]) -> List<Point> {
   points.filter(point => not letters.any(badge => badge.hides(point)))
 }
 
@@ -162,7 +162,7 @@ test "on a phone, half of the butterfly's head is in view" {
 }
 
 // The first is what a scroll bar leaves of 360 px.
-const screens = [(345, 740), (360, 740), (414, 896), (740, 360), (1000, 500), (1920, 1080)]
+pub const screens = [(345, 740), (360, 740), (414, 896), (740, 360), (1000, 500), (1920, 1080)]
 
 test "on any screen, letters leave half of each flake's lone part in view, and lie on their own" {
   set_time_limit(120s)

@@ -7,6 +7,7 @@ import ../visit
 import ./builder { FlakeChooser, GrainControls, ThicknessChart }
 import ./cutter { Cutter, step_by_key }
 import ./filters { Filters }
+import ./hiding { HideButton }
 import ./scope { Scope }
 
 pub view Studio() {
@@ -45,6 +46,7 @@ pub view Studio() {
       <Cutter/>
       <ThicknessChart/>
       <GrainControls/>
+      <HideButton is_ready={@named.is_empty()}/>
     </section>
   </main>
 }

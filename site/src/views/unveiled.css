@@ -43,7 +43,7 @@
   text-transform: uppercase;
 }
 
-h2 { outline: none; color: #f4e9d0; font-size: 2.5rem; }
+h2 { outline: none; color: #f4e9d0; font-size: 2.5rem; overflow-wrap: anywhere; }
 
 .lesson {
   margin: 0;

@@ -28,12 +28,13 @@ pub view Unveiled() {
     restart on @canvas is none, bench.pose, visit.game.stack
 
     pen = fresh_pen(@canvas else return, rose_radius) else return
-    paint_rose(pen, visit.picture, visit.game.stack, visit.game.own_look(bench.pose))
+    paint_rose(pen, visit.puzzle, visit.game.stack, visit.game.own_look(bench.pose))
   }
 
   fn save_picture() {
     png = await (@canvas else return).blob("image/png") else return
-    Files.download(File([png], "mica-{visit.picture.name}.png"))
+    name: Text = if visit.opened is :ours(picture) { picture.name } else { "window-{visit.number}" }
+    Files.download(File([png], "mica-{name}.png"))
   }
 
   <main class="unveiled">
@@ -47,15 +48,22 @@ pub view Unveiled() {
       ></canvas>
     </div>
     <section class="plaque">
-      <p class="eyebrow">"Window {visit.picture.number()} of {Picture.all.size}, unveiled"</p>
-      <h2 tabindex="-1" autofocus>{visit.picture.title}</h2>
+      <p class="eyebrow">"Window {visit.number} of {visit.album.windows().size}, unveiled"</p>
+      <h2 tabindex="-1" autofocus>{visit.puzzle.title()}</h2>
       <div class="row">
         <StarRow stars={visit.game.stars()}/>
         <span>
           "{visit.game.snapshots.size.with_noun("snapshot", "snapshots")}, {(visit.game.misses + 1).with_noun("try", "tries")}"
         </span>
       </div>
-      <p class="lesson">{lesson(visit.picture)}</p>
+      <p class="lesson">
+        match visit.opened {
+          :ours(picture) => "{lesson(picture)}"
+          :made(
+            _
+          ) => "A visitor made this window from nothing but clear mica. Start it over to veil it for the next player."
+        }
+      </p>
       <Filters/>
       <div class="row">
         <button aria-pressed={bench.is_spinning} on.click={bench.spin(not bench.is_spinning)}>
@@ -65,12 +73,16 @@ pub view Unveiled() {
           <Icon name={icons.download}/>"Save the picture"
         </button>
       </div>
-      if visit.album.next_after(:ours(visit.picture)) is some(:ours(next)) {
+      if visit.album.next_after(visit.opened) is some(next)
+          and visit.album.number(next) is some(number) {
         <button class="primary onward" on.click={bench.open(next)}>
-          "Go on to window {next.number()}"<Icon name={icons.arrow_right}/>
+          "Go on to window {number}"<Icon name={icons.arrow_right}/>
         </button>
       } else {
-        <p>"You've unveiled every window. Start one over, and it's dealt in new colors."</p>
+        <p>
+          "You've unveiled every window."
+          if visit.opened is :ours(_) { " Start one over, and it's dealt in new colors." }
+        </p>
       }
     </section>
   </main>

@@ -1,0 +1,133 @@
+import test_tabs { BrowserTab, becomes_true, css, role }
+import ../helpers {
+  color_on, cut, drag_on, flakes_shown, hide, open_album, open_studio, snap_at, stars_of,
+  studio_scope, turn,
+}
+import ../paint/rose { rose_radius }
+import ../rules/album { Album }
+import ../rules/cut as cuts { Cut }
+import ../rules/design { Design, game_of, plain_design, two_moons }
+import ../rules/room { nine_discs }
+import ../rules/shape { Point, at }
+import ../rules/stack { letter }
+import ./cutter { position }
+import ./scope { badges, in_view, lone_points, screens }
+
+with test_tabs
+
+pub fn open_made(designs: [Design]) -> BrowserTab {
+  var album = Album(0)
+  for design in designs {
+    album.add(design) catch refusal { panic("{refusal.words}") }
+  }
+
+  album.last_made = designs.first()
+  open_album(album)
+}
+
+pub fn win_two_moons(tab: BrowserTab) {
+  cut(tab, "A", 7, 30)
+  cut(tab, "B", 5, 120)
+  tab.click("Lift the veil")
+}
+
+test "a hidden window is veiled, is won as ours are, and is veiled again with its stars kept" {
+  set_time_limit(180s)
+  tab = open_studio()
+  cut(tab, "A", 7, 30)
+  cut(tab, "B", 5, 120)
+  hide(tab, "   ")
+  expect tab.texts(role(:alert)) == ["A title needs 1 to 30 characters."]
+  tab.type("Title", " Two moons ")
+  tab.click("Hide it")
+  expect tab.attribute("Window 7", "aria-pressed") == "true" and tab.is_visible("3 of 3 left")
+  expect tab.is_visible("Test flake in") and not tab.is_visible("Start over")
+  expect not tab.screen().contains("Two moons")
+  expect flakes_shown(tab) == ["4 sheets 45°", "6 sheets 30°"]
+
+  tab.click("Make a window")
+  expect flakes_shown(tab) == ["4 sheets 45°", "3 sheets 45°"]
+  tab.click("Window 7")
+  cut(tab, "A", 7, 30)
+  cut(tab, "B", 5, 30)
+  tab.click("Lift the veil")
+  tab.reload()
+  expect tab.texts(role(:alert)) == ["Try 1 didn't lift the veil. Look again at B."]
+  win_two_moons(tab)
+  expect tab.screen().contains("Two moons") and tab.name_of(css(".plaque .stars")) == "2 of 3 stars"
+
+  tab.click("Start over")
+  tab.click("Veil it again")
+  expect tab.is_visible("3 of 3 left") and stars_of(tab, 7) == "2 of 3 stars"
+  expect flakes_shown(tab) == ["4 sheets 45°", "6 sheets 30°"]
+}
+
+test "an unveiled made window is stained glass, fits a phone, and can be saved as a picture" {
+  set_time_limit(120s)
+  tab = open_made([two_moons("W".repeat(30))])
+  tab.resize(360, 740)
+  win_two_moons(tab)
+  expect tab.texts(css(".eyebrow")).join("").lower_ascii() == "window 7 of 7, unveiled"
+  expect not tab.overflows_horizontally(css("html"))
+  turn(tab, "Bottom filter", 165)
+  expect color_on(tab, css(".rose canvas"), at(-35, 0), reach: rose_radius) == (251, 97, 190)
+  tab.click("Save the picture")
+  expect becomes_true(60s, () => not tab.downloads().is_empty())
+  expect tab.downloads() is [file] and file.name == "mica-window-7.png"
+  tab.click("Go on to window 1")
+  expect tab.is_visible("6 of 6 left")
+}
+
+test "on a phone, nine discs are placed and hidden, and three snapshots win three stars" {
+  set_time_limit(300s)
+  tab = open_studio()
+  tab.resize(360, 740)
+  for _ in 0..7 { tab.click("Add a flake") }
+  for index, disc in nine_discs {
+    cut(tab, letter(index), 9 - index, 15 * index)
+    tab.click("Small")
+    from = middle_of_chosen(tab)
+    drag_on(tab, studio_scope, from, disc.middle())
+    expect position(tab) == "{letter(index)} is at ({disc.x}, {disc.y})"
+  }
+
+  expect tab.is_disabled("Add a flake") and tab.has_text(css(".guide"), "Every flake has a part")
+  hide(tab, "Nine")
+  tab.click("Test flake in")
+  for bottom in [0, 30, 60] { snap_at(tab, bottom) }
+  expect tab.is_visible("Snapshot 3: filters at 60° and 150°, test flake at 105°")
+  for index in 0..9 { cut(tab, letter(index), 9 - index, 15 * index) }
+  expect tab.has_text(css(".guide"), "Lift the veil!")
+  expect not tab.overflows_horizontally(css("html"))
+  tab.click("Lift the veil")
+  expect tab.name_of(css(".plaque .stars")) == "3 of 3 stars"
+}
+
+fn middle_of_chosen(tab: BrowserTab) -> Point {
+  numbers = position(tab).cut('(').1.map(rest => rest.replace(")", "")) else panic("no position")
+  [x, y] = numbers.split_text(", ").list().filter_map(n => n.to_int()) else panic("no position")
+  at(x, y)
+}
+
+// The disc in the middle has little more than the least room that's allowed.
+const hemmed_in: List<Cut> = [Cut { form: :disc, scale: :small }]
+  + [(40, 0), (-40, 0), (0, 40), (0, -40)].map(((x, y)) => Cut {
+    form: :square,
+    scale: :small,
+    x,
+    y,
+  })
+
+test "on any screen, letters leave half of each lone part of a made window in view" {
+  set_time_limit(120s)
+  design = plain_design(each(nine_discs, hemmed_in))
+  parts = lone_points(game_of(design).puzzle.layout())
+  tab = open_made([design])
+  for (width, height) in screens {
+    tab.resize(width, height)
+    for stage in ["hidden", "own"] {
+      letters = badges(tab, stage)
+      expect parts.all(points => 2 * in_view(points, letters).size >= points.size)
+    }
+  }
+}
