@@ -16,8 +16,8 @@ body { background: radial-gradient(120% 90% at 40% 30%, #171a28, #08090e) fixed 
 h1, h2 { margin: 0; font-family: var(--font-heading); font-weight: 500; letter-spacing: 0; }
 
 .exhibit {
-  display: grid;
-  grid-template: auto 1fr / minmax(0, 1fr);
+  display: flex;
+  flex-direction: column;
   gap: 0.75rem;
   max-width: 104rem;
   min-height: 100dvh;
@@ -29,9 +29,9 @@ h1, h2 { margin: 0; font-family: var(--font-heading); font-weight: 500; letter-s
 .exhibit > header h1 { margin-inline-end: auto; font-size: 1.7rem; color: #f4e9d0; }
 .tools { display: flex; }
 
-.exhibit:has(> .lost-games) { grid-template-rows: auto auto 1fr; }
+.exhibit > main { flex: 1; }
 
-.lost-games {
+.notice {
   display: flex;
   justify-content: space-between;
   align-items: center;

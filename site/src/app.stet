@@ -5,16 +5,25 @@ import widgets/tooltips
 import ./bench
 import ./views/gallery { Gallery }
 import ./views/help { Help }
+import ./views/sharing { BrowserCopier, Copier, LinkRefusal, MadeWindowTools }
 import ./views/studio { Studio }
 import ./views/unveiled { Unveiled }
 import ./views/workbench { Workbench }
 import ./visit
 
+with Copier = BrowserCopier {}
+
 fn ask_to_start_over() {
   id = visit.opened
   (detail, accept) = match id {
-    :ours(_) => ("You'll get a different hidden stack and all of your snapshots back. The stack that you've built here goes, but your stars stay.", "Deal a new stack")
-    :made(_) => ("It's veiled afresh for the next player, with the same hidden stack. Its best stars stay.", "Veil it again")
+    :ours(_) => (
+      "You'll get a different hidden stack and all of your snapshots back. The stack that you've built here goes, but your stars stay.",
+      "Deal a new stack",
+    )
+    :made(_) => (
+      "It's veiled afresh for the next player, with the same hidden stack. Its best stars stay.",
+      "Veil it again",
+    )
   }
 
   if await dialog.confirm("Start this window over?", detail: detail, accept: accept) {
@@ -23,7 +32,7 @@ fn ask_to_start_over() {
 }
 
 view LostGames() {
-  <div class="alert warning lost-games">
+  <div class="alert warning notice lost-games">
     <span role="alert">"Your saved games couldn't be read, so you're starting afresh."</span>
     <button class="ghost small" on.click={visit.dismiss_lost_games()}>"Dismiss"</button>
   </div>
@@ -64,6 +73,10 @@ view Page() {
       </div>
     </header>
     if visit.has_lost_games { <LostGames/> }
+    <LinkRefusal/>
+    if not visit.is_in_studio and visit.opened is :made(design) {
+      <MadeWindowTools key={design} design={design}/>
+    }
     if visit.is_in_studio {
       <Studio/>
     } else if visit.game.is_unveiled {

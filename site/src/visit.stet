@@ -7,9 +7,11 @@ import ./rules/evidence { Evidence }
 import ./rules/kit { Kit }
 import ./rules/layout { Layout }
 import ./rules/lettering { letter_spots }
+import ./rules/link { design_in }
 import ./rules/optics { Flake }
 import ./rules/puzzle { SnapshotLimit }
 import ./rules/room { places_of }
+import ./rules/shelf { Refusal }
 
 var first_album = Album(new_seed())
 
@@ -34,8 +36,12 @@ pub live cuts = @album.draft.cuts
 pub live stack = if @is_in_studio { @album.draft.flakes } else { @game.stack }
 pub live kit = if @is_in_studio { Kit.with_test_flake } else { @puzzle.kit() }
 pub live layout = if @is_in_studio { Layout.sketch(places_of(@cuts)) } else { @puzzle.layout() }
-pub live letters =
-  if @is_in_studio { @layout.places.map(place => place.bare_spot) } else { letter_spots(@puzzle) }
+
+pub live letters = if @is_in_studio {
+  @layout.places.map(place => place.bare_spot)
+} else {
+  letter_spots(@puzzle)
+}
 
 // This outlasts the save that replaces the unreadable one, until the visitor dismisses it.
 pub var has_lost_games = false
@@ -80,6 +86,12 @@ pub fn start_over(id: WindowId) { play_in(id, :start_over(new_seed())) }
 
 pub fn hide(title: Str, snapshot_limit: SnapshotLimit) -> WindowId {
   :made(@saved.change(it => it.hide(title, snapshot_limit)))
+}
+
+pub fn add_by_link(code: Str) -> WindowId {
+  design = design_in(code) else fail Refusal.not_a_window
+  @saved.change(it => it.add(design))
+  :made(design)
 }
 
 pub fn open(id: WindowId) {

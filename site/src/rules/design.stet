@@ -1,14 +1,16 @@
 // A whole made window, with its hidden stack. This is what tells one made window from another.
+import bytes { Bytes }
 import json { Json }
 import ./cut { Cut }
 import ./game { Game }
 import ./optics { Flake }
 import ./puzzle { Made, Plan, SnapshotLimit }
 
-// No other file can read `flakes`, except by playing the game.
+// No other file can read `flakes`, except by playing the game or decoding a save or a link.
 pub type Design { plan: Plan, flakes: List<Flake> }
 
-pub Design is Json
+// A link has its bytes, so a change here mustn't break the links that have been sent.
+pub Design is Json, Bytes
 
 pub fn Design.new(
   title: Str,

@@ -9,9 +9,9 @@ pub const most_made = 6
 pub data Progress { game: Game, best: Stars = 0 }
 
 pub table Refusal | words: Str {
-  bad_title | "A title needs 1 to 30 characters."
-  not_a_window | "That link isn't a window that we can open."
-  full | "The gallery is full. Remove a window first."
+  bad_title       | "A title needs 1 to 30 characters."
+  not_a_window    | "That link isn't a window that we can open."
+  full            | "The gallery is full. Remove a window first."
 }
 
 // A window is found by its design and not by its number, which another tab may change.

@@ -1,0 +1,98 @@
+// Copying a made window's link, and opening one.
+import browser
+import icons { Icon }
+import router
+import ../bench
+import ../rules/design { Design }
+import ../rules/link { code_of }
+import ../rules/shelf { Refusal }
+import ../visit
+
+// Why the latest link wasn't opened.
+var refusal: Refusal? = none
+
+// The page has no other use for a fragment, so even the stump of a code is taken for a link.
+task follow_link {
+  run while router.fragment() != ""
+
+  // Opening a link replaces a save that can't be read, and the page takes a draw to notice one.
+  await next_draw()
+  await next_draw()
+  open_link(router.fragment())
+
+  // Otherwise a reload would go back to the window, or bring it back once it's removed.
+  router.replace(router.with_current_query("/"))
+}
+
+fn open_link(code: Str) {
+  @refusal = none
+  id = visit.add_by_link(code) catch refused {
+    @refusal = refused
+    return
+  }
+
+  bench.open(id)
+}
+
+pub view LinkRefusal() {
+  if @refusal is some(refusal) {
+    <div class="alert warning notice">
+      <span role="alert">{refusal.words}</span>
+      <button class="ghost small" on.click={@refusal = none}>"Dismiss"</button>
+    </div>
+  }
+}
+
+fn link_to(design: Design) -> Text {
+  "{window.origin}{window.location.pathname}#{code_of(design)}"
+}
+
+// A test's browser always copies, so this lets a test stand in for one that won't.
+pub port Copier {
+  write(text: Str) within 1m -> copied | refused
+}
+
+pub data BrowserCopier {}
+
+pub BrowserCopier is Copier {
+  fn write(self, text: Str) -> Copier.write {
+    if await Clipboard.write(text) { :copied } else { :refused }
+  }
+}
+
+type Copying = not_asked | copied | refused(link: Text)
+
+pub view MadeWindowTools(design: Design) {
+  var copying = Copying.not_asked
+
+  fn copy_link() {
+    link = link_to(design)
+    @copying = :not_asked
+    @copying = if await Copier.write(link) is :copied { :copied } else { :refused(link) }
+  }
+
+  <div class="row made-tools">
+    <button class="small" on.click={await copy_link()}>
+      <Icon name={icons.link}/>"Copy the link"
+    </button>
+    <span role="status">
+      match @copying {
+        :not_asked => {}
+        :copied => "Copied."
+        :refused(_) => "This browser wouldn't copy the link, so here it is."
+      }
+    </span>
+    if @copying is :refused(link) {
+      <input
+        id="link"
+        aria-label="The link"
+        readonly
+        autofocus
+        value={link}
+        on.focus={select_link()}
+      />
+    }
+  </div>
+}
+
+fn select_link() { document.element("input#link").select() }
