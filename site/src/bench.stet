@@ -87,6 +87,13 @@ pub fn open(id: WindowId) {
   reset()
 }
 
+task leave_removed_window {
+  run while visit.is_gone
+
+  visit.forget_gone_window()
+  if not visit.is_in_studio { reset() }
+}
+
 pub fn open_studio() {
   visit.open_studio()
   reset()

@@ -2,6 +2,7 @@
 import storage
 import ./rules/album { Album, Move, WindowId }
 import ./rules/cut { Cut }
+import ./rules/design { Design }
 import ./rules/draft { Draft }
 import ./rules/evidence { Evidence }
 import ./rules/kit { Kit }
@@ -22,7 +23,7 @@ pub live album = @saved.value
 var wanted = @album.last_made.map(design => WindowId.made(design)) else :ours(@album.last_opened)
 
 // Another tab may remove the window that this one has open.
-live is_gone = @wanted is :made(design) and not @album.made.has(design)
+pub live is_gone = @wanted is :made(design) and not @album.made.has(design)
 pub live opened = if @is_gone { WindowId.ours(@album.last_opened) } else { @wanted }
 pub live number = @album.number(@opened) else panic("the open window is in the gallery")
 pub live game = @album.progress(@opened)?.game else panic("the open window is in the gallery")
@@ -93,6 +94,11 @@ pub fn add_by_link(code: Str) -> WindowId {
   @saved.change(it => it.add(design))
   :made(design)
 }
+
+pub fn remove(design: Design) { @saved.change(it => it.remove(design)) }
+
+// This saves nothing, so as not to race the tab that removed the window.
+pub fn forget_gone_window() { @wanted = @opened }
 
 pub fn open(id: WindowId) {
   @wanted = id

@@ -163,6 +163,7 @@ pub fn Album.remove(edit self, design: Design) {
   claim @keeps_others(old self, :made(design)) and @draft == old @draft
 
   @made.remove(design)
+  if @last_made == design { @last_made = none }
 }
 
 pub fn Album.is_veiled(self, id: WindowId) -> Bool {

@@ -1,7 +1,8 @@
-// Copying a made window's link, and opening one.
+// Opening a link, and the buttons that copy a made window's link or remove the window.
 import browser
 import icons { Icon }
 import router
+import widgets/dialog
 import ../bench
 import ../rules/design { Design }
 import ../rules/link { code_of }
@@ -60,6 +61,16 @@ pub BrowserCopier is Copier {
   }
 }
 
+// The question gives the window's number, since its title may still be a secret.
+fn ask_to_remove(design: Design) {
+  detail = "Its game and its stars are forgotten. Its link will still open it, afresh."
+  question = "Remove window {visit.number}?"
+  if await dialog.confirm(question, detail: detail, accept: "Remove it", is_destructive: true) {
+    visit.remove(design)
+    @refusal = none
+  }
+}
+
 type Copying = not_asked | copied | refused(link: Text)
 
 pub view MadeWindowTools(design: Design) {
@@ -74,6 +85,9 @@ pub view MadeWindowTools(design: Design) {
   <div class="row made-tools">
     <button class="small" on.click={await copy_link()}>
       <Icon name={icons.link}/>"Copy the link"
+    </button>
+    <button class="small" on.click={await ask_to_remove(copy design)}>
+      <Icon name={icons.trash_2}/>"Remove this window"
     </button>
     <span role="status">
       match @copying {
