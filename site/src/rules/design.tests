@@ -4,7 +4,7 @@ import ./draft { Draft }
 import ./evidence { Evidence }
 import ./kit { three_snapshots }
 import ./optics { Setting }
-import ./room { buried_disc, nine_discs }
+import ./room { buried_disc, daisy, nine_discs }
 
 pub const moons: List<Flake> = [Flake { sheets: 7, grain: 30 }, Flake { sheets: 5, grain: 120 }]
 
@@ -59,4 +59,13 @@ test "three snapshots are enough for nine flakes, whatever they are" (flakes: [F
   expect advise(game, Evidence.of(game), 0) == :unveil
   game.try_to_unveil()
   expect game.stars() == 3
+}
+
+// Each overlap that has both looks right in every light, which once took seconds to find out.
+test "two flakes with their sheets swapped are blamed, however many overlaps they share" {
+  flakes = [2, 7, 3, 4, 5, 6, 1].map(sheets => Flake { sheets, grain: 45 })
+  var game = game_of(Design("Daisy", 6, daisy, flakes))
+  for i, flake in [flakes[1], flakes[0]] + flakes[2..] { game.set_flake(i, flake) }
+  game.try_to_unveil()
+  expect game.hint().map(pane => pane.flakes) == [[0], [1]]
 }

@@ -5,8 +5,8 @@ import ./optics { Flake, Pose, Setting }
 import ./picture { Picture }
 import ./puzzle { Puzzle }
 import ./stack {
-  Look, agree_on, are_alike, deal, differ_in, differences, likeness_carries_over,
-  look_alike_everywhere, look_of, panes_speak_for_the_stage, pane_color, shows,
+  Look, agree_on, are_alike, deal, differ_in, likeness_carries_over, look_alike_everywhere, look_of,
+  panes_speak_for_the_stage, pane_color, shows,
 }
 
 // No other file can read `hidden`, so the page can show only what the methods here give out.
@@ -250,8 +250,14 @@ pub fn Game.faults(self) -> List<Pane> {
 
   claim every fault in result { fault.flakes.size == result[0].flakes.size }
 
-  wrong = differences(@puzzle, @last_miss else return [], @hidden)
-  wrong.filter(pane => pane.flakes.size == wrong[0].flakes.size)
+  // Deeper panes aren't tried, since it takes every test in the kit to find that two piles are
+  // alike.
+  miss = @last_miss else return []
+  panes = @puzzle.layout().panes
+  first = panes.first_where(pane => differ_in(@puzzle, pane, miss, @hidden)) else return []
+  panes.filter(pane => {
+    pane.flakes.size == first.flakes.size and differ_in(@puzzle, pane, miss, @hidden)
+  })
 }
 
 // The faults that the visitor is told of: all of the lone flakes, or else just the first overlap.

@@ -63,3 +63,8 @@ test "a flake that isn't named lies alone all round its spot" (drawn: [Cut; 5]) 
     }
   }
 }
+
+// Seven leaves that all meet in the middle, so that every set of them overlaps.
+pub const daisy: List<Cut> = [0, 45, 105, 150, 210, 255, 315].map(turn => {
+  Cut { form: :leaf, scale: :medium, turn }.put_near(polar(45.0, 90.0 + F64(turn)))
+})

@@ -105,22 +105,6 @@ pub fn differ_in(puzzle: Puzzle, pane: Pane, a: [Flake], b: [Flake]) -> Bool {
   not puzzle.kit().sees_alike(layers(a, pane), layers(b, pane))
 }
 
-// The panes where some test in the window's kit would tell the two stacks apart.
-pub fn differences(puzzle: Puzzle, a: [Flake], b: [Flake]) -> List<Pane> {
-  claim every pane in puzzle.layout().panes {
-    differ_in(puzzle, pane, a, b) == any fault in result { identical(fault, pane) }
-  }
-
-  claim every fault in result {
-    any pane in puzzle.layout().panes { identical(pane, fault) }
-  }
-
-  // The first of them is among the shallowest.
-  claim every fault in result { result[0].flakes.size <= fault.flakes.size }
-
-  puzzle.layout().panes.filter(pane => differ_in(puzzle, pane, a, b))
-}
-
 pub spec fn is_turned_from(other: [Flake], stack: [Flake]) -> Bool {
   other.size == stack.size
     and every i, flake in stack { other[i] == flake or other[i] == flake.twin() }
