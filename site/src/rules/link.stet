@@ -6,14 +6,14 @@ import ./design { Design }
 
 const checksum_size = 4
 
-// Only letters and digits, since a chat app may drop a link's last mark.
-const spelling = codec.Base32Options { hex: false, padded: false }
+// Base64 may end in - or _, which a chat app would drop from the end of a link.
+const ending = "Z"
 
 // With its checksum, a link that was damaged on the way doesn't open some other window.
 fn sealed(body: [u8]) -> Text {
   var whole: List<u8> = body
   whole.put_be32(crc.crc32(0, body))
-  codec.base32_with(whole, spelling)
+  codec.base64_with(whole, codec.base64_url_safe) + ending
 }
 
 pub fn code_of(design: Design) -> Text {
@@ -24,7 +24,7 @@ pub fn code_of(design: Design) -> Text {
 
 // Whether the studio could hide the design is checked as it joins the gallery.
 pub fn design_in(code: Str) -> Design? {
-  whole = try codec.from_base32_exact(code, spelling)
+  whole = try codec.from_base64_exact(try code.strip_suffix(ending), codec.base64_url_safe)
   if whole.size < checksum_size { return none }
   body = whole[..whole.size - checksum_size]
   if whole.be32(body.size) != crc.crc32(0, body) { return none }

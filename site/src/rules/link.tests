@@ -51,6 +51,6 @@ test "a link shows no words or numbers of its window" {
 }
 
 test "a link that has been sent still opens" {
-  sent = "QIXEFWLQUIBCZYMX6AMB4BYYPACYH3JENQW3TFIDJFKHO3ZANVXW63TTUICTCQY7Q7TJ5C5N7CZABQDMBHANTYRYDAAABQDMBHANTYQYDEAAQJDTOA"
+  sent = "gi5C2XCiAizhl_AYHgcYeAWD7SRsLbmVA0lUd28gbW9vbnOiBTFDH4fmnout-LIAwGwJwNniOBgAAMBsCcDZ4hgZAAgkc3AZ"
   expect design_in(sent) == two_moons()
 }
