@@ -1,8 +1,10 @@
 // What a museum guide would suggest next, going only by the snapshots and the latest hint.
 import ./color { black }
-import ./evidence { Evidence, conclusive_evidence_is_right, right_but_for_a_turn }
+import ./evidence {
+  Evidence, conclusive_evidence_is_right, three_snapshots_pin_a_match, right_but_for_a_turn,
+}
 import ./game { Game }
-import ./kit { twins_look_alike }
+import ./kit { three_snapshots, three_snapshots_tell_flakes_apart, twins_look_alike }
 import ./optics { Setting }
 import ./rings { is_crossed, is_test_flake_idle }
 import ./stack { are_alike, brightest_setting, differ_in }
@@ -85,7 +87,7 @@ fn keeps_a_fault(game: Game, evidence: Evidence) -> Bool {
 // Games that look the same to the visitor get the same marks, advice and button, whatever they
 // hide.
 pub proof fn nothing_hidden_is_given_away(a: Game, b: Game, chosen: Int) {
-  require a.puzzle == b.puzzle and a.stack == b.stack and a.last_miss == b.last_miss
+  require identical(a.puzzle, b.puzzle) and a.stack == b.stack and a.last_miss == b.last_miss
   require a.snapshots == b.snapshots and identical(a.hint(), b.hint())
   require every setting in a.snapshots { a.snapshot_at(setting) == b.snapshot_at(setting) }
   require Evidence.of(a) returns _ and Evidence.of(b) returns _
@@ -108,6 +110,35 @@ pub proof fn a_sure_try_lifts_the_veil(game: Game, chosen: Int) {
   claim if would_lift(game) returns lifts { lifts or not evidence.is_conclusive() }
 
   if evidence.is_conclusive() { conclusive_evidence_is_right(game) }
+}
+
+// Whatever a made window hides, its snapshots are enough to win without guessing.
+pub proof fn a_made_window_has_three_snapshots(game: Game) {
+  require game.puzzle is :made(_)
+  claim three_snapshots.size <= game.puzzle.snapshot_limit()
+  claim every setting in three_snapshots { game.puzzle.kit().offers(setting) }
+}
+
+pub proof fn three_snapshots_are_enough(game: Game, chosen: Int) {
+  require three_snapshots_tell_flakes_apart()
+  require game.puzzle is :made(_) and 0 <= chosen < game.stack.size
+  require every setting in three_snapshots { game.snapshots.has(setting) }
+  require Evidence.of(game) returns _
+  require every shot in Evidence.of(game).comparisons { shot.hidden == shot.own }
+  claim game.stack == game.answer()
+  claim if advise(game, Evidence.of(game), chosen) returns advice { advice == :unveil }
+
+  three_snapshots_pin_a_match(game)
+  conclusive_evidence_says_unveil(game, Evidence.of(game), chosen)
+}
+
+proof fn conclusive_evidence_says_unveil(game: Game, evidence: Evidence, chosen: Int) {
+  require evidence.is_conclusive() and not evidence.comparisons.is_empty()
+  require not keeps_a_fault(game, evidence)
+  claim if advise(game, evidence, chosen) returns advice { advice == :unveil }
+
+  prove if advise_on_flake(evidence, chosen) returns advice { advice is none }
+  prove evidence.flakes_in_doubt().is_empty()
 }
 
 // A try is sure to miss while any pane that the hint named looks just as it did when it was

@@ -126,12 +126,19 @@ spec fn Album.keeps_others(self, was: Album, id: WindowId) -> Bool {
 
 pub fn Album.play_made(edit self, design: Design, move: Move) {
   claim @keeps_others(old self, :made(design))
+  claim identical(@made, after_play(old @made, design, move))
 
   @made.play(design, move)
 }
 
+fn after_play(take shelf: Shelf, design: Design, move: Move) -> Shelf {
+  shelf.play(design, move)
+  shelf
+}
+
 // This is what a link does.
 pub fn Album.add(edit self, design: Design) {
+  claim succeeds == (old @made).would_take(design)
   claim @keeps_others(old self, :made(design)) and @draft == old @draft
   claim if fails or old @made.has(design) { identical(self, old self) }
   claim if succeeds {
@@ -143,6 +150,7 @@ pub fn Album.add(edit self, design: Design) {
 
 pub fn Album.hide(edit self, title: Str, snapshot_limit: SnapshotLimit) -> Design {
   spec drafted = Design(unicode.trim(title), snapshot_limit, old @draft.cuts, old @draft.flakes)
+  claim succeeds == (is_title(unicode.trim(title)) and (old @made).would_take(drafted))
   claim @keeps_others(old self, :made(drafted))
   claim if fails { identical(self, old self) }
   claim if succeeds {

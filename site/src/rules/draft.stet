@@ -43,6 +43,7 @@ const landings: List<(Coordinate, Coordinate)> = [
 // The new flake is a small disc, as far from the others as the landings allow.
 pub fn Draft.add(edit self) {
   claim @cuts[..old @cuts.size] == old @cuts and @flakes[..old @flakes.size] == old @flakes
+  claim @cuts.size == min(old @cuts.size + 1, 9)
 
   if not @can_add() { return }
   (x, y) = landings.max_by(((x, y)) => {

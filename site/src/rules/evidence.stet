@@ -1,8 +1,9 @@
 // What the snapshots and the latest hint say of the visitor's stack. Nothing here sees past them.
+import ./angle { all_angles }
 import ./game { Game }
-import ./kit { Kit, all_flakes, is_listed }
+import ./kit { Kit }
 import ./layout { Pane }
-import ./optics { Flake, Setting, color_of }
+import ./optics { Flake, Setting, color_of, max_sheets }
 import ./puzzle { Puzzle }
 import ./stack { Look, differ_in, pane_color, quarter_turns, shows }
 
@@ -81,6 +82,9 @@ pub fn Evidence.leaves_only_a_turn(self, index: Int, own: Flake) -> Bool {
 pub fn Evidence.is_conclusive(self) -> Bool {
   @fits.all(fit => fit == :pinned) and @comparisons.all(shot => shot.hidden == shot.own)
 }
+
+const all_flakes: List<Flake> =
+  all_angles.flat_map(grain => List.filled_by(max_sheets, i => Flake { sheets: i + 1, grain }))
 
 fn fits_of(puzzle: Puzzle, stack: [Flake], comparisons: [Comparison]) -> List<Fit> {
   alone = List.filled_by(stack.size, i => fit_alone(puzzle.kit(), stack[i], i, comparisons))

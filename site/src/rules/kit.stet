@@ -1,7 +1,6 @@
 // The tests that a visitor can run, and whether any of them tells two piles of flakes apart.
-import ./angle { Angle, all_angles, notch }
-import ./color { Color }
-import ./optics { Flake, Setting, color_of, max_sheets }
+import ./angle { Angle, notch }
+import ./optics { Flake, Setting, color_of }
 
 pub type Kit = filters_only | with_test_flake
 
@@ -64,15 +63,6 @@ pub spec fn twins_look_alike() -> Bool {
   every flake: Flake { Kit.filters_only.sees_alike([flake], [flake.twin()]) }
 }
 
-pub const all_flakes: List<Flake> =
-  all_angles.flat_map(grain => List.filled_by(max_sheets, i => Flake { sheets: i + 1, grain }))
-
-pub proof fn is_listed(flake: Flake) {
-  claim all_flakes.has(flake)
-
-  prove all_flakes[flake.grain / 15 * max_sheets + flake.sheets - 1] == flake
-}
-
 // With the test flake, these are always enough.
 pub const three_snapshots: List<Setting> = [
   Setting { bottom: 0, top: 90, test_flake: 45 },
@@ -80,30 +70,15 @@ pub const three_snapshots: List<Setting> = [
   Setting { bottom: 60, top: 150, test_flake: 105 },
 ]
 
-fn three_colors(flake: Flake) -> List<Color> {
-  three_snapshots.map(setting => color_of([flake], setting.pose()))
-}
-
-// The build checks this of every pair of flakes, since the prover can't follow the optics.
-fn are_all_told_apart(flakes: [Flake]) -> Bool {
-  colors = flakes.map(three_colors)
-  every i, a in colors {
-    every j, b in colors { i == j or a != b }
+// Proofs take this as given too, and kit.tests tries every pair.
+pub spec fn three_snapshots_tell_flakes_apart() -> Bool {
+  every a: Flake {
+    every b: Flake { a == b or not look_the_same_in_three_snapshots(a, b) }
   }
 }
 
-const all_are_told_apart: Bool = are_all_told_apart(all_flakes)
-
-pub proof fn three_snapshots_tell_flakes_apart(a: Flake, b: Flake) {
-  require every setting in three_snapshots {
+pub spec fn look_the_same_in_three_snapshots(a: Flake, b: Flake) -> Bool {
+  every setting in three_snapshots {
     color_of([a], setting.pose()) == color_of([b], setting.pose())
   }
-
-  claim a == b
-
-  prove all_are_told_apart
-
-  is_listed(a)
-  is_listed(b)
-  prove three_colors(a) == three_colors(b)
 }

@@ -19,6 +19,14 @@ test "filters alone can't tell any flake from its twin" {
   expect Kit.filters_only.sees_alike([flake], [flake.twin()])
 }
 
+// The proofs about made windows rest on this, so it has to try every pair.
+test "three snapshots with the test flake give every flake colors of its own" {
+  flakes =
+    all_angles.flat_map(grain => List.filled_by(max_sheets, i => Flake { sheets: i + 1, grain }))
+  looks = flakes.map(flake => three_snapshots.map(setting => color_of([flake], setting.pose())))
+  expect Set.of(looks).size == 108
+}
+
 test "where two flakes overlap, filters see a quarter turn of one but not of both" {
   pile = [Flake { sheets: 3, grain: 15 }, Flake { sheets: 5, grain: 60 }]
   one_turned = [Flake { sheets: 3, grain: 105 }, Flake { sheets: 5, grain: 60 }]

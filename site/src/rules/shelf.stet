@@ -34,9 +34,13 @@ pub spec fn Shelf.keeps_others(self, was: Shelf, design: Design) -> Bool {
   }
 }
 
+pub spec fn Shelf.would_take(self, design: Design) -> Bool {
+  @has(design) or (design.game() is not none and @designs().size < 6)
+}
+
 pub fn Shelf.add(edit self, design: Design) {
   spec was = old self
-  claim succeeds == (was.has(design) or (design.game() is not none and was.designs().size < 6))
+  claim succeeds == was.would_take(design)
   claim @keeps_others(was, design)
 
   // A refusal changes nothing, and nor does a window that's already here.

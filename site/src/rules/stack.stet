@@ -2,7 +2,7 @@
 import random
 import ./angle { Angle, all_angles, turned }
 import ./color { Color }
-import ./kit { three_snapshots_tell_flakes_apart }
+import ./kit { look_the_same_in_three_snapshots, three_snapshots_tell_flakes_apart }
 import ./layout { Layout, Pane, is_pile }
 import ./optics { Flake, Pose, Setting, color_of }
 import ./picture { Picture, panes_are_the_regions }
@@ -68,15 +68,15 @@ pub fn Look.of(layout: Layout, stack: [Flake], pose: Pose) -> Look {
 }
 
 // No test in the window's kit shows a difference, wherever flakes lie. This goes by the survey's
-// regions, or in a made window by every pile that there could be, and so doesn't depend on how
-// panes are found or colored.
+// regions, and so doesn't depend on how panes are found or colored. A made window isn't surveyed,
+// but its overlaps can't matter, since it accepts only an exact copy.
 pub spec fn look_alike_everywhere(puzzle: Puzzle, a: [Flake], b: [Flake]) -> Bool {
   match puzzle {
     :ours(picture) => every region in picture.regions() {
       look_alike_through(puzzle, region.flakes, a, b)
     }
-    :made(_) => every flakes: List<Int> {
-      if is_pile(flakes, a.size) { look_alike_through(puzzle, flakes, a, b) }
+    :made(_) => every pane in puzzle.layout().panes {
+      look_alike_through(puzzle, pane.flakes, a, b)
     }
   }
 }

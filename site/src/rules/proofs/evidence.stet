@@ -107,6 +107,90 @@ pub proof fn right_but_for_a_turn(game: Game, flake: Int) {
   pinned_alone(game.puzzle, :filters_only, own, game.answer(), flake, Evidence.of(game).comparisons)
 }
 
+pub proof fn three_snapshots_pin_a_match(game: Game) {
+  require kit.three_snapshots_tell_flakes_apart()
+  require game.puzzle.kit() == :with_test_flake
+  require every setting in kit.three_snapshots { game.snapshots.has(setting) }
+  require Evidence.of(game) returns _
+
+  spec comparisons = Evidence.of(game).comparisons
+
+  require every shot in comparisons { shot.hidden == shot.own }
+
+  claim game.stack == game.answer() and Evidence.of(game).is_conclusive()
+
+  prove every setting in kit.three_snapshots {
+    any shot in comparisons { shot.setting == setting }
+  } by {
+    if game.snapshots.find(setting) is some(i) { prove comparisons[i].setting == setting }
+  }
+
+  prove every i in 0..game.stack.size {
+    game.stack[i] == game.answer()[i] and Evidence.of(game).fits[i] == :pinned
+  } by {
+    a_match_is_pinned(game.puzzle, game.stack, game.answer(), comparisons, i)
+  }
+}
+
+proof fn a_match_is_pinned(
+  puzzle: Puzzle,
+  own: [Flake],
+  hidden: [Flake],
+  comparisons: [Comparison],
+  flake: Int,
+) {
+  require kit.three_snapshots_tell_flakes_apart()
+  require puzzle.kit() == :with_test_flake and has_three_snapshots(comparisons)
+  require own.size == hidden.size == puzzle.flake_count() and 0 <= flake < own.size
+  require fits_snapshots(puzzle, hidden, comparisons) and fits_snapshots(puzzle, own, comparisons)
+  require every shot in comparisons { shot.hidden == shot.own }
+  require fits_of(puzzle, own, comparisons) returns _
+  claim own[flake] == hidden[flake]
+  claim fits_of(puzzle, own, comparisons)[flake] == :pinned
+
+  a_lone_pane_shows_its_flake(puzzle.layout().panes[flake], own, flake)
+  a_lone_pane_shows_its_flake(puzzle.layout().panes[flake], hidden, flake)
+  prove every shot in comparisons {
+    flake < shot.hidden.panes.size and shot.allows(flake, own[flake])
+  }
+
+  prove every shot in comparisons { shot.agrees(flake) }
+  prove not comparisons.is_empty()
+  prove every other: Flake {
+    other == own[flake] or not comparisons.all(shot => shot.allows(flake, other))
+  } by {
+    only_one_flake_fits(own[flake], other, flake, comparisons)
+  }
+
+  prove comparisons.all(shot => shot.allows(flake, hidden[flake]))
+  fit = fits_of(puzzle, own, comparisons)[flake]
+  alone = fit_alone(puzzle.kit(), own[flake], flake, comparisons)
+  prove fit == alone or fit is :in_doubt | :clashes
+  prove fit != :in_doubt
+  prove fit != :clashes
+  prove alone == :pinned
+}
+
+spec fn has_three_snapshots(comparisons: [Comparison]) -> Bool {
+  every setting in kit.three_snapshots {
+    any shot in comparisons { shot.setting == setting }
+  }
+}
+
+proof fn only_one_flake_fits(own: Flake, other: Flake, index: Int, comparisons: [Comparison]) {
+  require kit.three_snapshots_tell_flakes_apart()
+  require has_three_snapshots(comparisons)
+  require every shot in comparisons {
+    0 <= index < shot.hidden.panes.size and shot.allows(index, own)
+  }
+
+  claim if every shot in comparisons { shot.allows(index, other) } { other == own }
+
+  if every shot in comparisons { shot.allows(index, other) } {
+    prove kit.look_the_same_in_three_snapshots(own, other)
+  }
+}
+
 proof fn pinned_alone(
   puzzle: Puzzle,
   kit: Kit,
@@ -157,4 +241,10 @@ proof fn no_open_overlaps(
       a_pane_shows_only_its_flakes(puzzle, panes[i], own, rival, hidden)
     }
   }
+}
+
+proof fn is_listed(flake: Flake) {
+  claim all_flakes.has(flake)
+
+  prove all_flakes[flake.grain / 15 * max_sheets + flake.sheets - 1] == flake
 }
