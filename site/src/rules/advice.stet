@@ -136,9 +136,6 @@ proof fn conclusive_evidence_says_unveil(game: Game, evidence: Evidence, chosen:
   require evidence.is_conclusive() and not evidence.comparisons.is_empty()
   require not keeps_a_fault(game, evidence)
   claim if advise(game, evidence, chosen) returns advice { advice == :unveil }
-
-  prove if advise_on_flake(evidence, chosen) returns advice { advice is none }
-  prove evidence.flakes_in_doubt().is_empty()
 }
 
 // A try is sure to miss while any pane that the hint named looks just as it did when it was

@@ -185,10 +185,6 @@ proof fn only_one_flake_fits(own: Flake, other: Flake, index: Int, comparisons: 
   }
 
   claim if every shot in comparisons { shot.allows(index, other) } { other == own }
-
-  if every shot in comparisons { shot.allows(index, other) } {
-    prove kit.look_the_same_in_three_snapshots(own, other)
-  }
 }
 
 proof fn pinned_alone(
