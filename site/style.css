@@ -29,7 +29,10 @@ h1, h2 { margin: 0; font-family: var(--font-heading); font-weight: 500; letter-s
 .exhibit > header h1 { margin-inline-end: auto; font-size: 1.7rem; color: #f4e9d0; }
 .tools { display: flex; }
 
-.exhibit > main { flex: 1; }
+.exhibit > main { flex: 1; --extra-row: 0rem; }
+
+/* A made window has a row of buttons above it, so its picture gives up that much. */
+.exhibit > .made-tools ~ main { --extra-row: 2.4rem; }
 
 .notice {
   display: flex;
@@ -76,7 +79,12 @@ h1, h2 { margin: 0; font-family: var(--font-heading); font-weight: 500; letter-s
   gap: 1rem;
 }
 
-.scopes figure { flex: 1; min-width: 0; max-width: max(17rem, 100dvh - 22.5rem); margin: 0; }
+.scopes figure {
+  flex: 1;
+  min-width: 0;
+  max-width: max(17rem, 100dvh - 22.5rem - var(--extra-row));
+  margin: 0;
+}
 
 .scopes figcaption {
   display: flex;

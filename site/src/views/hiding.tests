@@ -131,3 +131,17 @@ test "on any screen, letters leave half of each lone part of a made window in vi
     }
   }
 }
+
+test "a made window's controls are all in view on a laptop, as ours are" {
+  tab = open_made([two_moons()])
+  instruments = tab.bounding_box(css(".instruments"))
+  expect instruments.y + instruments.height <= 800.0
+}
+
+test "the studio and a made window stand up to a visitor who presses everything" {
+  set_time_limit(240s)
+  tab = open_made([two_moons()])
+  tab.click("Make a window")
+  tab.run_random_steps(60)
+  expect tab.has_text(css("body"), "Colors in Clear Mica")
+}

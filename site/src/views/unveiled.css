@@ -9,7 +9,7 @@
 
 .rose {
   position: relative;
-  width: min(100%, max(20rem, 100dvh - 6.5rem));
+  width: min(100%, max(20rem, 100dvh - 6.5rem - var(--extra-row)));
   overflow: hidden;
   border-radius: 50%;
   box-shadow: 0 0 7rem #8f86ff33;
