@@ -78,20 +78,26 @@ another until one is removed. Removing one asks first, and forgets its game and 
 | Snapshots are limited | A game never has more than its limit, all of them can be used, and a repeat costs none. The game gives a view of the hidden stack just at the settings of its snapshots. | The page shows the right count and the right snapshot. Three good snapshots separate any two lone flakes that the window's tests can. |
 | Both stacks use the same optics | A pane whose own flakes are right has the same color in both stacks, in every snapshot, however wrong the rest of your stack is. Each snapshot is compared with your stack in that snapshot's light. | The optics themselves, against Malus's law, the textbook formula for one flake, and Stokes's calculus for a pile. |
 | A pane's color comes from its own flakes | In both stacks, the optics are given all of a pane's flakes, lowest first, and no others. | That both stages paint each pane so, in all six windows. Five thin overlaps are too narrow to read back. |
-| The panes take in every overlap that shows | The build checks this of each window, and the proofs go on from there. A survey finds the overlaps by a second method, and has to find just the same ones. | The geometry of both methods, by hand and against each other on generated layouts. Both ignore an overlap of far less than a pixel. |
-| Angles that look identical are accepted equally | The veil lifts exactly when both stacks have the same color, in every region that the survey finds, under every setting that the window offers. An exact copy is never refused. | Which angles turn out to look alike. |
-| Each flake has an uncovered part | This is checked whenever a layout is made. The check passes just those layouts where each flake's marked spot measures well inside it, and well clear of the others. | Measuring those distances. |
-| Letters leave the colors in view | Nothing. | On both stages of every window, on six screens from 360 px wide up, at least half of the part where each flake lies alone is clear of all letters. Each letter lies on its own flake, though on three small ones it straddles the edge, and a press on it chooses that flake. |
+| The panes take in every overlap that shows | The build checks this of each of our six windows, and the proofs go on from there. A survey finds the overlaps by a second method, and has to find just the same ones. | The geometry of both methods, by hand and against each other on generated layouts and drafts. Both ignore an overlap of far less than a pixel. A made window isn't surveyed as it's played. |
+| Angles that look identical are accepted equally | The veil lifts exactly when both stacks have the same color, in every region that the survey finds, under every setting that the window offers. An exact copy is never refused. A made window goes by its panes, here and for misses, and accepts only an exact copy, given the fact about three snapshots below. | Which angles turn out to look alike. |
+| Each flake has an uncovered part | This is checked as each of our six is laid out. The check passes just those layouts where each flake's marked spot measures well inside it, and well clear of the others. | Measuring those distances. |
+| Letters leave the colors in view | Nothing. | On both stages of our six windows, and of two crowded made ones, on six screens from 360 px wide up, at least half of the part where each flake lies alone is clear of all letters. In our six, each letter lies on its own flake, though on three small ones it straddles the edge, and a press on it chooses that flake. |
 | A miss costs one star | A wrong stack that has the same color as your latest miss, in every region and under every setting that the window offers, is kept from trying, and a try of it would change nothing. Any other wrong stack may try, counts as a miss, and costs just one star, down to the last. A stack that would lift the veil is never kept from trying. Nothing else in a game costs a star. A win earns the stars that were at stake, and no later move in that game changes its stack or its stars. | The stars and the count of tries on the page, in one tab and in two. That the button is disabled when a stack is kept from trying, and the line that says why. |
 | The hint after a miss is true | Every miss gets a hint. It has only panes where some test would tell the refused stack from the hidden one, and never one whose flakes were all right. Of those, it has just the ones with the fewest flakes. | Its words, which name each of its lone flakes, or the first of its overlaps. |
-| A window's best stars were won | They start at none, and change only by rising to the stars of that window's game while it stands unveiled. Every win counts toward them. | The stars in the gallery. |
-| Each move does what it says | A snapshot, a change to a flake or a try has just its own effect on that window's game, and starting over deals a fresh one. No move touches another window's game or stars. | That each control makes its move, and that the browser keeps the result. |
+| A window's best stars were won | They start at none, and change only by rising to the stars of that window's game while it stands unveiled. Every win counts toward them. A made window's go with it when it's removed. | The stars in the gallery. |
+| Each move does what it says | A snapshot, a change to a flake or a try has just its own effect on that window's game, and starting over deals a fresh one. In a made window, starting over does nothing until it's unveiled, and then veils the same stack afresh. No move touches another window's game or stars. | That each control makes its move, and that the browser keeps the result. |
 | If your save can't be read, you're told | Nothing. | That you either keep your stars or get the message, for five kinds of damage, whenever the page meets them. That it's marked as an alert, which hasn't been tried with a screen reader. |
 | A flake's mark is true | A right flake is never marked as differing. One with a check, an amber "90?" or a red arrow is the hidden flake, or in windows 1 and 2 may be the one 90° away. The guide never asks for a change to a flake with a check. | That the checks agree with each other, so that a winning stack keeps them all. That a flake does get each mark when it should, and that each has a sign of its own. The guide's words. |
 | "Lift the veil!" is never wrong | If the guide says it, or the button is to be lit, a try lifts the veil and costs no star, in every window and after any snapshots. The proof takes as given that filters alone can't tell a lone flake from the one 90° away. | That given fact, for all 108 flakes. That the guide does say it once the flakes are pinned down and their overlaps are settled. That the snapshot it asks for settles them. The guide's words, and the button's light. |
 | The guide's quarter turns are worth trying | If it says to turn one of an overlap's flakes 90°, each of them is the hidden flake or the one 90° away. | That it speaks of the test flake only where that changed a color. |
 | The guide heeds the hint | It suggests no try while a pane that the latest hint named looks as it did when it was refused, and so none that the button would bar. If it says that another test would tell your stack from the hidden one, that's true. | The guide's words. |
 | The guide gives nothing away | Two games of a window that have the same snapshots, the same stack of yours and the same last miss and hint, if any, get the same marks, advice and button, down to whether you may try, whatever they hide. | That the page draws them so. |
+| A draft stays within its limits | It has 2 to 9 flakes, and each passes the check that it's on the stage. Adding one leaves the others as they were, and removing one closes them up. Setting an outline changes no sheets or grain. | The shapes, and measuring whether one is on the stage. Each control, and that a reload keeps the draft. |
+| In a made window, each flake has a part that lies alone | This is checked whenever one is hidden, opened or read from a save, and none can be played without passing. Each flake has a spot that measures 17 inside it, and 17 from every other. A window is refused for this just when the studio's check names a flake. | Measuring those distances. That the search finds a spot wherever there's room for 19. The studio's words, and its button. |
+| A made window can be won without guessing | It offers three snapshots with the test flake, at 0°, 30° and 60°, and has at least three to spend. Once they're taken, a stack that matches every snapshot is the hidden one, and the guide says to lift the veil. The proof takes as given that those three give every lone flake colors of its own. | That given fact, for all 108 flakes. |
+| A link opens exactly the window that was hidden | Hiding gives the draft's outlines and flakes, with the trimmed title and the count of snapshots. A link's code reads back as just that, and a new game of it has just those, with no progress. Opening one that's in the gallery changes no game, star or draft. | Putting the code in an address and taking it out. That a code is refused if it's cut short, or has a character changed. That it shows no plain text. |
+| The gallery holds six made windows | A new one is taken just when there's room and it passes the studio's checks, and it comes last. A refusal changes nothing, not even the draft. | The messages and the numbers. That the rest keep their order when one is removed. |
+| One window never changes another | Hiding, opening, playing or removing a made window leaves every other window's game and stars as they were. | That the page names the right window, even in a tab that missed a removal. |
 
 Without the test flake, a grain looks just like the one 90° away, so windows 1 and 2 accept either.
 Flakes that overlap must be turned together, though, since their overlap shows the difference.
@@ -100,7 +106,7 @@ All that's drawn is only tested, as is the guide's other advice. The page tests 
 pixels. The proofs are about calls that return, so they don't rule out a panic.
 
 The rules about stars are proved of play. A save is checked as it's read, and is refused if it has
-too many snapshots, or an unveiled stack that doesn't match.
+too many snapshots, an unveiled stack that doesn't match, or a made window that couldn't be hidden.
 
 ## Limits
 
@@ -113,7 +119,10 @@ too many snapshots, or an unveiled stack that doesn't match.
 - A link can be decoded. It keeps the title, sheets and grains from a glance, and no more.
 - Five overlaps in windows 3, 4 and 6 are slivers. No win depends on them, but they count when a
   stack is compared with a snapshot.
-- The proof of "Lift the veil!" takes as given a fact that's tested on all 108 flakes.
+- The proofs of "Lift the veil!" and of winning a made window each take as given a fact that's
+  tested on all 108 flakes.
+- A tab that still runs the version before the studio drops the made windows and the draft when it
+  saves.
 - The guide goes by the latest hint, as well as by your snapshots.
 - Letters grow with the browser's text size, so on a phone with enlarged text they can hide more
   than half of a small flake.
@@ -130,13 +139,18 @@ petals round it follow the filters, and the scenery is ordinary colored glass.
 - site/src/rules has the optics, the geometry and the game, with no vars or views. Start at
   game.stet. The longer proofs are in its proofs folder. survey.stet is a slow check of
   layout.stet, which the page never runs. Keep the two apart.
-- site/src/visit.stet keeps the saved games, and bench.stet the state of the instruments.
+- A game is of a Puzzle, which is one of our pictures or a made window. The studio's rules start at
+  draft.stet, and shelf.stet has the made windows. Each is known by its Design, which is what a link
+  carries, so a change to that or to cut.stet's shapes changes links that have been sent.
+- site/src/visit.stet keeps the saved games and the draft, and bench.stet the state of the
+  instruments.
 - site/src/paint draws on the canvases, and site/src/views has the markup and most page tests.
 
 A saved game is checked against the rules as it's read, so a change to the optics or to a picture
 needs `stet accept`. A test reads a save from an earlier version, in site/src/rules/samples.
 
 The page uses Stet's look, icons and dialogs. It leaves out extra/gestures, which pans and zooms but
-doesn't turn a ring; extra/data_table, since the swatches are a row of buttons with nothing to sort;
-widgets/tabs, since the gallery is navigation between whole screens; and widgets/toasts, since the
-message about a lost save has to stay without blocking play, and a toast lies over "Lift the veil".
+doesn't turn a ring or carry a flake; extra/data_table, since the swatches are a row of buttons with
+nothing to sort; widgets/tabs, since the gallery is navigation between whole screens; and
+widgets/toasts, since the messages about a lost save or a refused link have to stay without blocking
+play, and a toast lies over "Lift the veil".
