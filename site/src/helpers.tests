@@ -116,6 +116,13 @@ pub fn hide(tab: BrowserTab, title: Str, snapshots: Int = 3) {
   tab.click("Hide it")
 }
 
+// The browser encodes a picture in real time, which on a busy machine outlasts any wait on the
+// page's clock. So only the test's time limit ends this.
+pub fn save_picture_and_wait(tab: BrowserTab) {
+  tab.click("Save the picture")
+  while tab.downloads().is_empty() { wait(1s) }
+}
+
 pub fn stars_of(tab: BrowserTab, window: Int) -> Text {
   tab.name_of(css(".gallery > :nth-child({window}) .stars"))
 }

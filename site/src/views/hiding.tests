@@ -1,7 +1,7 @@
-import test_tabs { BrowserTab, becomes_true, css, role }
+import test_tabs { BrowserTab, css, role }
 import ../helpers {
-  color_on, cut, drag_on, flakes_shown, hide, open_album, open_studio, snap_at, stars_of,
-  studio_scope, turn,
+  color_on, cut, drag_on, flakes_shown, hide, open_album, open_studio, save_picture_and_wait,
+  snap_at, stars_of, studio_scope, turn,
 }
 import ../paint/rose { rose_radius }
 import ../rules/album { Album }
@@ -71,8 +71,7 @@ test "an unveiled made window is stained glass, fits a phone, and can be saved a
   expect not tab.overflows_horizontally(css("html"))
   turn(tab, "Bottom filter", 165)
   expect color_on(tab, css(".rose canvas"), at(-35, 0), reach: rose_radius) == (251, 97, 190)
-  tab.click("Save the picture")
-  expect becomes_true(60s, () => not tab.downloads().is_empty())
+  save_picture_and_wait(tab)
   expect tab.downloads() is [file] and file.name == "mica-window-7.png"
   tab.click("Go on to window 1")
   expect tab.is_visible("6 of 6 left")

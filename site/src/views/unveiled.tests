@@ -1,5 +1,7 @@
-import test_tabs { becomes_true, css, open_tab, role, wait }
-import ../helpers { color_on, copy_answer, cut, filters, open_window, snap_at, turn }
+import test_tabs { css, open_tab, role, wait }
+import ../helpers {
+  color_on, copy_answer, cut, filters, open_window, save_picture_and_wait, snap_at, turn,
+}
 import ../rules/shape { at }
 
 with test_tabs
@@ -22,10 +24,7 @@ test "a matching stack unveils a window in its own colors, even with a twin grai
   expect color_on(tab, css(".rose canvas"), jib, reach: rose_radius) == (0, 0, 0)
 
   tab.reload()
-  tab.click("Save the picture")
-
-  // The browser encodes the picture in real time, which on a busy machine outlasts the click.
-  expect becomes_true(60s, () => not tab.downloads().is_empty())
+  save_picture_and_wait(tab)
   expect tab.downloads() is [file]
     and file.name == "mica-sailboat.png"
     and file.body[1..4] == "PNG".bytes
