@@ -67,6 +67,16 @@ window and goes there. Two windows are the same if their titles, snapshot counts
 Opening or hiding one that's already in the gallery goes to its game as it stands. A link that's
 damaged, or is for a window that the studio couldn't hide, gets a message and changes nothing.
 
+"Copy to the studio" opens the studio with a made window's flakes as your draft, which is then like
+any other. It adds nothing to the gallery, and changes no window's game, stars or link. **It works
+only while the window is unveiled,** since the studio would show the sheets and grains that the veil
+hides. That goes for one that you hid yourself, and for one that's been started over. Until then the
+button is disabled, and a line says why. Our six have no such button.
+
+Unless your draft is the first draft or already that copy, you're asked before it's replaced, and
+declining changes nothing. If another tab removes or veils the window while you're asked, your draft
+stays. If another tab changes the draft meanwhile, you're asked again.
+
 The gallery holds six made windows, numbered from 7 in the order that they came, and refuses
 another until one is removed. Removing one asks first, and forgets its game and its stars.
 
