@@ -13,6 +13,9 @@ pub type Move = snap(Setting) | set_flake(index: Int, flake: Flake) | unveil | s
 
 pub type WindowId = ours(Picture) | made(Design)
 
+// A window is unavailable if it's veiled or has been removed.
+pub type CopyOutcome = copied | unavailable | would_replace(Draft)
+
 // `games` and `best_stars` are those of our six. A reload goes back to the studio if the visitor
 // was there, or else to `last_made` if there's one, or else to `last_opened`.
 pub type Album {
@@ -164,6 +167,35 @@ pub fn Album.hide(edit self, title: Str, snapshot_limit: SnapshotLimit) -> Desig
   @add(design)
   @draft = Draft()
   design
+}
+
+// `given_up` is the draft that the visitor has agreed to lose, if any. Another tab may have changed
+// the draft since, and their yes doesn't cover that work.
+pub fn Album.copy_to_studio(edit self, design: Design, given_up: Draft?) -> CopyOutcome {
+  spec was = old @draft
+  spec is_unveiled = old @made.progress(design) is some(progress) and progress.game.is_unveiled
+  claim result == if not is_unveiled {
+    CopyOutcome.unavailable
+  } else if was == Draft() or design.is_drafted_in(was) or given_up == was {
+    CopyOutcome.copied
+  } else {
+    CopyOutcome.would_replace(was)
+  }
+
+  claim if result == :copied { design.is_drafted_in(@draft) } else { identical(self, old self) }
+
+  // No window's game, stars or link changes, and none comes or goes.
+  claim identical(self, Album { ..old self, draft: @draft })
+
+  // No work is lost without a yes, and no answer is given away.
+  claim @draft == was or was == Draft() or given_up == was
+  claim if (old self).is_veiled(:made(design)) { result == :unavailable and @draft == was }
+
+  progress = @made.progress(design) else return :unavailable
+  copied = progress.game.draft() else return :unavailable
+  if @draft != Draft() and @draft != copied and given_up != @draft { return :would_replace(@draft) }
+  @draft = copied
+  :copied
 }
 
 pub fn Album.remove(edit self, design: Design) {

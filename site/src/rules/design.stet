@@ -2,6 +2,7 @@
 import bytes { Bytes }
 import json { Json }
 import ./cut { Cut }
+import ./draft { Draft }
 import ./game { Game }
 import ./optics { Flake }
 import ./puzzle { Made, Plan, SnapshotLimit }
@@ -24,6 +25,11 @@ pub fn Design.new(
 // The game has just this title, this many snapshots, these outlines and this hidden stack.
 pub spec fn Design.is_hidden_in(self, game: Game) -> Bool {
   game.puzzle is :made(made) and made.plan == @plan and game.answer() == @flakes
+}
+
+// The draft has just these outlines, sheets and grains, in this order.
+pub spec fn Design.is_drafted_in(self, draft: Draft) -> Bool {
+  draft.cuts == @plan.cuts and draft.flakes == @flakes
 }
 
 // It's none if the studio couldn't have hidden this.

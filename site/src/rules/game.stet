@@ -1,5 +1,6 @@
 // One visitor's attempt at one window.
 import json { Json }
+import ./draft { Draft }
 import ./layout { Pane }
 import ./optics { Flake, Pose, Setting }
 import ./picture { Picture }
@@ -68,6 +69,17 @@ pub fn Game.veiling(take puzzle: Puzzle, hidden: [Flake]) -> Game {
 
 // The same hidden stack, for the next player.
 pub fn Game.afresh(take self) -> Game { Game.veiling(@puzzle, @hidden) }
+
+// A made window's flakes, for the studio. That shows their sheets and grains, so a veiled window
+// has no draft.
+pub fn Game.draft(self) -> Draft? {
+  claim (result is not none) == (@is_unveiled and @puzzle is :made(_))
+  claim if result is some(draft) {
+    @puzzle is :made(made) and draft.cuts == made.plan.cuts and draft.flakes == @hidden
+  }
+
+  if @is_unveiled and @puzzle is :made(made) { Draft.of(made.plan.cuts, @hidden) } else { none }
+}
 
 // The visitor starts with assorted flakes, so that there are colors to see as the filters turn.
 const assortment = [

@@ -69,6 +69,46 @@ test "the windows after a removed one close up in order, and it comes back afres
     == [0, 3, 0, 0, 0, 0]
 }
 
+test "a window is copied only while it's unveiled, whatever the visitor has agreed to" {
+  var album = full_album()
+  design = two_moons("No. 8")
+  for i, flake in moons { album.play_made(design, :set_flake(i, flake)) }
+  expect album.copy_to_studio(design, Draft()) == :unavailable
+  win(edit album, design)
+  album.play_made(design, :start_over(1))
+  expect album.copy_to_studio(design, Draft()) == :unavailable and album.draft == Draft()
+
+  win(edit album, design)
+  before = copy album.made
+  expect album.copy_to_studio(design, none) == :copied and album.made == before
+  expect album.draft.cuts == Draft().cuts and album.draft.flakes == moons
+  album.remove(design)
+  expect album.copy_to_studio(design, none) == :unavailable
+}
+
+test "a draft with any work in it is replaced only if that very draft is given up" {
+  var album = full_album()
+  design = two_moons("No. 8")
+  win(edit album, design)
+  if each(false, true) { expect album.copy_to_studio(design, none) == :copied }
+  earlier = copy album.draft
+  match each("add", "move", "grain") {
+    "add" => album.draft.add()
+    "move" => album.draft.step(0, 0, 1)
+    else => album.draft.set_flake(0, album.draft.flakes[0].twin())
+  }
+
+  before = copy album
+  for given_up in [none, some(earlier)] {
+    expect album.copy_to_studio(design, given_up) == :would_replace(before.draft)
+    expect album == before
+  }
+
+  expect album.copy_to_studio(design, before.draft) == :copied
+  expect album.copy_to_studio(design, none) == :copied
+  expect album.hide("No. 8", 3) == design and album.made == before.made
+}
+
 test "two windows that differ only in what they hide are two windows" {
   var album = Album(7)
   album.add(two_moons())
