@@ -1,6 +1,6 @@
 // The visitor's games and draft, which the browser keeps, and which of them is open.
 import storage
-import ./rules/album { Album, Move, WindowId }
+import ./rules/album { Album, CopyOutcome, Move, WindowId }
 import ./rules/cut { Cut }
 import ./rules/design { Design }
 import ./rules/draft { Draft }
@@ -93,6 +93,11 @@ pub fn add_by_link(code: Str) -> WindowId {
   design = design_in(code) else fail Refusal.not_a_window
   @saved.change(it => it.add(design))
   :made(design)
+}
+
+// This goes by the newest save, since this tab may not have heard of another's work on the draft.
+pub fn copy_to_studio(design: Design, given_up: Draft?) -> CopyOutcome {
+  @saved.change(it => it.copy_to_studio(design, given_up))
 }
 
 pub fn remove(design: Design) { @saved.change(it => it.remove(design)) }

@@ -1,4 +1,4 @@
-// Opening a link, and the buttons that copy a made window's link or remove the window.
+// Opening a link, and the buttons that share a made window, copy it to the studio or remove it.
 import browser
 import icons { Icon }
 import router
@@ -71,6 +71,27 @@ fn ask_to_remove(design: Design) {
   }
 }
 
+// It asks again if another tab has changed the draft while the question was up.
+fn copy_to_studio(design: Design) {
+  detail = "What you've made in the studio goes, and a copy of this window takes its place."
+  question = "Replace your draft?"
+  var outcome = visit.copy_to_studio(design, none)
+  while outcome is :would_replace(draft) {
+    if not await dialog.confirm(
+      question,
+      detail: detail,
+      accept: "Replace it",
+      is_destructive: true,
+    ) {
+      return
+    }
+
+    outcome = visit.copy_to_studio(design, draft)
+  }
+
+  if outcome is :copied { bench.open_studio() }
+}
+
 type Copying = not_asked | copied | refused(link: Text)
 
 pub view MadeWindowTools(design: Design) {
@@ -86,9 +107,19 @@ pub view MadeWindowTools(design: Design) {
     <button class="small" on.click={await copy_link()}>
       <Icon name={icons.link}/>"Copy the link"
     </button>
+    <button
+      class="small"
+      disabled={not visit.game.is_unveiled}
+      on.click={await copy_to_studio(copy design)}
+    >
+      <Icon name={icons.paintbrush}/>"Copy to the studio"
+    </button>
     <button class="small" on.click={await ask_to_remove(copy design)}>
       <Icon name={icons.trash_2}/>"Remove this window"
     </button>
+    if not visit.game.is_unveiled {
+      <small>"Unveil it to copy it to the studio."</small>
+    }
     <span role="status">
       match @copying {
         :not_asked => {}
