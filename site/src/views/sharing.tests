@@ -5,6 +5,7 @@ import ../helpers {
   stack_of, stars_of, turn,
 }
 import ../paint/rose { rose_radius }
+import ../rules/album { Album }
 import ../rules/cut as outlines { Cut }
 import ../rules/design { plain_design, two_moons }
 import ../rules/link { unhideable_codes }
@@ -369,4 +370,63 @@ test "a veiled window can't be copied, even one that was won before, and a line 
   tab.click("Start over")
   tab.click("Veil it again")
   expect tab.is_disabled(copy_button) and tab.is_visible(why)
+}
+
+test "the draft stays if another tab removes or veils the window while the visitor is asked" {
+  set_time_limit(180s)
+  first = open_won_moons()
+  add_third_flake(first)
+  second = open_tab("/")
+  second.click(copy_button)
+  (button, answer) = each(("Remove this window", "Remove it"), ("Start over", "Veil it again"))
+  first.click(button)
+  first.click(answer)
+  second.click("Replace it")
+  expect not is_asked(second) and not is_in_studio(second)
+  second.click("Make a window")
+  expect flakes_shown(second) == three_flakes
+}
+
+test "a yes doesn't cover what another tab did to the draft while the visitor was asked" {
+  set_time_limit(180s)
+  first = open_won_moons()
+  add_third_flake(first)
+  second = open_tab("/")
+  second.click(copy_button)
+  first.click("Make a window")
+  cut(first, "C", 9, 15)
+  second.click("Replace it")
+  expect is_asked(second) and flakes_shown(first) == first_flakes + ["9 sheets 15°"]
+  second.click("Replace it")
+  for tab in [first, second] {
+    expect is_in_studio(tab) and flakes_shown(tab) == moon_flakes
+  }
+}
+
+fn saved_album(tab: BrowserTab) -> Album {
+  json.try_decode<Album>(tab.stored(:local, "album") else "") else panic("nothing was saved")
+}
+
+test "a tab that slept through work on the draft still asks before it replaces that" {
+  set_time_limit(120s)
+  tab = open_won_moons()
+  var album = saved_album(tab)
+  album.draft.add()
+  tab.store(:local, "album", json.encode(album), is_heard: false)
+  tab.click(copy_button)
+  expect is_asked(tab)
+  tab.click("Cancel")
+  expect saved_album(tab) == album
+}
+
+test "a tab that slept through a removal or a fresh veil copies nothing, and catches up" {
+  set_time_limit(120s)
+  tab = open_won_moons()
+  var album = saved_album(tab)
+  is_removed = each(true, false)
+  if is_removed { album.remove(two_moons()) } else { album.play_made(two_moons(), :start_over(0)) }
+  tab.store(:local, "album", json.encode(album), is_heard: false)
+  tab.click(copy_button)
+  expect saved_album(tab) == album and tab.is_visible("Lift the veil")
+  expect is_open(tab, if is_removed { 1 } else { 7 })
 }
