@@ -54,6 +54,10 @@ test "the placard opens and closes" {
   tab = open_tab("/")
   tab.click("How it works")
   expect tab.has_text(role(:dialog), "Darkness gives the grain")
+  for button in ["Make a window", "Copy the link", "Copy to the studio"] {
+    expect tab.has_text(role(:dialog), button)
+  }
+
   expect tab.texts(css(".legend")) == [
     "≠ differs from a snapshot",
     "matches alone, but not in an overlap",

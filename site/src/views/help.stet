@@ -33,6 +33,11 @@ pub view Help(on.close) {
         }
       }
     </p>
+    <p>
+      "“Make a window” opens the studio, where you arrange flakes of your own and hide them for a friend. "
+      "Share the window with “Copy the link”. "
+      "Once a made window is unveiled, “Copy to the studio” makes its flakes your draft, to mend or to vary."
+    </p>
     <footer><button class="primary" on.click={on.close()}>"Back to the mica"</button></footer>
   </dialog.Dialog>
 }
