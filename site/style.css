@@ -15,6 +15,9 @@
 body { background: radial-gradient(120% 90% at 40% 30%, #171a28, #08090e) fixed #08090e; }
 h1, h2 { margin: 0; font-family: var(--font-heading); font-weight: 500; letter-spacing: 0; }
 
+/* The look pulls a question's detail up toward its title, which needs a margin to allow for that. */
+dialog h2:has(+ p) { margin-bottom: 1rem; }
+
 .exhibit {
   display: flex;
   flex-direction: column;

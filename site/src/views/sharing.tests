@@ -430,3 +430,15 @@ test "a tab that slept through a removal or a fresh veil copies nothing, and cat
   expect saved_album(tab) == album and tab.is_visible("Lift the veil")
   expect is_open(tab, if is_removed { 1 } else { 7 })
 }
+
+test "on a phone, the snapshot button stays in view, and the question's lines don't overlap" {
+  set_time_limit(120s)
+  tab = open_made([two_moons()])
+  tab.resize(360, 740)
+  snap = tab.bounding_box("Take a snapshot")
+  expect snap.y + snap.height <= 740.0 and not tab.overflows_horizontally(css("html"))
+  win_two_moons(tab)
+  add_third_flake(tab)
+  tab.click(copy_button)
+  expect not tab.bounding_box(css("dialog h2")).overlaps(tab.bounding_box(css("dialog p")))
+}
