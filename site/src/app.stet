@@ -13,6 +13,9 @@ import ./visit
 
 with Copier = BrowserCopier {}
 
+// Nothing on the page gives up a draft for a copy without a yes.
+claim before visit.copy_to_studio(_, given_up) { given_up is none or dialog.confirm returned true }
+
 fn ask_to_start_over() {
   id = visit.opened
   (detail, accept) = match id {

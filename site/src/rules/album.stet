@@ -174,13 +174,14 @@ pub fn Album.hide(edit self, title: Str, snapshot_limit: SnapshotLimit) -> Desig
 pub fn Album.copy_to_studio(edit self, design: Design, given_up: Draft?) -> CopyOutcome {
   spec was = old @draft
   spec is_unveiled = old @made.progress(design) is some(progress) and progress.game.is_unveiled
-  claim result == if not is_unveiled {
-    CopyOutcome.unavailable
-  } else if was == Draft() or design.is_drafted_in(was) or given_up == was {
-    CopyOutcome.copied
-  } else {
-    CopyOutcome.would_replace(was)
-  }
+  claim result
+    == if not is_unveiled {
+      CopyOutcome.unavailable
+    } else if was == Draft() or design.is_drafted_in(was) or given_up == was {
+      CopyOutcome.copied
+    } else {
+      CopyOutcome.would_replace(was)
+    }
 
   claim if result == :copied { design.is_drafted_in(@draft) } else { identical(self, old self) }
 
@@ -193,7 +194,10 @@ pub fn Album.copy_to_studio(edit self, design: Design, given_up: Draft?) -> Copy
 
   progress = @made.progress(design) else return :unavailable
   copied = progress.game.draft() else return :unavailable
-  if @draft != Draft() and @draft != copied and given_up != @draft { return :would_replace(@draft) }
+  if @draft != Draft() and @draft != copied and given_up != @draft {
+    return :would_replace(copy @draft)
+  }
+
   @draft = copied
   :copied
 }

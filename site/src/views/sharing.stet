@@ -73,19 +73,13 @@ fn ask_to_remove(design: Design) {
 
 // It asks again if another tab has changed the draft while the question was up.
 fn copy_to_studio(design: Design) {
-  detail = "What you've made in the studio goes, and a copy of this window takes its place."
   question = "Replace your draft?"
+  detail = "What you've made in the studio goes, and a copy of this window takes its place."
   var outcome = visit.copy_to_studio(design, none)
   while outcome is :would_replace(draft) {
-    if not await dialog.confirm(
-      question,
-      detail: detail,
-      accept: "Replace it",
-      is_destructive: true,
-    ) {
-      return
-    }
-
+    is_agreed =
+      await dialog.confirm(question, detail: detail, accept: "Replace it", is_destructive: true)
+    if not is_agreed { return }
     outcome = visit.copy_to_studio(design, draft)
   }
 
