@@ -85,7 +85,7 @@ another until one is removed. Removing one asks first, and forgets its game and 
 | Rule | Proved | Only tested |
 |-|-|-|
 | Thicknesses are whole sheets | A flake's type allows only 1 to 9 sheets. | A save with a fraction of a sheet is refused. |
-| Snapshots are limited | A game never has more than its limit, all of them can be used, and a repeat costs none. The game gives a view of the hidden stack just at the settings of its snapshots. | The page shows the right count and the right snapshot. Three good snapshots separate any two lone flakes that the window's tests can. |
+| Snapshots are limited | A game never has more than its limit, all of them can be used, and a repeat costs none. The game gives a view of the hidden stack just at the settings of its snapshots. A veiled window is never copied to the studio. | The page shows the right count and the right snapshot. Three good snapshots separate any two lone flakes that the window's tests can. |
 | Both stacks use the same optics | A pane whose own flakes are right has the same color in both stacks, in every snapshot, however wrong the rest of your stack is. Each snapshot is compared with your stack in that snapshot's light. | The optics themselves, against Malus's law, the textbook formula for one flake, and Stokes's calculus for a pile. |
 | A pane's color comes from its own flakes | In both stacks, the optics are given all of a pane's flakes, lowest first, and no others. | That both stages paint each pane so, in all six windows. Five thin overlaps are too narrow to read back. |
 | The panes take in every overlap that shows | The build checks this of each of our six windows, and the proofs go on from there. A survey finds the overlaps by a second method, and has to find just the same ones. | The geometry of both methods, by hand and against each other on generated layouts and drafts. Both ignore an overlap of far less than a pixel. A made window isn't surveyed as it's played. |
@@ -108,6 +108,8 @@ another until one is removed. Removing one asks first, and forgets its game and 
 | A link opens exactly the window that was hidden | Hiding gives the draft's outlines and flakes, with the trimmed title and the count of snapshots. A link's code reads back as just that, and a new game of it has just those, with no progress. Opening one that's in the gallery changes no game, star or draft. | Putting the code in an address and taking it out. That a code is refused if it's cut short, or has a character changed. That it shows no plain text. |
 | The gallery holds six made windows | A new one is taken just when there's room and it passes the studio's checks, and it comes last. A refusal changes nothing, not even the draft. | The messages and the numbers. That the rest keep their order when one is removed. |
 | One window never changes another | Hiding, opening, playing or removing a made window leaves every other window's game and stars as they were. | That the page names the right window, even in a tab that missed a removal. |
+| A copy has the window's flakes, and changes no window | Any unveiled made window can be copied, however full the gallery is. The draft then has just its outlines, sheets and grains, in order. Copying changes nothing in the save but the draft. | The button, that it opens the studio, and that a reload keeps the copy. That changing the copy leaves the window's picture, stars and link alone. |
+| A copy replaces your work only if you agree | A copy changes the draft only if that's the first draft, or the very one that was given up. The page gives one up only after a yes. Neither the first draft nor the same copy needs one. If the window is gone or veiled, nothing changes. | The question, and that declining changes nothing. That it's asked again if another tab changes the draft, and that a tab which missed another's work still asks. |
 
 Without the test flake, a grain looks just like the one 90° away, so windows 1 and 2 accept either.
 Flakes that overlap must be turned together, though, since their overlap shows the difference.
@@ -126,6 +128,8 @@ too many snapshots, an unveiled stack that doesn't match, or a made window that 
   on trust, so someone who edits it can award themselves stars. Only a server could prevent that.
 - Once a made window has been removed, its link starts it afresh, with all of its snapshots and
   stars. So does opening the link in another browser.
+- To mend a window that you've just hidden, you have to win it first, since the page doesn't tell
+  its maker from the friend who plays next. Starting it over leaves a copy that's in the studio.
 - A link can be decoded. It keeps the title, sheets and grains from a glance, and no more.
 - Five overlaps in windows 3, 4 and 6 are slivers. No win depends on them, but they count when a
   stack is compared with a snapshot.
