@@ -82,43 +82,58 @@ another until one is removed. Removing one asks first, and forgets its game and 
 
 ## The rules, and what holds them
 
+A *pane* is a part of the stage where just the same flakes lie: one flake alone, or an overlap. A
+*setting* is the angles of both filters, and of the test flake if it's in.
+
+Three gaps apply to several rules:
+
+- **The proofs take one change at a time.** If two tabs save at nearly the same moment, one can
+  erase the other's snapshot, win or new window, with no message. Opening a link in a new tab can do
+  that (see REVIEWS.md).
+- All that's drawn or written on the page is only tested, by reading back its text and pixels.
+- The proofs don't rule out a move that stops with an error (a panic).
+
 | Rule | Proved | Only tested |
 |-|-|-|
 | Thicknesses are whole sheets | A flake's type allows only 1 to 9 sheets. | A save with a fraction of a sheet is refused. |
-| Snapshots are limited | A game never has more than its limit, all of them can be used, and a repeat costs none. The game gives a view of the hidden stack just at the settings of its snapshots. A veiled window is never copied to the studio. | The page shows the right count and the right snapshot. Three good snapshots separate any two lone flakes that the window's tests can. |
+| Snapshots are limited | A game never has more than its limit, and all of them can be used. Repeating a setting costs none, but any new setting costs one, even if it shows the same colors. The game shows the hidden stack only at the settings of its snapshots. A veiled window is never copied to the studio. | The page shows the right count and the right snapshot. Three good snapshots separate any two lone flakes that the window's tests can. |
 | Both stacks use the same optics | A pane whose own flakes are right has the same color in both stacks, in every snapshot, however wrong the rest of your stack is. Each snapshot is compared with your stack in that snapshot's light. | The optics themselves, against Malus's law, the textbook formula for one flake, and Stokes's calculus for a pile. |
 | A pane's color comes from its own flakes | In both stacks, the optics are given all of a pane's flakes, lowest first, and no others. | That both stages paint each pane so, in all six windows. Five thin overlaps are too narrow to read back. |
-| The panes take in every overlap that shows | The build checks this of each of our six windows, and the proofs go on from there. A survey finds the overlaps by a second method, and has to find just the same ones. | The geometry of both methods, by hand and against each other on generated layouts and drafts. Both ignore an overlap of far less than a pixel. A made window isn't surveyed as it's played. |
-| Angles that look identical are accepted equally | The veil lifts exactly when both stacks have the same color, in every region that the survey finds, under every setting that the window offers. An exact copy is never refused. A made window goes by its panes, here and for misses, and accepts only an exact copy, given the fact about three snapshots below. | Which angles turn out to look alike. |
+| The panes take in every overlap that shows | This is checked as each of our six windows is built: a second method has to find just the same overlaps. | The geometry of both methods, by hand and against each other on generated layouts and drafts. Both ignore an overlap of far less than a pixel. A made window gets no second check. |
+| Angles that look identical are accepted equally | The veil lifts exactly when both stacks have the same color in every pane, at every setting that the window offers. An exact copy is never refused. A window with the test flake accepts nothing else, given fact 2 below. | Which angles turn out to look alike. |
 | Each flake has an uncovered part | This is checked as each of our six is laid out. The check passes just those layouts where each flake's marked spot measures well inside it, and well clear of the others. | Measuring those distances. |
 | Letters leave the colors in view | Nothing. | On both stages of our six windows, and of two crowded made ones, on six screens from 360 px wide up, at least half of the part where each flake lies alone is clear of all letters. In our six, each letter lies on its own flake, though on three small ones it straddles the edge, and a press on it chooses that flake. |
-| A miss costs one star | A wrong stack that has the same color as your latest miss, in every region and under every setting that the window offers, is kept from trying, and a try of it would change nothing. Any other wrong stack may try, counts as a miss, and costs just one star, down to the last. A stack that would lift the veil is never kept from trying. Nothing else in a game costs a star. A win earns the stars that were at stake, and no later move in that game changes its stack or its stars. | The stars and the count of tries on the page, in one tab and in two. That the button is disabled when a stack is kept from trying, and the line that says why. |
-| The hint after a miss is true | Every miss gets a hint. It has only panes where some test would tell the refused stack from the hidden one, and never one whose flakes were all right. Of those, it has just the ones with the fewest flakes. | Its words, which name each of its lone flakes, or the first of its overlaps. |
+| A miss costs one star | A wrong stack that looks like your latest miss in every pane, at every setting that the window offers, is kept from trying, and a try of it would change nothing. Any other wrong stack may try, counts as a miss, and costs just one star, down to the last. A stack that would lift the veil is never kept from trying. Nothing else in a game costs a star. A win earns the stars that were at stake, and no later move in that game changes its stack or its stars. | The stars and the count of tries on the page, in one tab and in two. That the button is disabled when a stack is kept from trying, and the line that says why. |
+| The hint after a miss is true | Every miss gets a hint. It names only panes where some setting would tell the refused stack from the hidden one, and never one whose flakes were all right. No wrong pane has fewer flakes than one that it names. | That it names every flake that's wrong where it lies alone, or else one overlap. Its words. |
 | A window's best stars were won | They start at none, and change only by rising to the stars of that window's game while it stands unveiled. Every win counts toward them. A made window's go with it when it's removed. | The stars in the gallery. |
 | Each move does what it says | A snapshot, a change to a flake or a try has just its own effect on that window's game, and starting over deals a fresh one. In a made window, starting over does nothing until it's unveiled, and then veils the same stack afresh. No move touches another window's game or stars. | That each control makes its move, and that the browser keeps the result. |
 | If your save can't be read, you're told | Nothing. | That you either keep your stars or get the message, for five kinds of damage, whenever the page meets them. That it's marked as an alert, which hasn't been tried with a screen reader. |
 | A flake's mark is true | A right flake is never marked as differing. One with a check, an amber "90?" or a red arrow is the hidden flake, or in windows 1 and 2 may be the one 90° away. The guide never asks for a change to a flake with a check. | That the checks agree with each other, so that a winning stack keeps them all. That a flake does get each mark when it should, and that each has a sign of its own. The guide's words. |
-| "Lift the veil!" is never wrong | If the guide says it, or the button is to be lit, a try lifts the veil and costs no star, in every window and after any snapshots. The proof takes as given that filters alone can't tell a lone flake from the one 90° away. | That given fact, for all 108 flakes. That the guide does say it once the flakes are pinned down and their overlaps are settled. That the snapshot it asks for settles them. The guide's words, and the button's light. |
+| "Lift the veil!" is never wrong | If the guide says it, or the button is to be lit, a try lifts the veil and costs no star, in every window and after any snapshots. The proof rests on fact 1 below. | That the guide does say it once the flakes are pinned down and their overlaps are settled. That the snapshot it asks for settles them. The guide's words and its other advice, and the button's light. |
 | The guide's quarter turns are worth trying | If it says to turn one of an overlap's flakes 90°, each of them is the hidden flake or the one 90° away. | That it speaks of the test flake only where that changed a color. |
 | The guide heeds the hint | It suggests no try while a pane that the latest hint named looks as it did when it was refused, and so none that the button would bar. If it says that another test would tell your stack from the hidden one, that's true. | The guide's words. |
 | The guide gives nothing away | Two games of a window that have the same snapshots, the same stack of yours and the same last miss and hint, if any, get the same marks, advice and button, down to whether you may try, whatever they hide. | That the page draws them so. |
 | A draft stays within its limits | It has 2 to 9 flakes, and each passes the check that it's on the stage. Adding one leaves the others as they were, and removing one closes them up. Setting an outline changes no sheets or grain. | The shapes, and measuring whether one is on the stage. Each control, and that a reload keeps the draft. |
 | In a made window, each flake has a part that lies alone | This is checked whenever one is hidden, opened or read from a save, and none can be played without passing. Each flake has a spot that measures 17 inside it, and 17 from every other. A window is refused for this just when the studio's check names a flake. | Measuring those distances. That the search finds a spot wherever there's room for 19. The studio's words, and its button. |
-| A made window can be won without guessing | It offers three snapshots with the test flake, at 0°, 30° and 60°, and has at least three to spend. Once they're taken, a stack that matches every snapshot is the hidden one, and the guide says to lift the veil. The proof takes as given that those three give every lone flake colors of its own. | That given fact, for all 108 flakes. |
+| A made window can be won without guessing | It starts with at least three snapshots, and offers the three settings of fact 2 below. Once you've taken those, a stack that matches every snapshot is the hidden one, and the guide says to lift the veil. Other settings may leave you guessing. | Fact 2 below. |
 | A link opens exactly the window that was hidden | Hiding gives the draft's outlines and flakes, with the trimmed title and the count of snapshots. A link's code reads back as just that, and a new game of it has just those, with no progress. Opening one that's in the gallery changes no game, star or draft. | Putting the code in an address and taking it out. That a code is refused if it's cut short, or has a character changed. That it shows no plain text. |
 | The gallery holds six made windows | A new one is taken just when there's room and it passes the studio's checks, and it comes last. A refusal changes nothing, not even the draft. | The messages and the numbers. That the rest keep their order when one is removed. |
 | One window never changes another | Hiding, opening, playing or removing a made window leaves every other window's game and stars as they were. | That the page names the right window, even in a tab that missed a removal. |
 | A copy has the window's flakes, and changes no window | Any unveiled made window can be copied, however full the gallery is. The draft then has just its outlines, sheets and grains, in order. Copying changes nothing in the save but the draft. | The button, that it opens the studio, and that a reload keeps the copy. That changing the copy leaves the window's picture, stars and link alone. |
-| A copy replaces your work only if you agree | A copy changes the draft only if that's the first draft, or the very one that was given up. The page gives one up only after a yes. Neither the first draft nor the same copy needs one. If the window is gone or veiled, nothing changes. | The question, and that declining changes nothing. That it's asked again if another tab changes the draft, and that a tab which missed another's work still asks. |
+| A copy replaces your work only if you agree | Unless your draft is the first draft or already that copy, it's replaced only after a yes (Stet calls this kind of proof experimental). If the window is gone or veiled, nothing changes. | That the yes was to this question, and about this very draft: you're asked again if another tab changes it, and a tab that missed another's work still asks. That declining changes nothing. |
+
+Some proofs take two facts as given. Each is tested on all 108 possible flakes.
+
+1. Filters alone can't tell a lone flake from the one whose grain is 90° away.
+2. Three snapshots tell any two lone flakes apart: filters at 0° and 90° with the test flake at 45°,
+   at 30° and 120° with it at 75°, and at 60° and 150° with it at 105°.
 
 Without the test flake, a grain looks just like the one 90° away, so windows 1 and 2 accept either.
 Flakes that overlap must be turned together, though, since their overlap shows the difference.
 
-All that's drawn is only tested, as is the guide's other advice. The page tests read back text and
-pixels. The proofs are about calls that return, so they don't rule out a panic.
-
-The rules about stars are proved of play. A save is checked as it's read, and is refused if it has
-too many snapshots, an unveiled stack that doesn't match, or a made window that couldn't be hidden.
+The rules about stars hold for play, and not for a save that's been edited. A save is checked as
+it's read, and is refused if it has too many snapshots, an unveiled stack that doesn't match, or a
+made window that couldn't be hidden.
 
 ## Limits
 
@@ -133,8 +148,6 @@ too many snapshots, an unveiled stack that doesn't match, or a made window that 
 - A link can be decoded. It keeps the title, sheets and grains from a glance, and no more.
 - Five overlaps in windows 3, 4 and 6 are slivers. No win depends on them, but they count when a
   stack is compared with a snapshot.
-- The proofs of "Lift the veil!" and of winning a made window each take as given a fact that's
-  tested on all 108 flakes.
 - A tab that still runs the version before the studio drops the made windows and the draft when it
   saves.
 - The guide goes by the latest hint, as well as by your snapshots.
