@@ -2,8 +2,10 @@
 import json
 import test_tabs { BrowserTab, css, open_blank_tab, open_tab, role, wait }
 import ./rules/album { Album }
+import ./rules/design { Design }
 import ./rules/game { Game }
-import ./rules/optics { Flake }
+import ./rules/link { code_of }
+import ./rules/optics { Flake, Setting }
 import ./rules/picture { Picture }
 import ./rules/rings { scope_radius }
 import ./rules/shape { Point }
@@ -80,16 +82,23 @@ pub fn open_window(picture: Picture) -> BrowserTab {
   open_game(Game.hiding(picture, answer(picture)))
 }
 
-pub fn open_game(game: Game) -> BrowserTab {
+pub fn open_game(game: Game) -> BrowserTab { open_album(album_at(game)) }
+
+pub fn album_at(game: Game) -> Album {
   :ours(picture) = game.puzzle else panic("a made window is opened by its link")
   var known = Album(0)
   known.last_opened = picture
   dealt = json.encode(known.game(picture))
-  tab = open_blank_tab()
-  tab.store(:local, "album", json.encode(known).replace(dealt, json.encode(game)))
-  tab.visit("/")
-  tab.set_frame_rate(5)
-  tab
+  json.try_decode<Album>(json.encode(known).replace(dealt, json.encode(game)))
+    else panic("the game is of that picture")
+}
+
+// Window 1 with two snapshots and the right stack, which hasn't been tried.
+pub fn ready_game() -> Game {
+  var game = Game.hiding(:sailboat, answer(:sailboat))
+  for bottom in [0, 30] { game.snap(Setting { bottom, top: bottom + 90 }) }
+  for index, flake in answer(:sailboat) { game.set_flake(index, flake) }
+  game
 }
 
 pub const studio_scope = role(:img, "Your window")
@@ -101,8 +110,8 @@ pub fn open_studio() -> BrowserTab {
   tab
 }
 
-pub fn open_album(album: Album) -> BrowserTab {
-  tab = open_blank_tab()
+pub fn open_album(album: Album, browser: Str = "tab") -> BrowserTab {
+  tab = open_blank_tab(browser: browser)
   tab.store(:local, "album", json.encode(album))
   tab.visit("/")
   tab.set_frame_rate(5)
@@ -121,6 +130,34 @@ pub fn hide(tab: BrowserTab, title: Str, snapshots: Int = 3) {
 pub fn save_picture_and_wait(tab: BrowserTab) {
   tab.click("Save the picture")
   while tab.downloads().is_empty() { wait(1s) }
+}
+
+pub fn address_of(design: Design) -> Text { "/#{code_of(design)}" }
+pub fn window_count(tab: BrowserTab) -> Int { tab.count(css(".gallery button")) }
+
+pub fn is_open(tab: BrowserTab, window: Int) -> Bool {
+  tab.attribute("Window {window}", "aria-pressed") == "true"
+}
+
+// All that the browser keeps for the page.
+pub type Stored = Map<Text, Text>
+
+pub fn stored_in(tab: BrowserTab) -> Stored {
+  Map.of(tab.stored_keys(:local), key => (key, tab.stored(:local, key) else panic("it's listed")))
+}
+
+// The writes that turn one into the other, where none removes a key.
+pub fn writes_between(before: Stored, after: Stored) -> List<(Text, Text?)> {
+  Set.of(before.keys() + after.keys())
+    .keys()
+    .filter(key => before.get(key) != after.get(key))
+    .map(key => (key, after.get(key).map(text => copy text)))
+}
+
+pub fn restore(tab: BrowserTab, stored: Stored, is_heard: Bool = true) {
+  for (key, text) in writes_between(stored_in(tab), stored) {
+    tab.store(:local, key, text, is_heard: is_heard)
+  }
 }
 
 pub fn stars_of(tab: BrowserTab, window: Int) -> Text {

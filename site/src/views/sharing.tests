@@ -1,8 +1,8 @@
 import json
 import test_tabs { BrowserTab, css, open_blank_tab, open_tab, role, wait }
 import ../helpers {
-  choose, color_on, copy_answer, cut, flakes_shown, hide, open_album, open_window, snap_at,
-  stack_of, stars_of, turn,
+  address_of, choose, color_on, copy_answer, cut, flakes_shown, hide, is_open, open_album,
+  open_window, snap_at, stack_of, stars_of, turn, window_count,
 }
 import ../paint/rose { rose_radius }
 import ../rules/album { Album }
@@ -18,13 +18,6 @@ import ./cutter { position }
 import ./hiding { open_made, win_two_moons }
 
 with test_tabs
-
-fn address_of(design: Design) -> Text { "/#{code_of(design)}" }
-fn window_count(tab: BrowserTab) -> Int { tab.count(css(".gallery button")) }
-
-fn is_open(tab: BrowserTab, window: Int) -> Bool {
-  tab.attribute("Window {window}", "aria-pressed") == "true"
-}
 
 test "a link that's copied after a win carries no progress, and opening it again hands none back" {
   set_time_limit(180s)

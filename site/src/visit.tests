@@ -1,0 +1,97 @@
+// A browser tells a tab of another's writes only after a while, so two tabs that act at once both
+// start from the old save. Here each has a browser to itself, and the test carries their writes.
+import test_tabs { BrowserTab, css, role }
+import ./helpers {
+  Stored, address_of, album_at, is_open, open_album, ready_game, restore, snap_at, stars_of,
+  stored_in, window_count, writes_between,
+}
+import ./rules/design { two_moons }
+import ./rules/shelf { full_album }
+
+with test_tabs
+
+data Race { early: BrowserTab, late: BrowserTab, stored: Stored }
+
+fn Race.new(start: Album) -> Race {
+  early = open_album(start, browser: "early")
+  Race { early, late: open_album(start, browser: "late"), stored: stored_in(early) }
+}
+
+// Each tab hears what the other wrote, until neither has any more to write.
+fn Race.settle(edit self) {
+  loop {
+    writes = [@early, @late].flat_map(tab => writes_between(@stored, stored_in(tab)))
+    if writes.is_empty() { return }
+    for (key, text) in writes {
+      if text is some(written) { @stored[key] = written } else { _ = @stored.swap_remove(key) }
+    }
+
+    for tab in [@early, @late] { restore(tab, @stored) }
+  }
+}
+
+test "a win or a snapshot is kept, and so is a link that opens at the same moment" {
+  set_time_limit(180s)
+  var race = Race(album_at(ready_game()))
+  (player, friend) = each((race.early, race.late), (race.late, race.early))
+  wins = each(true, false)
+  if wins { player.click("Lift the veil") } else { snap_at(player, 45) }
+  friend.visit(address_of(two_moons("a")))
+  race.settle()
+  expect is_open(player, 1) and is_open(friend, 7)
+
+  player.reload()
+  player.click("Window 1")
+  expect window_count(player) == 7
+  if wins {
+    expect player.is_visible("The Sailboat") and stars_of(player, 1) == "3 of 3 stars"
+  } else {
+    expect player.is_visible("3 of 6 left")
+  }
+}
+
+test "two links that open at once add two windows, or one if they're the same" {
+  set_time_limit(120s)
+  (title, count) = each(("b", 8), ("a", 7))
+  var race = Race(Album(7))
+  race.early.visit(address_of(two_moons("a")))
+  race.late.visit(address_of(two_moons(title)))
+  race.settle()
+  for (tab, own) in [(race.early, "a"), (race.late, title)] {
+    expect window_count(tab) == count and tab.count(role(:alert)) == 0
+    expect is_at(tab, two_moons(own))
+  }
+}
+
+fn is_at(tab: BrowserTab, design: Design) -> Bool {
+  tab.click("Copy the link")
+  tab.copied() is some(link) and link.ends_with(address_of(design))
+}
+
+const full = "The gallery is full. Remove a window first."
+
+fn eleven_windows() -> Album {
+  var eleven = full_album()
+  eleven.remove(two_moons("No. 12"))
+  eleven
+}
+
+test "of two links that open at once with room for one, the other says that the gallery is full" {
+  set_time_limit(120s)
+  var race = Race(eleven_windows())
+  race.early.visit(address_of(two_moons("a")))
+  race.late.visit(address_of(two_moons("b")))
+  race.settle()
+  expect is_open(race.early, 12) and is_at(race.early, two_moons("a"))
+  expect race.early.count(role(:alert)) == 0 and race.late.texts(role(:alert)) == [full]
+  expect window_count(race.late) == 12 and not is_open(race.late, 12)
+  for number in 7..=11 {
+    race.late.click("Window {number}")
+    expect is_at(race.late, two_moons("No. {number}"))
+  }
+
+  // Like any link that meets a full gallery, it's forgotten.
+  race.late.click("Remove this window")
+  race.late.click("Remove it")
+  expect window_count(race.late) == 11
+}

@@ -1,0 +1,168 @@
+"""Drives the built site in a real Chromium, for what a page test can't do: tabs that run at the
+same time, high contrast, and a restart of the browser's graphics."""
+
+import base64
+import fcntl
+import functools
+import http.server
+import json
+import os
+import pathlib
+import shutil
+import subprocess
+import sys
+import tempfile
+import threading
+import time
+
+PATIENCE = 60  # Seconds. Only a failing test waits this long.
+
+
+def until(condition, what):
+    """Waits until the condition gives something true, and returns that."""
+    deadline = time.monotonic() + PATIENCE
+    while not (answer := condition()):
+        assert time.monotonic() < deadline, f"gave up waiting until {what}"
+        time.sleep(0.05)
+    return answer
+
+
+class Files(http.server.SimpleHTTPRequestHandler):
+    def do_GET(self):
+        if self.path.endswith(".js"):
+            time.sleep(self.server.script_delay)
+        super().do_GET()
+
+    def log_message(self, *_):
+        pass
+
+
+class Browser:
+    """A fresh Chromium and a server for the site, for use in a `with` statement."""
+
+    def __init__(self, *flags):
+        program = os.environ.get("CHROME_PATH") or shutil.which("chromium")
+        if not program:
+            pathlib.Path(os.environ["SKIP_FILE"]).write_text("Chromium wasn't found.")
+            sys.exit(0)
+
+        files = functools.partial(Files, directory=os.environ["SITE"])
+        self.server = http.server.ThreadingHTTPServer(("127.0.0.1", 0), files)
+        self.server.script_delay = 0
+        threading.Thread(target=self.server.serve_forever, daemon=True).start()
+        self.origin = f"http://127.0.0.1:{self.server.server_port}"
+
+        # Chromium reads commands from descriptor 3, and answers on 4.
+        self.folder = pathlib.Path(tempfile.mkdtemp())
+        its_input, self.commands = os.pipe()
+        self.answers, its_output = os.pipe()
+        ends = [fcntl.fcntl(end, fcntl.F_DUPFD, 5) for end in (its_input, its_output)]
+        self.process = subprocess.Popen(
+            ["bash", "-c", f'exec "$@" 3<&{ends[0]} 4>&{ends[1]}', "bash", program, "--headless",
+             "--no-sandbox", "--remote-debugging-pipe", f"--user-data-dir={self.folder}/profile",
+             *flags],
+            pass_fds=ends, stdout=subprocess.DEVNULL, stderr=subprocess.DEVNULL)
+        for end in (its_input, its_output, *ends):
+            os.close(end)
+        self.unread = b""
+        self.calls = 0
+        self.downloads = self.folder / "downloads"
+        self.call("Browser.setDownloadBehavior", behavior="allow", downloadPath=str(self.downloads))
+
+    def __enter__(self):
+        return self
+
+    def __exit__(self, *_):
+        os.close(self.commands)  # Chromium quits when this pipe is closed.
+        self.process.wait(PATIENCE)
+        os.close(self.answers)
+        self.server.shutdown()
+        shutil.rmtree(self.folder, ignore_errors=True)
+
+    def call(self, method, session=None, **params):
+        self.calls += 1
+        command = {"id": self.calls, "method": method, "params": params}
+        if session:
+            command["sessionId"] = session
+        os.write(self.commands, json.dumps(command).encode() + b"\0")
+        while True:
+            while b"\0" not in self.unread:
+                more = os.read(self.answers, 1 << 20)
+                assert more, "Chromium has stopped"
+                self.unread += more
+            text, self.unread = self.unread.split(b"\0", 1)
+            answer = json.loads(text)
+            if answer.get("id") == self.calls:
+                assert "error" not in answer, f"{method}: {answer['error']}"
+                return answer["result"]
+
+    def start_tab(self, path="/", background=False):
+        """Opens a tab, and doesn't wait for its page."""
+        created = self.call("Target.createTarget", url=self.origin + path, background=background)
+        return Tab(self, created["targetId"])
+
+    def open(self, album=None):
+        """Opens the page with nothing saved, or with just this album."""
+        tab = self.start_tab("/licenses.txt")
+        until(lambda: tab.run("location.pathname") == "/licenses.txt", "the tab opens")
+        tab.run("localStorage.clear()")
+        if album:
+            tab.run(f"localStorage.album = {json.dumps(json.dumps(album))}")
+        tab.call("Page.navigate", url=self.origin)
+        return tab.loaded()
+
+
+class Tab:
+    def __init__(self, browser, target):
+        self.browser = browser
+        self.target = target
+        attached = browser.call("Target.attachToTarget", targetId=target, flatten=True)
+        self.call = functools.partial(browser.call, session=attached["sessionId"])
+
+    def run(self, script):
+        answer = self.call("Runtime.evaluate", expression=script, returnByValue=True,
+                           awaitPromise=True)
+        assert "exceptionDetails" not in answer, f"{script}: {answer['result']}"
+        return answer["result"].get("value")
+
+    def each(self, selector, script):
+        """Runs the script for each match, which it knows as `it`."""
+        return self.run(f"[...document.querySelectorAll({json.dumps(selector)})].map(it => {script})")
+
+    def texts(self, selector):
+        return self.each(selector, "it.textContent.trim()")
+
+    def loaded(self):
+        """Waits until the page is drawn, and has followed any link."""
+        script = "!window.isStale && !location.hash && !!document.querySelector('main')"
+        until(lambda: self.run(script), "the page loads")
+        return self
+
+    def reload(self):
+        self.run("window.isStale = true")
+        self.call("Page.reload")
+        return self.loaded()
+
+    def close(self):
+        self.browser.call("Target.closeTarget", targetId=self.target)
+
+    def click(self, label):
+        self.run(f"""[...document.querySelectorAll("button")]
+            .find(it => (it.ariaLabel ?? it.textContent.trim()) == {json.dumps(label)}).click()""")
+
+    def set(self, label, value):
+        self.each(f'input[aria-label="{label}"]', f"""(it.value = {json.dumps(value)},
+            it.dispatchEvent(new Event("input", {{ bubbles: true }})))""")
+
+    def screenshot(self, **options):
+        return base64.b64decode(self.call("Page.captureScreenshot", **options)["data"])
+
+
+def ready_game():
+    """An album whose window 1 has two snapshots and the right stack, which hasn't been tried."""
+    album = json.loads(pathlib.Path("site/src/rules/samples/album.json").read_text())
+    answer = [{"sheets": sheets, "grain": grain}
+              for sheets, grain in [(3, 90), (7, 105), (9, 135), (3, 0)]]
+    album["games"][0] = {"picture": "sailboat", "hidden": answer, "stack": answer,
+                         "snapshots": [{"bottom": 0, "top": 90}, {"bottom": 30, "top": 120}]}
+    return {**album, "best_stars": [0] * 6, "last_opened": "sailboat"}
