@@ -2,11 +2,12 @@
 // start from the old save. Here each has a browser to itself, and the test carries their writes.
 import test_tabs { BrowserTab, css, role }
 import ./helpers {
-  Stored, address_of, album_at, is_open, open_album, ready_game, restore, snap_at, stars_of,
-  stored_in, window_count, writes_between,
+  Stored, address_of, album_at, cut, flakes_shown, is_open, open_album, ready_game, restore,
+  snap_at, stars_of, stored_in, window_count, writes_between,
 }
 import ./rules/design { two_moons }
 import ./rules/shelf { full_album }
+import ./views/hiding { win_two_moons }
 
 with test_tabs
 
@@ -94,4 +95,89 @@ test "of two links that open at once with room for one, the other says that the 
   race.late.click("Remove this window")
   race.late.click("Remove it")
   expect window_count(race.late) == 11
+}
+
+// Every way to change the save. Only the last three change the same thing, which is the draft.
+type Act =
+  | win_ours
+  | snap_in_ours
+  | start_ours_over
+  | win_made
+  | remove_made
+  | open_new_link
+  | open_known_link
+  | change_draft
+  | hide_draft
+  | copy_to_studio
+
+fn Act.carry_out(self, tab: BrowserTab) {
+  match self {
+    :win_ours => press(tab, ["Window 1", "Lift the veil"])
+    :snap_in_ours => press(tab, ["Window 2", "Take a snapshot"])
+    :start_ours_over => press(tab, ["Window 3", "Start over", "Deal a new stack"])
+    :win_made => {
+      tab.click("Window 8")
+      win_two_moons(tab)
+    }
+    :remove_made => press(tab, ["Window 9", "Remove this window", "Remove it"])
+    :open_new_link => tab.visit(address_of(two_moons("New")))
+    :open_known_link => tab.visit(address_of(two_moons("No. 8")))
+    :change_draft => press(tab, ["Make a window", "Add a flake"])
+    :hide_draft => {
+      tab.click("Make a window")
+      helpers.hide(tab, "Hidden")
+    }
+    :copy_to_studio => press(tab, ["Window 7", "Copy to the studio", "Replace it"])
+  }
+}
+
+fn press(tab: BrowserTab, buttons: [Text]) {
+  for button in buttons { tab.click(button) }
+}
+
+// Each window's stars and screen, whatever its number, and then the draft.
+fn all_work(tab: BrowserTab) -> List<Text> {
+  var work = List<Text>()
+  for number in 1..=window_count(tab) {
+    tab.click("Window {number}")
+    if number > 6 { tab.click("Copy the link") }
+    name = if number > 6 { tab.copied() else "" } else { "{number}" }
+    shown = tab.texts(css(".plaque h2, .camera .row span, .flake small"))
+    work.push("{name}: {stars_of(tab, number)}, {shown}")
+  }
+
+  tab.click("Make a window")
+  work.sorted() + flakes_shown(tab)
+}
+
+test "acts on different things come to the same, whether tabs take turns or all act at once" {
+  set_time_limit(300s)
+  acts = Act.all[..7] + [each(Act.all[7..])]
+  var first = album_at(ready_game())
+  for number in 7..=8 { first.add(two_moons("No. {number}")) }
+  tab = open_album(first)
+  press(tab, ["Window 3", "Take a snapshot", "Window 7"])
+  win_two_moons(tab)
+  tab.visit(address_of(two_moons("No. 9")))
+  tab.click("Make a window")
+  cut(tab, "A", 9, 15)
+  start = stored_in(tab)
+
+  for act in acts { act.carry_out(tab) }
+  in_turn = all_work(tab)
+
+  var writes = List<List<(Text, Text?)>>()
+  for act in acts {
+    restore(tab, start)
+    act.carry_out(tab)
+    writes.push(writes_between(start, stored_in(tab)))
+  }
+
+  // Of any two acts, each is saved last in one of these orders.
+  for order in [writes, writes.reversed()] {
+    restore(tab, start)
+    for (key, text) in order.flat_map(written => written) { tab.store(:local, key, text) }
+    tab.reload()
+    expect all_work(tab) == in_turn
+  }
 }
