@@ -23,10 +23,16 @@ It's written in Stet, whose pages are experimental. It has been tried only in Ch
 A stack that no test in the window could tell from your latest miss counts as that miss. The button
 is disabled for it, and unless it's an exact repeat, a line says why.
 
-A guide suggests each next step. The browser keeps your progress. If your save can't be read, you
-start afresh, and a message says so until you dismiss it. A reload brings it back only until a move
-or a change of window has been saved. The old text is then kept in the browser, under
-"album.unread". A tab that had already read your games goes on with them, and shows no message.
+A guide suggests each next step. The browser keeps your progress. If your save or a part of it can't
+be read, that much is lost, and a message says so until you dismiss it. A reload brings the message
+back only until a move or a change of window has been saved. The old text is then kept in the
+browser, under its key and ".unread". A tab that had already read your games goes on with them, and
+shows no message. If the browser won't save, the page says so, and tries again at each change.
+
+**Tabs can work at the same time.** Each window's game is saved by itself, and so is the draft, so
+all that tabs do to different ones is kept, whatever the timing. If two add a window at once and
+there's room for one, the first gets it. The other tab says that the gallery is full, and if it was
+hiding its draft, gets that back.
 
 The guide says "Lift the veil!", and the button lights up, only when every hidden stack that fits
 your snapshots would accept yours. In windows 1 and 2, flakes that are each pinned down alone may
@@ -87,9 +93,7 @@ A *pane* is a part of the stage where just the same flakes lie: one flake alone,
 
 Three gaps apply to several rules:
 
-- **The proofs take one change at a time.** If two tabs save at nearly the same moment, one can
-  erase the other's snapshot, win or new window, with no message. Opening a link in a new tab can do
-  that (see REVIEWS.md).
+- **The proofs take one change to a game at a time.** For two at the same moment, see "Limits".
 - All that's drawn or written on the page is only tested, by reading back its text and pixels.
 - The proofs don't rule out a move that stops with an error (a panic).
 
@@ -107,7 +111,8 @@ Three gaps apply to several rules:
 | The hint after a miss is true | Every miss gets a hint. It names only panes where some setting would tell the refused stack from the hidden one, and never one whose flakes were all right. No wrong pane has fewer flakes than one that it names. | That it names every flake that's wrong where it lies alone, or else one overlap. Its words. |
 | A window's best stars were won | They start at none, and change only by rising to the stars of that window's game while it stands unveiled. Every win counts toward them. A made window's go with it when it's removed. | The stars in the gallery. |
 | Each move does what it says | A snapshot, a change to a flake or a try has just its own effect on that window's game, and starting over deals a fresh one. In a made window, starting over does nothing until it's unveiled, and then veils the same stack afresh. No move touches another window's game or stars. | That each control makes its move, and that the browser keeps the result. |
-| If your save can't be read, you're told | Nothing. | That you either keep your stars or get the message, for five kinds of damage, whenever the page meets them. That it's marked as an alert, which hasn't been tried with a screen reader. |
+| Tabs keep each other's work | However out of date a tab is, a change writes nothing for a window or a draft that it left as it was. A window in the gallery has the game that was last saved for it, with at least those stars, and the draft is the one last saved, whatever else is in the save. Taking back a window that came too late erases only its arrival. | That a change is saved in full, and that each part gets a key of its own in the browser. Which made windows are in the gallery, their order, and who gets the last place. These are tried with tabs that lag by drawn amounts, and with real tabs. |
+| If your save can't be read, you're told | Nothing. | That you either keep your stars or get the message, for five kinds of damage to a whole save and five to one game, whenever the page meets them. That it's marked as an alert, which hasn't been tried with a screen reader. |
 | A flake's mark is true | A right flake is never marked as differing. One with a check, an amber "90?" or a red arrow is the hidden flake, or in windows 1 and 2 may be the one 90° away. The guide never asks for a change to a flake with a check. | That the checks agree with each other, so that a winning stack keeps them all. That a flake does get each mark when it should, and that each has a sign of its own. The guide's words. |
 | "Lift the veil!" is never wrong | If the guide says it, or the button is to be lit, a try lifts the veil and costs no star, in every window and after any snapshots. The proof rests on fact 1 below. | That the guide does say it once the flakes are pinned down and their overlaps are settled. That the snapshot it asks for settles them. The guide's words and its other advice, and the button's light. |
 | The guide's quarter turns are worth trying | If it says to turn one of an overlap's flakes 90°, each of them is the hidden flake or the one 90° away. | That it speaks of the test flake only where that changed a color. |
@@ -137,6 +142,8 @@ made window that couldn't be hidden.
 
 ## Limits
 
+- If two tabs change the very same game, or the draft, at the same moment, one change may win, and
+  the other is lost with no message. That moment can last while a new tab loads.
 - Only the latest miss is remembered, with its hint. Going back to an earlier one counts as another
   try, and the guide may suggest it. By then one star is left, so it costs none.
 - A save can be read and edited. It holds the hidden stacks, and its misses and best stars are taken
@@ -148,8 +155,10 @@ made window that couldn't be hidden.
 - A link can be decoded. It keeps the title, sheets and grains from a glance, and no more.
 - Five overlaps in windows 3, 4 and 6 are slivers. No win depends on them, but they count when a
   stack is compared with a snapshot.
-- A tab that still runs the version before the studio drops the made windows and the draft when it
-  saves.
+- A tab that still runs an older version erases nothing that this one has saved, and sees none of
+  it. This version takes in the stars and windows that it adds, and its moves in any game or draft
+  that this version hasn't changed. Its other moves are lost. If its windows make more than six, the
+  last one waits for room, or is refused. A tab from before the studio may say that it can't save.
 - The guide goes by the latest hint, as well as by your snapshots.
 - Letters grow with the browser's text size, so on a phone with enlarged text they can hide more
   than half of a small flake.
@@ -169,15 +178,16 @@ petals round it follow the filters, and the scenery is ordinary colored glass.
 - A game is of a Puzzle, which is one of our pictures or a made window. The studio's rules start at
   draft.stet, and shelf.stet has the made windows. Each is known by its Design, which is what a link
   carries, so a change to that or to cut.stet's shapes changes links that have been sent.
-- site/src/visit.stet keeps the saved games and the draft, and bench.stet the state of the
-  instruments.
+- site/src/visit.stet has the visitor's games and draft, and bench.stet the state of the
+  instruments. rules/save.stet cuts the album into parts, and keeper.stet stores each under a key
+  that starts with "album/". They lie over the whole album that older versions saved as "album".
 - site/src/paint draws on the canvases, and site/src/views has the markup and most page tests.
 
 A saved game is checked against the rules as it's read, so a change to the optics or to a picture
 needs `stet accept`. A test reads a save from an earlier version, in site/src/rules/samples.
 
-The page uses Stet's look, icons and dialogs. It leaves out extra/gestures, which pans and zooms but
+The page uses Stet's look, icons, dialogs and toasts. It leaves out extra/gestures, which zooms but
 doesn't turn a ring or carry a flake; extra/data_table, since the swatches are a row of buttons with
-nothing to sort; widgets/tabs, since the gallery is navigation between whole screens; and
-widgets/toasts, since the messages about a lost save or a refused link have to stay without blocking
-play, and a toast lies over "Lift the veil".
+nothing to sort; and widgets/tabs, since the gallery is navigation between whole screens. The
+messages about a lost save or a refused link aren't toasts, since they have to stay without covering
+anything.

@@ -44,6 +44,9 @@ dialog h2:has(+ p) { margin-bottom: 1rem; }
   padding-block: 0.4rem;
 }
 
+/* In the corner, a toast would lie over "Lift the veil". */
+.toasts { --toasts-inset: auto 0 1rem; margin-inline: auto; }
+
 /* The workbench */
 
 .workbench {

@@ -1,8 +1,10 @@
 // Colors in Clear Mica: find each flake's thickness and grain from its colors between filters.
 import icons { Icon }
 import widgets/dialog
+import widgets/toasts
 import widgets/tooltips
 import ./bench
+import ./keeper { Loss }
 import ./views/gallery { Gallery }
 import ./views/help { Help }
 import ./views/sharing { BrowserCopier, Copier, LinkRefusal, MadeWindowTools }
@@ -34,10 +36,10 @@ fn ask_to_start_over() {
   }
 }
 
-view LostGames() {
+view LostGames(loss: Loss) {
   <div class="alert warning notice lost-games">
-    <span role="alert">"Your saved games couldn't be read, so you're starting afresh."</span>
-    <button class="ghost small" on.click={visit.dismiss_lost_games()}>"Dismiss"</button>
+    <span role="alert">{loss.words}</span>
+    <button class="ghost small" on.click={visit.dismiss_loss()}>"Dismiss"</button>
   </div>
 }
 
@@ -75,7 +77,7 @@ view Page() {
         }
       </div>
     </header>
-    if visit.has_lost_games { <LostGames/> }
+    if visit.loss is some(loss) { <LostGames loss={loss}/> }
     <LinkRefusal/>
     if not visit.is_in_studio and visit.opened is :made(design) {
       <MadeWindowTools key={design} design={design}/>
@@ -89,6 +91,7 @@ view Page() {
     }
     if @shows_help { <Help on.close={@shows_help = false}/> }
     <dialog.ConfirmDialog/>
+    <toasts.ToastList/>
     <tooltips.Tooltips/>
   </div>
 }

@@ -1,6 +1,6 @@
 // The visitor's games and draft, which the browser keeps, and which of them is open.
-import storage
-import ./rules/album { Album, CopyOutcome, Move, WindowId }
+import ./keeper { Loss, new_seed }
+import ./rules/album { CopyOutcome, Move, WindowId }
 import ./rules/cut { Cut }
 import ./rules/design { Design }
 import ./rules/draft { Draft }
@@ -14,11 +14,7 @@ import ./rules/puzzle { SnapshotLimit }
 import ./rules/room { places_of }
 import ./rules/shelf { Refusal }
 
-var first_album = Album(new_seed())
-
-live saved = storage.slot("album", @first_album)
-
-pub live album = @saved.value
+pub live album = keeper.album
 
 var wanted = @album.last_made.map(design => WindowId.made(design)) else :ours(@album.last_opened)
 
@@ -45,31 +41,28 @@ pub live letters = if @is_in_studio {
 }
 
 // This outlasts the save that replaces the unreadable one, until the visitor dismisses it.
-pub var has_lost_games = false
+pub var loss: Loss? = none
 
-// A tab that already has the games loses nothing to a bad save, and goes on with them.
-task notice_lost_games {
-  run while @saved.is_unreadable and @saved.found is none
+task notice_loss {
+  run while keeper.loss is some(found)
 
   // A screen reader may skip an alert that's there from the start.
   await next_draw()
-  @has_lost_games = true
+  @loss = found
 }
 
-pub fn dismiss_lost_games() { @has_lost_games = false }
-
-fn new_seed() -> Int { Random.below(1_000_000_000) }
+pub fn dismiss_loss() { @loss = none }
 
 pub fn play(move: Move) { play_in(@opened, move) }
 
 fn play_in(id: WindowId, move: Move) {
-  @saved.change(it => match id {
+  keeper.change(it => match id {
     :ours(picture) => it.play(picture, move)
     :made(design) => it.play_made(design, move)
   })
 }
 
-pub fn change_draft(change: pure fn(edit Draft)) { @saved.change(it => change(edit it.draft)) }
+pub fn change_draft(change: pure fn(edit Draft)) { keeper.change(it => change(edit it.draft)) }
 
 pub fn set_cut(index: Size, cut: Cut) {
   if @cuts.get(index) != cut { change_draft(draft => draft.set_cut(index, cut)) }
@@ -85,22 +78,44 @@ pub fn set_flake(index: Size, flake: Flake) {
 
 pub fn start_over(id: WindowId) { play_in(id, :start_over(new_seed())) }
 
+// The window that this tab added last, with the draft that it was hidden from, if any.
+var newest: (Design, Draft?)? = none
+
 pub fn hide(title: Str, snapshot_limit: SnapshotLimit) -> WindowId {
-  :made(@saved.change(it => it.hide(title, snapshot_limit)))
+  (draft, design) = keeper.change(it => (copy it.draft, it.hide(title, snapshot_limit)))
+  @newest = (design, draft)
+  :made(design)
 }
 
 pub fn add_by_link(code: Str) -> WindowId {
   design = design_in(code) else fail Refusal.not_a_window
-  @saved.change(it => it.add(design))
+  keeper.change(it => it.add(design))
+  @newest = (design, none)
   :made(design)
+}
+
+// Whether another tab took the gallery's last place just before this one.
+pub live came_too_late = @newest is some((design, _)) and keeper.save.is_crowded_out(design)
+
+// Undoes the adding of that window, and returns true if it's the draft again. If there's a new
+// draft by now, the window is left to wait for room.
+pub fn take_back_newest() -> Bool {
+  (design, hidden) = @newest.take() else return false
+  if hidden is some(draft) {
+    if @album.draft != Draft() { return false }
+    keeper.change(it => it.draft = draft)
+  }
+
+  keeper.withdraw(design)
+  hidden is not none
 }
 
 // This goes by the newest save, since this tab may not have heard of another's work on the draft.
 pub fn copy_to_studio(design: Design, given_up: Draft?) -> CopyOutcome {
-  @saved.change(it => it.copy_to_studio(design, given_up))
+  keeper.change(it => it.copy_to_studio(design, given_up))
 }
 
-pub fn remove(design: Design) { @saved.change(it => it.remove(design)) }
+pub fn remove(design: Design) { keeper.change(it => it.remove(design)) }
 
 // This saves nothing, so as not to race the tab that removed the window.
 pub fn forget_gone_window() { @wanted = @opened }
@@ -108,7 +123,7 @@ pub fn forget_gone_window() { @wanted = @opened }
 pub fn open(id: WindowId) {
   @wanted = id
   @is_in_studio = false
-  @saved.change(it => {
+  keeper.change(it => {
     if id is :ours(picture) { it.last_opened = picture }
     it.last_made = if id is :made(design) { design } else { none }
     it.is_in_studio = false
@@ -117,5 +132,5 @@ pub fn open(id: WindowId) {
 
 pub fn open_studio() {
   @is_in_studio = true
-  @saved.change(it => it.is_in_studio = true)
+  keeper.change(it => it.is_in_studio = true)
 }

@@ -1,10 +1,11 @@
 // A browser tells a tab of another's writes only after a while, so two tabs that act at once both
 // start from the old save. Here each has a browser to itself, and the test carries their writes.
-import test_tabs { BrowserTab, css, role }
+import test_tabs { BrowserTab, css, role, wait }
 import ./helpers {
   Stored, address_of, album_at, cut, flakes_shown, is_open, open_album, ready_game, restore,
   snap_at, stars_of, stored_in, window_count, writes_between,
 }
+import ./rules/album { Album }
 import ./rules/design { two_moons }
 import ./rules/shelf { full_album }
 import ./views/hiding { win_two_moons }
@@ -95,6 +96,22 @@ test "of two links that open at once with room for one, the other says that the 
   race.late.click("Remove this window")
   race.late.click("Remove it")
   expect window_count(race.late) == 11
+}
+
+test "a draft that's hidden just too late for the gallery's last place is given back" {
+  set_time_limit(120s)
+  var race = Race(eleven_windows())
+  race.late.click("Make a window")
+  cut(race.late, "A", 9, 15)
+  race.settle()
+  race.early.visit(address_of(two_moons("a")))
+  wait(50ms)
+  helpers.hide(race.late, "Too late")
+  race.settle()
+  expect is_open(race.early, 12) and is_at(race.early, two_moons("a"))
+  expect race.late.texts(role(:alert)) == [full] and window_count(race.late) == 12
+  race.late.reload()
+  expect flakes_shown(race.late) == ["9 sheets 15°", "3 sheets 45°"]
 }
 
 // Every way to change the save. Only the last three change the same thing, which is the draft.

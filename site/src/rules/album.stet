@@ -1,4 +1,4 @@
-// All of a visitor's games, one for each window, and their draft. This is what the browser saves.
+// All of a visitor's games, one for each window, and their draft.
 import json { Json }
 import unicode
 import ./design { Design }
@@ -49,6 +49,23 @@ pub fn Album.new(seed: Int) -> Album {
     games: Picture.all.map(picture => Game(picture, seed + Int(picture))),
     best_stars: List.filled(Picture.all.size, 0),
   }
+}
+
+pub fn Album.ours(self) -> List<Progress> {
+  Picture.all.map(picture => Progress { game: @game(picture), best: @best(picture) })
+}
+
+// This album, with the games and stars that a save has.
+pub fn Album.with_games(self, ours: [Progress], take made: Shelf) -> Album {
+  proved require ours.size == Picture.all.size
+  proved require every i, it in ours { it.game.puzzle is :ours(picture) and Int(picture) == i }
+  claim every picture: Picture {
+    identical(result.progress(:ours(picture)), some(ours[Int(picture)]))
+  }
+
+  claim identical(result.made, made) and result.draft == @draft
+
+  Album { ..self, games: ours.map(it => it.game), best_stars: ours.map(it => it.best), made }
 }
 
 pub fn Album.game(self, picture: Picture) -> Game {
@@ -114,6 +131,8 @@ pub fn Album.windows(self) -> List<WindowId> {
 pub fn Album.number(self, id: WindowId) -> Int? { @windows().find(id).map(index => index + 1) }
 
 pub fn Album.progress(self, id: WindowId) -> Progress? {
+  claim if result is some(progress) { progress.game.window() == id }
+
   match id {
     :ours(picture) => Progress { game: @game(picture), best: @best(picture) }
     :made(design) => @made.progress(design)

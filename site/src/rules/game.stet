@@ -1,5 +1,7 @@
 // One visitor's attempt at one window.
 import json { Json }
+import ./album { WindowId }
+import ./design { Design }
 import ./draft { Draft }
 import ./layout { Pane }
 import ./optics { Flake, Pose, Setting }
@@ -65,6 +67,17 @@ pub fn Game.veiling(take puzzle: Puzzle, hidden: [Flake]) -> Game {
   require hidden.size == puzzle.flake_count()
 
   Game { puzzle, hidden, stack: List.filled_by(hidden.size, first_guess) }
+}
+
+// Which window this is a game of.
+pub fn Game.window(self) -> WindowId {
+  claim every picture: Picture { (result == :ours(picture)) == (@puzzle == :ours(picture)) }
+  claim every design: Design { (result == :made(design)) == design.is_hidden_in(self) }
+
+  match @puzzle {
+    :ours(picture) => :ours(picture)
+    :made(made) => :made(Design(made.plan.title, made.plan.snapshot_limit, made.plan.cuts, @hidden))
+  }
 }
 
 // The same hidden stack, for the next player.

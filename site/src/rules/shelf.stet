@@ -22,6 +22,27 @@ pub type Shelf { windows: Map<Design, Progress> = Map() }
 pub Shelf is Json
 
 pub fn Shelf.new() -> Shelf { Shelf {} }
+
+// The first six made windows among these. Of two games of one window, the first counts.
+pub fn Shelf.of(games: [Progress]) -> Shelf {
+  claim every _, kept in result.windows {
+    any given in games { identical(given, kept) }
+  }
+
+  var shelf = Shelf()
+  for progress in games {
+    invariant every _, kept in shelf.windows {
+      any given in games { identical(given, kept) }
+    }
+
+    if progress.game.window() is :made(design) and not shelf.has(design) and not shelf.is_full() {
+      shelf.windows[design] = progress
+    }
+  }
+
+  shelf
+}
+
 pub fn Shelf.designs(self) -> List<Design> { @windows.keys() }
 pub fn Shelf.progress(self, design: Design) -> read Progress? { @windows.get(design) }
 pub fn Shelf.has(self, design: Design) -> Bool { @windows.has(design) }

@@ -9,7 +9,7 @@ import ../rules/link { code_of }
 import ../rules/shelf { Refusal }
 import ../visit
 
-// Why the latest link wasn't opened.
+// Why the latest link wasn't opened, or a window that had just been added was taken back.
 var refusal: Refusal? = none
 
 // The page has no other use for a fragment, so even the stump of a code is taken for a link.
@@ -33,6 +33,13 @@ fn open_link(code: Str) {
   }
 
   bench.open(id)
+}
+
+task refuse_latecomer {
+  run while visit.came_too_late
+
+  @refusal = :full
+  if visit.take_back_newest() { bench.open_studio() }
 }
 
 pub view LinkRefusal() {

@@ -1,11 +1,10 @@
-import json
 import test_tabs { BrowserTab, css, open_blank_tab, open_tab, role, wait }
 import ../helpers {
   address_of, choose, color_on, copy_answer, cut, flakes_shown, hide, is_open, open_album,
-  open_window, snap_at, stack_of, stars_of, turn, window_count,
+  open_window, snap_at, stack_of, stars_of, stored_in, turn, window_count,
 }
+import ../keeper { save_unheard, saved_album }
 import ../paint/rose { rose_radius }
-import ../rules/album { Album }
 import ../rules/cut as outlines { Cut }
 import ../rules/design { plain_design, two_moons }
 import ../rules/link { unhideable_codes }
@@ -48,13 +47,13 @@ test "a link that's cut short, or that the studio couldn't hide, gets a message 
   snap_at(tab, 30)
   tab.click("Make a window")
   cut(tab, "A", 9, 15)
-  before = tab.stored(:local, "album")
+  before = stored_in(tab)
   code = code_of(two_moons())
   for bad in [code[..code.size - 5], code[..1], "%FF"].map(stump => "{stump}")
       + unhideable_codes() {
     tab.visit("/#{bad}")
     expect tab.texts(role(:alert)) == ["That link isn't a window that we can open."]
-    expect tab.stored(:local, "album") == before and flakes_shown(tab)[0] == "9 sheets 15°"
+    expect stored_in(tab) == before and flakes_shown(tab)[0] == "9 sheets 15°"
     tab.click("Dismiss")
     expect tab.count(role(:alert)) == 0
   }
@@ -124,15 +123,15 @@ test "a tab leaves a window that another removes, and its instruments don't foll
 test "a move from a tab that slept through a removal lands on its own window, or on none" {
   set_time_limit(180s)
   number = each(8, 9)
-  var album = full_album()
-  tab = open_album(album)
+  tab = open_album(full_album())
   tab.click("Window {number}")
+  var album = saved_album(tab)
   album.remove(two_moons("No. 8"))
-  tab.store(:local, "album", json.encode(album), is_heard: false)
+  save_unheard(tab, album)
   tab.click("Take a snapshot")
 
   if number == 9 { album.play_made(two_moons("No. 9"), :snap(Setting {})) }
-  expect tab.stored(:local, "album") == json.encode(album)
+  expect saved_album(tab) == album
   expect is_open(tab, if number == 9 { 8 } else { 1 })
 }
 
@@ -269,11 +268,11 @@ test "a draft with work in it is replaced only after a yes, and the same copy ne
   set_time_limit(180s)
   tab = open_won_moons()
   add_third_flake(tab)
-  before = tab.stored(:local, "album")
+  before = stored_in(tab)
   tab.click(copy_button)
   expect is_asked(tab)
   if each(true, false) { tab.click("Cancel") } else { tab.press("escape") }
-  expect is_open(tab, 7) and not is_asked(tab) and tab.stored(:local, "album") == before
+  expect is_open(tab, 7) and not is_asked(tab) and stored_in(tab) == before
   tab.click("Make a window")
   expect flakes_shown(tab) == three_flakes
 
@@ -396,16 +395,12 @@ test "a yes doesn't cover what another tab did to the draft while the visitor wa
   }
 }
 
-fn saved_album(tab: BrowserTab) -> Album {
-  json.try_decode<Album>(tab.stored(:local, "album") else "") else panic("nothing was saved")
-}
-
 test "a tab that slept through work on the draft still asks before it replaces that" {
   set_time_limit(120s)
   tab = open_won_moons()
   var album = saved_album(tab)
   album.draft.add()
-  tab.store(:local, "album", json.encode(album), is_heard: false)
+  save_unheard(tab, album)
   tab.click(copy_button)
   expect is_asked(tab)
   tab.click("Cancel")
@@ -418,7 +413,7 @@ test "a tab that slept through a removal or a fresh veil copies nothing, and cat
   var album = saved_album(tab)
   is_removed = each(true, false)
   if is_removed { album.remove(two_moons()) } else { album.play_made(two_moons(), :start_over(0)) }
-  tab.store(:local, "album", json.encode(album), is_heard: false)
+  save_unheard(tab, album)
   tab.click(copy_button)
   expect saved_album(tab) == album and tab.is_visible("Lift the veil")
   expect is_open(tab, if is_removed { 1 } else { 7 })

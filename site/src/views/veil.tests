@@ -117,12 +117,12 @@ test "a tab that's out of date isn't charged for a miss that looks like the last
   set_time_limit(120s)
   first = after_a_miss(:sailboat, boat)
   cut(first, "C", 8, 45)
-  turned = first.stored(:local, "album")
+  turned = helpers.stored_in(first)
 
   // The second tab sleeps through the last change, and so still offers a try.
   cut(first, "C", 5, 45)
   second = open_tab("/")
-  second.store(:local, "album", turned, is_heard: false)
+  helpers.restore(second, turned, is_heard: false)
   second.click("Lift the veil")
   expect is_held_back(second) and stands_at(second, tries: 1, stars: 2)
 }

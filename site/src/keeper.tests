@@ -1,0 +1,132 @@
+import test_tabs { BrowserTab, becomes_true, css, open_tab, role }
+import ./helpers {
+  address_of, album_at, cut, flakes_shown, is_open, open_album, open_game, ready_game, snap_at,
+  stars_of, stored_in, window_count,
+}
+import ./rules/design { two_moons }
+import ./rules/optics { Setting }
+
+with test_tabs
+
+fn save_in(tab: BrowserTab) -> Save {
+  stored = stored_in(tab)
+  Save {
+    base: json.try_decode<Album>(stored.get(base_key) else "") else panic("it opened on an album"),
+    parts: stored.values().filter_map(text => json.try_decode<Part>(text)),
+  }
+}
+
+pub fn saved_album(tab: BrowserTab) -> Album { save_in(tab).album() }
+
+// Saves as another tab would, while this one sleeps.
+pub fn save_unheard(tab: BrowserTab, changed: Album) {
+  for next in save_in(tab).writes(changed, 0) {
+    text = if next is :put(part) { some(json.encode(part)) } else { none }
+    tab.store(:local, prefix + next.key().name(), text, is_heard: false)
+  }
+}
+
+const cannot_save = "Your changes couldn't be saved on this device."
+
+test "while storage is full the page says so and plays on, and the next save makes up for it" {
+  set_time_limit(120s)
+  tab = open_game(ready_game())
+  tab.set_storage_full(true)
+  tab.click("Lift the veil")
+  tab.click("Make a window")
+  helpers.hide(tab, "Kept")
+  expect tab.is_visible(cannot_save) and is_open(tab, 7) and stars_of(tab, 1) == "3 of 3 stars"
+  tab.set_storage_full(false)
+  tab.click(each("Window 2", "Try again"))
+  expect becomes_true(2s, () => not tab.is_visible(cannot_save))
+  tab.reload()
+  expect window_count(tab) == 7 and stars_of(tab, 1) == "3 of 3 stars"
+}
+
+test "a move that couldn't be saved doesn't later erase another tab's win" {
+  set_time_limit(120s)
+  tab = open_game(ready_game())
+  tab.set_storage_full(true)
+  snap_at(tab, 45)
+  tab.set_storage_full(false)
+  var won = saved_album(tab)
+  won.play(:sailboat, :unveil)
+  save_unheard(tab, won)
+  tab.click("Window 2")
+  tab.reload()
+  expect stars_of(tab, 1) == "3 of 3 stars"
+}
+
+const first_game = "album/game/sailboat"
+
+test "a visitor either keeps a game or is told, however its part is damaged and whenever that's met" {
+  set_time_limit(240s)
+  is_heard = each(true, false)
+  tab = open_game(ready_game())
+  tab.click("Lift the veil")
+  tab.click("Window 2")
+  tab.click("Take a snapshot")
+  good = stored_in(tab)
+  won = good.get(first_game) else panic("the win was saved")
+  for damaged in [
+    "",
+    "null",
+    "{won[..won.size / 2]}",
+    won.replace(`"sheets":3`, `"sheets":40`),
+    good.get("album/game/tulip") else panic("the snapshot was saved"),
+  ] {
+    helpers.restore(tab, good)
+    tab.reload()
+    tab.store(:local, first_game, damaged, is_heard: is_heard)
+    tab.click("Window 3")
+    expect stars_of(tab, 1) == "3 of 3 stars" and tab.count(role(:alert)) == 0
+
+    for _ in 0..2 {
+      tab.reload()
+      expect stars_of(tab, 1) == "0 of 3 stars" and tab.texts(role(:alert)) == [Loss.part.words]
+    }
+
+    tab.click("Window 2")
+    tab.reload()
+    expect tab.is_visible("3 of 4 left") and tab.count(role(:alert)) == 0
+    expect tab.stored(:local, first_game + unread) == damaged
+  }
+}
+
+test "an earlier version's save opens whole, and is left as it was" {
+  set_time_limit(120s)
+  var earlier = album_at(ready_game())
+  earlier.play(:sailboat, :unveil)
+  for title in ["First", "Second"] { earlier.add(two_moons(title)) }
+  earlier.play_made(two_moons("Second"), :snap(Setting {}))
+  earlier.draft.add()
+  tab = open_album(earlier)
+  expect tab.stored_keys(:local) == ["album"]
+
+  tab.click("Window 7")
+  tab.click("Remove this window")
+  tab.click("Remove it")
+  tab.visit(address_of(two_moons("First")))
+  tab.reload()
+  expect is_open(tab, 8) and tab.is_visible("3 of 3 left") and stars_of(tab, 1) == "3 of 3 stars"
+  tab.click("Window 7")
+  expect tab.is_visible("2 of 3 left")
+  tab.click("Make a window")
+  expect flakes_shown(tab).size == 3 and tab.stored(:local, "album") == json.encode(earlier)
+}
+
+test "a tab of an earlier version erases nothing, and its stars count" {
+  set_time_limit(120s)
+  var earlier = album_at(ready_game())
+  tab = open_album(earlier)
+  snap_at(tab, 45)
+  tab.visit(address_of(two_moons()))
+  earlier.play(:sailboat, :unveil)
+  earlier.play(:tulip, :snap(Setting {}))
+  tab.store(:local, base_key, json.encode(earlier))
+  expect is_open(tab, 7) and stars_of(tab, 1) == "3 of 3 stars"
+  for (window, left) in [("Window 1", "3 of 6 left"), ("Window 2", "3 of 4 left")] {
+    tab.click(window)
+    expect tab.is_visible(left)
+  }
+}
