@@ -52,6 +52,16 @@ pub fn slide(tab: BrowserTab, scope: Str, point: Point, finger: Int = 1) {
   tab.finger_move(scope, pixel.x, pixel.y, finger: finger)
 }
 
+pub fn open_phone(album: Album) -> BrowserTab {
+  tab = open_blank_tab()
+  tab.add_touch_screen()
+  tab.resize(360, 740)
+  tab.store(:local, "album", json.encode(album))
+  tab.visit("/")
+  tab.set_frame_rate(5)
+  tab
+}
+
 // Turns a ring, and lets it come to rest.
 pub fn turn(tab: BrowserTab, ring: Str, degrees: Int) {
   tab.type(ring, "{degrees}")
