@@ -1,5 +1,7 @@
 import test_tabs { BrowserTab, css, wait }
-import ../helpers { album_at, choose, filters, flakes_shown, open_phone, ready_game, stars_of }
+import ../helpers {
+  album_at, choose, filters, flakes_shown, open_phone, ready_game, stars_of, stored_in,
+}
 
 with test_tabs
 
@@ -69,4 +71,38 @@ test "a swipe up from the studio's sliders leaves the draft" {
   }
 
   expect tab.value("Turn the outline of A") == "0" and flakes_shown(tab)[0] == "4 sheets 45°"
+}
+
+// Chromium goes on moving a slider under the last two of these, while it scrolls.
+const swipes: List<List<(F64, F64)>> = [
+  [(0.0, -120.0)],
+  [(4.0, 0.0), (-30.0, -120.0)],
+  [(0.0, -48.0), (80.0, 0.0)],
+  [(64.0, -64.0)],
+  [(-64.0, -64.0)],
+]
+
+test "no swipe that scrolls the page from any slider changes what's shown or saved" {
+  set_time_limit(300s)
+  tab = ready_phone()
+  match each("game", "studio", "unveiled") {
+    "game" => for button in ["Window 3", "Test flake in"] { tab.click(button) }
+    "studio" => for button in ["Make a window", "Test flake in"] { tab.click(button) }
+    else => tab.click("Lift the veil")
+  }
+
+  tab.resize(360, 500)
+  wait(2s)
+  before = (tab.screen(), stored_in(tab))
+  for label in tab.texts(css(".slider > :first-child")) {
+    slider = if label == "Turn" { "Turn the outline of A" } else { label }
+    for index, steps in swipes {
+      tab.scroll_by(css("html"), 0.0, -2000.0)
+      expect swipe(tab, slider, 0.15 + 0.17 * F64(index), steps) > 0.0
+      expect (tab.screen(), stored_in(tab)) == before
+    }
+  }
+
+  // A slider of another make would be missed above.
+  expect tab.count(css(".slider input")) == tab.count(css("input[type=range]"))
 }
