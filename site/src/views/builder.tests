@@ -64,7 +64,12 @@ type Drag = stroke | slider
 fn Drag.press(self, tab: BrowserTab) {
   match self {
     :stroke => touch(tab, own_scope, hull)
-    :slider => tab.finger_down(grain_slider, 10.0, tab.bounding_box(grain_slider).height / 2.0)
+    :slider => {
+      // A finger that has only landed may yet scroll, and sets nothing.
+      middle = tab.bounding_box(grain_slider).height / 2.0
+      tab.finger_down(grain_slider, 10.0, middle)
+      tab.finger_move(grain_slider, 35.0, middle)
+    }
   }
 }
 

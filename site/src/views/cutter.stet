@@ -5,6 +5,7 @@ import ../rules/angle { notch }
 import ../rules/cut { Cut, Form, Scale, Turn }
 import ../rules/stack { letter }
 import ../visit
+import ./slider { Slider }
 
 live cut = visit.cuts[bench.chosen]
 
@@ -49,22 +50,15 @@ pub view Cutter() {
         </button>
       }
     </div>
-    <div class="slider">
-      <span aria-hidden="true">"Turn"</span>
-      // Each flake gets a new slider, which ends any drag of the last one's.
-      <input
-        key={bench.chosen}
-        type="range"
-        min="0"
-        max={360 - notch}
-        step={notch}
-        aria-label="Turn the outline of {letter(bench.chosen)}"
-        aria-valuetext="{@cut.turn} degrees"
-        value={Int(@cut.turn)}
-        on.input={if Turn.of(value) is some(turn) { recut(Cut { ..@cut, turn }) }}
-      />
-      <span class="number" aria-hidden="true">"{@cut.turn}°"</span>
-    </div>
+    // Each flake gets a new slider, which ends any drag of the last one's.
+    <Slider
+      key={bench.chosen}
+      caption="Turn"
+      label="Turn the outline of {letter(bench.chosen)}"
+      degrees={@cut.turn}
+      most={360 - notch}
+      on.turn={if Turn.of(value) is some(turn) { recut(Cut { ..@cut, turn }) }}
+    />
     <div class="mover" on.keydown={step_by_key(event)}>
       <output class="number">"{letter(bench.chosen)} is at ({@cut.x}, {@cut.y})"</output>
       for way in Way.all {

@@ -3,22 +3,17 @@ import ../bench
 import ../rules/angle { Angle, nearest_angle, notch }
 import ../rules/rings { Ring }
 import ../visit
+import ./slider { Slider }
 
 pub view AngleSlider(label: Str, angle: Angle, on.turn: Angle, ...div) {
-  <div class="slider" ...>
-    <span aria-hidden="true">{label}</span>
-    <input
-      type="range"
-      min="0"
-      max={180 - notch}
-      step={notch}
-      aria-label={label}
-      aria-valuetext="{angle} degrees"
-      value={F64(angle)}
-      on.input={on.turn(nearest_angle(value))}
-    />
-    <span class="number" aria-hidden="true">"{angle}°"</span>
-  </div>
+  <Slider
+    caption={label}
+    label={label}
+    degrees={angle}
+    most={180 - notch}
+    on.turn={on.turn(nearest_angle(F64(value)))}
+    ...
+  />
 }
 
 pub view Filters() {

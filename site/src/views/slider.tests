@@ -106,3 +106,12 @@ test "no swipe that scrolls the page from any slider changes what's shown or sav
   // A slider of another make would be missed above.
   expect tab.count(css(".slider input")) == tab.count(css("input[type=range]"))
 }
+
+test "a finger that rests on the grain slider while another flake is chosen sets neither" {
+  tab = ready_phone()
+  before = flakes_shown(tab)
+  tab.finger_down("Grain of D", 60.0, tab.bounding_box("Grain of D").height / 2.0)
+  tab.press_in(css(".flake:nth-child(3)"), "enter")
+  tab.finger_up()
+  expect flakes_shown(tab) == before
+}
