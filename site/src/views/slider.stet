@@ -1,4 +1,5 @@
 // A slider for an angle, which a finger can scroll the page from.
+import browser
 import ../rules/angle { notch }
 
 // A browser sets a slider as soon as a finger lands, before it knows whether that will scroll. So
@@ -12,9 +13,16 @@ const clear_lead = 10.0
 pub view Slider(caption: Str, label: Str, degrees: Int, most: Int, on.turn: Int, ...div) {
   var touch: Touch? = none
   var held: Int? = none
+  var stopped_a_glide = false
+
+  // Only a listener that could prevent scrolling is told that the page is already under way.
+  fn watch_for_glides(input: HTMLElement) {
+    input.on_touchstart(event => @stopped_a_glide = not event.cancelable, passive: false)
+  }
 
   fn land(event: PointerEvent) {
     @held = none
+    @stopped_a_glide = false
     @touch = if event.touch or event.pen {
       :landed(event.id, event.client_x, event.client_y)
     } else {
@@ -27,6 +35,11 @@ pub view Slider(caption: Str, label: Str, degrees: Int, most: Int, on.turn: Int,
     if event.id != finger { return }
     lead = (event.client_x - x).abs() - (event.client_y - y).abs()
     if lead > clear_lead { let_through() } else if lead < -clear_lead { @touch = :heading_away }
+  }
+
+  fn lift() {
+    if @stopped_a_glide { @held = none }
+    let_through()
   }
 
   fn let_through() {
@@ -62,10 +75,11 @@ pub view Slider(caption: Str, label: Str, degrees: Int, most: Int, on.turn: Int,
       aria-label={label}
       aria-valuetext="{degrees} degrees"
       value={degrees}
+      on.mount={watch_for_glides(element)}
       on.input={hear(value)}
       on.pointerdown={land(event)}
       on.pointermove={follow(event)}
-      on.pointerup={let_through()}
+      on.pointerup={lift()}
       on.pointercancel={ignore_touch()}
       on.touchend={end_scrolling()}
       on.touchcancel={end_scrolling()}
