@@ -1,0 +1,113 @@
+#!/usr/bin/env -S python3 -B
+"""Reads back the screen's pixels with forced colors, in a dark theme and in a light one."""
+
+import base64
+import collections
+import json
+
+from chromium import Browser, ready_game
+
+SCALE = 2
+
+# A box is [left, top, width, height].
+BOX = "(box => [box.x, box.y, box.width, box.height])"
+
+
+class Screen:
+    """A picture of the tab as it is now. The browser decodes it."""
+
+    def __init__(self, tab):
+        png = json.dumps(base64.b64encode(tab.screenshot()).decode())
+        self.width, pixels = tab.run(f"""(async () => {{
+            const picture = await createImageBitmap(new Blob([Uint8Array.fromBase64({png})]))
+            const pen = new OffscreenCanvas(picture.width, picture.height).getContext("2d")
+            pen.drawImage(picture, 0, 0)
+            const {{ data }} = pen.getImageData(0, 0, picture.width, picture.height)
+            return [picture.width, new Uint8Array(data.buffer).toBase64()]
+        }})()""")
+        self.pixels = base64.b64decode(pixels)
+
+    def at(self, x, y):
+        start = 4 * (int(y * SCALE) * self.width + int(x * SCALE))
+        return tuple(self.pixels[start:start + 3])
+
+    def within(self, box):
+        left, top, width, height = box
+        return [self.at(left + x / SCALE, top + y / SCALE)
+                for y in range(int(height * SCALE)) for x in range(int(width * SCALE))]
+
+
+def contrast(one, other):
+    """The ratio that WCAG defines, from 1 to 21."""
+    def luminance(color):
+        linear = [c / 12.92 if c <= 0.04045 else ((c + 0.055) / 1.055) ** 2.4
+                  for c in (byte / 255 for byte in color)]
+        return 0.2126 * linear[0] + 0.7152 * linear[1] + 0.0722 * linear[2]
+
+    dark, light = sorted([luminance(one), luminance(other)])
+    return (light + 0.05) / (dark + 0.05)
+
+
+def boxes(tab, selector):
+    return tab.each(selector, f"{BOX}(it.getBoundingClientRect())")
+
+
+def stars_seen(tab, selector):
+    """How many stars in each row are filled in at the middle."""
+    screen = Screen(tab)
+    paper = screen.at(1, 1)
+    return [sum(contrast(screen.at(left + width * (star + 0.5) / 3, top + height / 2), paper) > 3
+                for star in range(3))
+            for left, top, width, height in boxes(tab, selector)]
+
+
+def unreadable(tab, selector):
+    """The texts in those elements that have too little contrast with what's behind them."""
+    screen = Screen(tab)
+    texts = tab.each(f"{selector}, {selector} *", f"""[...it.childNodes]
+        .filter(node => node.nodeType == Node.TEXT_NODE && node.data.trim() && it.checkVisibility())
+        .map(node => {{
+            const range = new Range()
+            range.selectNode(node)
+            return [node.data, {BOX}(range.getClientRects()[0])]
+        }})""")
+    assert any(texts), f"{selector} has no text"
+    faint = []
+    for text, box in sum(texts, []):
+        colors = collections.Counter(screen.within(box))
+        paper = colors.most_common(1)[0][0]
+        ink = sum(count for color, count in colors.items() if contrast(color, paper) >= 4.5)
+        if ink < 0.01 * colors.total():
+            faint.append(text)
+    return faint
+
+
+def open_in(browser, theme):
+    tab = browser.open(ready_game())
+    tab.call("Emulation.setDeviceMetricsOverride", width=1280, height=900, deviceScaleFactor=SCALE,
+             mobile=False)
+    features = {"forced-colors": "active", "prefers-color-scheme": theme,
+                "prefers-reduced-motion": "reduce"}
+    tab.call("Emulation.setEmulatedMedia",
+             features=[{"name": name, "value": value} for name, value in features.items()])
+    return tab.reload()
+
+
+def try_grain(tab, grain):
+    tab.set("Grain of A", grain)
+    tab.click("Lift the veil")
+
+
+def count_stars_and_read_the_chosen_flake(tab):
+    assert stars_seen(tab, ".stars") == [0] * 6 + [3], stars_seen(tab, ".stars")
+    try_grain(tab, 15)
+    try_grain(tab, 30)
+    assert stars_seen(tab, ".stars") == [0] * 6 + [1]
+    assert unreadable(tab, '.flake[aria-pressed="true"]') == []
+    try_grain(tab, 90)
+    assert stars_seen(tab, ".stars") == [1] + [0] * 5 + [1]
+
+
+with Browser() as browser:
+    for theme in ["dark", "light"]:
+        count_stars_and_read_the_chosen_flake(open_in(browser, theme))
