@@ -3,6 +3,7 @@
 
 import base64
 import collections
+import functools
 import json
 
 from chromium import Browser, ready_game
@@ -17,6 +18,7 @@ class Screen:
     """A picture of the tab as it is now. The browser decodes it."""
 
     def __init__(self, tab):
+        tab.run("document.getAnimations().forEach(it => it.finish())")
         png = json.dumps(base64.b64encode(tab.screenshot()).decode())
         self.width, pixels = tab.run(f"""(async () => {{
             const picture = await createImageBitmap(new Blob([Uint8Array.fromBase64({png})]))
@@ -37,6 +39,7 @@ class Screen:
                 for y in range(int(height * SCALE)) for x in range(int(width * SCALE))]
 
 
+@functools.cache
 def contrast(one, other):
     """The ratio that WCAG defines, from 1 to 21."""
     def luminance(color):
@@ -82,6 +85,33 @@ def unreadable(tab, selector):
     return faint
 
 
+def unmarked(tab):
+    """The chosen things that would look much the same if they weren't."""
+    chosen = '[aria-pressed="true"], .chosen, .lift.primary'
+    names = tab.each(chosen, "it.ariaLabel ?? it.textContent")
+    areas = [[left - 3, top - 3, width + 6, height + 6]
+             for left, top, width, height in boxes(tab, chosen)]
+    marked = Screen(tab)
+    tab.run(f"""window.chosen = [...document.querySelectorAll('{chosen}')]
+        .map(it => [it, it.className, it.ariaPressed])
+        for (const [it] of chosen) {{
+            it.classList.remove("chosen", "primary")
+            it.ariaPressed &&= "false"
+        }}""")
+    plain = Screen(tab)
+    tab.run("for (const [it, ...was] of chosen) [it.className, it.ariaPressed] = was")
+    changes = [[contrast(*pair) >= 3 for pair in zip(marked.within(area), plain.within(area))]
+               for area in areas]
+    return [name for name, changed in zip(names, changes) if sum(changed) < 0.1 * len(changed)]
+
+
+def untrue_swatches(tab):
+    screen = Screen(tab)
+    colors = tab.each(".swatch", "it.style.backgroundColor")
+    return [color for color, (left, top, width, height) in zip(colors, boxes(tab, ".swatch"))
+            if color != f"rgb{screen.at(left + width / 2, top + height / 2)}"]
+
+
 def open_in(browser, theme):
     tab = browser.open(ready_game())
     tab.call("Emulation.setDeviceMetricsOverride", width=1280, height=900, deviceScaleFactor=SCALE,
@@ -108,6 +138,31 @@ def count_stars_and_read_the_chosen_flake(tab):
     assert stars_seen(tab, ".stars") == [1] + [0] * 5 + [1]
 
 
+def look_at_every_screen(tab):
+    def faults():
+        return unreadable(tab, "body") + unmarked(tab) + untrue_swatches(tab)
+
+    found = {"a stack that's ready": faults()}
+    try_grain(tab, 15)
+    found["a miss"] = faults()
+    try_grain(tab, 90)
+    found["an unveiled window"] = faults()
+    tab.click("Make a window")
+    found["the studio"] = faults()
+    tab.click("Hide it for a friend")
+    tab.click("Hide it")
+    found["hiding"] = unreadable(tab, "dialog")
+    tab.set("Title", "a")
+    tab.click("Hide it")
+    tab.each("[role=switch]", "it.click()")
+    tab.click("Take a snapshot")
+    found["a made window"] = faults()
+    tab.click("How it works")
+    found["the placard"] = unreadable(tab, "dialog")
+    assert not any(found.values()), found
+
+
 with Browser() as browser:
     for theme in ["dark", "light"]:
         count_stars_and_read_the_chosen_flake(open_in(browser, theme))
+        look_at_every_screen(open_in(browser, theme))
