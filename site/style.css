@@ -193,7 +193,8 @@ legend { margin-bottom: 0.5rem; padding: 0; font-weight: 600; }
 .veil .note { text-align: center; }
 
 .stars { color: var(--brass); font-size: 1.2em; line-height: 1; white-space: nowrap; }
-.stars span { color: #454b5e; }
+.stars .dim { color: #454b5e; }
+.stars .hollow { display: none; }
 
 @media (min-width: 106rem) and (min-height: 56rem) {
   html { font-size: 118%; }
@@ -227,6 +228,33 @@ legend { margin-bottom: 0.5rem; padding: 0; font-weight: 600; }
   .scopes { gap: 0.3rem; }
   .scopes figcaption { flex-direction: column; align-items: center; }
   .instruments { grid-template-columns: minmax(0, 1fr); }
+}
+
+/* The look stops the browser from recoloring whatever is pressed, so that it can highlight it. The
+   views' own colors for it would then show through, unless they're overruled here. */
+@media (forced-colors: active) {
+  [aria-pressed="true"], .letter.chosen, .lift.primary:enabled {
+    forced-color-adjust: none;
+    border-color: Highlight !important;
+    outline-color: CanvasText !important;
+    outline-offset: 3px !important;
+    background: linear-gradient(Highlight 0 0) Canvas !important;
+    box-shadow: 0 0 0 3px Highlight !important;
+    color: HighlightText !important;
+  }
+
+  [aria-pressed="true"] :not(.fit, .fit *) {
+    outline-color: transparent !important;
+    box-shadow: none !important;
+    color: inherit !important;
+  }
+
+  .letter { background: Canvas; }
+  .letter.chosen { box-shadow: 0 0 0 2px HighlightText !important; }
+  :disabled { opacity: 1; }
+  .guide svg { color: inherit !important; }
+  .stars .dim { display: none; }
+  .stars .hollow { display: inline; }
 }
 
 @media (prefers-reduced-motion: reduce) {

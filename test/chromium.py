@@ -86,11 +86,11 @@ class Browser:
             command["sessionId"] = session
         os.write(self.commands, json.dumps(command).encode() + b"\0")
         while True:
-            while b"\0" not in self.unread:
-                more = os.read(self.answers, 1 << 20)
-                assert more, "Chromium has stopped"
-                self.unread += more
-            text, self.unread = self.unread.split(b"\0", 1)
+            pieces = [self.unread]
+            while b"\0" not in pieces[-1]:
+                pieces.append(os.read(self.answers, 1 << 20))
+                assert pieces[-1], "Chromium has stopped"
+            text, self.unread = b"".join(pieces).split(b"\0", 1)
             answer = json.loads(text)
             if answer.get("id") == self.calls:
                 assert "error" not in answer, f"{method}: {answer['error']}"

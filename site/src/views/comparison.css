@@ -1,6 +1,6 @@
 h3 { margin: 0 0 0.3rem; font: inherit; font-weight: 600; }
 
-.swatch { forced-color-adjust: none; }
+.swatch, .fit { forced-color-adjust: none; }
 
 .fit {
   display: inline-grid;

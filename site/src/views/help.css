@@ -1,5 +1,8 @@
 .help { width: min(40rem, 100vw - 1.5rem); max-width: none; background: var(--panel); }
 h2 { outline: none; font-size: 1.6rem; }
+
+/* The drawing's white light needs its dark room in high contrast too. */
+svg { forced-color-adjust: none; background: var(--panel); }
 text { fill: var(--muted-foreground); font-size: 12px; text-anchor: middle; }
 
 dl { display: grid; grid-template-columns: repeat(auto-fit, minmax(14rem, 1fr)); gap: 1rem 1.5rem; }

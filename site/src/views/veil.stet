@@ -5,9 +5,12 @@ import ../rules/layout { Pane }
 import ../rules/stack { letters }
 import ../visit
 
+// High contrast has no dim color, so there the missing stars are hollow instead.
 pub view StarRow(stars: Stars) {
   <span class="stars" role="img" aria-label="{stars} of {max_stars} stars">
-    {"★".repeat(stars)}<span>{"★".repeat(max_stars - stars)}</span>
+    {"★".repeat(stars)}
+    <span class="dim">{"★".repeat(max_stars - stars)}</span>
+    <span class="hollow">{"☆".repeat(max_stars - stars)}</span>
   </span>
 }
 
