@@ -17,6 +17,9 @@ import time
 
 PATIENCE = 60  # Seconds. Only a failing test waits this long.
 
+# A box is [left, top, width, height].
+BOX = "(box => [box.x, box.y, box.width, box.height])"
+
 
 def until(condition, what):
     """Waits until the condition gives something true, and returns that."""
@@ -132,6 +135,9 @@ class Tab:
     def texts(self, selector):
         return self.each(selector, "it.textContent.trim()")
 
+    def boxes(self, selector):
+        return self.each(selector, f"{BOX}(it.getBoundingClientRect())")
+
     def loaded(self):
         """Waits until the page is drawn, and has followed any link."""
         script = "!window.isStale && !location.hash && !!document.querySelector('main')"
@@ -154,8 +160,39 @@ class Tab:
         self.each(f'input[aria-label="{label}"]', f"""(it.value = {json.dumps(value)},
             it.dispatchEvent(new Event("input", {{ bubbles: true }})))""")
 
-    def screenshot(self, **options):
-        return base64.b64decode(self.call("Page.captureScreenshot", **options)["data"])
+    def resize(self, width, height, scale=1, mobile=False):
+        self.call("Emulation.setDeviceMetricsOverride", width=width, height=height,
+                  deviceScaleFactor=scale, mobile=mobile)
+
+    def screenshot(self):
+        return base64.b64decode(self.call("Page.captureScreenshot")["data"])
+
+
+class Screen:
+    """A picture of the tab as it is now, or else a PNG file's. The browser decodes it."""
+
+    def __init__(self, tab, file=None):
+        tab.run("document.getAnimations().forEach(it => it.finish())")
+        self.scale = tab.run("devicePixelRatio")
+        png = json.dumps(base64.b64encode(file or tab.screenshot()).decode())
+        self.width, pixels = tab.run(f"""(async () => {{
+            const picture = await createImageBitmap(new Blob([Uint8Array.fromBase64({png})]))
+            const pen = new OffscreenCanvas(picture.width, picture.height)
+                .getContext("2d", {{ willReadFrequently: true }})
+            pen.drawImage(picture, 0, 0)
+            const {{ data }} = pen.getImageData(0, 0, picture.width, picture.height)
+            return [picture.width, new Uint8Array(data.buffer).toBase64()]
+        }})()""")
+        self.pixels = base64.b64decode(pixels)
+
+    def at(self, x, y):
+        start = 4 * (int(y * self.scale) * self.width + int(x * self.scale))
+        return tuple(self.pixels[start:start + 3])
+
+    def within(self, box):
+        left, top, width, height = box
+        return [self.at(left + x / self.scale, top + y / self.scale)
+                for y in range(int(height * self.scale)) for x in range(int(width * self.scale))]
 
 
 def ready_game():

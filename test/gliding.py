@@ -37,8 +37,7 @@ def flick_and_tap(tab):
 
 with Browser() as browser:
     tab = browser.open(ready_game())
-    tab.call("Emulation.setDeviceMetricsOverride", width=360, height=500, deviceScaleFactor=1,
-             mobile=True)
+    tab.resize(360, 500, mobile=True)
     tab.call("Emulation.setTouchEmulationEnabled", enabled=True)
     tab.reload()
 

@@ -1,42 +1,10 @@
 #!/usr/bin/env -S python3 -B
 """Reads back the screen's pixels with forced colors, in a dark theme and in a light one."""
 
-import base64
 import collections
 import functools
-import json
 
-from chromium import Browser, ready_game
-
-SCALE = 2
-
-# A box is [left, top, width, height].
-BOX = "(box => [box.x, box.y, box.width, box.height])"
-
-
-class Screen:
-    """A picture of the tab as it is now. The browser decodes it."""
-
-    def __init__(self, tab):
-        tab.run("document.getAnimations().forEach(it => it.finish())")
-        png = json.dumps(base64.b64encode(tab.screenshot()).decode())
-        self.width, pixels = tab.run(f"""(async () => {{
-            const picture = await createImageBitmap(new Blob([Uint8Array.fromBase64({png})]))
-            const pen = new OffscreenCanvas(picture.width, picture.height).getContext("2d")
-            pen.drawImage(picture, 0, 0)
-            const {{ data }} = pen.getImageData(0, 0, picture.width, picture.height)
-            return [picture.width, new Uint8Array(data.buffer).toBase64()]
-        }})()""")
-        self.pixels = base64.b64decode(pixels)
-
-    def at(self, x, y):
-        start = 4 * (int(y * SCALE) * self.width + int(x * SCALE))
-        return tuple(self.pixels[start:start + 3])
-
-    def within(self, box):
-        left, top, width, height = box
-        return [self.at(left + x / SCALE, top + y / SCALE)
-                for y in range(int(height * SCALE)) for x in range(int(width * SCALE))]
+from chromium import BOX, Browser, Screen, ready_game
 
 
 @functools.cache
@@ -51,17 +19,13 @@ def contrast(one, other):
     return (light + 0.05) / (dark + 0.05)
 
 
-def boxes(tab, selector):
-    return tab.each(selector, f"{BOX}(it.getBoundingClientRect())")
-
-
 def stars_seen(tab, selector):
     """How many stars in each row are filled in at the middle."""
     screen = Screen(tab)
     paper = screen.at(1, 1)
     return [sum(contrast(screen.at(left + width * (star + 0.5) / 3, top + height / 2), paper) > 3
                 for star in range(3))
-            for left, top, width, height in boxes(tab, selector)]
+            for left, top, width, height in tab.boxes(selector)]
 
 
 def unreadable(tab, selector):
@@ -90,7 +54,7 @@ def unmarked(tab):
     chosen = '[aria-pressed="true"], .chosen, .lift.primary'
     names = tab.each(chosen, "it.ariaLabel ?? it.textContent")
     areas = [[left - 3, top - 3, width + 6, height + 6]
-             for left, top, width, height in boxes(tab, chosen)]
+             for left, top, width, height in tab.boxes(chosen)]
     marked = Screen(tab)
     tab.run(f"""window.chosen = [...document.querySelectorAll('{chosen}')]
         .map(it => [it, it.className, it.ariaPressed])
@@ -108,14 +72,13 @@ def unmarked(tab):
 def untrue_swatches(tab):
     screen = Screen(tab)
     colors = tab.each(".swatch", "it.style.backgroundColor")
-    return [color for color, (left, top, width, height) in zip(colors, boxes(tab, ".swatch"))
+    return [color for color, (left, top, width, height) in zip(colors, tab.boxes(".swatch"))
             if color != f"rgb{screen.at(left + width / 2, top + height / 2)}"]
 
 
 def open_in(browser, theme):
     tab = browser.open(ready_game())
-    tab.call("Emulation.setDeviceMetricsOverride", width=1280, height=900, deviceScaleFactor=SCALE,
-             mobile=False)
+    tab.resize(1280, 900, scale=2)
     features = {"forced-colors": "active", "prefers-color-scheme": theme,
                 "prefers-reduced-motion": "reduce"}
     tab.call("Emulation.setEmulatedMedia",
