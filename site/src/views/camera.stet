@@ -8,6 +8,7 @@ import ../rules/optics { Setting }
 import ../rules/rings { is_test_flake_idle }
 import ../rules/shape { stage_radius }
 import ../visit
+import ./easel { easel }
 
 pub view Camera() {
   <section class="camera" aria-label="Camera">
@@ -44,13 +45,13 @@ fn in_words(setting: Setting) -> Text {
 
 // Choosing a snapshot turns the rings back to where they were, so both stacks are in its light.
 view Snapshot(number: Int, setting: Setting) {
-  var canvas: HTMLCanvasElement? = none
+  live stand = easel()
   live look = visit.game.snapshot_at(setting)
 
   task repaint {
-    restart on @canvas is none, @look
+    restart on @stand.blanks, @look
 
-    pen = fresh_pen(@canvas else return, stage_radius) else return
+    pen = fresh_pen(@stand.canvas else return, stage_radius) else return
     paint_lit(pen, visit.puzzle.layout(), @look else return)
   }
 
@@ -60,7 +61,7 @@ view Snapshot(number: Int, setting: Setting) {
     aria-pressed={bench.setting == setting}
     on.click={bench.go_to(setting)}
   >
-    <canvas width="180" height="180" on.mount={@canvas = element}></canvas>
+    <canvas width="180" height="180" on.mount={@stand.hold(element)}></canvas>
     <b>"{number}"</b>
     <small>
       <span data-ring="bottom">"{setting.bottom}° "</span>

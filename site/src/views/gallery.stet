@@ -8,6 +8,7 @@ import ../rules/puzzle { Puzzle }
 import ../rules/shape { stage_radius }
 import ../rules/stack { brightest_setting, look_of }
 import ../visit
+import ./easel { easel }
 import ./veil { StarRow }
 
 pub view Gallery() {
@@ -35,15 +36,15 @@ pub view Gallery() {
 }
 
 view Miniature(puzzle: Puzzle, flakes: [Flake]) {
-  var canvas: HTMLCanvasElement? = none
+  live stand = easel()
 
   task repaint {
-    restart on @canvas is none, flakes
+    restart on @stand.blanks, flakes
 
-    pen = fresh_pen(@canvas else return, stage_radius) else return
+    pen = fresh_pen(@stand.canvas else return, stage_radius) else return
     look = look_of(puzzle, flakes, brightest_setting(flakes).pose())
     paint_medallion(pen, puzzle, flakes, look)
   }
 
-  <canvas width="108" height="108" on.mount={@canvas = element}></canvas>
+  <canvas width="108" height="108" on.mount={@stand.hold(element)}></canvas>
 }

@@ -12,6 +12,7 @@ import ../rules/room { lies_alone }
 import ../rules/shape { Point }
 import ../rules/stack { Look, letter }
 import ../visit
+import ./easel { easel }
 
 // A ring or a cut keeps its offset from the pointer, so that it doesn't jump when it's taken.
 type Grip =
@@ -41,14 +42,14 @@ fn percent(coordinate: F64) -> F64 { 50.0 + 50.0 * coordinate / scope_radius }
 
 // With no look, the flakes are clear. `grain` is the chosen flake's, if it may be seen and combed.
 pub view Scope(label: Str, look: Look?, grain: Angle? = none) {
-  var canvas: HTMLCanvasElement? = none
+  live stand = easel()
   var pixels = 0
   var grips = Map<Int, Grip>()
 
   task repaint {
-    restart on @pixels, visit.layout, look, grain, bench.pose, bench.chosen
+    restart on @stand.blanks, @pixels, visit.layout, look, grain, bench.pose, bench.chosen
 
-    surface = @canvas else return
+    surface = @stand.canvas else return
     if surface.width != @pixels { resize(surface, @pixels) }
     pen = fresh_pen(surface, scope_radius) else return
     layout = visit.layout
@@ -59,7 +60,7 @@ pub view Scope(label: Str, look: Look?, grain: Angle? = none) {
 
   // The rim's fine lines break up if the browser has to shrink the canvas far.
   fn follow_size(element: HTMLCanvasElement) {
-    @canvas = element
+    @stand.hold(element)
     @pixels = sharp_size(element)
     ResizeObserver(_ => @pixels = sharp_size(element)).observe(element)
   }

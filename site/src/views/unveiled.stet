@@ -1,12 +1,14 @@
 // The screen that shows a finished window.
 import browser
 import icons { Icon }
+import widgets/toasts
 import ../bench
-import ../paint/drawing { fresh_pen }
+import ../paint/drawing { fresh_pen, resize }
 import ../paint/rose { paint_rose, rose_radius }
 import ../rules/picture { Picture }
 import ../rules/stack { brightest_setting }
 import ../visit
+import ./easel { easel }
 import ./filters { Filters }
 import ./veil { StarRow }
 
@@ -19,32 +21,59 @@ table lesson(picture: Picture) -> Str {
   :peacock     => "Try it at home. Stick layers of clear packing tape on a glass, hold it in front of a white laptop screen, and look through polarized sunglasses."
 }
 
+const picture_pixels = 1400
+
+fn paint_window(canvas: HTMLCanvasElement) {
+  pen = fresh_pen(canvas, rose_radius) else return
+  paint_rose(pen, visit.puzzle, visit.game.stack, visit.game.own_look(bench.pose))
+}
+
+// The canvas on the screen may have been wiped, so this paints another. One that's to be read
+// frequently is kept off the GPU.
+fn window_as_png() -> Blob? {
+  canvas = document.create_element("canvas")
+  resize(canvas, picture_pixels)
+  pen = try canvas.get_context("2d", will_read_frequently: true)
+  paint_window(canvas)
+
+  // A browser that can't draw leaves the canvas clear, and says nothing.
+  middle = pen.get_image_data(picture_pixels / 2, picture_pixels / 2, 1, 1) catch _ { return none }
+  if middle.data.list() is [_, _, _, 255] { await canvas.blob("image/png") } else { none }
+}
+
+fn save_picture() {
+  png = await window_as_png() else {
+    toasts.show(
+      "The picture couldn't be saved. Try again in a moment.",
+      kind: :error,
+      duration: 15s,
+    )
+    return
+  }
+
+  name: Text = if visit.opened is :ours(picture) { picture.name } else { "window-{visit.number}" }
+  Files.download(File([png], "mica-{name}.png"))
+}
+
 pub view Unveiled() {
-  var canvas: HTMLCanvasElement? = none
+  live stand = easel()
 
   task light_up { bench.go_to(brightest_setting(visit.game.stack)) }
 
   task repaint {
-    restart on @canvas is none, bench.pose, visit.game.stack
+    restart on @stand.blanks, bench.pose, visit.game.stack
 
-    pen = fresh_pen(@canvas else return, rose_radius) else return
-    paint_rose(pen, visit.puzzle, visit.game.stack, visit.game.own_look(bench.pose))
-  }
-
-  fn save_picture() {
-    png = await (@canvas else return).blob("image/png") else return
-    name: Text = if visit.opened is :ours(picture) { picture.name } else { "window-{visit.number}" }
-    Files.download(File([png], "mica-{name}.png"))
+    paint_window(@stand.canvas else return)
   }
 
   <main class="unveiled">
     <div class="rose">
       <canvas
-        width="1400"
-        height="1400"
+        width={picture_pixels}
+        height={picture_pixels}
         role="img"
         aria-label="Your stack as a stained-glass window"
-        on.mount={@canvas = element}
+        on.mount={@stand.hold(element)}
       ></canvas>
     </div>
     <section class="plaque">
