@@ -164,6 +164,17 @@ class Tab:
         self.call("Emulation.setDeviceMetricsOverride", width=width, height=height,
                   deviceScaleFactor=scale, mobile=mobile)
 
+    def has_download(self):
+        return any(self.browser.downloads.glob("*.png"))
+
+    def take_download(self):
+        """Waits for a saved picture, and gives its name and samples of it."""
+        until(self.has_download, "a picture is saved")
+        [file] = self.browser.downloads.glob("*.png")
+        picture = Screen(self, file.read_bytes())
+        file.unlink()
+        return file.name, picture.samples([0, 0, picture.width, picture.width])
+
     def screenshot(self):
         return base64.b64decode(self.call("Page.captureScreenshot")["data"])
 
@@ -193,6 +204,17 @@ class Screen:
         left, top, width, height = box
         return [self.at(left + x / self.scale, top + y / self.scale)
                 for y in range(int(height * self.scale)) for x in range(int(width * self.scale))]
+
+    def samples(self, box):
+        left, top, width, height = box
+        return [self.at(left + width * (x + 0.5) / 16, top + height * (y + 0.5) / 16)
+                for x in range(16) for y in range(16)]
+
+
+def are_alike(one, other):
+    """Compares the samples of two pictures, whose edges may have been smoothed differently."""
+    far = sum(max(abs(a - b) for a, b in zip(*pair)) > 12 for pair in zip(one, other))
+    return far < 0.15 * len(one)
 
 
 def ready_game():

@@ -3,7 +3,7 @@
 
 import time
 
-from chromium import Browser, Screen, ready_game, until
+from chromium import Browser, Screen, are_alike, ready_game, until
 
 # These have a GPU, which is run in software, draw the canvases.
 GPU = ["--enable-gpu", "--use-angle=swiftshader", "--enable-unsafe-swiftshader",
@@ -12,21 +12,9 @@ GPU = ["--enable-gpu", "--use-angle=swiftshader", "--enable-unsafe-swiftshader",
 REFUSAL = "The picture couldn't be saved."
 
 
-def samples(screen, box):
-    left, top, width, height = box
-    return [screen.at(left + width * (x + 0.5) / 16, top + height * (y + 0.5) / 16)
-            for x in range(16) for y in range(16)]
-
-
-def are_alike(one, other):
-    """Edges may be smoothed differently after a restart."""
-    far = sum(max(abs(a - b) for a, b in zip(*pair)) > 12 for pair in zip(one, other))
-    return far < 0.15 * len(one)
-
-
 def pictures(tab):
     screen = Screen(tab)
-    return [samples(screen, box) for box in tab.boxes("canvas")]
+    return [screen.samples(box) for box in tab.boxes("canvas")]
 
 
 def open_unveiled(browser):
@@ -55,14 +43,13 @@ def pictures_come_back(tab):
 
 def saved_picture(tab):
     """Gives none if the page says instead that it couldn't save."""
-    file = tab.browser.downloads / "mica-sailboat.png"
     tab.click("Save the picture")
-    until(lambda: file.exists() or REFUSAL in tab.run("document.body.innerText"), "there's an answer")
-    if not file.exists():
+    until(lambda: tab.has_download() or REFUSAL in tab.texts("body")[0], "there's an answer")
+    if not tab.has_download():
         return None
-    saved = Screen(tab, file.read_bytes())
-    file.unlink()
-    return samples(saved, [0, 0, saved.width, saved.width])
+    name, picture = tab.take_download()
+    assert name == "mica-sailboat.png"
+    return picture
 
 
 with Browser(*GPU) as browser:
