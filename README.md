@@ -27,7 +27,8 @@ In high contrast, a star that you haven't got is hollow, whatever is chosen is h
 mica keeps its colors.
 
 If the browser's graphics restart, every picture comes back by itself. "Save the picture" paints the
-window afresh, and if the browser can't do that, saves nothing and says so.
+window afresh, as it is at the press and under its name then. If the browser can't do that, the page
+saves nothing and says so.
 
 A stack that no test in the window could tell from your latest miss counts as that miss. The button
 is disabled for it, and unless it's an exact repeat, a line says why.
@@ -124,6 +125,7 @@ Three gaps apply to several rules:
 | Scrolling changes nothing | Nothing. | That five kinds of swipe, from every slider on a phone, change nothing that's shown or saved, and that stopping a glide doesn't. Touch is emulated, and hasn't been tried on a real phone. |
 | The page can be read in high contrast | Nothing. | On each screen, with forced colors emulated in a dark theme and a light one: the stars, each text's contrast, the mark on whatever is chosen, and the swatches' colors. |
 | Pictures come back, and none is saved blank | Nothing. | Every canvas on each screen, after Chromium's GPU process is crashed, and saves during and after that. One pixel of a picture is checked on every save. |
+| A saved picture is of the window at the press | Nothing. | Its name and its colors, after eight things that you or another tab might do while the file is being made. |
 | If your save can't be read, you're told | Nothing. | That you either keep your stars or get the message, for five kinds of damage to a whole save and five to one game, whenever the page meets them. That it's marked as an alert, which hasn't been tried with a screen reader. |
 | A flake's mark is true | A right flake is never marked as differing. One with a check, an amber "90?" or a red arrow is the hidden flake, or in windows 1 and 2 may be the one 90° away. The guide never asks for a change to a flake with a check. | That the checks agree with each other, so that a winning stack keeps them all. That a flake does get each mark when it should, and that each has a sign of its own. The guide's words. |
 | "Lift the veil!" is never wrong | If the guide says it, or the button is to be lit, a try lifts the veil and costs no star, in every window and after any snapshots. The proof rests on fact 1 below. | That the guide does say it once the flakes are pinned down and their overlaps are settled. That the snapshot it asks for settles them. The guide's words and its other advice, and the button's light. |

@@ -41,7 +41,9 @@ fn window_as_png() -> Blob? {
   if middle.data.list() is [_, _, _, 255] { await canvas.blob("image/png") } else { none }
 }
 
+// The name and the picture are both taken before any wait, since the visitor may go on meanwhile.
 fn save_picture() {
+  name: Text = if visit.opened is :ours(picture) { picture.name } else { "window-{visit.number}" }
   png = await window_as_png() else {
     toasts.show(
       "The picture couldn't be saved. Try again in a moment.",
@@ -51,7 +53,6 @@ fn save_picture() {
     return
   }
 
-  name: Text = if visit.opened is :ours(picture) { picture.name } else { "window-{visit.number}" }
   Files.download(File([png], "mica-{name}.png"))
 }
 
