@@ -7,8 +7,9 @@ again with a new hidden stack. You can also make a window of your own, and hide 
 
 It's written in Stet, whose pages are experimental. It has been tried only in Chromium.
 
-    stet run --watch    # serves the page, and prints its address
-    stet test           # the page tests need Chromium
+    stet run --watch       # serves the page, and prints its address
+    stet test              # the page tests need Chromium
+    stet test --scripts    # also drives the built page in real time, which needs Python 3
     stet prove
 
 ## How to play
@@ -104,6 +105,7 @@ A *pane* is a part of the stage where just the same flakes lie: one flake alone,
 Three gaps apply to several rules:
 
 - **The proofs take one change to a game at a time.** For two at the same moment, see "Limits".
+  That the browser's save gives back just what a change left is only tested.
 - All that's drawn or written on the page is only tested, by reading back its text and pixels.
 - The proofs don't rule out a move that stops with an error (a panic).
 
@@ -121,7 +123,7 @@ Three gaps apply to several rules:
 | The hint after a miss is true | Every miss gets a hint. It names only panes where some setting would tell the refused stack from the hidden one, and never one whose flakes were all right. No wrong pane has fewer flakes than one that it names. | That it names every flake that's wrong where it lies alone, or else one overlap. Its words. |
 | A window's best stars were won | They start at none, and change only by rising to the stars of that window's game while it stands unveiled. Every win counts toward them. A made window's go with it when it's removed. | The stars in the gallery. |
 | Each move does what it says | A snapshot, a change to a flake or a try has just its own effect on that window's game, and starting over deals a fresh one. In a made window, starting over does nothing until it's unveiled, and then veils the same stack afresh. No move touches another window's game or stars. | That each control makes its move, and that the browser keeps the result. |
-| Tabs keep each other's work | However out of date a tab is, a change writes nothing for a window or a draft that it left as it was. A window in the gallery has the game that was last saved for it, with at least those stars, and the draft is the one last saved, whatever else is in the save. Taking back a window that came too late erases only its arrival. | That a change is saved in full, and that each part gets a key of its own in the browser. Which made windows are in the gallery, their order, and who gets the last place. These are tried with tabs that lag by drawn amounts, and with real tabs. |
+| Tabs keep each other's work | However out of date a tab is, a change writes nothing for a window or a draft that it left as it was. A window in the gallery has the game that was last saved for it, with at least those stars, and the draft is the one last saved, whatever else is in the save. Taking back a window that came too late touches nothing but the record of its arrival. | That a change is saved in full, and that each part gets a key of its own in the browser. Which made windows are in the gallery, their order, and who gets the last place. These are tried with tabs that lag by drawn amounts, and with real tabs. |
 | Scrolling changes nothing | Nothing. | That five kinds of swipe, from every slider on a phone, change nothing that's shown or saved, and that stopping a glide doesn't. Touch is emulated, and hasn't been tried on a real phone. |
 | The page can be read in high contrast | Nothing. | On each screen, with forced colors emulated in a dark theme and a light one: the stars, each text's contrast, the mark on whatever is chosen, and the swatches' colors. |
 | Pictures come back, and none is saved blank | Nothing. | Every canvas on each screen, after Chromium's GPU process is crashed, and saves during and after that. One pixel of a picture is checked on every save. |
@@ -136,7 +138,7 @@ Three gaps apply to several rules:
 | In a made window, each flake has a part that lies alone | This is checked whenever one is hidden, opened or read from a save, and none can be played without passing. Each flake has a spot that measures 17 inside it, and 17 from every other. A window is refused for this just when the studio's check names a flake. | Measuring those distances. That the search finds a spot wherever there's room for 19. The studio's words, and its button. |
 | A made window can be won without guessing | It starts with at least three snapshots, and offers the three settings of fact 2 below. Once you've taken those, a stack that matches every snapshot is the hidden one, and the guide says to lift the veil. Other settings may leave you guessing. | Fact 2 below. |
 | A link opens exactly the window that was hidden | Hiding gives the draft's outlines and flakes, with the trimmed title and the count of snapshots. A link's code reads back as just that, and a new game of it has just those, with no progress. Opening one that's in the gallery changes no game, star or draft. | Putting the code in an address and taking it out. That a code is refused if it's cut short, or has a character changed. That it shows no plain text. |
-| The gallery holds six made windows | A new one is taken just when there's room and it passes the studio's checks, and it comes last. A refusal changes nothing, not even the draft. | The messages and the numbers. That the rest keep their order when one is removed. |
+| The gallery holds six made windows | A new one is taken just when there's room and it passes the studio's checks, and it comes last. A refusal changes nothing, not even the draft. | The messages and the numbers. That a window which loses the last place to another tab's is refused too. That the rest keep their order when one is removed. |
 | One window never changes another | Hiding, opening, playing or removing a made window leaves every other window's game and stars as they were. | That the page names the right window, even in a tab that missed a removal. |
 | A copy has the window's flakes, and changes no window | Any unveiled made window can be copied, however full the gallery is. The draft then has just its outlines, sheets and grains, in order. Copying changes nothing in the save but the draft. | The button, that it opens the studio, and that a reload keeps the copy. That changing the copy leaves the window's picture, stars and link alone. |
 | A copy replaces your work only if you agree | Unless your draft is the first draft or already that copy, it's replaced only after a yes (Stet calls this kind of proof experimental). If the window is gone or veiled, nothing changes. | That the yes was to this question, and about this very draft: you're asked again if another tab changes it, and a tab that missed another's work still asks. That declining changes nothing. |
@@ -156,26 +158,51 @@ made window that couldn't be hidden.
 
 ## Limits
 
+Saves and tabs:
+
 - If two tabs change the very same game, or the draft, at the same moment, one change may win, and
   the other is lost with no message. That moment can last while a new tab loads.
-- Only the latest miss is remembered, with its hint. Going back to an earlier one counts as another
-  try, and the guide may suggest it. By then one star is left, so it costs none.
+- A window that just missed the gallery's last place isn't always taken back, as when its tab is
+  closed at once. It then waits out of sight until another is removed.
+- A tab that still runs an older version erases nothing that this one has saved, and sees none of
+  it. This version takes in that tab's stars and new windows, which come ahead of its own, and its
+  moves in any game or draft that this version hasn't changed. Its other moves are lost. A tab from
+  before the studio says that it can't save if the save has made windows from a version in between.
+- One bad value loses the game or the draft that it's in. In an older version's save, it loses all
+  that hasn't been changed since.
 - A save can be read and edited. It holds the hidden stacks, and its misses and best stars are taken
   on trust, so someone who edits it can award themselves stars. Only a server could prevent that.
-- Once a made window has been removed, its link starts it afresh, with all of its snapshots and
-  stars. So does opening the link in another browser.
-- To mend a window that you've just hidden, you have to win it first, since the page doesn't tell
-  its maker from the friend who plays next. Starting it over leaves a copy that's in the studio.
-- A link can be decoded. It keeps the title, sheets and grains from a glance, and no more.
+
+Playing:
+
+- Only the latest miss is remembered, with its hint. Going back to an earlier one counts as another
+  try, and the guide may suggest it. By then one star is left, so it costs none.
+- A new setting costs a snapshot even if it shows the very same picture, as 0°/90° and 90°/0° do.
 - Five overlaps in windows 3, 4 and 6 are slivers. No win depends on them, but they count when a
   stack is compared with a snapshot.
-- A tab that still runs an older version erases nothing that this one has saved, and sees none of
-  it. This version takes in the stars and windows that it adds, and its moves in any game or draft
-  that this version hasn't changed. Its other moves are lost. If its windows make more than six, the
-  last one waits for room, or is refused. A tab from before the studio may say that it can't save.
 - The guide goes by the latest hint, as well as by your snapshots.
-- Letters grow with the browser's text size, so on a phone with enlarged text they can hide more
-  than half of a small flake.
+- After a miss, the keyboard loses its place, and Tab goes to the top of the page.
+
+Made windows:
+
+- Once a made window has been removed, its link starts it afresh, with all of its snapshots and
+  stars. So does opening the link in another browser.
+- To mend a window that you've just hidden, even its title, you have to win it first, since the page
+  doesn't tell its maker from the friend who plays next. Starting it over leaves any copy in the
+  studio, where the next player can see its sheets and grains.
+- A link can be decoded. It keeps the title, sheets and grains from a glance, and no more.
+- A link that meets a full gallery is forgotten, so you have to open it again once there's room.
+- "Hide it" takes the draft as it is at the press, even if another tab has just changed or hidden it.
+- A title can be invisible, such as a lone zero-width space.
+- Turning an outline near the edge can move it for good, and the studio has no undo.
+
+On a phone:
+
+- A stroke on a stage never scrolls the page. One that starts on a flake of yours sets its grain, or
+  in the studio moves it.
+- On its side, a phone can't show a stage and the color chart together.
+- With enlarged text, a letter can hide most of a small flake, captions and switches can run
+  together, and the page can be wider than the screen.
 
 ## The optics
 
@@ -196,6 +223,8 @@ petals round it follow the filters, and the scenery is ordinary colored glass.
   instruments. rules/save.stet cuts the album into parts, and keeper.stet stores each under a key
   that starts with "album/". They lie over the whole album that older versions saved as "album".
 - site/src/paint draws on the canvases, and site/src/views has the markup and most page tests.
+- test/ has scripts for what a page test can't do: tabs that race, a page that glides, high
+  contrast, a restart of the graphics, and a file that's slow to come.
 
 A saved game is checked against the rules as it's read, so a change to the optics or to a picture
 needs `stet accept`. A test reads a save from an earlier version, in site/src/rules/samples.

@@ -1,5 +1,8 @@
 # Reviews
 
+The five bugs below have since been fixed. What was left for the owner to decide is under "Limits" in
+README.md.
+
 ## 2027-01-08, of b24a17e
 
 I drove the site from `stet build` in headless Chromium, with real tabs, and found one bug.

@@ -203,7 +203,7 @@ pub fn Save.is_crowded_out(self, design: Design) -> Bool {
 
 // Takes back a window that's crowded out. One that has been played waits for room instead.
 pub fn Save.withdrawing(self, design: Design) -> List<Write> {
-  // It touches no other window, none that's in the gallery, and no game.
+  // It touches no other window, and no game.
   claim every write in result { write.key() is :arrival(id, _) and id == :made(design) }
 
   is_played = @part(:game(:made(design))) is not none
