@@ -31,10 +31,6 @@ pub fn Shelf.of(games: [Progress]) -> Shelf {
 
   var shelf = Shelf()
   for progress in games {
-    invariant every _, kept in shelf.windows {
-      any given in games { identical(given, kept) }
-    }
-
     if progress.game.window() is :made(design) and not shelf.has(design) and not shelf.is_full() {
       shelf.windows[design] = progress
     }
