@@ -30,6 +30,10 @@ def until(condition, what):
     return answer
 
 
+class Refused(Exception):
+    """Chromium's answer to a command was an error."""
+
+
 class Files(http.server.SimpleHTTPRequestHandler):
     def do_GET(self):
         if self.path.endswith(".js"):
@@ -96,7 +100,8 @@ class Browser:
             text, self.unread = b"".join(pieces).split(b"\0", 1)
             answer = json.loads(text)
             if answer.get("id") == self.calls:
-                assert "error" not in answer, f"{method}: {answer['error']}"
+                if "error" in answer:
+                    raise Refused(f"{method}: {answer['error']['message']}")
                 return answer["result"]
 
     def start_tab(self, path="/", background=False):
@@ -107,7 +112,7 @@ class Browser:
     def open(self, album=None):
         """Opens the page with nothing saved, or with just this album."""
         tab = self.start_tab("/licenses.txt")
-        until(lambda: tab.run("location.pathname") == "/licenses.txt", "the tab opens")
+        tab.wait_for_page("location.pathname == '/licenses.txt'")
         tab.run("localStorage.clear()")
         if album:
             tab.run(f"localStorage.album = {json.dumps(json.dumps(album))}")
@@ -138,10 +143,18 @@ class Tab:
     def boxes(self, selector):
         return self.each(selector, f"{BOX}(it.getBoundingClientRect())")
 
+    def wait_for_page(self, script):
+        def is_there():
+            try:
+                return self.run(script)
+            except Refused:  # It can't answer while one page gives way to the next.
+                return False
+
+        until(is_there, script)
+
     def loaded(self):
         """Waits until the page is drawn, and has followed any link."""
-        script = "!window.isStale && !location.hash && !!document.querySelector('main')"
-        until(lambda: self.run(script), "the page loads")
+        self.wait_for_page("!window.isStale && !location.hash && !!document.querySelector('main')")
         return self
 
     def reload(self):
