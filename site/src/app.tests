@@ -1,6 +1,6 @@
 import json
 import test_tabs { BrowserTab, css, open_blank_tab, open_tab, role, wait }
-import ./helpers { choose, copy_answer, filters, open_window, snap_at }
+import ./helpers { choose, copy_answer, filters, hide, is_open, open_window, snap_at }
 import ./rules/album { Album }
 
 with test_tabs
@@ -167,4 +167,44 @@ test "both screens fit a phone" {
   tab.click("Lift the veil")
   expect tab.is_visible("The Goldfish") and not tab.overflows_horizontally(css("html"))
   expect tab.bounding_box(css(".rose")).y >= 0.0
+}
+
+test "a reload stays at a made window, and removing that goes back to the last of our six" {
+  set_time_limit(120s)
+  tab = open_tab("/")
+  tab.click("Window 3")
+  tab.click("Make a window")
+  hide(tab, "a", snapshots: 4)
+  tab.reload()
+  expect is_open(tab, 7)
+  tab.click("Remove this window")
+  tab.click("Remove it")
+  expect is_open(tab, 3)
+  tab.reload()
+  expect is_open(tab, 3)
+}
+
+test "a tab stays where it is, and a reload goes to where any tab went last" {
+  set_time_limit(120s)
+  (first, second) = (open_tab("/"), open_tab("/"))
+  first.click("Window 4")
+  second.click("Make a window")
+  expect is_open(first, 4) and not first.is_visible("Hide it for a friend")
+  first.reload()
+  expect not is_open(first, 4) and first.is_visible("Hide it for a friend")
+}
+
+test "a lost save and a refused link each get a message, and dismissing either leaves the other" {
+  tab = open_blank_tab()
+  tab.store(:local, "album", damaged)
+  tab.visit("/#x")
+  messages: List<Text> = [
+    "Your saved games couldn't be read, so you're starting afresh.",
+    "That link isn't a window that we can open.",
+  ]
+
+  expect tab.texts(role(:alert)) == messages
+  (button, left) = each((".notice:has(+ .notice) button", 1), (".notice + .notice button", 0))
+  tab.click(css(button))
+  expect tab.texts(role(:alert)) == [messages[left]]
 }

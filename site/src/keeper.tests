@@ -130,3 +130,34 @@ test "a tab of an earlier version erases nothing, and its stars count" {
     expect tab.is_visible(left)
   }
 }
+
+// Each key and its text, as a browser held them after a snapshot in window 2, hiding and winning
+// "a", hiding "b" and taking a snapshot there, and a change to the draft.
+const sample: Str = embed "rules/samples/parts.json"
+
+fn sample_parts() -> helpers.Stored {
+  parts = json.try_decode<Map<Text, json.RawJson>>(sample) else panic("the sample is JSON")
+  Map.of(parts.keys(), key => (key, parts[key].json()))
+}
+
+test "a save in today's form opens where it was left, with every game and the draft" {
+  set_time_limit(120s)
+  tab = test_tabs.open_blank_tab()
+  helpers.restore(tab, sample_parts())
+  tab.visit("/")
+  expect tab.attribute("Make a window", "aria-pressed") == "true" and window_count(tab) == 8
+  expect flakes_shown(tab) == ["9 sheets 15°", "3 sheets 45°"] and tab.count(role(:alert)) == 0
+  tab.click("Window 7")
+  expect tab.texts(css(".plaque h2")) == ["a"] and stars_of(tab, 7) == "3 of 3 stars"
+  for window in ["Window 2", "Window 8"] {
+    tab.click(window)
+    expect tab.is_visible("3 of 4 left")
+  }
+}
+
+test "each part is still written as the sample has it, under the same key" {
+  for key, text in sample_parts() {
+    part = json.try_decode<Part>(text) else panic("{key} was refused")
+    expect prefix + part.key().name() == key and json.encode(part) == text
+  }
+}

@@ -79,3 +79,14 @@ test "an outline is shaped, sized and turned, and its grain stays as it was" {
   tab.click("Large")
   expect position(tab) == "B is at (55, 0)"
 }
+
+test "an arrow key moves nothing while Ctrl or Alt is held" {
+  tab = open_studio()
+  for keys in ["ctrl+down", "alt+down"] {
+    tab.press_in(css("#own"), keys)
+    expect position(tab) == "A is at (-25, 0)"
+  }
+
+  tab.press_in(css("#own"), "down")
+  expect position(tab) == "A is at (-25, 5)"
+}

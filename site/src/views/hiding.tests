@@ -1,7 +1,7 @@
-import test_tabs { BrowserTab, css, role }
+import test_tabs { BrowserTab, css, open_tab, role }
 import ../helpers {
   color_on, cut, drag_on, flakes_shown, hide, open_album, open_studio, save_picture_and_wait,
-  snap_at, stars_of, studio_scope, turn,
+  snap_at, stars_of, studio_scope, turn, window_count,
 }
 import ../paint/rose { rose_radius }
 import ../rules/album { Album }
@@ -143,4 +143,17 @@ test "the studio and a made window stand up to a visitor who presses everything"
   tab.click("Make a window")
   tab.run_random_steps(60)
   expect tab.has_text(css("body"), "Colors in Clear Mica")
+}
+
+test "the question closes if another tab crowds a flake" {
+  set_time_limit(120s)
+  first = open_studio()
+  first.click("Hide it for a friend")
+  expect first.count(role(:dialog)) == 1
+  second = open_tab("/")
+  for _ in 0..9 { second.click("Move right") }
+  expect position(second) == "A is at (20, 0)"
+  expect first.count(role(:dialog)) == 0 and first.is_disabled("Hide it for a friend")
+  expect first.texts(css(".guide")) == ["Flakes A and B each need a larger part that lies alone."]
+  expect window_count(first) == 6
 }

@@ -430,3 +430,19 @@ test "on a phone, the snapshot button stays in view, and the question's lines do
   tab.click(copy_button)
   expect not tab.bounding_box(css("dialog h2")).overlaps(tab.bounding_box(css("dialog p")))
 }
+
+test "a full gallery says so before a title is typed, and a link's message stays until a removal" {
+  set_time_limit(120s)
+  tab = open_album(full_album())
+  tab.click("Make a window")
+  tab.click("Hide it for a friend")
+  expect tab.texts(role(:alert)) == [full]
+  tab.click("Cancel")
+  expect tab.count(role(:alert)) == 0
+  tab.visit(address_of(two_moons()))
+  expect tab.texts(role(:alert)) == [full]
+  tab.click("Window 8")
+  expect tab.texts(role(:alert)) == [full]
+  remove_open_window(tab)
+  expect tab.count(role(:alert)) == 0 and window_count(tab) == 11
+}

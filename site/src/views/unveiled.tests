@@ -1,8 +1,11 @@
 import test_tabs { css, open_tab, role, wait }
 import ../helpers {
-  color_on, copy_answer, cut, filters, open_window, save_picture_and_wait, snap_at, turn,
+  color_on, copy_answer, cut, filters, hide, open_album, open_window, save_picture_and_wait,
+  snap_at, turn,
 }
+import ../rules/album { Album }
 import ../rules/shape { at }
+import ../rules/stack { deal }
 
 with test_tabs
 
@@ -76,4 +79,27 @@ test "the filters spin until a hand takes one" {
   turn(tab, "Bottom filter", 15)
   wait(1s)
   expect filters(tab) == "15 105"
+}
+
+test "the plaque says when every window is unveiled, and offers a new deal only in our six" {
+  set_time_limit(180s)
+  var album = Album(0)
+  for picture in Picture.all {
+    for i, flake in deal(picture, Int(picture)) { album.play(picture, :set_flake(i, flake)) }
+    album.play(picture, :unveil)
+  }
+
+  last_line = css(".plaque > :last-child")
+  tab = open_album(album)
+  expect tab.texts(last_line)
+    == ["You've unveiled every window. Start one over, and it's dealt in new colors."]
+
+  tab.click("Make a window")
+  hide(tab, "a", snapshots: 4)
+  tab.click("Window 1")
+  expect tab.texts(last_line) == ["Go on to window 7"]
+  tab.click("Go on to window 7")
+  cut(tab, "B", 3, 45)
+  tab.click("Lift the veil")
+  expect tab.texts(last_line) == ["You've unveiled every window."]
 }
