@@ -1,7 +1,7 @@
-import json
 import test_tabs { BrowserTab, css, open_blank_tab, open_tab, role, wait }
 import ./helpers { choose, copy_answer, filters, hide, is_open, open_window, snap_at }
 import ./rules/album { Album }
+import ./rules/older_save { older_text }
 
 with test_tabs
 
@@ -122,7 +122,7 @@ type Meeting = on_opening | while_open | on_a_move | on_changing_window
 
 test "a visitor either keeps their stars or is told, whatever the save and whenever it's met" {
   set_time_limit(120s)
-  good = json.encode(Album(7)).replace(`"best_stars":[0`, `"best_stars":[2`)
+  good = older_text(Album(7)).replace(`"best_stars":[0`, `"best_stars":[2`)
   save: Text = each(
     good,
     "",

@@ -5,6 +5,7 @@ import ./rules/album { Album }
 import ./rules/design { Design }
 import ./rules/game { Game }
 import ./rules/link { code_of }
+import ./rules/older_save { older_text, read_older }
 import ./rules/optics { Flake, Setting }
 import ./rules/picture { Picture }
 import ./rules/rings { scope_radius }
@@ -56,7 +57,7 @@ pub fn open_phone(album: Album) -> BrowserTab {
   tab = open_blank_tab()
   tab.add_touch_screen()
   tab.resize(360, 740)
-  tab.store(:local, "album", json.encode(album))
+  tab.store(:local, "album", older_text(album))
   tab.visit("/")
   tab.set_frame_rate(5)
   tab
@@ -99,7 +100,7 @@ pub fn album_at(game: Game) -> Album {
   var known = Album(0)
   known.last_opened = picture
   dealt = json.encode(known.game(picture))
-  json.try_decode<Album>(json.encode(known).replace(dealt, json.encode(game)))
+  read_older(older_text(known).replace(dealt, json.encode(game)))
     else panic("the game is of that picture")
 }
 
@@ -122,7 +123,7 @@ pub fn open_studio() -> BrowserTab {
 
 pub fn open_album(album: Album, browser: Str = "tab") -> BrowserTab {
   tab = open_blank_tab(browser: browser)
-  tab.store(:local, "album", json.encode(album))
+  tab.store(:local, "album", older_text(album))
   tab.visit("/")
   tab.set_frame_rate(5)
   tab

@@ -4,18 +4,20 @@ import storage
 import widgets/toasts
 import ./rules/album { Album }
 import ./rules/design { Design }
+import ./rules/older_save { OlderSave }
 import ./rules/save { Part, Save, Write }
 
-const base_key = "album"
+const older_key = "album"
 const prefix = "album/"
 const unread = ".unread"
 
 pub fn new_seed() -> Int { Random.below(1_000_000_000) }
 
-var new_album = Album(new_seed())
+var new_album = OlderSave.of(Album(new_seed()))
 
-// Earlier versions saved the whole album here.
-live base = storage.slot(base_key, @new_album)
+// Older versions saved the whole album here.
+live older = storage.slot(older_key, @new_album)
+live base = @older.value.album()
 
 // `text` is what a key held when this tab last looked. `part` is what the tab goes by, which is
 // something else if that text can't be read, or if a write has failed.
@@ -28,7 +30,7 @@ var entries = read_entries(Map())
 
 live other_tabs = storage.watch(prefix, on.outside_change: catch_up())
 
-pub live save = Save { base: @base.value, parts: @entries.values().filter_map(entry => entry.part) }
+pub live save = Save { base: @base, parts: @entries.values().filter_map(entry => entry.part) }
 pub live album = @save.album()
 
 // A made window is slow to read, so only the texts that have changed are read again. Another tab's
@@ -57,7 +59,7 @@ fn read_entry(key: Str, found: Text?, take known: Part?) -> Entry {
 }
 
 fn catch_up() {
-  @base.read_again()
+  @older.read_again()
   @entries = read_entries(@entries)
 }
 
@@ -125,10 +127,10 @@ pub table Loss | words: Str {
 
 // What this tab has never been able to read, until something has been saved.
 pub live loss: Loss? = {
-  is_base_lost = @base.is_unreadable and @base.found is none
-  if not is_base_lost and not @entries.any((_, entry) => entry.is_lost()) {
+  is_older_lost = @older.is_unreadable and @older.found is none
+  if not is_older_lost and not @entries.any((_, entry) => entry.is_lost()) {
     none
-  } else if @base.found is none and @save.parts.is_empty() {
+  } else if @older.found is none and @save.parts.is_empty() {
     :whole
   } else {
     :part
@@ -136,9 +138,10 @@ pub live loss: Loss? = {
 }
 
 fn set_bad_texts_aside() {
-  if @base.is_unreadable and Storage.set(:local, base_key + unread, Storage.get(:local, base_key)) {
-    _ = Storage.set(:local, base_key, json.encode(@base.value))
-    @base.read_again()
+  if @older.is_unreadable
+      and Storage.set(:local, older_key + unread, Storage.get(:local, older_key)) {
+    _ = Storage.set(:local, older_key, json.encode(@older.value))
+    @older.read_again()
   }
 
   for key, entry in copy @entries {

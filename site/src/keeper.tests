@@ -4,6 +4,7 @@ import ./helpers {
   stars_of, stored_in, window_count,
 }
 import ./rules/design { two_moons }
+import ./rules/older_save { older_text, read_older }
 import ./rules/optics { Setting }
 
 with test_tabs
@@ -11,7 +12,7 @@ with test_tabs
 fn save_in(tab: BrowserTab) -> Save {
   stored = stored_in(tab)
   Save {
-    base: json.try_decode<Album>(stored.get(base_key) else "") else panic("it opened on an album"),
+    base: read_older(stored.get(older_key) else "") else panic("it opened on an album"),
     parts: stored.values().filter_map(text => json.try_decode<Part>(text)),
   }
 }
@@ -112,7 +113,7 @@ test "an earlier version's save opens whole, and is left as it was" {
   tab.click("Window 7")
   expect tab.is_visible("2 of 3 left")
   tab.click("Make a window")
-  expect flakes_shown(tab).size == 3 and tab.stored(:local, "album") == json.encode(earlier)
+  expect flakes_shown(tab).size == 3 and tab.stored(:local, "album") == older_text(earlier)
 }
 
 test "a tab of an earlier version erases nothing, and its stars count" {
@@ -123,7 +124,7 @@ test "a tab of an earlier version erases nothing, and its stars count" {
   tab.visit(address_of(two_moons()))
   earlier.play(:sailboat, :unveil)
   earlier.play(:tulip, :snap(Setting {}))
-  tab.store(:local, base_key, json.encode(earlier))
+  tab.store(:local, older_key, older_text(earlier))
   expect is_open(tab, 7) and stars_of(tab, 1) == "3 of 3 stars"
   for (window, left) in [("Window 1", "3 of 6 left"), ("Window 2", "3 of 4 left")] {
     tab.click(window)

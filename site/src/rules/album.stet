@@ -1,5 +1,4 @@
 // All of a visitor's games, one for each window, and their draft.
-import json { Json }
 import unicode
 import ./design { Design }
 import ./draft { Draft }
@@ -16,65 +15,59 @@ pub type WindowId = ours(Picture) | made(Design)
 // A window is unavailable if it's veiled or has been removed.
 pub type CopyOutcome = copied | unavailable | would_replace(Draft)
 
-// `games` and `best_stars` are those of our six. A reload goes back to the studio if the visitor
-// was there, or else to `last_made` if there's one, or else to `last_opened`.
+// A reload goes back to the studio if the visitor was there, or else to `last_made` if there's one,
+// or else to `last_opened`.
 pub type Album {
-  games: List<Game>,
-  best_stars: List<Stars>,
+  pub readonly ours: List<Progress>,
   pub readonly made: Shelf = Shelf(),
   pub draft: Draft = Draft(),
   pub last_opened: Picture = :sailboat,
   pub last_made: Design? = none,
   pub is_in_studio: Bool = false,
 }
-  claim @games.size == Picture.all.size and @best_stars.size == Picture.all.size
-  claim every i, game in @games { game.puzzle is :ours(picture) and Int(picture) == i }
+  claim are_our_six(@ours)
   // Best stars change only by rising to those of a game that stands unveiled.
   claim every method {
-    every i, best in @best_stars {
-      if best != (old @best_stars)[i] {
-        @games[i].is_unveiled and (old @best_stars)[i] < best == @games[i].stars()
+    every i, now in @ours {
+      if now.best != (old @ours)[i].best {
+        now.game.is_unveiled and (old @ours)[i].best < now.best == now.game.stars()
       }
     }
   }
 
-pub Album is Json
+// There's one for each picture, in order.
+spec fn are_our_six(ours: [Progress]) -> Bool {
+  ours.size == Picture.all.size
+    and every i, it in ours { it.game.puzzle is :ours(picture) and Int(picture) == i }
+}
 
 pub fn Album.new(seed: Int) -> Album {
   claim every picture: Picture {
     result.best(picture) == 0 and result.game(picture).is_fresh()
   }
 
-  Album {
-    games: Picture.all.map(picture => Game(picture, seed + Int(picture))),
-    best_stars: List.filled(Picture.all.size, 0),
-  }
+  Album { ours: Picture.all.map(picture => Progress { game: Game(picture, seed + Int(picture)) }) }
 }
 
-pub fn Album.ours(self) -> List<Progress> {
-  Picture.all.map(picture => Progress { game: @game(picture), best: @best(picture) })
-}
-
-// This album, with the games and stars that a save has.
-pub fn Album.with_games(self, ours: [Progress], take made: Shelf) -> Album {
-  proved require ours.size == Picture.all.size
-  proved require every i, it in ours { it.game.puzzle is :ours(picture) and Int(picture) == i }
+// The album that a save holds.
+pub fn Album.of(take ours: List<Progress>, take made: Shelf, take draft: Draft) -> Album {
+  proved require are_our_six(ours)
   claim every picture: Picture {
     identical(result.progress(:ours(picture)), some(ours[Int(picture)]))
   }
 
-  claim identical(result.made, made) and result.draft == @draft
+  claim identical(result.made, made) and result.draft == draft
 
-  Album { ..self, games: ours.map(it => it.game), best_stars: ours.map(it => it.best), made }
+  Album { ours, made, draft }
 }
 
 pub fn Album.game(self, picture: Picture) -> Game {
   claim result.puzzle == :ours(picture)
 
-  @games[Int(picture)]
+  @ours[Int(picture)].game
 }
 
-pub fn Album.best(self, picture: Picture) -> Stars { @best_stars[Int(picture)] }
+pub fn Album.best(self, picture: Picture) -> Stars { @ours[Int(picture)].best }
 
 pub fn Album.play(edit self, picture: Picture, move: Move) {
   // No move touches another picture's game, or takes away stars that have been won.
@@ -95,7 +88,7 @@ pub fn Album.play(edit self, picture: Picture, move: Move) {
   claim every other: Picture { other == picture or @best(other) == (old self).best(other) }
   claim @last_opened == old @last_opened and identical(@made, old @made)
 
-  edit played = @games[Int(picture)]
+  edit played = @ours[Int(picture)].game
   match move {
     :snap(setting) => played.snap(setting)
     :set_flake(index, flake) => played.set_flake(index, flake)
@@ -103,7 +96,7 @@ pub fn Album.play(edit self, picture: Picture, move: Move) {
     :start_over(seed) => played = Game(picture, seed)
   }
 
-  @best_stars[Int(picture)] = max(@best_stars[Int(picture)], played.stars())
+  @ours[Int(picture)].best = max(@best(picture), @game(picture).stars())
 }
 
 // A claim can't call a method that edits, so these say what Game's methods leave.
@@ -134,7 +127,7 @@ pub fn Album.progress(self, id: WindowId) -> Progress? {
   claim if result is some(progress) { progress.game.window() == id }
 
   match id {
-    :ours(picture) => Progress { game: @game(picture), best: @best(picture) }
+    :ours(picture) => @ours[Int(picture)]
     :made(design) => @made.progress(design)
   }
 }

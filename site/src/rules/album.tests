@@ -1,3 +1,5 @@
+import json
+import ./older_save { older_text, read_older }
 import ./stack { deal }
 
 test "starting over deals a new stack and keeps the stars" {
@@ -5,7 +7,7 @@ test "starting over deals a new stack and keeps the stars" {
   album.play(:sailboat, :snap(Setting {}))
   for i, flake in deal(:sailboat, 7) { album.play(:sailboat, :set_flake(i, flake)) }
   album.play(:sailboat, :unveil)
-  expect json.try_decode<Album>(json.encode(album)) == album
+  expect read_older(older_text(album)) == album
 
   album.play(:sailboat, :start_over(8))
   expect album.game(:sailboat) == Game(:sailboat, 8)
@@ -32,31 +34,6 @@ test "a window's best stars are those of its best win, and come only when the ve
     album.play(:tulip, :unveil)
     expect Picture.all.map(picture => Int(album.best(picture))) == [0, after, 0, 0, 0, 0]
   }
-}
-
-// A save is checked against the rules as it's read, so a stricter rule could lose a visitor's work.
-// In this one, the sailboat was won with twin grains, and the tulip was refused for an overlap.
-const earlier_save: Str = embed "samples/album.json"
-
-test "an album that an earlier version saved is still read" {
-  album = json.try_decode<Album>(earlier_save) else panic("the save was refused")
-  expect album.game(:sailboat).stars() == 2 and album.best(:sailboat) == 2
-  expect album.game(:tulip).faults().map(pane => pane.flakes) == [[0, 1]]
-  expect album.game(:fish).was_just_refused() and album.game(:fish).snapshots_left() == 5
-  expect album.windows().size == 6 and album.draft == Draft() and not album.is_in_studio
-}
-
-test "a saved album that breaks a rule isn't read" {
-  saved = json.encode(Album(7))
-  (from, to) = each(
-    (`"is_unveiled":false`, `"is_unveiled":true`),
-    (`"sheets":4`, `"sheets":4.5`),
-    (`"grain":45`, `"grain":44`),
-    (`"snapshots":[]`, `"snapshots":[{"bottom":0,"top":90,"test_flake":45}]`),
-  )
-
-  expect saved.contains(from)
-  expect json.try_decode<Album>(saved.replace(from, to)) is none
 }
 
 test "a save may have the peacock's three snapshots, but not a fourth" {

@@ -118,14 +118,12 @@ pub fn Save.album(self) -> Album {
 
   claim if @part(:draft) is some(:draft(saved)) { result.draft == saved }
 
-  var album = @base.with_games(@latest(@base.ours()), Shelf.of(@latest(@made())))
-  if @part(:draft) is some(:draft(draft)) { album.draft = draft }
-  if @part(:bookmark) is some(:bookmark(bookmark)) {
-    album.last_opened = bookmark.last_opened
-    album.last_made = bookmark.last_made
-    album.is_in_studio = bookmark.is_in_studio
-  }
-
+  draft = if @part(:draft) is some(:draft(saved)) { saved } else { @base.draft }
+  bookmark = if @part(:bookmark) is some(:bookmark(saved)) { saved } else { bookmark_in(@base) }
+  var album = Album.of(@latest(@base.ours), Shelf.of(@latest(@made())), draft)
+  album.last_opened = bookmark.last_opened
+  album.last_made = bookmark.last_made
+  album.is_in_studio = bookmark.is_in_studio
   album
 }
 

@@ -1,6 +1,7 @@
 import ./album { Album, WindowId }
 import ./design { game_of, moons, plain_design, two_moons }
 import ./draft { Draft }
+import ./older_save { older_text, read_older }
 import ./optics { Flake, Setting }
 import ./room { buried_disc }
 
@@ -40,7 +41,7 @@ test "a made window is started over only once it's unveiled, and keeps its best 
   for move in [Move.snap(Setting {}), :unveil, :start_over(1)] { album.play_made(design, move) }
   expect progress_of(album, design).game.snapshots_left() == 2
   win(edit album, design)
-  expect json.try_decode<Album>(json.encode(album)) == album
+  expect read_older(older_text(album)) == album
   album.play_made(design, :start_over(1))
   expect progress_of(album, design) == Progress { game: game_of(design), best: 2 }
 }
@@ -126,7 +127,7 @@ test "going on takes in the made windows" {
 test "a save is refused if a made window's game isn't its own, or breaks a rule" {
   var album = Album(7)
   album.add(two_moons())
-  saved = json.encode(album)
+  saved = older_text(album)
   (from, to) = each(
     (`"hidden":[{"sheets":7,"grain":30}`, `"hidden":[{"sheets":6,"grain":30}`),
     (`"snapshot_limit":3`, `"snapshot_limit":7`),
@@ -134,5 +135,5 @@ test "a save is refused if a made window's game isn't its own, or breaks a rule"
   )
 
   expect saved.contains(from)
-  expect json.try_decode<Album>(saved.replace(from, to)) is none
+  expect read_older(saved.replace(from, to)) is none
 }

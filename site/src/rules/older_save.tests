@@ -1,0 +1,27 @@
+pub fn older_text(album: Album) -> Text { json.encode(OlderSave.of(album)) }
+pub fn read_older(text: Str) -> Album? { json.try_decode<OlderSave>(text).map(it => it.album()) }
+
+// A save is checked against the rules as it's read, so a stricter rule could lose a visitor's work.
+// In this one, the sailboat was won with twin grains, and the tulip was refused for an overlap.
+const earlier_save: Str = embed "samples/album.json"
+
+test "an album that an earlier version saved is still read" {
+  album = read_older(earlier_save) else panic("the save was refused")
+  expect album.game(:sailboat).stars() == 2 and album.best(:sailboat) == 2
+  expect album.game(:tulip).faults().map(pane => pane.flakes) == [[0, 1]]
+  expect album.game(:fish).was_just_refused() and album.game(:fish).snapshots_left() == 5
+  expect album.windows().size == 6 and album.draft == Draft() and not album.is_in_studio
+}
+
+test "a saved album that breaks a rule isn't read" {
+  saved = older_text(Album(7))
+  (from, to) = each(
+    (`"is_unveiled":false`, `"is_unveiled":true`),
+    (`"sheets":4`, `"sheets":4.5`),
+    (`"grain":45`, `"grain":44`),
+    (`"snapshots":[]`, `"snapshots":[{"bottom":0,"top":90,"test_flake":45}]`),
+  )
+
+  expect saved.contains(from)
+  expect read_older(saved.replace(from, to)) is none
+}
