@@ -70,7 +70,7 @@ view Page() {
         <button class="ghost" aria-label="How it works" on.click={@shows_help = true}>
           <Icon name={icons.book_open}/><span class="wide-only">"How it works"</span>
         </button>
-        if not visit.is_in_studio and (visit.opened is :ours(_) or visit.game.is_unveiled) {
+        if not visit.is_in_studio and visit.game.can_start_over() {
           <button class="ghost" aria-label="Start over" on.click={await ask_to_start_over()}>
             <Icon name={icons.shuffle}/><span class="wide-only">"Start over"</span>
           </button>

@@ -1,6 +1,6 @@
 // How the instruments stand. Both stacks lie between the same filters.
-import ./rules/album { WindowId }
 import ./rules/angle { Angle, notch, turned }
+import ./rules/game { WindowId }
 import ./rules/optics { Flake, Setting, Sheets }
 import ./rules/rings { Ring, glide }
 import ./visit

@@ -1,7 +1,7 @@
 // Steps and questions that the page tests share.
 import json
 import test_tabs { BrowserTab, css, open_blank_tab, open_tab, role, wait }
-import ./rules/album { Album }
+import ./rules/album { Album, progress_of }
 import ./rules/design { Design }
 import ./rules/game { Game }
 import ./rules/link { code_of }
@@ -99,7 +99,7 @@ pub fn album_at(game: Game) -> Album {
   :ours(picture) = game.puzzle else panic("a made window is opened by its link")
   var known = Album(0)
   known.last_opened = picture
-  dealt = json.encode(known.game(picture))
+  dealt = json.encode(progress_of(known, :ours(picture)).game)
   read_older(older_text(known).replace(dealt, json.encode(game)))
     else panic("the game is of that picture")
 }

@@ -51,7 +51,7 @@ test "a move that couldn't be saved doesn't later erase another tab's win" {
   snap_at(tab, 45)
   tab.set_storage_full(false)
   var won = saved_album(tab)
-  won.play(:sailboat, :unveil)
+  won.play(:ours(:sailboat), :unveil)
   save_unheard(tab, won)
   tab.click("Window 2")
   tab.reload()
@@ -97,9 +97,9 @@ test "a visitor either keeps a game or is told, however its part is damaged and 
 test "an earlier version's save opens whole, and is left as it was" {
   set_time_limit(120s)
   var earlier = album_at(ready_game())
-  earlier.play(:sailboat, :unveil)
+  earlier.play(:ours(:sailboat), :unveil)
   for title in ["First", "Second"] { earlier.add(two_moons(title)) }
-  earlier.play_made(two_moons("Second"), :snap(Setting {}))
+  earlier.play(:made(two_moons("Second")), :snap(Setting {}))
   earlier.draft.add()
   tab = open_album(earlier)
   expect tab.stored_keys(:local) == ["album"]
@@ -122,8 +122,8 @@ test "a tab of an earlier version erases nothing, and its stars count" {
   tab = open_album(earlier)
   snap_at(tab, 45)
   tab.visit(address_of(two_moons()))
-  earlier.play(:sailboat, :unveil)
-  earlier.play(:tulip, :snap(Setting {}))
+  earlier.play(:ours(:sailboat), :unveil)
+  earlier.play(:ours(:tulip), :snap(Setting {}))
   tab.store(:local, older_key, older_text(earlier))
   expect is_open(tab, 7) and stars_of(tab, 1) == "3 of 3 stars"
   for (window, left) in [("Window 1", "3 of 6 left"), ("Window 2", "3 of 4 left")] {

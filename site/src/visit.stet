@@ -1,15 +1,17 @@
 // The visitor's games and draft, which the browser keeps, and which of them is open.
 import ./keeper { Loss, new_seed }
-import ./rules/album { CopyOutcome, Move, WindowId }
+import ./rules/album { CopyOutcome }
 import ./rules/cut { Cut }
 import ./rules/design { Design }
 import ./rules/draft { Draft }
 import ./rules/evidence { Evidence }
+import ./rules/game { WindowId }
 import ./rules/kit { Kit }
 import ./rules/layout { Layout }
 import ./rules/lettering { letter_spots }
 import ./rules/link { design_in }
 import ./rules/optics { Flake }
+import ./rules/progress { Move }
 import ./rules/puzzle { SnapshotLimit }
 import ./rules/room { places_of }
 import ./rules/shelf { Refusal }
@@ -53,13 +55,9 @@ task notice_loss {
 
 pub fn dismiss_loss() { @loss = none }
 
-pub fn play(move: Move) { play_in(@opened, move) }
-
-fn play_in(id: WindowId, move: Move) {
-  keeper.change(it => match id {
-    :ours(picture) => it.play(picture, move)
-    :made(design) => it.play_made(design, move)
-  })
+pub fn play(move: Move) {
+  id = @opened
+  keeper.change(it => it.play(id, move))
 }
 
 pub fn change_draft(change: pure fn(edit Draft)) { keeper.change(it => change(edit it.draft)) }
@@ -76,7 +74,10 @@ pub fn set_flake(index: Size, flake: Flake) {
   }
 }
 
-pub fn start_over(id: WindowId) { play_in(id, :start_over(new_seed())) }
+pub fn start_over(id: WindowId) {
+  seed = new_seed()
+  keeper.change(it => it.play(id, :start_over(seed)))
+}
 
 // The window that this tab added last, with the draft that it was hidden from, if any.
 var newest: (Design, Draft?)? = none

@@ -2,15 +2,11 @@
 import unicode
 import ./design { Design }
 import ./draft { Draft }
-import ./game { Game, Stars }
-import ./optics { Flake, Setting }
+import ./game { Game, WindowId }
 import ./picture { Picture }
+import ./progress { Move, Progress, after_move }
 import ./puzzle { SnapshotLimit, is_title }
-import ./shelf { Progress, Refusal, Shelf }
-
-pub type Move = snap(Setting) | set_flake(index: Int, flake: Flake) | unveil | start_over(seed: Int)
-
-pub type WindowId = ours(Picture) | made(Design)
+import ./shelf { Refusal, Shelf }
 
 // A window is unavailable if it's veiled or has been removed.
 pub type CopyOutcome = copied | unavailable | would_replace(Draft)
@@ -43,7 +39,7 @@ spec fn are_our_six(ours: [Progress]) -> Bool {
 
 pub fn Album.new(seed: Int) -> Album {
   claim every picture: Picture {
-    result.best(picture) == 0 and result.game(picture).is_fresh()
+    result.progress(:ours(picture)) is some(new) and new.best == 0 and new.game.is_fresh()
   }
 
   Album { ours: Picture.all.map(picture => Progress { game: Game(picture, seed + Int(picture)) }) }
@@ -59,60 +55,6 @@ pub fn Album.of(take ours: List<Progress>, take made: Shelf, take draft: Draft) 
   claim identical(result.made, made) and result.draft == draft
 
   Album { ours, made, draft }
-}
-
-pub fn Album.game(self, picture: Picture) -> Game {
-  claim result.puzzle == :ours(picture)
-
-  @ours[Int(picture)].game
-}
-
-pub fn Album.best(self, picture: Picture) -> Stars { @ours[Int(picture)].best }
-
-pub fn Album.play(edit self, picture: Picture, move: Move) {
-  // No move touches another picture's game, or takes away stars that have been won.
-  claim every other: Picture { other == picture or @game(other) == (old self).game(other) }
-  claim every other: Picture { @best(other) >= (old self).best(other) }
-
-  // Each move does what it says.
-  spec was = (old self).game(picture)
-  claim match move {
-    :snap(setting) => @game(picture) == after_snap(was, setting)
-    :set_flake(index, flake) => @game(picture) == after_set_flake(was, index, flake)
-    :unveil => @game(picture) == after_try(was)
-    :start_over(seed) => @game(picture) == Game(picture, seed) and @game(picture).is_fresh()
-  }
-
-  // The stars of a win are recorded, for this picture alone.
-  claim @best(picture) == max((old self).best(picture), @game(picture).stars())
-  claim every other: Picture { other == picture or @best(other) == (old self).best(other) }
-  claim @last_opened == old @last_opened and identical(@made, old @made)
-
-  edit played = @ours[Int(picture)].game
-  match move {
-    :snap(setting) => played.snap(setting)
-    :set_flake(index, flake) => played.set_flake(index, flake)
-    :unveil => played.try_to_unveil()
-    :start_over(seed) => played = Game(picture, seed)
-  }
-
-  @ours[Int(picture)].best = max(@best(picture), @game(picture).stars())
-}
-
-// A claim can't call a method that edits, so these say what Game's methods leave.
-pub fn after_snap(take game: Game, setting: Setting) -> Game {
-  game.snap(setting)
-  game
-}
-
-pub fn after_set_flake(take game: Game, index: Int, flake: Flake) -> Game {
-  game.set_flake(index, flake)
-  game
-}
-
-pub fn after_try(take game: Game) -> Game {
-  game.try_to_unveil()
-  game
 }
 
 // Every window in the gallery, in order.
@@ -139,16 +81,20 @@ spec fn Album.keeps_others(self, was: Album, id: WindowId) -> Bool {
   }
 }
 
-pub fn Album.play_made(edit self, design: Design, move: Move) {
-  claim @keeps_others(old self, :made(design))
-  claim identical(@made, after_play(old @made, design, move))
+pub fn Album.play(edit self, id: WindowId, move: Move) {
+  claim if (old self).progress(id) is some(was) {
+    identical(@progress(id), some(after_move(was, move)))
+  }
 
-  @made.play(design, move)
-}
+  // No move touches another window's game or stars, or anything else in the album.
+  claim @keeps_others(old self, id) and @made.designs() == (old @made).designs()
+  claim if id is :ours(_) { identical(@made, old @made) }
+  claim identical(self, Album { ..old self, ours: @ours, made: @made })
 
-fn after_play(take shelf: Shelf, design: Design, move: Move) -> Shelf {
-  shelf.play(design, move)
-  shelf
+  match id {
+    :ours(picture) => @ours[Int(picture)].play(move)
+    :made(design) => @made.play(design, move)
+  }
 }
 
 // This is what a link does.

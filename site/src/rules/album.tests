@@ -1,38 +1,45 @@
 import json
 import ./older_save { older_text, read_older }
+import ./optics { Flake, Setting }
 import ./stack { deal }
+
+pub fn progress_of(album: Album, id: WindowId) -> Progress {
+  album.progress(id) else panic("it's in the gallery")
+}
 
 test "starting over deals a new stack and keeps the stars" {
   var album = Album(7)
-  album.play(:sailboat, :snap(Setting {}))
-  for i, flake in deal(:sailboat, 7) { album.play(:sailboat, :set_flake(i, flake)) }
-  album.play(:sailboat, :unveil)
+  album.play(:ours(:sailboat), :snap(Setting {}))
+  for i, flake in deal(:sailboat, 7) { album.play(:ours(:sailboat), :set_flake(i, flake)) }
+  album.play(:ours(:sailboat), :unveil)
   expect read_older(older_text(album)) == album
 
-  album.play(:sailboat, :start_over(8))
-  expect album.game(:sailboat) == Game(:sailboat, 8)
-  expect album.best(:sailboat) == 3 and album.best(:tulip) == 0
+  album.play(:ours(:sailboat), :start_over(8))
+  expect progress_of(album, :ours(:sailboat)).game == Game(:sailboat, 8)
+  expect progress_of(album, :ours(:sailboat)).best == 3
+    and progress_of(album, :ours(:tulip)).best == 0
 }
 
 // Deals the tulip afresh, misses so many times, and then builds the right stack without trying it.
 fn solve_after(edit album: Album, misses: Int) {
-  album.play(:tulip, :start_over(3))
-  for i, flake in deal(:tulip, 3) { album.play(:tulip, :set_flake(i, flake)) }
+  album.play(:ours(:tulip), :start_over(3))
+  for i, flake in deal(:tulip, 3) { album.play(:ours(:tulip), :set_flake(i, flake)) }
   for miss in 0..misses {
-    album.play(:tulip, :set_flake(0, Flake { sheets: 1, grain: 15 * miss }))
-    album.play(:tulip, :unveil)
+    album.play(:ours(:tulip), :set_flake(0, Flake { sheets: 1, grain: 15 * miss }))
+    album.play(:ours(:tulip), :unveil)
   }
 
-  album.play(:tulip, :set_flake(0, deal(:tulip, 3)[0]))
+  album.play(:ours(:tulip), :set_flake(0, deal(:tulip, 3)[0]))
 }
 
 test "a window's best stars are those of its best win, and come only when the veil lifts" {
   var album = Album(7)
   for (misses, before, after) in [(2, 0, 1), (1, 1, 2), (4, 2, 2), (0, 2, 3)] {
     solve_after(edit album, misses)
-    expect album.best(:tulip) == before
-    album.play(:tulip, :unveil)
-    expect Picture.all.map(picture => Int(album.best(picture))) == [0, after, 0, 0, 0, 0]
+    expect progress_of(album, :ours(:tulip)).best == before
+    album.play(:ours(:tulip), :unveil)
+    expect Picture.all.map(picture => Int(progress_of(album, :ours(picture)).best))
+      == [0, after, 0, 0, 0, 0]
   }
 }
 
@@ -48,8 +55,8 @@ test "going on visits every picture once, and then stops" {
   var album = Album(0), visited = List<Int>(), next = some(WindowId.ours(:hummingbird))
   while next is some(:ours(picture)) {
     visited.push(picture.number())
-    for i, flake in deal(picture, Int(picture)) { album.play(picture, :set_flake(i, flake)) }
-    album.play(picture, :unveil)
+    for i, flake in deal(picture, Int(picture)) { album.play(:ours(picture), :set_flake(i, flake)) }
+    album.play(:ours(picture), :unveil)
     next = album.next_after(:ours(picture))
   }
 

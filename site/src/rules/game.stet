@@ -1,6 +1,5 @@
 // One visitor's attempt at one window.
 import json { Json }
-import ./album { WindowId }
 import ./design { Design }
 import ./draft { Draft }
 import ./layout { Pane }
@@ -69,6 +68,8 @@ pub fn Game.veiling(take puzzle: Puzzle, hidden: [Flake]) -> Game {
   Game { puzzle, hidden, stack: List.filled_by(hidden.size, first_guess) }
 }
 
+pub type WindowId = ours(Picture) | made(Design)
+
 // Which window this is a game of.
 pub fn Game.window(self) -> WindowId {
   claim every picture: Picture { (result == :ours(picture)) == (@puzzle == :ours(picture)) }
@@ -80,8 +81,13 @@ pub fn Game.window(self) -> WindowId {
   }
 }
 
-// The same hidden stack, for the next player.
-pub fn Game.afresh(take self) -> Game { Game.veiling(@puzzle, @hidden) }
+// A made window has to be won first, or starting over would hand back its snapshots and stars.
+pub fn Game.can_start_over(self) -> Bool { @puzzle is :ours(_) or @is_unveiled }
+
+// One of our six is dealt again. A made window hides the same stack, for the next player.
+pub fn Game.afresh(take self, seed: Int) -> Game {
+  if @puzzle is :ours(picture) { Game(picture, seed) } else { Game.veiling(@puzzle, @hidden) }
+}
 
 // A made window's flakes, for the studio. That shows their sheets and grains, so a veiled window
 // has no draft.

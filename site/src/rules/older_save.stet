@@ -5,7 +5,8 @@ import ./design { Design }
 import ./draft { Draft }
 import ./game { Game, Stars }
 import ./picture { Picture }
-import ./shelf { Progress, Shelf }
+import ./progress { Progress }
+import ./shelf { Shelf }
 
 // `games` and `best_stars` are those of our six.
 pub type OlderSave {

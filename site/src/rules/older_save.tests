@@ -1,3 +1,5 @@
+import ./album { progress_of }
+
 pub fn older_text(album: Album) -> Text { json.encode(OlderSave.of(album)) }
 pub fn read_older(text: Str) -> Album? { json.try_decode<OlderSave>(text).map(it => it.album()) }
 
@@ -7,9 +9,11 @@ const earlier_save: Str = embed "samples/album.json"
 
 test "an album that an earlier version saved is still read" {
   album = read_older(earlier_save) else panic("the save was refused")
-  expect album.game(:sailboat).stars() == 2 and album.best(:sailboat) == 2
-  expect album.game(:tulip).faults().map(pane => pane.flakes) == [[0, 1]]
-  expect album.game(:fish).was_just_refused() and album.game(:fish).snapshots_left() == 5
+  expect progress_of(album, :ours(:sailboat)).game.stars() == 2
+    and progress_of(album, :ours(:sailboat)).best == 2
+  expect progress_of(album, :ours(:tulip)).game.faults().map(pane => pane.flakes) == [[0, 1]]
+  expect progress_of(album, :ours(:fish)).game.was_just_refused()
+    and progress_of(album, :ours(:fish)).game.snapshots_left() == 5
   expect album.windows().size == 6 and album.draft == Draft() and not album.is_in_studio
 }
 

@@ -2,12 +2,14 @@
 // has no lock to wait on. So each game, each made window's arrival and the draft has a key of its
 // own, and a change writes only the keys of what it changed.
 import json { Json }
-import ./album { Album, WindowId }
+import ./album { Album }
 import ./design { Design }
 import ./draft { Draft }
+import ./game { WindowId }
 import ./link { code_of }
 import ./picture { Picture }
-import ./shelf { Progress, Shelf }
+import ./progress { Progress }
+import ./shelf { Shelf }
 
 // A made window as it came to the gallery. `time` is in milliseconds, and gives the order.
 pub data Arrival is Json { time: Int, progress: Progress }

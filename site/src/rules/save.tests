@@ -1,4 +1,3 @@
-import ./album { Move }
 import ./design { moons, two_moons }
 import ./optics { Flake, Setting }
 
@@ -26,12 +25,12 @@ fn titled(title: Title) -> Design { two_moons("No. {title}") }
 fn changed_by(take album: Album, change: Change) -> Album {
   match change {
     :snap(picture, is_turned) => {
-      album.play(picture, :snap(Setting { bottom: if is_turned { 30 } else { 0 } }))
+      album.play(:ours(picture), :snap(Setting { bottom: if is_turned { 30 } else { 0 } }))
     }
     :add(title) => album.add(titled(title)) catch _ {}
     :win(title) => {
-      for i, flake in moons { album.play_made(titled(title), :set_flake(i, flake)) }
-      album.play_made(titled(title), :unveil)
+      for i, flake in moons { album.play(:made(titled(title)), :set_flake(i, flake)) }
+      album.play(:made(titled(title)), :unveil)
     }
     :remove(title) => album.remove(titled(title))
     :add_flake => album.draft.add()

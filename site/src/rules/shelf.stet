@@ -1,12 +1,9 @@
 // The made windows in a visitor's gallery, in the order that they came.
 import json { Json }
-import ./album { Move, after_set_flake, after_snap, after_try }
 import ./design { Design }
-import ./game { Game, Stars }
+import ./progress { Move, Progress, after_move }
 
 pub const most_made = 6
-
-pub data Progress { game: Game, best: Stars = 0 }
 
 pub table Refusal | words: Str {
   bad_title       | "A title needs 1 to 30 characters."
@@ -87,35 +84,9 @@ pub fn Shelf.remove(edit self, design: Design) {
 // A move from a tab that hasn't heard that its window was removed does nothing.
 pub fn Shelf.play(edit self, design: Design, move: Move) {
   claim @designs() == (old self).designs() and @keeps_others(old self, design)
-
-  // Each move does what it says, and the stars of a win are recorded.
   claim if (old self).progress(design) is some(was) {
-    @progress(design) is some(now) and now.best == max(was.best, now.game.stars()) and match move {
-      :snap(setting) => identical(now.game, after_snap(was.game, setting))
-      :set_flake(index, flake) => identical(now.game, after_set_flake(was.game, index, flake))
-      :unveil => identical(now.game, after_try(was.game))
-      :start_over(_) => if was.game.is_unveiled {
-        now.game.is_fresh()
-      } else {
-        identical(now.game, was.game)
-      }
-    }
+    @progress(design) is some(now) and identical(now, after_move(was, move))
   }
 
-  // Until it has been won, nothing hands back a snapshot or a star.
-  claim if (old self).progress(design) is some(was) and not was.game.is_unveiled {
-    @progress(design) is some(now)
-      and now.game.snapshots_left() <= was.game.snapshots_left()
-      and now.game.stars_at_stake() <= was.game.stars_at_stake()
-  }
-
-  edit progress = @windows.get(design) else return
-  match move {
-    :snap(setting) => progress.game.snap(setting)
-    :set_flake(index, flake) => progress.game.set_flake(index, flake)
-    :unveil => progress.game.try_to_unveil()
-    :start_over(_) => if progress.game.is_unveiled { progress.game = progress.game.afresh() }
-  }
-
-  progress.best = max(progress.best, progress.game.stars())
+  if edit @windows.get(design) is some(progress) { progress.play(move) }
 }

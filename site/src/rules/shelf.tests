@@ -1,4 +1,4 @@
-import ./album { Album, WindowId }
+import ./album { Album, progress_of }
 import ./design { game_of, moons, plain_design, two_moons }
 import ./draft { Draft }
 import ./older_save { older_text, read_older }
@@ -6,12 +6,8 @@ import ./optics { Flake, Setting }
 import ./room { buried_disc }
 
 fn win(edit album: Album, design: Design) {
-  for i, flake in moons { album.play_made(design, :set_flake(i, flake)) }
-  album.play_made(design, :unveil)
-}
-
-fn progress_of(album: Album, design: Design) -> Progress {
-  album.progress(:made(design)) else panic("it's in the gallery")
+  for i, flake in moons { album.play(:made(design), :set_flake(i, flake)) }
+  album.play(:made(design), :unveil)
 }
 
 pub fn full_album() -> Album {
@@ -26,7 +22,7 @@ test "hiding trims the title, adds the window veiled, and starts a new draft" {
   expect album.hide("  \u{a0}", 3) fails Refusal.bad_title
   expect album.hide(" Two moons ", 3) == two_moons()
   expect album.number(:made(two_moons())) == 7 and album.draft == Draft()
-  expect progress_of(album, two_moons()) == Progress { game: game_of(two_moons()) }
+  expect progress_of(album, :made(two_moons())) == Progress { game: game_of(two_moons()) }
 }
 
 test "a draft with a named flake can't be hidden" {
@@ -38,12 +34,12 @@ test "a draft with a named flake can't be hidden" {
 test "a made window is started over only once it's unveiled, and keeps its best stars" {
   var album = full_album()
   design = two_moons("No. 8")
-  for move in [Move.snap(Setting {}), :unveil, :start_over(1)] { album.play_made(design, move) }
-  expect progress_of(album, design).game.snapshots_left() == 2
+  for move in [Move.snap(Setting {}), :unveil, :start_over(1)] { album.play(:made(design), move) }
+  expect progress_of(album, :made(design)).game.snapshots_left() == 2
   win(edit album, design)
   expect read_older(older_text(album)) == album
-  album.play_made(design, :start_over(1))
-  expect progress_of(album, design) == Progress { game: game_of(design), best: 2 }
+  album.play(:made(design), :start_over(1))
+  expect progress_of(album, :made(design)) == Progress { game: game_of(design), best: 2 }
 }
 
 test "a full gallery refuses a new window, but not one that it has" {
@@ -63,20 +59,20 @@ test "the windows after a removed one close up in order, and it comes back afres
   var album = full_album()
   for title in ["No. 8", "No. 9"] { win(edit album, two_moons(title)) }
   album.remove(two_moons("No. 8"))
-  album.play_made(two_moons("No. 8"), :snap(Setting {}))
+  album.play(:made(two_moons("No. 8")), :snap(Setting {}))
   album.add(two_moons("No. 8"))
   expect album.made.designs() == [7, 9, 10, 11, 12, 8].map(number => two_moons("No. {number}"))
-  expect album.made.designs().map(design => Int(progress_of(album, design).best))
+  expect album.made.designs().map(design => Int(progress_of(album, :made(design)).best))
     == [0, 3, 0, 0, 0, 0]
 }
 
 test "a window is copied only while it's unveiled, whatever the visitor has agreed to" {
   var album = full_album()
   design = two_moons("No. 8")
-  for i, flake in moons { album.play_made(design, :set_flake(i, flake)) }
+  for i, flake in moons { album.play(:made(design), :set_flake(i, flake)) }
   expect album.copy_to_studio(design, Draft()) == :unavailable
   win(edit album, design)
-  album.play_made(design, :start_over(1))
+  album.play(:made(design), :start_over(1))
   expect album.copy_to_studio(design, Draft()) == :unavailable and album.draft == Draft()
 
   win(edit album, design)

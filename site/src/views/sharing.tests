@@ -130,7 +130,7 @@ test "a move from a tab that slept through a removal lands on its own window, or
   save_unheard(tab, album)
   tab.click("Take a snapshot")
 
-  if number == 9 { album.play_made(two_moons("No. 9"), :snap(Setting {})) }
+  if number == 9 { album.play(:made(two_moons("No. 9")), :snap(Setting {})) }
   expect saved_album(tab) == album
   expect is_open(tab, if number == 9 { 8 } else { 1 })
 }
@@ -412,7 +412,12 @@ test "a tab that slept through a removal or a fresh veil copies nothing, and cat
   tab = open_won_moons()
   var album = saved_album(tab)
   is_removed = each(true, false)
-  if is_removed { album.remove(two_moons()) } else { album.play_made(two_moons(), :start_over(0)) }
+  if is_removed {
+    album.remove(two_moons())
+  } else {
+    album.play(:made(two_moons()), :start_over(0))
+  }
+
   save_unheard(tab, album)
   tab.click(copy_button)
   expect saved_album(tab) == album and tab.is_visible("Lift the veil")

@@ -85,8 +85,8 @@ test "the plaque says when every window is unveiled, and offers a new deal only 
   set_time_limit(180s)
   var album = Album(0)
   for picture in Picture.all {
-    for i, flake in deal(picture, Int(picture)) { album.play(picture, :set_flake(i, flake)) }
-    album.play(picture, :unveil)
+    for i, flake in deal(picture, Int(picture)) { album.play(:ours(picture), :set_flake(i, flake)) }
+    album.play(:ours(picture), :unveil)
   }
 
   last_line = css(".plaque > :last-child")
