@@ -5,6 +5,7 @@ import widgets/toasts
 import widgets/tooltips
 import ./bench
 import ./keeper { Loss }
+import ./rules/game { WindowId }
 import ./views/gallery { Gallery }
 import ./views/help { Help }
 import ./views/sharing { BrowserCopier, Copier, LinkRefusal, MadeWindowTools }
@@ -18,8 +19,7 @@ with Copier = BrowserCopier {}
 // Nothing on the page gives up a draft for a copy without a yes.
 claim before visit.copy_to_studio(_, given_up) { given_up is none or dialog.confirm returned true }
 
-fn ask_to_start_over() {
-  id = visit.opened
+fn ask_to_start_over(id: WindowId) {
   (detail, accept) = match id {
     :ours(_) => (
       "You'll get a different hidden stack and all of your snapshots back. The stack that you've built here goes, but your stars stay.",
@@ -43,12 +43,17 @@ view LostGames(loss: Loss) {
   </div>
 }
 
+view OpenWindow(id: WindowId) {
+  if id is :made(design) { <MadeWindowTools design={design}/> }
+  if visit.game.is_unveiled { <Unveiled/> } else { <Workbench/> }
+}
+
 view Page() {
   var shows_help = false
 
   // On a phone, the button that leads to a new screen is far below that screen's picture.
   task scroll_to_top {
-    restart on visit.opened, visit.game.is_unveiled, visit.is_in_studio
+    restart on visit.here, visit.opened, visit.game.is_unveiled
 
     await next_draw()
     Window.scroll_to("exhibit")
@@ -62,16 +67,16 @@ view Page() {
         <button
           class="ghost"
           aria-label="Make a window"
-          aria-pressed={visit.is_in_studio}
-          on.click={if not visit.is_in_studio { bench.open_studio() }}
+          aria-pressed={visit.here == :studio}
+          on.click={if visit.here != :studio { bench.open(:studio) }}
         >
           <Icon name={icons.paintbrush}/><span class="wide-only">"Make a window"</span>
         </button>
         <button class="ghost" aria-label="How it works" on.click={@shows_help = true}>
           <Icon name={icons.book_open}/><span class="wide-only">"How it works"</span>
         </button>
-        if not visit.is_in_studio and visit.game.can_start_over() {
-          <button class="ghost" aria-label="Start over" on.click={await ask_to_start_over()}>
+        if visit.here is :window(id) and visit.game.can_start_over() {
+          <button class="ghost" aria-label="Start over" on.click={await ask_to_start_over(copy id)}>
             <Icon name={icons.shuffle}/><span class="wide-only">"Start over"</span>
           </button>
         }
@@ -79,15 +84,9 @@ view Page() {
     </header>
     if visit.loss is some(loss) { <LostGames loss={loss}/> }
     <LinkRefusal/>
-    if not visit.is_in_studio and visit.opened is :made(design) {
-      <MadeWindowTools key={design} design={design}/>
-    }
-    if visit.is_in_studio {
-      <Studio/>
-    } else if visit.game.is_unveiled {
-      <Unveiled key={visit.opened}/>
-    } else {
-      <Workbench key={visit.opened}/>
+    match visit.here {
+      :window(id) => <OpenWindow key={id} id={id}/>
+      :studio => <Studio/>
     }
     if @shows_help { <Help on.close={@shows_help = false}/> }
     <dialog.ConfirmDialog/>

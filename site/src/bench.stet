@@ -1,13 +1,12 @@
 // How the instruments stand. Both stacks lie between the same filters.
 import ./rules/angle { Angle, notch, turned }
+import ./rules/bookmark { Whereabouts }
 import ./rules/game { WindowId }
 import ./rules/optics { Flake, Setting, Sheets }
 import ./rules/rings { Ring, glide }
 import ./visit
 
-fn first_setting() -> Setting {
-  if visit.is_in_studio { Setting {} } else { visit.game.snapshots.last() else Setting {} }
-}
+fn first_setting() -> Setting { visit.last_snapshot else Setting {} }
 
 pub var setting = first_setting()
 pub var is_linked = true
@@ -82,8 +81,8 @@ fn reset() {
   @setting = first_setting()
 }
 
-pub fn open(id: WindowId) {
-  visit.open(id)
+pub fn open(there: Whereabouts) {
+  visit.go_to(there)
   reset()
 }
 
@@ -91,16 +90,11 @@ task leave_removed_window {
   run while visit.is_gone
 
   visit.forget_gone_window()
-  if not visit.is_in_studio { reset() }
-}
-
-pub fn open_studio() {
-  visit.open_studio()
-  reset()
+  if visit.here is :window(_) { reset() }
 }
 
 // This names its window, since another tab may remove the open one while the visitor is asked.
 pub fn start_over(id: WindowId) {
   visit.start_over(id)
-  open(id)
+  open(:window(id))
 }

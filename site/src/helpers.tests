@@ -98,7 +98,7 @@ pub fn open_game(game: Game) -> BrowserTab { open_album(album_at(game)) }
 pub fn album_at(game: Game) -> Album {
   :ours(picture) = game.puzzle else panic("a made window is opened by its link")
   var known = Album(0)
-  known.last_opened = picture
+  known.bookmark.go_to(:window(:ours(picture)))
   dealt = json.encode(progress_of(known, :ours(picture)).game)
   read_older(older_text(known).replace(dealt, json.encode(game)))
     else panic("the game is of that picture")

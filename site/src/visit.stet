@@ -1,45 +1,69 @@
-// The visitor's games and draft, which the browser keeps, and which of them is open.
+// The visitor's games and draft, which the browser keeps, and where this tab is.
 import ./keeper { Loss, new_seed }
 import ./rules/album { CopyOutcome }
+import ./rules/bookmark { Whereabouts }
 import ./rules/cut { Cut }
 import ./rules/design { Design }
 import ./rules/draft { Draft }
 import ./rules/evidence { Evidence }
 import ./rules/game { WindowId }
-import ./rules/kit { Kit }
-import ./rules/layout { Layout }
-import ./rules/lettering { letter_spots }
 import ./rules/link { design_in }
 import ./rules/optics { Flake }
 import ./rules/progress { Move }
 import ./rules/puzzle { SnapshotLimit }
-import ./rules/room { places_of }
 import ./rules/shelf { Refusal }
+import ./rules/staging { Stage }
 
 pub live album = keeper.album
 
-var wanted = @album.last_made.map(design => WindowId.made(design)) else :ours(@album.last_opened)
+// A tab starts from the saved bookmark, and then goes its own way.
+var own_bookmark = @album.bookmark
 
 // Another tab may remove the window that this one has open.
-pub live is_gone = @wanted is :made(design) and not @album.made.has(design)
-pub live opened = if @is_gone { WindowId.ours(@album.last_opened) } else { @wanted }
+pub live is_gone = @own_bookmark.window() is :made(design) and not @album.made.has(design)
+
+live bookmark = if @is_gone { @own_bookmark.falling_back(@album.bookmark) } else { @own_bookmark }
+pub live here = @bookmark.whereabouts()
+
+pub fn go_to(there: Whereabouts) {
+  @own_bookmark.go_to(there)
+  keeper.change(it => it.bookmark.go_to(there))
+}
+
+// This saves nothing, so as not to race the tab that removed the window.
+pub fn forget_gone_window() { @own_bookmark = @bookmark }
+
+// The window that's open, or that was left for the studio, and its game.
+pub live opened = @bookmark.window()
 pub live number = @album.number(@opened) else panic("the open window is in the gallery")
 pub live game = @album.progress(@opened)?.game else panic("the open window is in the gallery")
 pub live puzzle = @game.puzzle
 pub live evidence = Evidence.of(@game)
 
-pub var is_in_studio = @album.is_in_studio
 pub live cuts = @album.draft.cuts
 
-// What's on the stage, which in the studio is the draft.
-pub live stack = if @is_in_studio { @album.draft.flakes } else { @game.stack }
-pub live kit = if @is_in_studio { Kit.with_test_flake } else { @puzzle.kit() }
-pub live layout = if @is_in_studio { Layout.sketch(places_of(@cuts)) } else { @puzzle.layout() }
+// What's on the stage: the open window's game, or in the studio, the draft. The stack is kept
+// apart, since it changes often and a draft is slow to lay out.
+pub live stage = match @here {
+  :window(_) => Stage.of_window(@puzzle)
+  :studio => Stage.of_draft(@cuts)
+}
 
-pub live letters = if @is_in_studio {
-  @layout.places.map(place => place.bare_spot)
-} else {
-  letter_spots(@puzzle)
+pub live stack = match @here {
+  :window(_) => @game.stack
+  :studio => @album.draft.flakes
+}
+
+pub live last_snapshot = match @here {
+  :window(_) => @game.snapshots.last()
+  :studio => none
+}
+
+pub fn set_flake(index: Size, flake: Flake) {
+  match @here {
+    :window(_) => play(:set_flake(index, flake))
+    :studio => change_draft(draft => draft.set_flake(index, flake))
+  }
 }
 
 // This outlasts the save that replaces the unreadable one, until the visitor dismisses it.
@@ -64,14 +88,6 @@ pub fn change_draft(change: pure fn(edit Draft)) { keeper.change(it => change(ed
 
 pub fn set_cut(index: Size, cut: Cut) {
   if @cuts.get(index) != cut { change_draft(draft => draft.set_cut(index, cut)) }
-}
-
-pub fn set_flake(index: Size, flake: Flake) {
-  if @is_in_studio {
-    change_draft(draft => draft.set_flake(index, flake))
-  } else {
-    play(:set_flake(index, flake))
-  }
 }
 
 pub fn start_over(id: WindowId) {
@@ -117,21 +133,3 @@ pub fn copy_to_studio(design: Design, given_up: Draft?) -> CopyOutcome {
 }
 
 pub fn remove(design: Design) { keeper.change(it => it.remove(design)) }
-
-// This saves nothing, so as not to race the tab that removed the window.
-pub fn forget_gone_window() { @wanted = @opened }
-
-pub fn open(id: WindowId) {
-  @wanted = id
-  @is_in_studio = false
-  keeper.change(it => {
-    if id is :ours(picture) { it.last_opened = picture }
-    it.last_made = if id is :made(design) { design } else { none }
-    it.is_in_studio = false
-  })
-}
-
-pub fn open_studio() {
-  @is_in_studio = true
-  keeper.change(it => it.is_in_studio = true)
-}

@@ -1,5 +1,6 @@
-// All of a visitor's games, one for each window, and their draft.
+// All of a visitor's games, one for each window, with their draft and where they were last.
 import unicode
+import ./bookmark { Bookmark }
 import ./design { Design }
 import ./draft { Draft }
 import ./game { Game, WindowId }
@@ -11,15 +12,11 @@ import ./shelf { Refusal, Shelf }
 // A window is unavailable if it's veiled or has been removed.
 pub type CopyOutcome = copied | unavailable | would_replace(Draft)
 
-// A reload goes back to the studio if the visitor was there, or else to `last_made` if there's one,
-// or else to `last_opened`.
 pub type Album {
   pub readonly ours: List<Progress>,
   pub readonly made: Shelf = Shelf(),
   pub draft: Draft = Draft(),
-  pub last_opened: Picture = :sailboat,
-  pub last_made: Design? = none,
-  pub is_in_studio: Bool = false,
+  pub bookmark: Bookmark = Bookmark(),
 }
   claim are_our_six(@ours)
   // Best stars change only by rising to those of a game that stands unveiled.
@@ -46,7 +43,12 @@ pub fn Album.new(seed: Int) -> Album {
 }
 
 // The album that a save holds.
-pub fn Album.of(take ours: List<Progress>, take made: Shelf, take draft: Draft) -> Album {
+pub fn Album.of(
+  take ours: List<Progress>,
+  take made: Shelf,
+  take draft: Draft,
+  take bookmark: Bookmark,
+) -> Album {
   proved require are_our_six(ours)
   claim every picture: Picture {
     identical(result.progress(:ours(picture)), some(ours[Int(picture)]))
@@ -54,7 +56,7 @@ pub fn Album.of(take ours: List<Progress>, take made: Shelf, take draft: Draft) 
 
   claim identical(result.made, made) and result.draft == draft
 
-  Album { ours, made, draft }
+  Album { ours, made, draft, bookmark }
 }
 
 // Every window in the gallery, in order.
@@ -165,7 +167,7 @@ pub fn Album.remove(edit self, design: Design) {
   claim @keeps_others(old self, :made(design)) and @draft == old @draft
 
   @made.remove(design)
-  if @last_made == design { @last_made = none }
+  @bookmark.forget(design)
 }
 
 pub fn Album.is_veiled(self, id: WindowId) -> Bool {

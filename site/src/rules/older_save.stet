@@ -1,6 +1,7 @@
 // The form in which older versions saved the whole album, under one key. It mustn't change.
 import json { Json }
 import ./album { Album }
+import ./bookmark { Bookmark }
 import ./design { Design }
 import ./draft { Draft }
 import ./game { Game, Stars }
@@ -29,9 +30,9 @@ pub fn OlderSave.of(album: Album) -> OlderSave {
     best_stars: album.ours.map(it => it.best),
     made: album.made,
     draft: album.draft,
-    last_opened: album.last_opened,
-    last_made: album.last_made,
-    is_in_studio: album.is_in_studio,
+    last_opened: album.bookmark.last_opened,
+    last_made: album.bookmark.last_made,
+    is_in_studio: album.bookmark.is_in_studio,
   }
 }
 
@@ -40,9 +41,11 @@ pub fn OlderSave.album(self) -> Album {
   claim identical(result.made, @made) and result.draft == @draft
 
   ours = List.filled_by(@games.size, i => Progress { game: @games[i], best: @best_stars[i] })
-  var album = Album.of(ours, @made, @draft)
-  album.last_opened = @last_opened
-  album.last_made = @last_made
-  album.is_in_studio = @is_in_studio
-  album
+  bookmark = Bookmark {
+    last_opened: @last_opened,
+    last_made: @last_made,
+    is_in_studio: @is_in_studio,
+  }
+
+  Album.of(ours, @made, @draft, bookmark)
 }

@@ -14,7 +14,8 @@ test "an album that an earlier version saved is still read" {
   expect progress_of(album, :ours(:tulip)).game.faults().map(pane => pane.flakes) == [[0, 1]]
   expect progress_of(album, :ours(:fish)).game.was_just_refused()
     and progress_of(album, :ours(:fish)).game.snapshots_left() == 5
-  expect album.windows().size == 6 and album.draft == Draft() and not album.is_in_studio
+  expect album.windows().size == 6 and album.draft == Draft()
+  expect album.bookmark.whereabouts() == :window(:ours(:fish))
 }
 
 test "a saved album that breaks a rule isn't read" {

@@ -3,19 +3,16 @@
 // own, and a change writes only the keys of what it changed.
 import json { Json }
 import ./album { Album }
+import ./bookmark { Bookmark }
 import ./design { Design }
 import ./draft { Draft }
 import ./game { WindowId }
 import ./link { code_of }
-import ./picture { Picture }
 import ./progress { Progress }
 import ./shelf { Shelf }
 
 // A made window as it came to the gallery. `time` is in milliseconds, and gives the order.
 pub data Arrival is Json { time: Int, progress: Progress }
-
-// Where a reload goes back to.
-pub data Bookmark is Json { last_opened: Picture, last_made: Design?, is_in_studio: Bool }
 
 // A removal takes a made window out of the base, since writing that would race other tabs.
 pub type Part =
@@ -121,20 +118,8 @@ pub fn Save.album(self) -> Album {
   claim if @part(:draft) is some(:draft(saved)) { result.draft == saved }
 
   draft = if @part(:draft) is some(:draft(saved)) { saved } else { @base.draft }
-  bookmark = if @part(:bookmark) is some(:bookmark(saved)) { saved } else { bookmark_in(@base) }
-  var album = Album.of(@latest(@base.ours), Shelf.of(@latest(@made())), draft)
-  album.last_opened = bookmark.last_opened
-  album.last_made = bookmark.last_made
-  album.is_in_studio = bookmark.is_in_studio
-  album
-}
-
-fn bookmark_in(album: Album) -> Bookmark {
-  Bookmark {
-    last_opened: album.last_opened,
-    last_made: album.last_made,
-    is_in_studio: album.is_in_studio,
-  }
+  bookmark = if @part(:bookmark) is some(:bookmark(saved)) { saved } else { @base.bookmark }
+  Album.of(@latest(@base.ours), Shelf.of(@latest(@made())), draft, bookmark)
 }
 
 // What to write so that the album becomes `changed`. A hidden window comes before the draft, so
@@ -161,7 +146,7 @@ pub fn Save.writes(self, changed: Album, now: Int) -> List<Write> {
   }
 
   if changed.draft != was.draft { writes.push(:put(:draft(changed.draft))) }
-  if bookmark_in(changed) != bookmark_in(was) { writes.push(:put(:bookmark(bookmark_in(changed)))) }
+  if changed.bookmark != was.bookmark { writes.push(:put(:bookmark(changed.bookmark))) }
   writes
 }
 

@@ -1,5 +1,6 @@
 import ./design { moons, two_moons }
 import ./optics { Flake, Setting }
+import ./picture { Picture }
 
 fn Save.apply(edit self, writes: [Write]) {
   for write in writes {
@@ -34,7 +35,7 @@ fn changed_by(take album: Album, change: Change) -> Album {
     }
     :remove(title) => album.remove(titled(title))
     :add_flake => album.draft.add()
-    :open(picture) => album.last_opened = picture
+    :open(picture) => album.bookmark.go_to(:window(:ours(picture)))
   }
 
   album

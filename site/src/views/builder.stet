@@ -3,6 +3,7 @@ import icons { Icon }
 import ../bench
 import ../rules/angle { Angle, turned }
 import ../rules/color { Color }
+import ../rules/evidence { Fit }
 import ../rules/optics { Flake, Setting, Sheets, color_of, max_sheets }
 import ../rules/stack { letter }
 import ../visit
@@ -12,7 +13,7 @@ import ./veil { Veil }
 
 pub view Builder() {
   <section class="builder" aria-label="Build your stack">
-    <FlakeChooser/>
+    <FlakeChooser fits={visit.evidence.fits}/>
     <ThicknessChart/>
     <GrainControls/>
     <SideBySide/>
@@ -20,7 +21,8 @@ pub view Builder() {
   </section>
 }
 
-pub view FlakeChooser() {
+// A draft has nothing to be compared with, and so has no fits.
+pub view FlakeChooser(fits: [Fit] = []) {
   <fieldset>
     <legend>"Your flakes"</legend>
     <div class="flakes">
@@ -31,7 +33,7 @@ pub view FlakeChooser() {
             <span>{flake.sheets.with_noun("sheet", "sheets")}</span>
             <span>"{flake.grain}°"</span>
           </small>
-          if not visit.is_in_studio { <FitMark fit={visit.evidence.fits[index]}/> }
+          if fits.get(index) is some(fit) { <FitMark fit={fit}/> }
         </button>
       }
     </div>

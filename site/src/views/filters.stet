@@ -38,7 +38,7 @@ pub view Filters() {
         />
         "Turn together"
       </label>
-      if visit.kit == :with_test_flake {
+      if visit.stage.kit == :with_test_flake {
         <label>
           <input
             type="checkbox"

@@ -15,13 +15,13 @@ pub view Gallery() {
   <nav class="gallery" aria-label="Windows">
     for index, id in visit.album.windows() key id {
       progress = visit.album.progress(id) else continue
-      is_open = id == visit.opened and not visit.is_in_studio
+      is_open = visit.here == :window(id)
       <div>
         <button
           class="plain"
           aria-label="Window {index + 1}"
           aria-pressed={is_open}
-          on.click={if not is_open { bench.open(id) }}
+          on.click={if not is_open { bench.open(:window(id)) }}
         >
           if progress.game.is_unveiled {
             <Miniature puzzle={progress.game.puzzle} flakes={progress.game.stack}/>

@@ -37,7 +37,7 @@ view Questions(on.close) {
       return
     }
 
-    bench.open(id)
+    bench.open(:window(id))
   }
 
   <dialog.Dialog aria-label="Hide your window" on.close={on.close()}>

@@ -21,7 +21,7 @@ pub fn open_made(designs: [Design]) -> BrowserTab {
     album.add(design) catch refusal { panic("{refusal.words}") }
   }
 
-  album.last_made = designs.first()
+  album.bookmark.go_to(:window(:made(designs[0])))
   open_album(album)
 }
 

@@ -1,5 +1,4 @@
-// A stage inside its rings, where the pointer can turn a ring, choose a flake or comb its grain.
-// In the studio, a stroke carries the flake instead.
+// A stage inside its rings, where the pointer can turn a ring, choose a flake or stroke it.
 import browser
 import ../bench
 import ../paint/drawing { fresh_pen, resize, sharp_size }
@@ -13,6 +12,9 @@ import ../rules/shape { Point }
 import ../rules/stack { Look, letter }
 import ../visit
 import ./easel { easel }
+
+// What a stroke does to the flake that it starts on, which it always chooses.
+pub type Stroke = only_chooses | combs_grain | carries
 
 // A ring or a cut keeps its offset from the pointer, so that it doesn't jump when it's taken.
 type Grip =
@@ -28,31 +30,32 @@ fn stage_point(event: PointerEvent) -> Point {
 }
 
 // A letter may reach past its flake's edge, and still stands for it there.
-fn flake_under(point: Point) -> Int? {
-  if visit.is_in_studio and is_buried_here(bench.chosen, point) { return bench.chosen }
-  visit.layout.pick(point) else letter_at(visit.letters, point)
+fn flake_under(point: Point, stroke: Stroke) -> Int? {
+  if stroke == :carries and is_buried_here(bench.chosen, point) { return bench.chosen }
+  visit.stage.layout.pick(point) else letter_at(visit.stage.letters, point)
 }
 
 // Such a flake could lose every press to those that cover it, and so never be pulled out.
 fn is_buried_here(flake: Int, point: Point) -> Bool {
-  not lies_alone(visit.layout.places, flake) and visit.layout.places[flake].outline.covers(point)
+  not lies_alone(visit.stage.layout.places, flake)
+    and visit.stage.layout.places[flake].outline.covers(point)
 }
 
 fn percent(coordinate: F64) -> F64 { 50.0 + 50.0 * coordinate / scope_radius }
 
-// With no look, the flakes are clear. `grain` is the chosen flake's, if it may be seen and combed.
-pub view Scope(label: Str, look: Look?, grain: Angle? = none) {
+// With no look, the flakes are clear. `grain` is the chosen flake's, if it may be seen.
+pub view Scope(label: Str, look: Look?, stroke: Stroke, grain: Angle? = none) {
   live stand = easel()
   var pixels = 0
   var grips = Map<Int, Grip>()
 
   task repaint {
-    restart on @stand.blanks, @pixels, visit.layout, look, grain, bench.pose, bench.chosen
+    restart on @stand.blanks, @pixels, visit.stage.layout, look, grain, bench.pose, bench.chosen
 
     surface = @stand.canvas else return
     if surface.width != @pixels { resize(surface, @pixels) }
     pen = fresh_pen(surface, scope_radius) else return
-    layout = visit.layout
+    layout = visit.stage.layout
     paint_rim(pen, bench.pose)
     if look is some(lit) { paint_lit(pen, layout, lit) } else { paint_clear(pen, layout) }
     paint_choice(pen, layout.places[bench.chosen].outline, grain)
@@ -70,12 +73,12 @@ pub view Scope(label: Str, look: Look?, grain: Angle? = none) {
     point = stage_point(event)
     if ring_at(point, bench.setting) is some(ring) and ring.angle_in(bench.setting) is some(angle) {
       @grips[event.id] = :ring(ring, F64(angle) - point.degrees())
-    } else if flake_under(point) is some(index) {
+    } else if flake_under(point, stroke) is some(index) {
       bench.choose(index)
-      if visit.is_in_studio {
-        @grips[event.id] = :cut(index, visit.cuts[index].middle() - point)
-      } else if grain is not none {
-        @grips[event.id] = :flake(index, point)
+      match stroke {
+        :only_chooses => {}
+        :combs_grain => @grips[event.id] = :flake(index, point)
+        :carries => @grips[event.id] = :cut(index, visit.cuts[index].middle() - point)
       }
     }
   }
@@ -101,7 +104,7 @@ pub view Scope(label: Str, look: Look?, grain: Angle? = none) {
       on.pointerup={@grips.swap_remove(event.id)}
       on.pointercancel={@grips.swap_remove(event.id)}
     ></canvas>
-    for index, spot in visit.letters key index {
+    for index, spot in visit.stage.letters key index {
       <span
         class="letter"
         class.chosen={index == bench.chosen}

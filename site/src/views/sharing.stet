@@ -32,14 +32,14 @@ fn open_link(code: Str) {
     return
   }
 
-  bench.open(id)
+  bench.open(:window(id))
 }
 
 task refuse_latecomer {
   run while visit.came_too_late
 
   @refusal = :full
-  if visit.take_back_newest() { bench.open_studio() }
+  if visit.take_back_newest() { bench.open(:studio) }
 }
 
 pub view LinkRefusal() {
@@ -90,7 +90,7 @@ fn copy_to_studio(design: Design) {
     outcome = visit.copy_to_studio(design, draft)
   }
 
-  if outcome is :copied { bench.open_studio() }
+  if outcome is :copied { bench.open(:studio) }
 }
 
 type Copying = not_asked | copied | refused(link: Text)

@@ -11,7 +11,7 @@ import ./hiding { HideButton }
 import ./scope { Scope }
 
 pub view Studio() {
-  live named = crowded(visit.layout.places)
+  live named = crowded(visit.stage.layout.places)
 
   <main class="workbench studio">
     <p class="guide" class.crowded={not @named.is_empty()} role="status">
@@ -34,7 +34,8 @@ pub view Studio() {
         <Scope
           key={visit.cuts.size}
           label="Your window"
-          look={Look.of(visit.layout, visit.stack, bench.pose)}
+          look={Look.of(visit.stage.layout, visit.stack, bench.pose)}
+          stroke={:carries}
           grain={bench.flake.grain}
         />
       </figure>

@@ -71,7 +71,7 @@ test "flakes are added on top up to nine, and letters close up when one is remov
 pub fn open_buried_disc() -> BrowserTab {
   var album = Album(0)
   album.draft = Draft.of(buried_disc, stack_of([(4, 45), (3, 45), (5, 45)])) else panic("it fits")
-  album.is_in_studio = true
+  album.bookmark.go_to(:studio)
   open_album(album)
 }
 

@@ -105,7 +105,7 @@ pub view Unveiled() {
       </div>
       if visit.album.next_after(visit.opened) is some(next)
           and visit.album.number(next) is some(number) {
-        <button class="primary onward" on.click={bench.open(next)}>
+        <button class="primary onward" on.click={bench.open(:window(next))}>
           "Go on to window {number}"<Icon name={icons.arrow_right}/>
         </button>
       } else {

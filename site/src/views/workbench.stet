@@ -30,13 +30,22 @@ view HiddenScope() {
 
   <figure id="hidden">
     <figcaption><h2>"Hidden stack"</h2><small>{@caption}</small></figcaption>
-    <Scope label="The hidden stack" look={visit.game.snapshot_at(bench.setting)}/>
+    <Scope
+      label="The hidden stack"
+      look={visit.game.snapshot_at(bench.setting)}
+      stroke={:only_chooses}
+    />
   </figure>
 }
 
 view OwnScope() {
   <figure id="own">
     <figcaption><h2>"Your stack"</h2><small>"live, in the same light"</small></figcaption>
-    <Scope label="Your stack" look={visit.game.own_look(bench.pose)} grain={bench.flake.grain}/>
+    <Scope
+      label="Your stack"
+      look={visit.game.own_look(bench.pose)}
+      stroke={:combs_grain}
+      grain={bench.flake.grain}
+    />
   </figure>
 }
