@@ -4,11 +4,11 @@ import widgets/dialog
 import widgets/toasts
 import widgets/tooltips
 import ./bench
-import ./keeper { Loss }
 import ./rules/game { WindowId }
 import ./views/gallery { Gallery }
 import ./views/help { Help }
-import ./views/sharing { BrowserCopier, Copier, LinkRefusal, MadeWindowTools }
+import ./views/notices { Notices }
+import ./views/sharing { BrowserCopier, Copier, MadeWindowTools }
 import ./views/studio { Studio }
 import ./views/unveiled { Unveiled }
 import ./views/workbench { Workbench }
@@ -34,13 +34,6 @@ fn ask_to_start_over(id: WindowId) {
   if await dialog.confirm("Start this window over?", detail: detail, accept: accept) {
     bench.start_over(id)
   }
-}
-
-view LostGames(loss: Loss) {
-  <div class="alert warning notice lost-games">
-    <span role="alert">{loss.words}</span>
-    <button class="ghost small" on.click={visit.dismiss_loss()}>"Dismiss"</button>
-  </div>
 }
 
 view OpenWindow(id: WindowId) {
@@ -82,8 +75,7 @@ view Page() {
         }
       </div>
     </header>
-    if visit.loss is some(loss) { <LostGames loss={loss}/> }
-    <LinkRefusal/>
+    <Notices/>
     match visit.here {
       :window(id) => <OpenWindow key={id} id={id}/>
       :studio => <Studio/>

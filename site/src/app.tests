@@ -109,7 +109,7 @@ test "the message about a damaged save is in view, and covers nothing" {
   (width, height) = each((360, 740), (1280, 800))
   tab = open_save(damaged)
   tab.resize(width, height)
-  message = tab.bounding_box(css(".lost-games"))
+  message = tab.bounding_box(css(".notice"))
   expect 0.0 <= message.y and message.y + message.height <= F64(height)
   expect not tab.bounding_boxes(css("header, main")).any(box => box.overlaps(message))
   expect not tab.overflows_horizontally(css("html"))

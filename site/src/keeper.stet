@@ -72,9 +72,9 @@ pub fn change<R: Owned, E>(make_change: pure fn(edit Album) -> R fails E) -> R f
   outcome
 }
 
-pub fn withdraw(design: Design) {
+pub fn take_back_late(design: Design) {
   catch_up()
-  write(@save.withdrawing(design))
+  write(@save.taking_back_late(design))
 }
 
 fn write(writes: [Write]) {

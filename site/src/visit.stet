@@ -1,5 +1,5 @@
 // The visitor's games and draft, which the browser keeps, and where this tab is.
-import ./keeper { Loss, new_seed }
+import ./keeper { new_seed }
 import ./rules/album { CopyOutcome }
 import ./rules/bookmark { Whereabouts }
 import ./rules/cut { Cut }
@@ -7,11 +7,8 @@ import ./rules/design { Design }
 import ./rules/draft { Draft }
 import ./rules/evidence { Evidence }
 import ./rules/game { WindowId }
-import ./rules/link { design_in }
 import ./rules/optics { Flake }
 import ./rules/progress { Move }
-import ./rules/puzzle { SnapshotLimit }
-import ./rules/shelf { Refusal }
 import ./rules/staging { Stage }
 
 pub live album = keeper.album
@@ -66,19 +63,6 @@ pub fn set_flake(index: Size, flake: Flake) {
   }
 }
 
-// This outlasts the save that replaces the unreadable one, until the visitor dismisses it.
-pub var loss: Loss? = none
-
-task notice_loss {
-  run while keeper.loss is some(found)
-
-  // A screen reader may skip an alert that's there from the start.
-  await next_draw()
-  @loss = found
-}
-
-pub fn dismiss_loss() { @loss = none }
-
 pub fn play(move: Move) {
   id = @opened
   keeper.change(it => it.play(id, move))
@@ -93,38 +77,6 @@ pub fn set_cut(index: Size, cut: Cut) {
 pub fn start_over(id: WindowId) {
   seed = new_seed()
   keeper.change(it => it.play(id, :start_over(seed)))
-}
-
-// The window that this tab added last, with the draft that it was hidden from, if any.
-var newest: (Design, Draft?)? = none
-
-pub fn hide(title: Str, snapshot_limit: SnapshotLimit) -> WindowId {
-  (draft, design) = keeper.change(it => (copy it.draft, it.hide(title, snapshot_limit)))
-  @newest = (design, draft)
-  :made(design)
-}
-
-pub fn add_by_link(code: Str) -> WindowId {
-  design = design_in(code) else fail Refusal.not_a_window
-  keeper.change(it => it.add(design))
-  @newest = (design, none)
-  :made(design)
-}
-
-// Whether another tab took the gallery's last place just before this one.
-pub live came_too_late = @newest is some((design, _)) and keeper.save.is_crowded_out(design)
-
-// Undoes the adding of that window, and returns true if it's the draft again. If there's a new
-// draft by now, the window is left to wait for room.
-pub fn take_back_newest() -> Bool {
-  (design, hidden) = @newest.take() else return false
-  if hidden is some(draft) {
-    if @album.draft != Draft() { return false }
-    keeper.change(it => it.draft = draft)
-  }
-
-  keeper.withdraw(design)
-  hidden is not none
 }
 
 // This goes by the newest save, since this tab may not have heard of another's work on the draft.

@@ -180,17 +180,18 @@ fn Save.erasing(self, id: WindowId) -> List<Write> {
     .map(key => Write.erase(key))
 }
 
-// Two tabs can each take the gallery's last place. It goes to the window that came first.
-pub fn Save.is_crowded_out(self, design: Design) -> Bool {
+// Two tabs can each take the gallery's last place. It goes to the window that came first, and the
+// other is late.
+pub fn Save.is_late(self, design: Design) -> Bool {
   id = WindowId.made(design)
   @made().any(first => first.game.window() == id) and not Shelf.of(@made()).has(design)
 }
 
-// Takes back a window that's crowded out. One that has been played waits for room instead.
-pub fn Save.withdrawing(self, design: Design) -> List<Write> {
+// What to write to take back a late window. One that has been played waits for room instead.
+pub fn Save.taking_back_late(self, design: Design) -> List<Write> {
   // It touches no other window, and no game.
   claim every write in result { write.key() is :arrival(id, _) and id == :made(design) }
 
   is_played = @part(:game(:made(design))) is not none
-  if @is_crowded_out(design) and not is_played { @erasing(:made(design)) } else { [] }
+  if @is_late(design) and not is_played { @erasing(:made(design)) } else { [] }
 }

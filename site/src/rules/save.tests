@@ -98,10 +98,10 @@ test "the last place goes to the first to come, and a played window isn't taken 
   is_played = each(false, true)
   play = if is_played { late.writes(changed_by(late.album(), :win(5)), 22) } else { [] }
   save.apply(if each(true, false) { first + second + play } else { second + play + first })
-  expect save.album().number(:made(titled(6))) == 12 and save.withdrawing(titled(6)).is_empty()
-  expect save.is_crowded_out(titled(5))
+  expect save.album().number(:made(titled(6))) == 12 and save.taking_back_late(titled(6)).is_empty()
+  expect save.is_late(titled(5))
 
-  save.apply(save.withdrawing(titled(5)))
+  save.apply(save.taking_back_late(titled(5)))
   save.apply(save.writes(changed_by(save.album(), :remove(0)), 30))
   expect save.album().progress(:made(titled(5))).map(progress => Int(progress.best))
     == if is_played { some(3) } else { none }

@@ -1,7 +1,7 @@
 // The button that hides a draft, and the questions that it asks.
 import icons { Icon }
 import widgets/dialog
-import ../bench
+import ../arrivals
 import ../rules/puzzle { SnapshotLimit, least_snapshots, most_snapshots }
 import ../rules/shelf { Refusal }
 import ../visit
@@ -32,12 +32,7 @@ view Questions(on.close) {
   var refusal = if visit.album.made.is_full() { some(Refusal.full) } else { none }
 
   fn hide() {
-    id = visit.hide(@title, @snapshot_limit) catch refused {
-      @refusal = refused
-      return
-    }
-
-    bench.open(:window(id))
+    arrivals.hide_draft(@title, @snapshot_limit) catch refused { @refusal = refused }
   }
 
   <dialog.Dialog aria-label="Hide your window" on.close={on.close()}>

@@ -1,55 +1,12 @@
-// Opening a link, and the buttons that share a made window, copy it to the studio or remove it.
+// The buttons that share a made window, copy it to the studio or remove it.
 import browser
 import icons { Icon }
-import router
 import widgets/dialog
+import ../arrivals
 import ../bench
 import ../rules/design { Design }
 import ../rules/link { code_of }
-import ../rules/shelf { Refusal }
 import ../visit
-
-// Why the latest link wasn't opened, or a window that had just been added was taken back.
-var refusal: Refusal? = none
-
-// The page has no other use for a fragment, so even the stump of a code is taken for a link.
-task follow_link {
-  run while router.fragment() != ""
-
-  // Opening a link replaces a save that can't be read, and the page takes a draw to notice one.
-  await next_draw()
-  await next_draw()
-  open_link(router.fragment())
-
-  // Otherwise a reload would go back to the window, or bring it back once it's removed.
-  router.replace(router.with_current_query("/"))
-}
-
-fn open_link(code: Str) {
-  @refusal = none
-  id = visit.add_by_link(code) catch refused {
-    @refusal = refused
-    return
-  }
-
-  bench.open(:window(id))
-}
-
-task refuse_latecomer {
-  run while visit.came_too_late
-
-  @refusal = :full
-  if visit.take_back_newest() { bench.open(:studio) }
-}
-
-pub view LinkRefusal() {
-  if @refusal is some(refusal) {
-    <div class="alert warning notice">
-      <span role="alert">{refusal.words}</span>
-      <button class="ghost small" on.click={@refusal = none}>"Dismiss"</button>
-    </div>
-  }
-}
 
 fn link_to(design: Design) -> Text {
   "{window.origin}{window.location.pathname}#{code_of(design)}"
@@ -74,7 +31,7 @@ fn ask_to_remove(design: Design) {
   question = "Remove window {visit.number}?"
   if await dialog.confirm(question, detail: detail, accept: "Remove it", is_destructive: true) {
     visit.remove(design)
-    @refusal = none
+    arrivals.dismiss_refusal()
   }
 }
 
