@@ -20,21 +20,21 @@ live older = storage.slot(older_key, @new_album)
 live base = @older.value.album()
 
 // `text` is what a key held when this tab last looked. `part` is what the tab goes by, which is
-// something else if that text can't be read, or if a write has failed.
-data Entry { text: Text? = none, part: Part? = none, state: State = :saved }
-
-// An unreadable text is set aside once it has been copied to a key that ends in ".unread".
-type State = saved | unsaved | unreadable | set_aside
+// something else if that text can't be read, or if the key is unsaved. A bad text is one that can't
+// be read, and hasn't yet been set aside.
+data Entry { text: Text? = none, part: Part? = none, has_bad_text: Bool = false }
 
 var entries = read_entries(Map())
+
+// The keys whose writes the browser hasn't yet taken, in the order to make them.
+var unsaved = List<Text>()
 
 live other_tabs = storage.watch(prefix, on.outside_change: catch_up())
 
 pub live save = Save { base: @base, parts: @entries.values().filter_map(entry => entry.part) }
 pub live album = @save.album()
 
-// A made window is slow to read, so only the texts that have changed are read again. Another tab's
-// write also takes the place of one that failed here, which would otherwise erase it later.
+// A made window is slow to read, so only the texts that have changed are read again.
 fn read_entries(take known: Map<Text, Entry>) -> Map<Text, Entry> {
   stored = Storage.keys(:local).filter(key => key.starts_with(prefix) and not key.ends_with(unread))
   for key in Set.of(known.keys() + stored) {
@@ -54,11 +54,12 @@ fn read_entry(key: Str, found: Text?, take known: Part?) -> Entry {
     return Entry { text, part }
   }
 
-  is_copied = Storage.get(:local, key + unread) == text
-  Entry { text, part: known, state: if is_copied { :set_aside } else { :unreadable } }
+  Entry { text, part: known, has_bad_text: Storage.get(:local, key + unread) != text }
 }
 
 fn catch_up() {
+  // Another tab's write takes the place of one that failed here, which would otherwise erase it.
+  @unsaved = @unsaved.filter(key => Storage.get(:local, key) == @entries.get(key)?.text)
   @older.read_again()
   @entries = read_entries(@entries)
 }
@@ -78,19 +79,13 @@ pub fn take_back_late(design: Design) {
 }
 
 fn write(writes: [Write]) {
-  set_bad_texts_aside()
-  for next in writes {
-    key = prefix + next.key().name()
-    set_aside(key)
-    text = @entries.get(key)?.text
-
-    // It goes last, since that's the order that they're stored in.
-    @entries.retain((other, _) => other != key)
-    @entries[key] = Entry {
-      text,
-      part: if next is :put(part) { part } else { none },
-      state: :unsaved,
-    }
+  keys = writes.map(next => prefix + next.key().name())
+  set_bad_texts_aside(keys)
+  for i, key in keys {
+    part = if writes[i] is :put(put) { some(put) } else { none }
+    @entries[key] = Entry { text: @entries.get(key)?.text, part }
+    @unsaved.retain(other => other != key)
+    @unsaved.push(key)
   }
 
   if store_unsaved() { report_failure.stop() } else { report_failure() }
@@ -98,11 +93,11 @@ fn write(writes: [Write]) {
 
 // It stops at a failure, since the later writes may depend on that one.
 fn store_unsaved() -> Bool {
-  for key, entry in copy @entries {
-    if entry.state != :unsaved { continue }
-    text = entry.part.map(part => json.encode(part))
+  for key in copy @unsaved {
+    text = @entries.get(key)?.part.map(part => json.encode(part))
     if not Storage.set(:local, key, text) { return false }
-    @entries[key] = Entry { text, part: entry.part }
+    @entries.get_or_insert(key, Entry {}).text = text
+    @unsaved.retain(other => other != key)
   }
 
   true
@@ -118,7 +113,7 @@ action report_failure() {
   }
 }
 
-fn Entry.is_lost(self) -> Bool { @state == :unreadable and @part is none }
+fn Entry.is_lost(self) -> Bool { @has_bad_text and @part is none }
 
 pub table Loss | words: Str {
   whole        | "Your saved games couldn't be read, so you're starting afresh."
@@ -137,22 +132,21 @@ pub live loss: Loss? = {
   }
 }
 
-fn set_bad_texts_aside() {
-  if @older.is_unreadable
-      and Storage.set(:local, older_key + unread, Storage.get(:local, older_key)) {
+// Keeps a copy of a key's text, and returns false if the browser won't.
+fn set_aside(key: Str) -> Bool { Storage.set(:local, key + unread, Storage.get(:local, key)) }
+
+// Before a write, this sets aside each bad text that stands for lost work or will be overwritten.
+fn set_bad_texts_aside(keys_to_write: [Text]) {
+  // The older save gives whatever has no part, so this tab's goes in the bad one's place.
+  if @older.is_unreadable and set_aside(older_key) {
     _ = Storage.set(:local, older_key, json.encode(@older.value))
     @older.read_again()
   }
 
-  for key, entry in copy @entries {
-    if entry.is_lost() { set_aside(key) }
-  }
-}
-
-// The text itself stays, since another tab may be writing to its key.
-fn set_aside(key: Str) {
-  edit entry = @entries.get(key) else return
-  if entry.state == :unreadable and Storage.set(:local, key + unread, entry.text) {
-    entry.state = :set_aside
+  // A part's bad text stays, since another tab may be writing to its key.
+  lost = @entries.keys().filter(key => @entries[key].is_lost())
+  for key in lost + keys_to_write {
+    edit entry = @entries.get(key) else continue
+    if entry.has_bad_text and set_aside(key) { entry.has_bad_text = false }
   }
 }

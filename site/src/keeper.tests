@@ -94,6 +94,18 @@ test "a visitor either keeps a game or is told, however its part is damaged and 
   }
 }
 
+test "a tab that has read a game sets its bad text aside only when it saves that game again" {
+  set_time_limit(120s)
+  tab = open_game(ready_game())
+  snap_at(tab, 45)
+  tab.store(:local, first_game, "damaged")
+  for window in ["Window 2", "Window 1"] { tab.click(window) }
+  expect tab.stored(:local, first_game + unread) is none
+  snap_at(tab, 60)
+  tab.reload()
+  expect tab.stored(:local, first_game + unread) == "damaged" and tab.is_visible("2 of 6 left")
+}
+
 test "an earlier version's save opens whole, and is left as it was" {
   set_time_limit(120s)
   var earlier = album_at(ready_game())
