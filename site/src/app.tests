@@ -1,7 +1,7 @@
 import test_tabs { BrowserTab, css, open_blank_tab, open_tab, role, wait }
 import ./helpers { choose, copy_answer, filters, hide, is_open, open_window, snap_at }
+import ./helpers/fixtures { older_text }
 import ./rules/album { Album }
-import ./rules/older_save { older_text }
 
 with test_tabs
 

@@ -1,12 +1,10 @@
 // Steps and questions that the page tests share.
-import json
 import test_tabs { BrowserTab, css, open_blank_tab, open_tab, role, wait }
-import ./rules/album { Album, progress_of }
+import ./helpers/fixtures { album_at, answer, older_text }
+import ./rules/album { Album }
 import ./rules/design { Design }
 import ./rules/game { Game }
 import ./rules/link { code_of }
-import ./rules/older_save { older_text, read_older }
-import ./rules/optics { Flake, Setting }
 import ./rules/picture { Picture }
 import ./rules/rings { scope_radius }
 import ./rules/shape { Point }
@@ -76,41 +74,12 @@ pub fn snap_at(tab: BrowserTab, bottom: Int) {
   tab.click("Take a snapshot")
 }
 
-pub fn stack_of(cuts: [(Int, Int)]) -> List<Flake> {
-  cuts.map(((sheets, grain)) => Flake { sheets, grain })
-}
-
-fn answer(picture: Picture) -> List<Flake> {
-  match picture {
-    :sailboat => stack_of([(3, 90), (7, 105), (9, 135), (3, 0)])
-    :fish => stack_of([(3, 30), (7, 150), (9, 120), (7, 30), (3, 135)])
-    else => stack.deal(picture, 12)
-  }
-}
-
 // Opens the page on a hidden stack that the tests know.
 pub fn open_window(picture: Picture) -> BrowserTab {
   open_game(Game.hiding(picture, answer(picture)))
 }
 
 pub fn open_game(game: Game) -> BrowserTab { open_album(album_at(game)) }
-
-pub fn album_at(game: Game) -> Album {
-  :ours(picture) = game.puzzle else panic("a made window is opened by its link")
-  var known = Album(0)
-  known.bookmark.go_to(:window(:ours(picture)))
-  dealt = json.encode(progress_of(known, :ours(picture)).game)
-  read_older(older_text(known).replace(dealt, json.encode(game)))
-    else panic("the game is of that picture")
-}
-
-// Window 1 with two snapshots and the right stack, which hasn't been tried.
-pub fn ready_game() -> Game {
-  var game = Game.hiding(:sailboat, answer(:sailboat))
-  for bottom in [0, 30] { game.snap(Setting { bottom, top: bottom + 90 }) }
-  for index, flake in answer(:sailboat) { game.set_flake(index, flake) }
-  game
-}
 
 pub const studio_scope = role(:img, "Your window")
 

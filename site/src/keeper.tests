@@ -1,10 +1,9 @@
 import test_tabs { BrowserTab, becomes_true, css, open_tab, role }
 import ./helpers {
-  address_of, album_at, cut, flakes_shown, is_open, open_album, open_game, ready_game, snap_at,
+  Stored, address_of, flakes_shown, hide, is_open, open_album, open_game, restore, snap_at,
   stars_of, stored_in, window_count,
 }
-import ./rules/design { two_moons }
-import ./rules/older_save { older_text, read_older }
+import ./helpers/fixtures { album_at, older_text, read_older, ready_game, two_moons }
 import ./rules/optics { Setting }
 
 with test_tabs
@@ -35,7 +34,7 @@ test "while storage is full the page says so and plays on, and the next save mak
   tab.set_storage_full(true)
   tab.click("Lift the veil")
   tab.click("Make a window")
-  helpers.hide(tab, "Kept")
+  hide(tab, "Kept")
   expect tab.is_visible(cannot_save) and is_open(tab, 7) and stars_of(tab, 1) == "3 of 3 stars"
   tab.set_storage_full(false)
   tab.click(each("Window 2", "Try again"))
@@ -76,7 +75,7 @@ test "a visitor either keeps a game or is told, however its part is damaged and 
     won.replace(`"sheets":3`, `"sheets":40`),
     good.get("album/game/tulip") else panic("the snapshot was saved"),
   ] {
-    helpers.restore(tab, good)
+    restore(tab, good)
     tab.reload()
     tab.store(:local, first_game, damaged, is_heard: is_heard)
     tab.click("Window 3")
@@ -148,7 +147,7 @@ test "a tab of an earlier version erases nothing, and its stars count" {
 // "a", hiding "b" and taking a snapshot there, and a change to the draft.
 const sample: Str = embed "rules/samples/parts.json"
 
-fn sample_parts() -> helpers.Stored {
+fn sample_parts() -> Stored {
   parts = json.try_decode<Map<Text, json.RawJson>>(sample) else panic("the sample is JSON")
   Map.of(parts.keys(), key => (key, parts[key].json()))
 }
@@ -156,7 +155,7 @@ fn sample_parts() -> helpers.Stored {
 test "a save in today's form opens where it was left, with every game and the draft" {
   set_time_limit(120s)
   tab = test_tabs.open_blank_tab()
-  helpers.restore(tab, sample_parts())
+  restore(tab, sample_parts())
   tab.visit("/")
   expect tab.attribute("Make a window", "aria-pressed") == "true" and window_count(tab) == 8
   expect flakes_shown(tab) == ["9 sheets 15°", "3 sheets 45°"] and tab.count(role(:alert)) == 0

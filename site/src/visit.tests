@@ -2,12 +2,11 @@
 // start from the old save. Here each has a browser to itself, and the test carries their writes.
 import test_tabs { BrowserTab, css, role, wait }
 import ./helpers {
-  Stored, address_of, album_at, cut, flakes_shown, is_open, open_album, ready_game, restore,
-  snap_at, stars_of, stored_in, window_count, writes_between,
+  Stored, address_of, cut, flakes_shown, hide, is_open, open_album, restore, snap_at, stars_of,
+  stored_in, window_count, writes_between,
 }
+import ./helpers/fixtures { album_at, full_album, ready_game, two_moons }
 import ./rules/album { Album }
-import ./rules/design { two_moons }
-import ./rules/shelf { full_album }
 import ./views/hiding { win_two_moons }
 
 with test_tabs
@@ -106,7 +105,7 @@ test "a draft that's hidden just too late for the gallery's last place is given 
   race.settle()
   race.early.visit(address_of(two_moons("a")))
   wait(50ms)
-  helpers.hide(race.late, "Too late")
+  hide(race.late, "Too late")
   race.settle()
   expect is_open(race.early, 12) and is_at(race.early, two_moons("a"))
   expect race.late.texts(role(:alert)) == [full] and window_count(race.late) == 12
@@ -142,7 +141,7 @@ fn Act.carry_out(self, tab: BrowserTab) {
     :change_draft => press(tab, ["Make a window", "Add a flake"])
     :hide_draft => {
       tab.click("Make a window")
-      helpers.hide(tab, "Hidden")
+      hide(tab, "Hidden")
     }
     :copy_to_studio => press(tab, ["Window 7", "Copy to the studio", "Replace it"])
   }

@@ -1,5 +1,5 @@
+import ../helpers/fixtures { built, quarter_turned }
 import ./angle { Angle, all_angles, turned }
-import ./game { built, quarter_turned }
 import ./optics { Flake, Setting, color_of }
 import ./picture { Picture }
 

@@ -1,11 +1,7 @@
 import json
-import ./older_save { older_text, read_older }
+import ../helpers/fixtures { older_text, progress_of, read_older }
 import ./optics { Flake, Setting }
 import ./stack { deal }
-
-pub fn progress_of(album: Album, id: WindowId) -> Progress {
-  album.progress(id) else panic("it's in the gallery")
-}
 
 test "starting over deals a new stack and keeps the stars" {
   var album = Album(7)

@@ -1,4 +1,4 @@
-import ./design { two_moons }
+import ../helpers/fixtures { two_moons }
 
 test "forgetting a made window goes back to the last of our six, and doesn't leave the studio" {
   var bookmark = Bookmark()

@@ -1,6 +1,4 @@
-pub fn disc_at(scale: Scale, x: Coordinate, y: Coordinate) -> Cut {
-  Cut { form: :disc, scale, x, y }
-}
+import ../helpers/fixtures { disc_at }
 
 test "a disc is on the stage just where its circle is" {
   (scale, radius) = each((Scale.small, 25), (Scale.medium, 35), (Scale.large, 45))

@@ -1,20 +1,10 @@
+import ../helpers/fixtures {
+  buried_disc, daisy, disc_at, game_of, moons, nine_discs, plain_design, two_moons,
+}
 import ./advice { advise }
-import ./cut { disc_at }
-import ./draft { Draft }
 import ./evidence { Evidence }
 import ./kit { three_snapshots }
 import ./optics { Setting }
-import ./room { buried_disc, daisy, nine_discs }
-
-pub const moons: List<Flake> = [Flake { sheets: 7, grain: 30 }, Flake { sheets: 5, grain: 120 }]
-
-pub fn two_moons(title: Str = "Two moons") -> Design { Design(title, 3, Draft().cuts, moons) }
-
-pub fn plain_design(cuts: [Cut]) -> Design {
-  Design("Plain", 3, cuts, List.filled(cuts.size, moons[0]))
-}
-
-pub fn game_of(design: Design) -> Game { design.game() else panic("the studio could hide this") }
 
 test "a made window starts from the usual stack, with the test flake, and refuses a twin" {
   var game = game_of(two_moons())

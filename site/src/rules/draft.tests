@@ -1,6 +1,6 @@
-import ./cut { disc_at }
+import ../helpers/fixtures { disc_at, on_stage }
 import ./layout { Layout }
-import ./room { crowded, on_stage, places_of }
+import ./room { crowded, places_of }
 import ./survey { survey }
 
 test "flakes are added on top up to nine, and the first few land clear of the rest" {

@@ -1,5 +1,5 @@
+import ../helpers/fixtures { built }
 import ./angle { Angle, turned }
-import ./game { built }
 import ./picture { Picture }
 import ./stack { deal }
 

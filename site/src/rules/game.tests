@@ -1,24 +1,8 @@
+import ../helpers/fixtures { built, quarter_turned, stack_of }
 import ./angle { Angle, all_angles, turned }
 
 // The sun and the mainsail overlap. The jib and the hull lie alone.
-pub const boat: List<Flake> = [
-  Flake { sheets: 6, grain: 45 },
-  Flake { sheets: 7, grain: 120 },
-  Flake { sheets: 5, grain: 90 },
-  Flake { sheets: 3, grain: 15 },
-]
-
-pub fn built(picture: Picture, hidden: [Flake], stack: [Flake]) -> Game {
-  var game = Game.hiding(picture, hidden)
-  for i, flake in stack { game.set_flake(i, flake) }
-  game
-}
-
-pub fn quarter_turned(stack: [Flake], flakes: [Int]) -> List<Flake> {
-  var twins: List<Flake> = stack
-  for i in flakes { twins[i].grain = turned(stack[i].grain, 90) }
-  twins
-}
+const boat = stack_of([(6, 45), (7, 120), (5, 90), (3, 15)])
 
 fn tried(picture: Picture, hidden: [Flake], stack: [Flake]) -> Game {
   var game = built(picture, hidden, stack)

@@ -1,4 +1,5 @@
-import ./shape { at, square }
+import ../helpers/fixtures { square }
+import ./shape { at }
 
 const left = Place {
   outline: Shape.around([at(0, 0), at(40, 0), at(40, 40), at(0, 40)]),

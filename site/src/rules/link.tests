@@ -1,8 +1,7 @@
 import bytes { Bytes }
-import ./cut { Cut, disc_at }
-import ./design { plain_design, two_moons }
+import ../helpers/fixtures { buried_disc, disc_at, nine_discs, plain_design, two_moons }
+import ./cut { Cut }
 import ./draft { Draft }
-import ./room { buried_disc, nine_discs }
 
 // These are written as a Design is, but have none of its limits.
 data LooseFlake { sheets: Int, grain: Int }
@@ -16,7 +15,8 @@ fn loose_moons(sheets: Int, snapshot_limit: Int) -> Text {
   }))
 }
 
-// Each is well formed, but is for a window that the studio couldn't hide.
+// Each is well formed, but is for a window that the studio couldn't hide. They're kept here,
+// since only this file's tests can seal a code.
 pub fn unhideable_codes() -> List<Text> {
   [
     code_of(plain_design(buried_disc)),

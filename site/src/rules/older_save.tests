@@ -1,7 +1,4 @@
-import ./album { progress_of }
-
-pub fn older_text(album: Album) -> Text { json.encode(OlderSave.of(album)) }
-pub fn read_older(text: Str) -> Album? { json.try_decode<OlderSave>(text).map(it => it.album()) }
+import ../helpers/fixtures { older_text, progress_of, read_older }
 
 // A save is checked against the rules as it's read, so a stricter rule could lose a visitor's work.
 // In this one, the sailboat was won with twin grains, and the tulip was refused for an overlap.

@@ -1,16 +1,5 @@
-import ./cut { disc_at }
+import ../helpers/fixtures { buried_disc, disc_at, nine_discs, on_stage }
 import ./shape { at, polar }
-
-pub const nine_discs: List<Cut> = [disc_at(:small, 0, 0)]
-  + [(45, 15), (-15, 45), (30, 60), (60, -30)].flat_map(((x, y)) => {
-    [disc_at(:small, x, y), disc_at(:small, -x, -y)]
-  })
-
-pub const buried_disc: List<Cut> = [
-  disc_at(:large, -25, 0), disc_at(:large, 25, 0), disc_at(:small, 0, 0),
-]
-
-pub fn on_stage(cuts: [Cut]) -> List<Cut> { cuts.map(cut => cut.put_near(cut.middle())) }
 
 fn named(cuts: [Cut]) -> List<Int> { crowded(places_of(cuts)) }
 
@@ -63,8 +52,3 @@ test "a flake that isn't named lies alone all round its spot" (drawn: [Cut; 5]) 
     }
   }
 }
-
-// Seven leaves that all meet in the middle, so that every set of them overlaps.
-pub const daisy: List<Cut> = [0, 45, 105, 150, 210, 255, 315].map(turn => {
-  Cut { form: :leaf, scale: :medium, turn }.put_near(polar(45.0, 90.0 + F64(turn)))
-})

@@ -1,4 +1,4 @@
-import ./design { moons, two_moons }
+import ../helpers/fixtures { moons, two_moons }
 import ./optics { Flake, Setting }
 import ./picture { Picture }
 

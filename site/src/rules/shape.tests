@@ -1,9 +1,5 @@
 import math { pi }
-
-pub fn square(left: Int, top: Int, side: Int) -> Shape {
-  (right, bottom) = (left + side, top + side)
-  Shape.around([at(left, top), at(right, bottom), at(right, top), at(left, bottom)])
-}
+import ../helpers/fixtures { square }
 
 test "a shape leaves out the points inside it" {
   triangle = Shape.around([at(0, 0), at(2, 2), at(0, 10), at(10, 0), at(5, 0)])

@@ -1,19 +1,14 @@
-import ./album { Album, progress_of }
-import ./design { game_of, moons, plain_design, two_moons }
+import ../helpers/fixtures {
+  buried_disc, full_album, game_of, moons, older_text, plain_design, progress_of, read_older,
+  two_moons,
+}
+import ./album { Album }
 import ./draft { Draft }
-import ./older_save { older_text, read_older }
 import ./optics { Flake, Setting }
-import ./room { buried_disc }
 
 fn win(edit album: Album, design: Design) {
   for i, flake in moons { album.play(:made(design), :set_flake(i, flake)) }
   album.play(:made(design), :unveil)
-}
-
-pub fn full_album() -> Album {
-  var album = Album(7)
-  for number in 7..=12 { album.add(two_moons("No. {number}")) }
-  album
 }
 
 test "hiding trims the title, adds the window veiled, and starts a new draft" {

@@ -1,5 +1,6 @@
+import ../helpers/fixtures { square }
 import ./layout { Layout, Place }
-import ./shape { at, square }
+import ./shape { at }
 
 fn areas(outlines: [Shape]) -> List<(List<Int>, F64)> {
   survey(outlines).map(region => (region.flakes, region.area)).sorted_by(found => found.0[..])

@@ -1,6 +1,6 @@
 import test_tabs { BrowserTab, css }
-import ../helpers { choose, copy_answer, cut, open_game, open_window, snap_at, stack_of, turn }
-import ../rules/game { built, quarter_turned }
+import ../helpers { choose, copy_answer, cut, open_game, open_window, snap_at, turn }
+import ../helpers/fixtures { answer, built, quarter_turned, stack_of }
 import ../rules/optics { Flake, Setting }
 import ../rules/picture { Picture }
 
@@ -162,7 +162,7 @@ test "the guide doesn't ask for a change to a flake that's pinned down" {
 }
 
 test "two snapshots are enough if one of them lights the overlap" {
-  hidden = stack_of([(3, 90), (7, 105), (9, 135), (3, 0)])
+  hidden = answer(:sailboat)
   tab = open_game(built(:sailboat, hidden, hidden))
   snap_at(tab, 0)
   snap_at(tab, 30)
@@ -170,7 +170,7 @@ test "two snapshots are enough if one of them lights the overlap" {
 }
 
 test "two snapshots with the test flake can be enough" {
-  hidden = stack_of([(3, 30), (7, 150), (9, 120), (7, 30), (3, 135)])
+  hidden = answer(:fish)
   tab = open_game(built(:fish, hidden, hidden))
   tab.click("Test flake in")
   snap_at(tab, 0)
@@ -248,7 +248,7 @@ test "the guide doesn't blame a test flake that did nothing" {
 }
 
 test "a visitor who never used the test flake is still told to try a quarter turn" {
-  hidden = stack_of([(3, 30), (7, 150), (9, 120), (7, 30), (3, 135)])
+  hidden = answer(:fish)
   var game = built(:fish, hidden, quarter_turned(hidden, [2]))
   for bottom in 0..90 by 15 { game.snap(Setting { bottom, top: bottom + 90 }) }
   expect says(open_game(game), "Try turning one of their grains 90°.")

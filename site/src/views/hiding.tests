@@ -3,11 +3,11 @@ import ../helpers {
   color_on, cut, drag_on, flakes_shown, hide, open_album, open_studio, save_picture_and_wait,
   snap_at, stars_of, studio_scope, turn, window_count,
 }
+import ../helpers/fixtures { game_of, nine_discs, plain_design, two_moons }
 import ../paint/rose { rose_radius }
 import ../rules/album { Album }
 import ../rules/cut as cuts { Cut }
-import ../rules/design { Design, game_of, plain_design, two_moons }
-import ../rules/room { nine_discs }
+import ../rules/design { Design }
 import ../rules/shape { Point, at }
 import ../rules/stack { letter }
 import ./cutter { position }

@@ -3,7 +3,7 @@ import ../helpers {
   choose, color_on, drag_on, filters, hidden_scope, open_game, open_window, own_scope, point_on,
   slide, touch, turn,
 }
-import ../rules/game { built }
+import ../helpers/fixtures { built }
 import ../rules/layout { Layout }
 import ../rules/optics { Flake, Setting, color_of }
 import ../rules/picture { Picture }

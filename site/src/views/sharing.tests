@@ -1,17 +1,15 @@
 import test_tabs { BrowserTab, css, open_blank_tab, open_tab, role, wait }
 import ../helpers {
   address_of, choose, color_on, copy_answer, cut, flakes_shown, hide, is_open, open_album,
-  open_window, snap_at, stack_of, stars_of, stored_in, turn, window_count,
+  open_window, snap_at, stars_of, stored_in, turn, window_count,
 }
+import ../helpers/fixtures { full_album, nine_discs, plain_design, stack_of, two_moons }
 import ../keeper { save_unheard, saved_album }
 import ../paint/rose { rose_radius }
 import ../rules/cut as outlines { Cut }
-import ../rules/design { plain_design, two_moons }
 import ../rules/link { unhideable_codes }
 import ../rules/optics { Setting }
-import ../rules/room { nine_discs }
 import ../rules/shape { at }
-import ../rules/shelf { full_album }
 import ../rules/stack { letter }
 import ./cutter { position }
 import ./hiding { open_made, win_two_moons }

@@ -1,7 +1,6 @@
 import test_tabs { BrowserTab, css, wait }
-import ../helpers {
-  album_at, choose, filters, flakes_shown, open_phone, ready_game, stars_of, stored_in,
-}
+import ../helpers { choose, filters, flakes_shown, open_phone, stars_of, stored_in }
+import ../helpers/fixtures { album_at, ready_game }
 
 with test_tabs
 

@@ -1,12 +1,12 @@
 import test_tabs { BrowserTab, css, open_tab }
 import ../helpers {
-  choose, color_on, cut, flakes_shown, open_album, open_studio, open_window, snap_at, stack_of,
-  studio_scope, turn,
+  choose, color_on, cut, flakes_shown, open_album, open_studio, open_window, snap_at, studio_scope,
+  turn,
 }
+import ../helpers/fixtures { buried_disc, stack_of }
 import ../rules/album { Album }
 import ../rules/draft { Draft }
 import ../rules/optics { Flake, Setting, color_of }
-import ../rules/room { buried_disc }
 import ../rules/shape { at }
 
 with test_tabs

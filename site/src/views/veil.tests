@@ -1,6 +1,6 @@
 import test_tabs { BrowserTab, css, open_tab, role }
-import ../helpers { cut, open_game, stack_of }
-import ../rules/game { built, quarter_turned }
+import ../helpers { cut, open_game, restore, stored_in }
+import ../helpers/fixtures { answer, built, quarter_turned, stack_of }
 import ../rules/optics { Flake }
 import ../rules/picture { Picture }
 
@@ -50,11 +50,11 @@ test "a stack that's accepted gets no hint" {
   expect hint(:tulip, hidden, quarter_turned(hidden, [0, 1, 2, 4])) is none
 }
 
-const boat = stack_of([(3, 90), (7, 105), (9, 135), (3, 0)])
 const looks_the_same = "Every test shows this stack just like your last try."
 
 // The visitor has tried the hidden stack, but with a sheet too few in C.
-fn after_a_miss(picture: Picture, hidden: [Flake]) -> BrowserTab {
+fn after_a_miss(picture: Picture) -> BrowserTab {
+  hidden = answer(picture)
   var game = built(picture, hidden, hidden)
   game.set_flake(2, Flake { ..hidden[2], sheets: 8 })
   tab = open_game(game)
@@ -75,7 +75,7 @@ fn is_held_back(tab: BrowserTab) -> Bool {
 
 test "a quarter turn of a lone flake is the same miss, and costs nothing" with test_tabs {
   set_time_limit(120s)
-  tab = after_a_miss(:sailboat, boat)
+  tab = after_a_miss(:sailboat)
   cut(tab, "C", 8, 45)
   expect is_held_back(tab) and stands_at(tab, tries: 1, stars: 2)
   tab.reload()
@@ -89,7 +89,7 @@ test "a quarter turn of a lone flake is the same miss, and costs nothing" with t
 
 test "a quarter turn of all that overlap is the same miss" with test_tabs {
   set_time_limit(120s)
-  tab = after_a_miss(:sailboat, boat)
+  tab = after_a_miss(:sailboat)
   cut(tab, "A", 3, 0)
   cut(tab, "B", 7, 15)
   expect is_held_back(tab) and stands_at(tab, tries: 1, stars: 2)
@@ -97,7 +97,7 @@ test "a quarter turn of all that overlap is the same miss" with test_tabs {
 
 test "a turn that only an overlap shows is a new miss" with test_tabs {
   set_time_limit(120s)
-  tab = after_a_miss(:sailboat, boat)
+  tab = after_a_miss(:sailboat)
   cut(tab, "A", 3, 0)
   expect not tab.is_visible(looks_the_same)
   tab.click("Lift the veil")
@@ -106,7 +106,7 @@ test "a turn that only an overlap shows is a new miss" with test_tabs {
 
 test "a turn that only the test flake shows is a new miss" with test_tabs {
   set_time_limit(120s)
-  tab = after_a_miss(:fish, stack_of([(3, 30), (7, 150), (9, 120), (7, 30), (3, 135)]))
+  tab = after_a_miss(:fish)
   cut(tab, "C", 8, 30)
   expect not tab.is_visible(looks_the_same)
   tab.click("Lift the veil")
@@ -115,21 +115,21 @@ test "a turn that only the test flake shows is a new miss" with test_tabs {
 
 test "a tab that's out of date isn't charged for a miss that looks like the last" with test_tabs {
   set_time_limit(120s)
-  first = after_a_miss(:sailboat, boat)
+  first = after_a_miss(:sailboat)
   cut(first, "C", 8, 45)
-  turned = helpers.stored_in(first)
+  turned = stored_in(first)
 
   // The second tab sleeps through the last change, and so still offers a try.
   cut(first, "C", 5, 45)
   second = open_tab("/")
-  helpers.restore(second, turned, is_heard: false)
+  restore(second, turned, is_heard: false)
   second.click("Lift the veil")
   expect is_held_back(second) and stands_at(second, tries: 1, stars: 2)
 }
 
 test "only the latest miss is remembered" with test_tabs {
   set_time_limit(120s)
-  tab = after_a_miss(:sailboat, boat)
+  tab = after_a_miss(:sailboat)
   for sheets in [5, 8] {
     cut(tab, "C", sheets, 135)
     tab.click("Lift the veil")
