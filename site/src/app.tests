@@ -1,6 +1,9 @@
 import test_tabs { BrowserTab, css, open_blank_tab, open_tab, role, wait }
-import ./helpers { choose, copy_answer, filters, hide, is_open, open_window, snap_at }
+import ./helpers/controls {
+  choose, copy_answer, filters, hide, is_in_studio, is_open, remove_open_window, snap_at, stars_of,
+}
 import ./helpers/fixtures { older_text }
+import ./helpers/saves { open_older_text, open_window }
 import ./rules/album { Album }
 
 with test_tabs
@@ -47,7 +50,7 @@ test "an unveiled window leads to the next, and its stars outlast a new deal" {
   tab.click("Start over")
   tab.click("Deal a new stack")
   expect tab.is_visible("4 of 4 left")
-  expect tab.name_of(css(".gallery > :nth-child(2) .stars")) == "3 of 3 stars"
+  expect stars_of(tab, 2) == "3 of 3 stars"
 }
 
 test "the placard opens and closes" {
@@ -71,19 +74,12 @@ test "the placard opens and closes" {
 
 const damaged = `{"games":[],"best_stars":[]}`
 
-fn open_save(save: Str?) -> BrowserTab {
-  tab = open_blank_tab()
-  tab.store(:local, "album", save)
-  tab.visit("/")
-  tab
-}
-
 fn is_told(tab: BrowserTab) -> Bool {
   tab.texts(role(:alert)).has("Your saved games couldn't be read, so you're starting afresh.")
 }
 
 test "a damaged save starts a new visit, and says so until a move has been saved" {
-  tab = open_save(damaged)
+  tab = open_older_text(damaged)
   expect tab.is_visible("6 of 6 left") and tab.count(css(".flake")) == 4 and is_told(tab)
   tab.reload()
   expect is_told(tab)
@@ -95,7 +91,7 @@ test "a damaged save starts a new visit, and says so until a move has been saved
 }
 
 test "the message about a damaged save stays until it's dismissed" {
-  tab = open_save(damaged)
+  tab = open_older_text(damaged)
   tab.click("Take a snapshot")
   wait(1m)
   expect is_told(tab)
@@ -107,7 +103,7 @@ test "the message about a damaged save stays until it's dismissed" {
 
 test "the message about a damaged save is in view, and covers nothing" {
   (width, height) = each((360, 740), (1280, 800))
-  tab = open_save(damaged)
+  tab = open_older_text(damaged)
   tab.resize(width, height)
   message = tab.bounding_box(css(".notice"))
   expect 0.0 <= message.y and message.y + message.height <= F64(height)
@@ -115,7 +111,7 @@ test "the message about a damaged save is in view, and covers nothing" {
   expect not tab.overflows_horizontally(css("html"))
 }
 
-test "a first visit has no message" { expect not is_told(open_save(none)) }
+test "a first visit has no message" { expect not is_told(open_older_text(none)) }
 
 // A tab that's asleep misses another's write, and meets it only when it next saves.
 type Meeting = on_opening | while_open | on_a_move | on_changing_window
@@ -133,7 +129,7 @@ test "a visitor either keeps their stars or is told, whatever the save and whene
   )
 
   meeting = each(Meeting.all)
-  tab = open_save(if meeting == :on_opening { save } else { good })
+  tab = open_older_text(if meeting == :on_opening { save } else { good })
   if meeting != :on_opening {
     tab.store(:local, "album", save, is_heard: meeting == :while_open)
   }
@@ -141,7 +137,7 @@ test "a visitor either keeps their stars or is told, whatever the save and whene
   if meeting == :on_a_move { tab.click("Take a snapshot") }
   if meeting == :on_changing_window { tab.click("Window 2") }
 
-  has_stars = tab.name_of(css(".gallery > :nth-child(1) .stars")) == "2 of 3 stars"
+  has_stars = stars_of(tab, 1) == "2 of 3 stars"
   expect is_told(tab) == not has_stars
 
   // A tab that has already read the games keeps them.
@@ -177,8 +173,7 @@ test "a reload stays at a made window, and removing that goes back to the last o
   hide(tab, "a", snapshots: 4)
   tab.reload()
   expect is_open(tab, 7)
-  tab.click("Remove this window")
-  tab.click("Remove it")
+  remove_open_window(tab)
   expect is_open(tab, 3)
   tab.reload()
   expect is_open(tab, 3)
@@ -189,15 +184,13 @@ test "a tab stays where it is, and a reload goes to where any tab went last" {
   (first, second) = (open_tab("/"), open_tab("/"))
   first.click("Window 4")
   second.click("Make a window")
-  expect is_open(first, 4) and not first.is_visible("Hide it for a friend")
+  expect is_open(first, 4) and not is_in_studio(first)
   first.reload()
-  expect not is_open(first, 4) and first.is_visible("Hide it for a friend")
+  expect not is_open(first, 4) and is_in_studio(first)
 }
 
 test "a lost save and a refused link each get a message, and dismissing either leaves the other" {
-  tab = open_blank_tab()
-  tab.store(:local, "album", damaged)
-  tab.visit("/#x")
+  tab = open_older_text(damaged, address: "/#x")
   messages: List<Text> = [
     "Your saved games couldn't be read, so you're starting afresh.",
     "That link isn't a window that we can open.",

@@ -1,30 +1,15 @@
-import test_tabs { BrowserTab, becomes_true, css, open_tab, role }
-import ./helpers {
-  Stored, address_of, flakes_shown, hide, is_open, open_album, open_game, restore, snap_at,
-  stars_of, stored_in, window_count,
+import test_tabs { BrowserTab, becomes_true, css, open_blank_tab, open_tab, role }
+import ./helpers/controls {
+  address_of, flakes_shown, hide, is_in_studio, is_open, remove_open_window, snap_at, stars_of,
+  window_count,
 }
-import ./helpers/fixtures { album_at, older_text, read_older, ready_game, two_moons }
+import ./helpers/fixtures { album_at, older_text, ready_game, two_moons }
+import ./helpers/saves {
+  Stored, open_game, open_older_save, restore, save_unheard, saved_album, stored_in,
+}
 import ./rules/optics { Setting }
 
 with test_tabs
-
-fn save_in(tab: BrowserTab) -> Save {
-  stored = stored_in(tab)
-  Save {
-    base: read_older(stored.get(older_key) else "") else panic("it opened on an album"),
-    parts: stored.values().filter_map(text => json.try_decode<Part>(text)),
-  }
-}
-
-pub fn saved_album(tab: BrowserTab) -> Album { save_in(tab).album() }
-
-// Saves as another tab would, while this one sleeps.
-pub fn save_unheard(tab: BrowserTab, changed: Album) {
-  for next in save_in(tab).writes(changed, 0) {
-    text = if next is :put(part) { some(json.encode(part)) } else { none }
-    tab.store(:local, prefix + next.key().name(), text, is_heard: false)
-  }
-}
 
 const cannot_save = "Your changes couldn't be saved on this device."
 
@@ -112,12 +97,11 @@ test "an earlier version's save opens whole, and is left as it was" {
   for title in ["First", "Second"] { earlier.add(two_moons(title)) }
   earlier.play(:made(two_moons("Second")), :snap(Setting {}))
   earlier.draft.add()
-  tab = open_album(earlier)
+  tab = open_older_save(earlier)
   expect tab.stored_keys(:local) == ["album"]
 
   tab.click("Window 7")
-  tab.click("Remove this window")
-  tab.click("Remove it")
+  remove_open_window(tab)
   tab.visit(address_of(two_moons("First")))
   tab.reload()
   expect is_open(tab, 8) and tab.is_visible("3 of 3 left") and stars_of(tab, 1) == "3 of 3 stars"
@@ -130,7 +114,7 @@ test "an earlier version's save opens whole, and is left as it was" {
 test "a tab of an earlier version erases nothing, and its stars count" {
   set_time_limit(120s)
   var earlier = album_at(ready_game())
-  tab = open_album(earlier)
+  tab = open_older_save(earlier)
   snap_at(tab, 45)
   tab.visit(address_of(two_moons()))
   earlier.play(:ours(:sailboat), :unveil)
@@ -154,10 +138,10 @@ fn sample_parts() -> Stored {
 
 test "a save in today's form opens where it was left, with every game and the draft" {
   set_time_limit(120s)
-  tab = test_tabs.open_blank_tab()
+  tab = open_blank_tab()
   restore(tab, sample_parts())
   tab.visit("/")
-  expect tab.attribute("Make a window", "aria-pressed") == "true" and window_count(tab) == 8
+  expect is_in_studio(tab) and window_count(tab) == 8
   expect flakes_shown(tab) == ["9 sheets 15°", "3 sheets 45°"] and tab.count(role(:alert)) == 0
   tab.click("Window 7")
   expect tab.texts(css(".plaque h2")) == ["a"] and stars_of(tab, 7) == "3 of 3 stars"

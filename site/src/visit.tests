@@ -1,21 +1,21 @@
 // A browser tells a tab of another's writes only after a while, so two tabs that act at once both
 // start from the old save. Here each has a browser to itself, and the test carries their writes.
 import test_tabs { BrowserTab, css, role, wait }
-import ./helpers {
-  Stored, address_of, cut, flakes_shown, hide, is_open, open_album, restore, snap_at, stars_of,
-  stored_in, window_count, writes_between,
+import ./helpers/controls {
+  address_of, cut, flakes_shown, gallery_is_full, hide, is_open, remove_open_window, snap_at,
+  stars_of, win_two_moons, window_count,
 }
 import ./helpers/fixtures { album_at, full_album, ready_game, two_moons }
+import ./helpers/saves { Stored, open_older_save, restore, stored_in, writes_between }
 import ./rules/album { Album }
-import ./views/hiding { win_two_moons }
 
 with test_tabs
 
 data Race { early: BrowserTab, late: BrowserTab, stored: Stored }
 
 fn Race.new(start: Album) -> Race {
-  early = open_album(start, browser: "early")
-  Race { early, late: open_album(start, browser: "late"), stored: stored_in(early) }
+  early = open_older_save(start, browser: "early")
+  Race { early, late: open_older_save(start, browser: "late"), stored: stored_in(early) }
 }
 
 // Each tab hears what the other wrote, until neither has any more to write.
@@ -69,8 +69,6 @@ fn is_at(tab: BrowserTab, design: Design) -> Bool {
   tab.copied() is some(link) and link.ends_with(address_of(design))
 }
 
-const full = "The gallery is full. Remove a window first."
-
 fn eleven_windows() -> Album {
   var eleven = full_album()
   eleven.remove(two_moons("No. 12"))
@@ -84,7 +82,7 @@ test "of two links that open at once with room for one, the other says that the 
   race.late.visit(address_of(two_moons("b")))
   race.settle()
   expect is_open(race.early, 12) and is_at(race.early, two_moons("a"))
-  expect race.early.count(role(:alert)) == 0 and race.late.texts(role(:alert)) == [full]
+  expect race.early.count(role(:alert)) == 0 and race.late.texts(role(:alert)) == [gallery_is_full]
   expect window_count(race.late) == 12 and not is_open(race.late, 12)
   for number in 7..=11 {
     race.late.click("Window {number}")
@@ -92,8 +90,7 @@ test "of two links that open at once with room for one, the other says that the 
   }
 
   // Like any link that meets a full gallery, it's forgotten.
-  race.late.click("Remove this window")
-  race.late.click("Remove it")
+  remove_open_window(race.late)
   expect window_count(race.late) == 11
 }
 
@@ -108,7 +105,7 @@ test "a draft that's hidden just too late for the gallery's last place is given 
   hide(race.late, "Too late")
   race.settle()
   expect is_open(race.early, 12) and is_at(race.early, two_moons("a"))
-  expect race.late.texts(role(:alert)) == [full] and window_count(race.late) == 12
+  expect race.late.texts(role(:alert)) == [gallery_is_full] and window_count(race.late) == 12
   race.late.reload()
   expect flakes_shown(race.late) == ["9 sheets 15°", "3 sheets 45°"]
 }
@@ -171,7 +168,7 @@ test "acts on different things come to the same, whether tabs take turns or all 
   acts = Act.all[..7] + [each(Act.all[7..])]
   var first = album_at(ready_game())
   for number in 7..=8 { first.add(two_moons("No. {number}")) }
-  tab = open_album(first)
+  tab = open_older_save(first)
   press(tab, ["Window 3", "Take a snapshot", "Window 7"])
   win_two_moons(tab)
   tab.visit(address_of(two_moons("No. 9")))

@@ -1,7 +1,7 @@
 import test_tabs { BrowserTab, css, open_tab }
-import ../helpers {
-  choose, color_on, cut, drag_on, hidden_scope, open_window, own_scope, slide, snap_at, touch, turn,
-}
+import ../helpers/canvases { color_on, drag_on, hidden_scope, own_scope, slide, touch }
+import ../helpers/controls { choose, cut, flakes_shown, snap_at, turn }
+import ../helpers/saves { open_window }
 import ../rules/shape { at, polar }
 
 with test_tabs
@@ -15,8 +15,7 @@ test "a flake takes the chart's color, and dims as its grain lines up" {
   tab = open_window(:sailboat)
   cut(tab, "C", 9, 135)
   cut(tab, "D", 1, 0)
-  expect tab.texts(css(".flake small"))
-    == ["4 sheets 45°", "6 sheets 30°", "9 sheets 135°", "1 sheet 0°"]
+  expect flakes_shown(tab) == ["4 sheets 45°", "6 sheets 30°", "9 sheets 135°", "1 sheet 0°"]
   expect color_on(tab, own_scope, jib) == (0, 245, 116)
   for shade, bottom in [0, 15, 30] {
     turn(tab, "Bottom filter", bottom)
@@ -56,7 +55,7 @@ test "a stroke stays on its flake when a second finger chooses another" {
   touch(tab, own_scope, hull)
   touch(tab, hidden_scope, jib, finger: 2)
   slide(tab, own_scope, hull + at(20, 0))
-  expect tab.texts(css(".flake small"))[2..] == ["7 sheets 150°", "5 sheets 0°"]
+  expect flakes_shown(tab)[2..] == ["7 sheets 150°", "5 sheets 0°"]
 }
 
 type Drag = stroke | slider
@@ -85,7 +84,7 @@ test "no drag changes a flake that it didn't start on, however another is chosen
   drag = each(Drag.all)
   tab = open_window(:sailboat)
   choose(tab, "D")
-  before = tab.texts(css(".flake small"))
+  before = flakes_shown(tab)
   drag.press(tab)
   match each("hidden stage", "own stage", "keyboard") {
     "hidden stage" => touch(tab, hidden_scope, jib, finger: 2)
@@ -94,7 +93,7 @@ test "no drag changes a flake that it didn't start on, however another is chosen
   }
 
   drag.move(tab)
-  after = tab.texts(css(".flake small"))
+  after = flakes_shown(tab)
   expect after[..3] == before[..3] and after[3] != before[3]
 }
 
@@ -110,7 +109,7 @@ test "two tabs build one stack, and share one roll of snapshots" {
   }
 
   for tab in [first, second] {
-    expect tab.texts(css(".flake small"))[..2] == ["2 sheets 15°", "8 sheets 75°"]
+    expect flakes_shown(tab)[..2] == ["2 sheets 15°", "8 sheets 75°"]
     expect tab.is_visible("0 of 4 left")
   }
 }

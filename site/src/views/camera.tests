@@ -1,5 +1,7 @@
 import test_tabs { css, wait }
-import ../helpers { color_on, filters, hidden_scope, open_window, snap_at, turn }
+import ../helpers/canvases { color_on, hidden_scope }
+import ../helpers/controls { filters, snap_at, turn }
+import ../helpers/saves { open_window }
 import ../rules/shape { at, stage_radius }
 
 with test_tabs

@@ -1,5 +1,6 @@
 import test_tabs { BrowserTab, css, role, wait }
-import ../helpers { cut, open_window, snap_at }
+import ../helpers/controls { cut, snap_at }
+import ../helpers/saves { open_window }
 
 with test_tabs
 

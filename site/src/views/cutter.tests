@@ -1,13 +1,10 @@
 import test_tabs { BrowserTab, css }
-import ../helpers {
-  choose, color_on, drag_on, flakes_shown, open_studio, slide, studio_scope, touch,
-}
+import ../helpers/canvases { color_on, drag_on, slide, studio_scope, touch }
+import ../helpers/controls { choose, flakes_shown, open_studio, position }
+import ../helpers/saves { open_buried_disc }
 import ../rules/shape { at }
-import ./studio { open_buried_disc }
 
 with test_tabs
-
-pub fn position(tab: BrowserTab) -> Text { tab.texts(css(".mover output")).join("") }
 
 fn guide(tab: BrowserTab) -> Text { tab.texts(css(".guide")).join("") }
 

@@ -1,5 +1,7 @@
 import test_tabs { css }
-import ../helpers { color_on, cut, hidden_scope, open_window, own_scope, snap_at, turn }
+import ../helpers/canvases { color_on, hidden_scope, own_scope }
+import ../helpers/controls { cut, snap_at, turn }
+import ../helpers/saves { open_window }
 import ../rules/shape { at }
 
 with test_tabs

@@ -1,6 +1,7 @@
 import test_tabs { BrowserTab, css }
-import ../helpers { choose, copy_answer, cut, open_game, open_window, snap_at, turn }
+import ../helpers/controls { choose, copy_answer, cut, snap_at, stars_at_stake, stars_of, turn }
 import ../helpers/fixtures { answer, built, quarter_turned, stack_of }
+import ../helpers/saves { open_game, open_window }
 import ../rules/optics { Flake, Setting }
 import ../rules/picture { Picture }
 
@@ -112,8 +113,7 @@ test "an open overlap gets the same advice and marks, whether or not the stack i
 
 fn lifts_with_three_stars(tab: BrowserTab) -> Bool {
   tab.click("Lift the veil")
-  tab.is_visible("The Sailboat")
-    and tab.name_of(css(".gallery > :nth-child(1) .stars")) == "3 of 3 stars"
+  tab.is_visible("The Sailboat") and stars_of(tab, 1) == "3 of 3 stars"
 }
 
 test "a right stack lifts the veil even while it's in doubt" {
@@ -146,7 +146,7 @@ test "with an overlap open and no snapshots left, a try is a guess" {
   expect says(tab, "You're out of snapshots, so a try is a guess.")
   tab.click("Lift the veil")
   expect tab.is_visible("Try 1 didn't lift the veil. Look again at where A and B overlap.")
-  expect tab.name_of(css(".veil .stars")) == "2 of 3 stars"
+  expect stars_at_stake(tab) == "2 of 3 stars"
 }
 
 test "the guide doesn't ask for a change to a flake that's pinned down" {

@@ -1,35 +1,19 @@
 import test_tabs { BrowserTab, css, open_tab, role }
-import ../helpers {
-  color_on, cut, drag_on, flakes_shown, hide, open_album, open_studio, save_picture_and_wait,
-  snap_at, stars_of, studio_scope, turn, window_count,
+import ../helpers/canvases {
+  badges, color_on, drag_on, in_view, lone_points, screens, studio_scope,
+}
+import ../helpers/controls {
+  cut, flakes_shown, hide, is_open, open_studio, position, save_picture_and_wait, snap_at, stars_of,
+  stars_won, turn, win_two_moons, window_count,
 }
 import ../helpers/fixtures { game_of, nine_discs, plain_design, two_moons }
+import ../helpers/saves { open_made }
 import ../paint/rose { rose_radius }
-import ../rules/album { Album }
 import ../rules/cut as cuts { Cut }
-import ../rules/design { Design }
 import ../rules/shape { Point, at }
 import ../rules/stack { letter }
-import ./cutter { position }
-import ./scope { badges, in_view, lone_points, screens }
 
 with test_tabs
-
-pub fn open_made(designs: [Design]) -> BrowserTab {
-  var album = Album(0)
-  for design in designs {
-    album.add(design) catch refusal { panic("{refusal.words}") }
-  }
-
-  album.bookmark.go_to(:window(:made(designs[0])))
-  open_album(album)
-}
-
-pub fn win_two_moons(tab: BrowserTab) {
-  cut(tab, "A", 7, 30)
-  cut(tab, "B", 5, 120)
-  tab.click("Lift the veil")
-}
 
 test "a hidden window is veiled, is won as ours are, and is veiled again with its stars kept" {
   set_time_limit(180s)
@@ -40,7 +24,7 @@ test "a hidden window is veiled, is won as ours are, and is veiled again with it
   expect tab.texts(role(:alert)) == ["A title needs 1 to 30 characters."]
   tab.type("Title", " Two moons ")
   tab.click("Hide it")
-  expect tab.attribute("Window 7", "aria-pressed") == "true" and tab.is_visible("3 of 3 left")
+  expect is_open(tab, 7) and tab.is_visible("3 of 3 left")
   expect tab.is_visible("Test flake in") and not tab.is_visible("Start over")
   expect not tab.screen().contains("Two moons")
   expect flakes_shown(tab) == ["4 sheets 45°", "6 sheets 30°"]
@@ -54,7 +38,7 @@ test "a hidden window is veiled, is won as ours are, and is veiled again with it
   tab.reload()
   expect tab.texts(role(:alert)) == ["Try 1 didn't lift the veil. Look again at B."]
   win_two_moons(tab)
-  expect tab.screen().contains("Two moons") and tab.name_of(css(".plaque .stars")) == "2 of 3 stars"
+  expect tab.screen().contains("Two moons") and stars_won(tab) == "2 of 3 stars"
 
   tab.click("Start over")
   tab.click("Veil it again")
@@ -99,7 +83,7 @@ test "on a phone, nine discs are placed and hidden, and three snapshots win thre
   expect tab.has_text(css(".guide"), "Lift the veil!")
   expect not tab.overflows_horizontally(css("html"))
   tab.click("Lift the veil")
-  expect tab.name_of(css(".plaque .stars")) == "3 of 3 stars"
+  expect stars_won(tab) == "3 of 3 stars"
 }
 
 fn middle_of_chosen(tab: BrowserTab) -> Point {

@@ -1,9 +1,11 @@
 import test_tabs { BrowserTab, css, open_tab }
-import ../helpers {
-  choose, color_on, drag_on, filters, hidden_scope, open_game, open_window, own_scope, point_on,
-  slide, touch, turn,
+import ../helpers/canvases {
+  badges, color_on, drag_on, hidden_scope, in_view, lone_points, own_scope, point_on, screens,
+  slide, touch,
 }
+import ../helpers/controls { choose, filters, turn }
 import ../helpers/fixtures { built }
+import ../helpers/saves { open_game, open_window }
 import ../rules/layout { Layout }
 import ../rules/optics { Flake, Setting, color_of }
 import ../rules/picture { Picture }
@@ -100,39 +102,6 @@ fn lit(pile: [Flake], setting: Setting) -> (Int, Int, Int) {
   (color.red, color.green, color.blue)
 }
 
-// The disc that a letter hides, in the stage's units.
-pub data Badge { center: Point, radius: F64 }
-
-pub fn badges(tab: BrowserTab, stage: Str) -> List<Badge> {
-  canvas = tab.bounding_box(css("#{stage} canvas"))
-  scale = 2.0 * scope_radius / canvas.width
-  tab.bounding_boxes(css("#{stage} .letter")).map(box => {
-    x = box.x + box.width / 2.0 - canvas.x - canvas.width / 2.0
-    y = box.y + box.height / 2.0 - canvas.y - canvas.height / 2.0
-
-    // A letter has a ring of one pixel round its box.
-    Badge { center: Point { x, y } * scale, radius: (box.width / 2.0 + 1.0) * scale }
-  })
-}
-
-fn Badge.hides(self, point: Point) -> Bool { (point - @center).length() <= @radius }
-
-// For each flake, the points of a fine grid where it lies alone.
-pub fn lone_points(layout: Layout) -> List<List<Point>> {
-  var points = List.filled(layout.places.size, List<Point>())
-  for x in -99..100 {
-    for y in -99..100 {
-      if layout.flakes_at(at(x, y)) is [flake] { points[flake].push(at(x, y)) }
-    }
-  }
-
-  points
-}
-
-pub fn in_view(points: [Point], letters: [Badge]) -> List<Point> {
-  points.filter(point => not letters.any(badge => badge.hides(point)))
-}
-
 test "on a phone, half of the peacock's head is in view, in its own color on each stage" {
   set_time_limit(120s)
   var hidden = deal(:peacock, 1), own = deal(:peacock, 1)
@@ -160,9 +129,6 @@ test "on a phone, half of the butterfly's head is in view" {
     expect 2 * in_view(head, badges(tab, stage)).size >= head.size
   }
 }
-
-// The first is what a scroll bar leaves of 360 px.
-pub const screens = [(345, 740), (360, 740), (414, 896), (740, 360), (1000, 500), (1920, 1080)]
 
 test "on any screen, letters leave half of each flake's lone part in view, and lie on their own" {
   set_time_limit(120s)

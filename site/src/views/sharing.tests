@@ -1,18 +1,20 @@
 import test_tabs { BrowserTab, css, open_blank_tab, open_tab, role, wait }
-import ../helpers {
-  address_of, choose, color_on, copy_answer, cut, flakes_shown, hide, is_open, open_album,
-  open_window, snap_at, stars_of, stored_in, turn, window_count,
+import ../helpers/canvases { color_on }
+import ../helpers/controls {
+  address_of, choose, copy_answer, cut, flakes_shown, gallery_is_full, hide, is_in_studio, is_open,
+  position, remove_open_window, snap_at, stars_at_stake, stars_of, stars_won, turn, win_two_moons,
+  window_count,
 }
 import ../helpers/fixtures { full_album, nine_discs, plain_design, stack_of, two_moons }
-import ../keeper { save_unheard, saved_album }
+import ../helpers/saves {
+  open_made, open_older_save, open_older_text, open_window, save_unheard, saved_album, stored_in,
+}
 import ../paint/rose { rose_radius }
 import ../rules/cut as outlines { Cut }
 import ../rules/link { unhideable_codes }
 import ../rules/optics { Setting }
 import ../rules/shape { at }
 import ../rules/stack { letter }
-import ./cutter { position }
-import ./hiding { open_made, win_two_moons }
 
 with test_tabs
 
@@ -35,7 +37,7 @@ test "a link that's copied after a win carries no progress, and opening it again
   friend.visit(address_of(two_moons()))
   for tab in [friend, open_tab(address_of(two_moons()), browser: "friend")] {
     expect window_count(tab) == 7 and is_open(tab, 7) and tab.is_visible("2 of 3 left")
-    expect tab.name_of(css(".veil .stars")) == "2 of 3 stars"
+    expect stars_at_stake(tab) == "2 of 3 stars"
   }
 }
 
@@ -58,22 +60,15 @@ test "a link that's cut short, or that the studio couldn't hide, gets a message 
 }
 
 test "a link doesn't hide the loss of a save" {
-  tab = open_blank_tab()
-  tab.store(:local, "album", "damaged")
-  tab.visit(address_of(two_moons()))
+  tab = open_older_text("damaged", address: address_of(two_moons()))
   expect is_open(tab, 7) and tab.stored(:local, "album.unread") == "damaged"
   expect tab.texts(role(:alert))
     == ["Your saved games couldn't be read, so you're starting afresh."]
 }
 
-fn remove_open_window(tab: BrowserTab) {
-  tab.click("Remove this window")
-  tab.click("Remove it")
-}
-
 test "removing asks first, and those after it close up with their games and stars" {
   set_time_limit(180s)
-  tab = open_album(full_album())
+  tab = open_older_save(full_album())
   expect not tab.is_visible("Remove this window") and not tab.is_visible("Copy the link")
   tab.click("Window 9")
   tab.click("Lift the veil")
@@ -121,7 +116,7 @@ test "a tab leaves a window that another removes, and its instruments don't foll
 test "a move from a tab that slept through a removal lands on its own window, or on none" {
   set_time_limit(180s)
   number = each(8, 9)
-  tab = open_album(full_album())
+  tab = open_older_save(full_album())
   tab.click("Window {number}")
   var album = saved_album(tab)
   album.remove(two_moons("No. 8"))
@@ -146,19 +141,17 @@ test "a question that's answered after its window has gone changes no other" {
   expect window_count(first) == 7 and first.is_visible("5 of 6 left")
 }
 
-const full = "The gallery is full. Remove a window first."
-
 test "a full gallery refuses a new link or a draft, which stays, but goes to a window that it has" {
   set_time_limit(180s)
-  tab = open_album(full_album())
+  tab = open_older_save(full_album())
   tab.resize(360, 740)
   tab.click("Make a window")
   cut(tab, "A", 9, 15)
   hide(tab, "One too many")
-  expect tab.texts(role(:alert)) == [full]
+  expect tab.texts(role(:alert)) == [gallery_is_full]
   tab.click("Cancel")
   tab.visit(address_of(two_moons()))
-  expect tab.texts(role(:alert)) == [full] and flakes_shown(tab)[0] == "9 sheets 15°"
+  expect tab.texts(role(:alert)) == [gallery_is_full] and flakes_shown(tab)[0] == "9 sheets 15°"
   tab.visit(address_of(two_moons("No. 9")))
   expect is_open(tab, 9) and window_count(tab) == 12 and tab.count(role(:alert)) == 0
   expect not tab.overflows_horizontally(css("html"))
@@ -190,10 +183,6 @@ const moon_outlines: List<Text> = [
   "Disc Medium 0: B is at (25, 0)",
 ]
 
-fn is_in_studio(tab: BrowserTab) -> Bool {
-  tab.attribute("Make a window", "aria-pressed") == "true"
-}
-
 fn is_asked(tab: BrowserTab) -> Bool { tab.is_visible("Replace your draft?") }
 
 // Each flake's shape, size, turn and position, as the studio's controls show them.
@@ -217,7 +206,7 @@ fn open_won_moons() -> BrowserTab {
 
 fn expect_won_moons(tab: BrowserTab) {
   expect is_open(tab, 7) and tab.is_visible("Two moons") and stars_of(tab, 7) == "2 of 3 stars"
-  expect tab.name_of(css(".plaque .stars")) == "2 of 3 stars"
+  expect stars_won(tab) == "2 of 3 stars"
 }
 
 fn add_third_flake(tab: BrowserTab) {
@@ -326,13 +315,13 @@ test "on a phone, a friend's window is copied with every shape, size, turn and p
 
 test "a window is copied from a full gallery, and the copy outlasts its removal" {
   set_time_limit(180s)
-  tab = open_album(full_album())
+  tab = open_older_save(full_album())
   tab.click("Window 9")
   win_two_moons(tab)
   tab.click(copy_button)
   expect window_count(tab) == 12
   hide(tab, "Another")
-  expect tab.texts(role(:alert)) == [full]
+  expect tab.texts(role(:alert)) == [gallery_is_full]
   tab.click("Cancel")
   tab.click("Window 9")
   remove_open_window(tab)
@@ -436,16 +425,16 @@ test "on a phone, the snapshot button stays in view, and the question's lines do
 
 test "a full gallery says so before a title is typed, and a link's message stays until a removal" {
   set_time_limit(120s)
-  tab = open_album(full_album())
+  tab = open_older_save(full_album())
   tab.click("Make a window")
   tab.click("Hide it for a friend")
-  expect tab.texts(role(:alert)) == [full]
+  expect tab.texts(role(:alert)) == [gallery_is_full]
   tab.click("Cancel")
   expect tab.count(role(:alert)) == 0
   tab.visit(address_of(two_moons()))
-  expect tab.texts(role(:alert)) == [full]
+  expect tab.texts(role(:alert)) == [gallery_is_full]
   tab.click("Window 8")
-  expect tab.texts(role(:alert)) == [full]
+  expect tab.texts(role(:alert)) == [gallery_is_full]
   remove_open_window(tab)
   expect tab.count(role(:alert)) == 0 and window_count(tab) == 11
 }

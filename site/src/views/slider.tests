@@ -1,6 +1,7 @@
 import test_tabs { BrowserTab, css, wait }
-import ../helpers { choose, filters, flakes_shown, open_phone, stars_of, stored_in }
+import ../helpers/controls { choose, filters, flakes_shown, stars_of }
 import ../helpers/fixtures { album_at, ready_game }
+import ../helpers/saves { open_older_save_on_phone, stored_in }
 
 with test_tabs
 
@@ -25,7 +26,7 @@ fn swipe(tab: BrowserTab, slider: Str, along: F64, steps: [(F64, F64)]) -> F64 {
 const straight_up = [(0.0, -200.0)]
 
 fn ready_phone() -> BrowserTab {
-  tab = open_phone(album_at(ready_game()))
+  tab = open_older_save_on_phone(album_at(ready_game()))
   choose(tab, "D")
   tab
 }

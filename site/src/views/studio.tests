@@ -1,11 +1,7 @@
 import test_tabs { BrowserTab, css, open_tab }
-import ../helpers {
-  choose, color_on, cut, flakes_shown, open_album, open_studio, open_window, snap_at, studio_scope,
-  turn,
-}
-import ../helpers/fixtures { buried_disc, stack_of }
-import ../rules/album { Album }
-import ../rules/draft { Draft }
+import ../helpers/canvases { color_on, studio_scope }
+import ../helpers/controls { choose, cut, flakes_shown, open_studio, snap_at, turn }
+import ../helpers/saves { open_buried_disc, open_window }
 import ../rules/optics { Flake, Setting, color_of }
 import ../rules/shape { at }
 
@@ -66,13 +62,6 @@ test "flakes are added on top up to nine, and letters close up when one is remov
   tab.click("Remove flake A")
   expect tab.texts(css(".letter")) == ["A", "B", "C", "D", "E", "F", "G"]
   expect flakes_shown(tab)[..2] == ["3 sheets 45°", "5 sheets 45°"]
-}
-
-pub fn open_buried_disc() -> BrowserTab {
-  var album = Album(0)
-  album.draft = Draft.of(buried_disc, stack_of([(4, 45), (3, 45), (5, 45)])) else panic("it fits")
-  album.bookmark.go_to(:studio)
-  open_album(album)
 }
 
 test "the studio names just the flake that two others cover together" {

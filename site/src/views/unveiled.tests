@@ -1,8 +1,9 @@
 import test_tabs { css, open_tab, role, wait }
-import ../helpers {
-  color_on, copy_answer, cut, filters, hide, open_album, open_window, save_picture_and_wait,
-  snap_at, turn,
+import ../helpers/canvases { color_on }
+import ../helpers/controls {
+  copy_answer, cut, filters, hide, save_picture_and_wait, snap_at, stars_at_stake, stars_won, turn,
 }
+import ../helpers/saves { open_older_save, open_window }
 import ../rules/album { Album }
 import ../rules/shape { at }
 import ../rules/stack { deal }
@@ -19,7 +20,7 @@ test "a matching stack unveils a window in its own colors, even with a twin grai
   cut(tab, "C", 9, 45)
   tab.click("Lift the veil")
   expect tab.is_visible("The Sailboat") and tab.is_visible("1 snapshot, 1 try")
-  expect tab.name_of(css(".plaque .stars")) == "3 of 3 stars"
+  expect stars_won(tab) == "3 of 3 stars"
   expect filters(tab) == "60 150"  // No other angle lights these grains as well.
   turn(tab, "Bottom filter", 0)
   expect color_on(tab, css(".rose canvas"), jib, reach: rose_radius) == (0, 245, 116)
@@ -40,7 +41,7 @@ test "a miss names what's wrong, and costs one star however often it's pressed" 
   cut(tab, "C", 9, 135)
   tab.double_click("Lift the veil")
   expect tab.texts(role(:alert)) == ["Try 1 didn't lift the veil. Look again at A and D."]
-  expect tab.name_of(css(".veil .stars")) == "2 of 3 stars"
+  expect stars_at_stake(tab) == "2 of 3 stars"
   cut(tab, "D", 3, 0)
   cut(tab, "A", 3, 0)
   tab.click("Lift the veil")
@@ -48,8 +49,7 @@ test "a miss names what's wrong, and costs one star however often it's pressed" 
     == ["Try 2 didn't lift the veil. Look again at where A and B overlap."]
   tab.click("Turn the grain 90°")
   tab.click("Lift the veil")
-  expect tab.is_visible("0 snapshots, 3 tries")
-    and tab.name_of(css(".plaque .stars")) == "1 of 3 stars"
+  expect tab.is_visible("0 snapshots, 3 tries") and stars_won(tab) == "1 of 3 stars"
 }
 
 test "misses in two tabs add up, and the same stack isn't charged in both" {
@@ -58,12 +58,12 @@ test "misses in two tabs add up, and the same stack isn't charged in both" {
   second = open_tab("/")
   first.click("Lift the veil")
   expect second.is_disabled("Lift the veil")
-  expect second.name_of(css(".veil .stars")) == "2 of 3 stars"
+  expect stars_at_stake(second) == "2 of 3 stars"
   cut(second, "A", 3, 90)
   second.click("Lift the veil")
   for tab in [first, second] {
     expect tab.texts(role(:alert)) == ["Try 2 didn't lift the veil. Look again at B, C and D."]
-    expect tab.name_of(css(".veil .stars")) == "1 of 3 stars"
+    expect stars_at_stake(tab) == "1 of 3 stars"
   }
 }
 
@@ -90,7 +90,7 @@ test "the plaque says when every window is unveiled, and offers a new deal only 
   }
 
   last_line = css(".plaque > :last-child")
-  tab = open_album(album)
+  tab = open_older_save(album)
   expect tab.texts(last_line)
     == ["You've unveiled every window. Start one over, and it's dealt in new colors."]
 

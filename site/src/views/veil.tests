@@ -1,6 +1,7 @@
 import test_tabs { BrowserTab, css, open_tab, role }
-import ../helpers { cut, open_game, restore, stored_in }
+import ../helpers/controls { cut, stars_at_stake, stars_won }
 import ../helpers/fixtures { answer, built, quarter_turned, stack_of }
+import ../helpers/saves { open_game, restore, stored_in }
 import ../rules/optics { Flake }
 import ../rules/picture { Picture }
 
@@ -66,7 +67,7 @@ fn after_a_miss(picture: Picture) -> BrowserTab {
 
 fn stands_at(tab: BrowserTab, tries: Int, stars: Int) -> Bool {
   tab.texts(role(:alert)) == ["Try {tries} didn't lift the veil. Look again at C."]
-    and tab.name_of(css(".veil .stars")) == "{stars} of 3 stars"
+    and stars_at_stake(tab) == "{stars} of 3 stars"
 }
 
 fn is_held_back(tab: BrowserTab) -> Bool {
@@ -84,7 +85,7 @@ test "a quarter turn of a lone flake is the same miss, and costs nothing" with t
   cut(tab, "C", 9, 45)
   expect not tab.is_visible(looks_the_same)
   tab.click("Lift the veil")
-  expect tab.name_of(css(".plaque .stars")) == "2 of 3 stars"
+  expect stars_won(tab) == "2 of 3 stars"
 }
 
 test "a quarter turn of all that overlap is the same miss" with test_tabs {
