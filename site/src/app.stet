@@ -7,8 +7,9 @@ import ./bench
 import ./rules/game { WindowId }
 import ./views/gallery { Gallery }
 import ./views/help { Help }
+import ./views/made_tools { MadeWindowTools }
 import ./views/notices { Notices }
-import ./views/sharing { BrowserCopier, Copier, MadeWindowTools }
+import ./views/sharing { BrowserCopier, Copier }
 import ./views/studio { Studio }
 import ./views/unveiled { Unveiled }
 import ./views/workbench { Workbench }

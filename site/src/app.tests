@@ -1,4 +1,4 @@
-import test_tabs { BrowserTab, css, open_blank_tab, open_tab, role, wait }
+import test_tabs { BrowserTab, css, open_tab, role, wait }
 import ./helpers/controls {
   choose, copy_answer, filters, hide, is_in_studio, is_open, remove_open_window, snap_at, stars_of,
 }

@@ -1,4 +1,4 @@
-import test_tabs { BrowserTab, becomes_true, css, open_blank_tab, open_tab, role }
+import test_tabs { becomes_true, css, open_blank_tab, role }
 import ./helpers/controls {
   address_of, flakes_shown, hide, is_in_studio, is_open, remove_open_window, snap_at, stars_of,
   window_count,

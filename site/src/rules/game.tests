@@ -1,5 +1,5 @@
 import ../helpers/fixtures { built, quarter_turned, stack_of }
-import ./angle { Angle, all_angles, turned }
+import ./angle { all_angles }
 
 // The sun and the mainsail overlap. The jib and the hull lie alone.
 const boat = stack_of([(6, 45), (7, 120), (5, 90), (3, 15)])

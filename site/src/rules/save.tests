@@ -1,5 +1,5 @@
 import ../helpers/fixtures { moons, two_moons }
-import ./optics { Flake, Setting }
+import ./optics { Setting }
 import ./picture { Picture }
 
 fn Save.apply(edit self, writes: [Write]) {

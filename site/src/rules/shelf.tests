@@ -4,7 +4,7 @@ import ../helpers/fixtures {
 }
 import ./album { Album }
 import ./draft { Draft }
-import ./optics { Flake, Setting }
+import ./optics { Setting }
 
 fn win(edit album: Album, design: Design) {
   for i, flake in moons { album.play(:made(design), :set_flake(i, flake)) }

@@ -1,4 +1,4 @@
-import test_tabs { BrowserTab, css, open_tab }
+import test_tabs { css, open_tab }
 import ../helpers/canvases {
   badges, color_on, drag_on, hidden_scope, in_view, lone_points, own_scope, point_on, screens,
   slide, touch,

@@ -1,4 +1,4 @@
-import test_tabs { BrowserTab, css, open_tab }
+import test_tabs { css, open_tab }
 import ../helpers/canvases { color_on, studio_scope }
 import ../helpers/controls { choose, cut, flakes_shown, open_studio, snap_at, turn }
 import ../helpers/saves { open_buried_disc, open_window }

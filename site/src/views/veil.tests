@@ -1,4 +1,4 @@
-import test_tabs { BrowserTab, css, open_tab, role }
+import test_tabs { BrowserTab, open_tab, role }
 import ../helpers/controls { cut, stars_at_stake, stars_won }
 import ../helpers/fixtures { answer, built, quarter_turned, stack_of }
 import ../helpers/saves { open_game, restore, stored_in }
