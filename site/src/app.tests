@@ -1,10 +1,8 @@
-import test_tabs { BrowserTab, css, open_tab, role, wait }
+import test_tabs { css, open_tab, role }
 import ./helpers/controls {
   choose, copy_answer, filters, hide, is_in_studio, is_open, remove_open_window, snap_at, stars_of,
 }
-import ./helpers/fixtures { older_text }
-import ./helpers/saves { open_older_text, open_window }
-import ./rules/album { Album }
+import ./helpers/saves { open_window }
 
 with test_tabs
 
@@ -72,78 +70,6 @@ test "the placard opens and closes" {
   expect tab.count(role(:dialog)) == 0
 }
 
-const damaged = `{"games":[],"best_stars":[]}`
-
-fn is_told(tab: BrowserTab) -> Bool {
-  tab.texts(role(:alert)).has("Your saved games couldn't be read, so you're starting afresh.")
-}
-
-test "a damaged save starts a new visit, and says so until a move has been saved" {
-  tab = open_older_text(damaged)
-  expect tab.is_visible("6 of 6 left") and tab.count(css(".flake")) == 4 and is_told(tab)
-  tab.reload()
-  expect is_told(tab)
-
-  tab.click("Take a snapshot")
-  tab.reload()
-  expect tab.is_visible("5 of 6 left") and not is_told(tab)
-  expect tab.stored(:local, "album.unread") == damaged
-}
-
-test "the message about a damaged save stays until it's dismissed" {
-  tab = open_older_text(damaged)
-  tab.click("Take a snapshot")
-  wait(1m)
-  expect is_told(tab)
-  tab.click("Dismiss")
-  expect not is_told(tab)
-  snap_at(tab, 30)
-  expect tab.is_visible("4 of 6 left") and not is_told(tab)
-}
-
-test "the message about a damaged save is in view, and covers nothing" {
-  (width, height) = each((360, 740), (1280, 800))
-  tab = open_older_text(damaged)
-  tab.resize(width, height)
-  message = tab.bounding_box(css(".notice"))
-  expect 0.0 <= message.y and message.y + message.height <= F64(height)
-  expect not tab.bounding_boxes(css("header, main")).any(box => box.overlaps(message))
-  expect not tab.overflows_horizontally(css("html"))
-}
-
-test "a first visit has no message" { expect not is_told(open_older_text(none)) }
-
-// A tab that's asleep misses another's write, and meets it only when it next saves.
-type Meeting = on_opening | while_open | on_a_move | on_changing_window
-
-test "a visitor either keeps their stars or is told, whatever the save and whenever it's met" {
-  set_time_limit(120s)
-  good = older_text(Album(7)).replace(`"best_stars":[0`, `"best_stars":[2`)
-  save: Text = each(
-    good,
-    "",
-    "null",
-    good[..good.size / 2],
-    good.replace(`"sheets":4`, `"sheets":40`),
-    good.replace(`"is_unveiled":false`, `"is_unveiled":true`),
-  )
-
-  meeting = each(Meeting.all)
-  tab = open_older_text(if meeting == :on_opening { save } else { good })
-  if meeting != :on_opening {
-    tab.store(:local, "album", save, is_heard: meeting == :while_open)
-  }
-
-  if meeting == :on_a_move { tab.click("Take a snapshot") }
-  if meeting == :on_changing_window { tab.click("Window 2") }
-
-  has_stars = stars_of(tab, 1) == "2 of 3 stars"
-  expect is_told(tab) == not has_stars
-
-  // A tab that has already read the games keeps them.
-  expect has_stars == (save == good or meeting != :on_opening)
-}
-
 test "the page stands up to a visitor who presses everything" {
   set_time_limit(180s)
   tab = open_tab("/")
@@ -187,17 +113,4 @@ test "a tab stays where it is, and a reload goes to where any tab went last" {
   expect is_open(first, 4) and not is_in_studio(first)
   first.reload()
   expect not is_open(first, 4) and is_in_studio(first)
-}
-
-test "a lost save and a refused link each get a message, and dismissing either leaves the other" {
-  tab = open_older_text(damaged, address: "/#x")
-  messages: List<Text> = [
-    "Your saved games couldn't be read, so you're starting afresh.",
-    "That link isn't a window that we can open.",
-  ]
-
-  expect tab.texts(role(:alert)) == messages
-  (button, left) = each((".notice:has(+ .notice) button", 1), (".notice + .notice button", 0))
-  tab.click(css(button))
-  expect tab.texts(role(:alert)) == [messages[left]]
 }

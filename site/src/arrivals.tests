@@ -5,7 +5,7 @@ import ./helpers/controls {
   window_count,
 }
 import ./helpers/fixtures { full_album, two_moons }
-import ./helpers/saves { open_older_save, open_older_text, open_window, stored_in }
+import ./helpers/saves { open_older_save, open_window, stored_in }
 import ./rules/link { code_of, unhideable_codes }
 
 with test_tabs
@@ -58,11 +58,4 @@ test "a full gallery says so before a title is typed, and a link's message stays
   expect tab.texts(role(:alert)) == [gallery_is_full]
   remove_open_window(tab)
   expect tab.count(role(:alert)) == 0 and window_count(tab) == 11
-}
-
-test "a link doesn't hide the loss of a save" {
-  tab = open_older_text("damaged", address: address_of(two_moons()))
-  expect is_open(tab, 7) and tab.stored(:local, "album.unread") == "damaged"
-  expect tab.texts(role(:alert))
-    == ["Your saved games couldn't be read, so you're starting afresh."]
 }

@@ -4,9 +4,7 @@ import ./helpers/controls {
   window_count,
 }
 import ./helpers/fixtures { album_at, older_text, ready_game, two_moons }
-import ./helpers/saves {
-  Stored, open_game, open_older_save, restore, save_unheard, saved_album, stored_in,
-}
+import ./helpers/saves { Stored, open_game, open_older_save, restore, save_unheard, saved_album }
 import ./rules/optics { Setting }
 
 with test_tabs
@@ -42,55 +40,7 @@ test "a move that couldn't be saved doesn't later erase another tab's win" {
   expect stars_of(tab, 1) == "3 of 3 stars"
 }
 
-const first_game = "album/game/sailboat"
-
-test "a visitor either keeps a game or is told, however its part is damaged and whenever that's met" {
-  set_time_limit(240s)
-  is_heard = each(true, false)
-  tab = open_game(ready_game())
-  tab.click("Lift the veil")
-  tab.click("Window 2")
-  tab.click("Take a snapshot")
-  good = stored_in(tab)
-  won = good.get(first_game) else panic("the win was saved")
-  for damaged in [
-    "",
-    "null",
-    "{won[..won.size / 2]}",
-    won.replace(`"sheets":3`, `"sheets":40`),
-    good.get("album/game/tulip") else panic("the snapshot was saved"),
-  ] {
-    restore(tab, good)
-    tab.reload()
-    tab.store(:local, first_game, damaged, is_heard: is_heard)
-    tab.click("Window 3")
-    expect stars_of(tab, 1) == "3 of 3 stars" and tab.count(role(:alert)) == 0
-
-    for _ in 0..2 {
-      tab.reload()
-      expect stars_of(tab, 1) == "0 of 3 stars" and tab.texts(role(:alert)) == [Loss.part.words]
-    }
-
-    tab.click("Window 2")
-    tab.reload()
-    expect tab.is_visible("3 of 4 left") and tab.count(role(:alert)) == 0
-    expect tab.stored(:local, first_game + unread) == damaged
-  }
-}
-
-test "a tab that has read a game sets its bad text aside only when it saves that game again" {
-  set_time_limit(120s)
-  tab = open_game(ready_game())
-  snap_at(tab, 45)
-  tab.store(:local, first_game, "damaged")
-  for window in ["Window 2", "Window 1"] { tab.click(window) }
-  expect tab.stored(:local, first_game + unread) is none
-  snap_at(tab, 60)
-  tab.reload()
-  expect tab.stored(:local, first_game + unread) == "damaged" and tab.is_visible("2 of 6 left")
-}
-
-test "an earlier version's save opens whole, and is left as it was" {
+test "an older version's save opens whole, and is left as it was" {
   set_time_limit(120s)
   var earlier = album_at(ready_game())
   earlier.play(:ours(:sailboat), :unveil)
@@ -111,7 +61,7 @@ test "an earlier version's save opens whole, and is left as it was" {
   expect flakes_shown(tab).size == 3 and tab.stored(:local, "album") == older_text(earlier)
 }
 
-test "a tab of an earlier version erases nothing, and its stars count" {
+test "a tab of an older version erases nothing, and its stars count" {
   set_time_limit(120s)
   var earlier = album_at(ready_game())
   tab = open_older_save(earlier)

@@ -4,7 +4,7 @@ import ../helpers/fixtures { older_text, progress_of, read_older }
 // In this one, the sailboat was won with twin grains, and the tulip was refused for an overlap.
 const earlier_save: Str = embed "samples/album.json"
 
-test "an album that an earlier version saved is still read" {
+test "an album that an older version saved is still read" {
   album = read_older(earlier_save) else panic("the save was refused")
   expect progress_of(album, :ours(:sailboat)).game.stars() == 2
     and progress_of(album, :ours(:sailboat)).best == 2

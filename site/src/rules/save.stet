@@ -72,12 +72,12 @@ pub fn Write.key(self) -> Key {
   }
 }
 
-// `base` gives whatever has no part. It's the album that an earlier version saved, or a new one.
+// `base` gives whatever has no part. It's the album that an older version saved, or a new one.
 pub data Save { base: Album, parts: List<Part> }
 
 fn Save.part(self, key: Key) -> read Part? { @parts.first_where(part => part.key() == key) }
 
-// How each of these games stands now. A tab of an earlier version may win stars in the base.
+// How each of these games stands now. A tab of an older version may win stars in the base.
 fn Save.latest(self, games: [Progress]) -> List<Progress> {
   claim result.size == games.size
   claim every i, now in result { now.game.window() == games[i].game.window() }

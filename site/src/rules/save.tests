@@ -41,7 +41,7 @@ fn changed_by(take album: Album, change: Change) -> Album {
   album
 }
 
-// An earlier version's save, with four made windows.
+// An older version's save, with four made windows.
 fn earlier() -> Save {
   var base = Album(7)
   for title in 0..4 { base.add(titled(title)) }

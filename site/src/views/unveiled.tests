@@ -1,7 +1,7 @@
-import test_tabs { css, open_tab, role, wait }
+import test_tabs { css, wait }
 import ../helpers/canvases { color_on }
 import ../helpers/controls {
-  copy_answer, cut, filters, hide, save_picture_and_wait, snap_at, stars_at_stake, stars_won, turn,
+  copy_answer, cut, filters, hide, save_picture_and_wait, snap_at, stars_won, turn,
 }
 import ../helpers/saves { open_older_save, open_window }
 import ../rules/album { Album }
@@ -32,39 +32,6 @@ test "a matching stack unveils a window in its own colors, even with a twin grai
   expect tab.downloads() is [file]
     and file.name == "mica-sailboat.png"
     and file.body[1..4] == "PNG".bytes
-}
-
-test "a miss names what's wrong, and costs one star however often it's pressed" {
-  set_time_limit(120s)
-  tab = open_window(:sailboat)
-  cut(tab, "B", 7, 105)
-  cut(tab, "C", 9, 135)
-  tab.double_click("Lift the veil")
-  expect tab.texts(role(:alert)) == ["Try 1 didn't lift the veil. Look again at A and D."]
-  expect stars_at_stake(tab) == "2 of 3 stars"
-  cut(tab, "D", 3, 0)
-  cut(tab, "A", 3, 0)
-  tab.click("Lift the veil")
-  expect tab.texts(role(:alert))
-    == ["Try 2 didn't lift the veil. Look again at where A and B overlap."]
-  tab.click("Turn the grain 90°")
-  tab.click("Lift the veil")
-  expect tab.is_visible("0 snapshots, 3 tries") and stars_won(tab) == "1 of 3 stars"
-}
-
-test "misses in two tabs add up, and the same stack isn't charged in both" {
-  set_time_limit(120s)
-  first = open_window(:sailboat)
-  second = open_tab("/")
-  first.click("Lift the veil")
-  expect second.is_disabled("Lift the veil")
-  expect stars_at_stake(second) == "2 of 3 stars"
-  cut(second, "A", 3, 90)
-  second.click("Lift the veil")
-  for tab in [first, second] {
-    expect tab.texts(role(:alert)) == ["Try 2 didn't lift the veil. Look again at B, C and D."]
-    expect stars_at_stake(tab) == "1 of 3 stars"
-  }
 }
 
 test "the filters spin until a hand takes one" {

@@ -1,7 +1,7 @@
 import test_tabs { BrowserTab, open_tab, role }
 import ../helpers/controls { cut, stars_at_stake, stars_won }
 import ../helpers/fixtures { answer, built, quarter_turned, stack_of }
-import ../helpers/saves { open_game, restore, stored_in }
+import ../helpers/saves { open_game, open_window, restore, stored_in }
 import ../rules/optics { Flake }
 import ../rules/picture { Picture }
 
@@ -49,6 +49,39 @@ test "with several overlaps wrong, a hint names one of them, and doesn't run the
 test "a stack that's accepted gets no hint" {
   hidden = stack_of([(3, 30), (6, 60), (7, 135), (5, 45), (9, 120)])
   expect hint(:tulip, hidden, quarter_turned(hidden, [0, 1, 2, 4])) is none
+}
+
+test "a miss names what's wrong, and costs one star however often it's pressed" with test_tabs {
+  set_time_limit(120s)
+  tab = open_window(:sailboat)
+  cut(tab, "B", 7, 105)
+  cut(tab, "C", 9, 135)
+  tab.double_click("Lift the veil")
+  expect tab.texts(role(:alert)) == ["Try 1 didn't lift the veil. Look again at A and D."]
+  expect stars_at_stake(tab) == "2 of 3 stars"
+  cut(tab, "D", 3, 0)
+  cut(tab, "A", 3, 0)
+  tab.click("Lift the veil")
+  expect tab.texts(role(:alert))
+    == ["Try 2 didn't lift the veil. Look again at where A and B overlap."]
+  tab.click("Turn the grain 90°")
+  tab.click("Lift the veil")
+  expect tab.is_visible("0 snapshots, 3 tries") and stars_won(tab) == "1 of 3 stars"
+}
+
+test "misses in two tabs add up, and the same stack isn't charged in both" with test_tabs {
+  set_time_limit(120s)
+  first = open_window(:sailboat)
+  second = open_tab("/")
+  first.click("Lift the veil")
+  expect second.is_disabled("Lift the veil")
+  expect stars_at_stake(second) == "2 of 3 stars"
+  cut(second, "A", 3, 90)
+  second.click("Lift the veil")
+  for tab in [first, second] {
+    expect tab.texts(role(:alert)) == ["Try 2 didn't lift the veil. Look again at B, C and D."]
+    expect stars_at_stake(tab) == "1 of 3 stars"
+  }
 }
 
 const looks_the_same = "Every test shows this stack just like your last try."
