@@ -1,5 +1,6 @@
 """Drives the built site in a real Chromium, for what a page test can't do: tabs that run at the
-same time, high contrast, and a restart of the browser's graphics."""
+same time, a page that glides, high contrast, a restart of the browser's graphics, and a saved
+picture that's slow to come."""
 
 import base64
 import fcntl
@@ -110,7 +111,7 @@ class Browser:
         return Tab(self, created["targetId"])
 
     def open(self, album=None):
-        """Opens the page with nothing saved, or with just this album."""
+        """Opens the page with nothing saved, or with just this album in the older form."""
         tab = self.start_tab("/licenses.txt")
         tab.wait_for_page("location.pathname == '/licenses.txt'")
         tab.run("localStorage.clear()")
@@ -231,7 +232,7 @@ def are_alike(one, other):
 
 
 def ready_game():
-    """An album whose window 1 has two snapshots and the right stack, which hasn't been tried."""
+    """An older save whose window 1 has two snapshots and the right stack, still untried."""
     album = json.loads(pathlib.Path("site/src/rules/samples/album.json").read_text())
     answer = [{"sheets": sheets, "grain": grain}
               for sheets, grain in [(3, 90), (7, 105), (9, 135), (3, 0)]]

@@ -1,8 +1,8 @@
 // visit.tests has the windows that come late, with the other races between tabs.
 import test_tabs { css, role }
 import ./helpers/controls {
-  address_of, cut, flakes_shown, gallery_is_full, hide, is_open, remove_open_window, snap_at,
-  window_count,
+  address_of, build_flake, flakes_shown, gallery_is_full, hide, is_open, remove_open_window,
+  snap_at, window_count,
 }
 import ./helpers/fixtures { full_album, two_moons }
 import ./helpers/saves { open_older_save, open_window, stored_in }
@@ -15,7 +15,7 @@ test "a link that's cut short, or that the studio couldn't hide, gets a message 
   tab = open_window(:sailboat)
   snap_at(tab, 30)
   tab.click("Make a window")
-  cut(tab, "A", 9, 15)
+  build_flake(tab, "A", 9, 15)
   before = stored_in(tab)
   code = code_of(two_moons())
   for bad in [code[..code.size - 5], code[..1], "%FF"].map(stump => "{stump}")
@@ -33,7 +33,7 @@ test "a full gallery refuses a new link or a draft, which stays, but goes to a w
   tab = open_older_save(full_album())
   tab.resize(360, 740)
   tab.click("Make a window")
-  cut(tab, "A", 9, 15)
+  build_flake(tab, "A", 9, 15)
   hide(tab, "One too many")
   expect tab.texts(role(:alert)) == [gallery_is_full]
   tab.click("Cancel")

@@ -9,7 +9,7 @@ import ./visit
 fn first_setting() -> Setting { visit.last_snapshot else Setting {} }
 
 pub var setting = first_setting()
-pub var is_linked = true
+pub var turns_together = true
 
 // Where the rings are drawn, which lags a moment behind the setting.
 pub var pose = @setting.pose()
@@ -34,7 +34,7 @@ task keep_spinning {
   run while @is_spinning
 
   while visit.game.is_unveiled {
-    @setting = Ring.top.turn(@setting, turned(@setting.top, notch), @is_linked)
+    @setting = Ring.top.turn(@setting, turned(@setting.top, notch), @turns_together)
     await sleep(500ms)
   }
 
@@ -45,12 +45,12 @@ fn prefers_stillness() -> Bool { Window.matches_media("(prefers-reduced-motion: 
 
 pub fn turn(ring: Ring, to: Angle) {
   @is_spinning = false
-  @setting = ring.turn(@setting, to, @is_linked)
+  @setting = ring.turn(@setting, to, @turns_together)
 }
 
 pub fn spin(is_spinning: Bool) { @is_spinning = is_spinning }
 pub fn go_to(setting: Setting) { @setting = setting }
-pub fn link(is_linked: Bool) { @is_linked = is_linked }
+pub fn turn_together(turns_together: Bool) { @turns_together = turns_together }
 
 // The test flake goes in at 45° to the top filter, where it shifts the colors most.
 pub fn use_test_flake(is_in: Bool) {
@@ -76,7 +76,7 @@ pub fn set_grain(index: Int, grain: Angle) {
 // Each window has its own flakes and its own kit, so the instruments start afresh.
 fn reset() {
   @choice = 0
-  @is_linked = true
+  @turns_together = true
   @is_spinning = false
   @setting = first_setting()
 }

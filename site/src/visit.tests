@@ -2,8 +2,8 @@
 // start from the old save. Here each has a browser to itself, and the test carries their writes.
 import test_tabs { BrowserTab, css, role, wait }
 import ./helpers/controls {
-  address_of, cut, flakes_shown, gallery_is_full, hide, is_open, remove_open_window, snap_at,
-  stars_of, win_two_moons, window_count,
+  address_of, build_flake, flakes_shown, gallery_is_full, hide, is_open, remove_open_window,
+  snap_at, stars_of, win_two_moons, window_count,
 }
 import ./helpers/fixtures { album_at, full_album, ready_game, two_moons }
 import ./helpers/saves { Stored, open_older_save, restore, stored_in, writes_between }
@@ -98,7 +98,7 @@ test "a draft that's hidden just too late for the gallery's last place is given 
   set_time_limit(120s)
   var race = Race(eleven_windows())
   race.late.click("Make a window")
-  cut(race.late, "A", 9, 15)
+  build_flake(race.late, "A", 9, 15)
   race.settle()
   race.early.visit(address_of(two_moons("a")))
   wait(50ms)
@@ -173,7 +173,7 @@ test "acts on different things come to the same, whether tabs take turns or all 
   win_two_moons(tab)
   tab.visit(address_of(two_moons("No. 9")))
   tab.click("Make a window")
-  cut(tab, "A", 9, 15)
+  build_flake(tab, "A", 9, 15)
   start = stored_in(tab)
 
   for act in acts { act.carry_out(tab) }

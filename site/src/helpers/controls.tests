@@ -21,7 +21,7 @@ pub fn snap_at(tab: BrowserTab, bottom: Int) {
 
 pub fn choose(tab: BrowserTab, letter: Str) { tab.click(css(".flake b", text: letter)) }
 
-pub fn cut(tab: BrowserTab, letter: Str, sheets: Int, grain: Int) {
+pub fn build_flake(tab: BrowserTab, letter: Str, sheets: Int, grain: Int) {
   choose(tab, letter)
   tab.click(css(".chart button", text: "{sheets}"))
   tab.type("Grain of {letter}", "{grain}")
@@ -30,12 +30,14 @@ pub fn cut(tab: BrowserTab, letter: Str, sheets: Int, grain: Int) {
 pub fn flakes_shown(tab: BrowserTab) -> List<Text> { tab.texts(css(".flake small")) }
 
 pub fn copy_answer(tab: BrowserTab, picture: Picture) {
-  for index, flake in answer(picture) { cut(tab, stack.letter(index), flake.sheets, flake.grain) }
+  for index, flake in answer(picture) {
+    build_flake(tab, stack.letter(index), flake.sheets, flake.grain)
+  }
 }
 
 pub fn win_two_moons(tab: BrowserTab) {
-  cut(tab, "A", 7, 30)
-  cut(tab, "B", 5, 120)
+  build_flake(tab, "A", 7, 30)
+  build_flake(tab, "B", 5, 120)
   tab.click("Lift the veil")
 }
 

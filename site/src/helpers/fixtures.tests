@@ -35,7 +35,7 @@ pub fn answer(picture: Picture) -> List<Flake> {
 
 // A game in which the visitor has built this stack, and done nothing else.
 pub fn built(picture: Picture, hidden: [Flake], stack: [Flake]) -> Game {
-  var game = Game.hiding(picture, hidden)
+  var game = Game.hiding(:ours(picture), hidden)
   for i, flake in stack { game.set_flake(i, flake) }
   game
 }

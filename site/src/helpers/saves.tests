@@ -43,7 +43,7 @@ pub fn open_game(game: Game) -> BrowserTab { open_older_save(album_at(game)) }
 
 // Opens the page on a hidden stack that the tests know.
 pub fn open_window(picture: Picture) -> BrowserTab {
-  open_game(Game.hiding(picture, answer(picture)))
+  open_game(Game.hiding(:ours(picture), answer(picture)))
 }
 
 // Opens the page at the first of these.

@@ -38,5 +38,5 @@ pub fn Design.game(self) -> Game? {
   claim if result is some(game) { @is_hidden_in(game) and game.is_fresh() }
 
   if @flakes.size != @plan.cuts.size { return none }
-  Game.veiling(:made(try Made.of(@plan)), @flakes)
+  Game.hiding(:made(try Made.of(@plan)), @flakes)
 }

@@ -50,7 +50,7 @@ pub fn Game.new(picture: Picture, seed: Int) -> Game {
   claim result.puzzle == :ours(picture) and result.hidden == deal(picture, seed)
   claim result.is_fresh()
 
-  Game.hiding(picture, deal(picture, seed))
+  Game.hiding(:ours(picture), deal(picture, seed))
 }
 
 // It's veiled, with all of its snapshots and stars to come.
@@ -58,11 +58,8 @@ pub spec fn Game.is_fresh(self) -> Bool {
   not @is_unveiled and @snapshots.is_empty() and @misses == 0 and @last_miss is none
 }
 
-pub fn Game.hiding(picture: Picture, hidden: [Flake]) -> Game {
-  Game.veiling(:ours(picture), hidden)
-}
-
-pub fn Game.veiling(take puzzle: Puzzle, hidden: [Flake]) -> Game {
+// A fresh game that hides just this stack.
+pub fn Game.hiding(take puzzle: Puzzle, hidden: [Flake]) -> Game {
   require hidden.size == puzzle.flake_count()
 
   Game { puzzle, hidden, stack: List.filled_by(hidden.size, first_guess) }
@@ -86,7 +83,7 @@ pub fn Game.can_start_over(self) -> Bool { @puzzle is :ours(_) or @is_unveiled }
 
 // One of our six is dealt again. A made window hides the same stack, for the next player.
 pub fn Game.afresh(take self, seed: Int) -> Game {
-  if @puzzle is :ours(picture) { Game(picture, seed) } else { Game.veiling(@puzzle, @hidden) }
+  if @puzzle is :ours(picture) { Game(picture, seed) } else { Game.hiding(@puzzle, @hidden) }
 }
 
 // A made window's flakes, for the studio. That shows their sheets and grains, so a veiled window

@@ -23,7 +23,7 @@ test "the snapshots run out, and neither a repeat nor a missing test flake uses 
 }
 
 test "a snapshot shows the hidden stack, and there's nothing to see without one" {
-  var game = Game.hiding(:sailboat, boat)
+  var game = Game.hiding(:ours(:sailboat), boat)
   expect game.snapshot_at(Setting {}) is none
   game.snap(Setting {})
   expect game.snapshot_at(Setting {}) is some(look) and look.panes[0].css() == "rgb(251 243 29)"

@@ -55,7 +55,8 @@ pub fn Layout.new(places: [Place]) -> Layout {
   Layout.sketch(places)
 }
 
-// In the studio a flake may be covered, so this checks nothing.
+// This checks nothing, since a draft's flakes may be covered. It also lays out every made window,
+// once room.stet has passed its flakes.
 pub fn Layout.sketch(places: [Place]) -> Layout {
   claim identical(result.places[..], places)
 

@@ -27,17 +27,17 @@ pub fn ring_at(point: Point, setting: Setting) -> Ring? {
   in_use.min_by(ring => (ring.radius - point.length()).abs())
 }
 
-// Linked filters turn as one, and carry the test flake with them.
-pub fn Ring.turn(self, setting: Setting, to: Angle, is_linked: Bool) -> Setting {
+// Filters that turn together carry the test flake with them.
+pub fn Ring.turn(self, setting: Setting, to: Angle, turns_together: Bool) -> Setting {
   claim if @angle_in(setting) is not none { @angle_in(result) == to }
   claim (result.test_flake is none) == (setting.test_flake is none)
-  claim if is_linked { is_crossed(result) == is_crossed(setting) }
+  claim if turns_together { is_crossed(result) == is_crossed(setting) }
 
   degrees = to - (@angle_in(setting) else return setting)
   match self {
     :test_flake => Setting { ..setting, test_flake: to }
-    :bottom if not is_linked => Setting { ..setting, bottom: to }
-    :top if not is_linked => Setting { ..setting, top: to }
+    :bottom if not turns_together => Setting { ..setting, bottom: to }
+    :top if not turns_together => Setting { ..setting, top: to }
     :bottom | :top => Setting {
       bottom: turned(setting.bottom, degrees),
       top: turned(setting.top, degrees),

@@ -1,6 +1,6 @@
 import test_tabs { BrowserTab, css, open_tab }
 import ../helpers/canvases { color_on, drag_on, hidden_scope, own_scope, slide, touch }
-import ../helpers/controls { choose, cut, flakes_shown, snap_at, turn }
+import ../helpers/controls { build_flake, choose, flakes_shown, snap_at, turn }
 import ../helpers/saves { open_window }
 import ../rules/shape { at, polar }
 
@@ -13,8 +13,8 @@ const grain_slider = css(".grain input")
 
 test "a flake takes the chart's color, and dims as its grain lines up" {
   tab = open_window(:sailboat)
-  cut(tab, "C", 9, 135)
-  cut(tab, "D", 1, 0)
+  build_flake(tab, "C", 9, 135)
+  build_flake(tab, "D", 1, 0)
   expect flakes_shown(tab) == ["4 sheets 45°", "6 sheets 30°", "9 sheets 135°", "1 sheet 0°"]
   expect color_on(tab, own_scope, jib) == (0, 245, 116)
   for shade, bottom in [0, 15, 30] {
@@ -32,9 +32,9 @@ test "matching flakes overlap in the same color on both stages" {
   tab = open_window(:sailboat)
   snap_at(tab, 30)
   expect color_on(tab, own_scope, sun_behind_sail) != color_on(tab, hidden_scope, sun_behind_sail)
-  cut(tab, "A", 3, 90)
-  cut(tab, "B", 7, 105)
-  cut(tab, "C", 1, 0)
+  build_flake(tab, "A", 3, 90)
+  build_flake(tab, "B", 7, 105)
+  build_flake(tab, "C", 1, 0)
   expect color_on(tab, own_scope, sun_behind_sail) == color_on(tab, hidden_scope, sun_behind_sail)
 }
 
@@ -101,8 +101,8 @@ test "two tabs build one stack, and share one roll of snapshots" {
   set_time_limit(120s)
   first = open_window(:tulip)
   second = open_tab("/")
-  cut(first, "A", 2, 15)
-  cut(second, "B", 8, 75)
+  build_flake(first, "A", 2, 15)
+  build_flake(second, "B", 8, 75)
   for bottom in [0, 15] {
     snap_at(first, bottom)
     snap_at(second, bottom + 60)
@@ -116,7 +116,7 @@ test "two tabs build one stack, and share one roll of snapshots" {
 
 test "the chosen flake is ruled along its grain, and its letter lies on it" {
   tab = open_window(:sailboat)
-  cut(tab, "B", 4, 30)
+  build_flake(tab, "B", 4, 30)
 
   // One of the rules runs through the middle of the stage, and they're 5 apart.
   for distance in [10.0, 17.0, 24.0, 31.0] {

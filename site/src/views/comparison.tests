@@ -1,5 +1,5 @@
 import test_tabs { BrowserTab, css, role, wait }
-import ../helpers/controls { cut, snap_at }
+import ../helpers/controls { build_flake, snap_at }
 import ../helpers/saves { open_window }
 
 with test_tabs
@@ -11,20 +11,20 @@ test "a flake is compared with each snapshot, until only one answer fits" {
   expect jib_fit(tab) == "not yet compared"
   snap_at(tab, 0)
   snap_at(tab, 45)
-  cut(tab, "C", 7, 45)
+  build_flake(tab, "C", 7, 45)
   expect tab.texts(css("button.pair")) == ["1 ≠", "2 ="]
   expect tab.is_visible("In snapshot 1, hidden is green and yours is pink: not the same")
   expect tab.attribute(css("button.pair:nth-child(2) .swatch:nth-child(2)"), "data-tip") == "green"
   expect tab.attribute(css("button.pair:nth-child(2) .swatch:nth-child(3)"), "data-tip") == "pink"
   expect jib_fit(tab) == "differs from a snapshot"
-  cut(tab, "C", 9, 45)
+  build_flake(tab, "C", 9, 45)
   expect tab.texts(css("button.pair")) == ["1 =", "2 ="] and jib_fit(tab) == "pinned down"
 }
 
 test "a black flake says nothing about its thickness" {
   tab = open_window(:sailboat)
   snap_at(tab, 45)
-  cut(tab, "C", 9, 135)
+  build_flake(tab, "C", 9, 135)
   expect jib_fit(tab) == "matches, but so would another"
   tab.hover(css(".flake:nth-child(3) .fit"))
   wait(1s)

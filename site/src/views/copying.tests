@@ -1,8 +1,8 @@
 import test_tabs { BrowserTab, css, open_blank_tab, open_tab, role, wait }
 import ../helpers/canvases { color_on }
 import ../helpers/controls {
-  address_of, choose, copy_answer, cut, flakes_shown, gallery_is_full, hide, is_in_studio, is_open,
-  position, remove_open_window, stars_of, stars_won, turn, win_two_moons, window_count,
+  address_of, build_flake, choose, copy_answer, flakes_shown, gallery_is_full, hide, is_in_studio,
+  is_open, position, remove_open_window, stars_of, stars_won, turn, win_two_moons, window_count,
 }
 import ../helpers/fixtures { full_album, stack_of, two_moons }
 import ../helpers/saves {
@@ -82,7 +82,7 @@ test "a changed copy is hidden as a new window, and the first keeps its picture,
   tab = open_won_moons()
   before = link_and_colors(tab)
   tab.click(copy_button)
-  cut(tab, "B", 6, 120)
+  build_flake(tab, "B", 6, 120)
   hide(tab, "Two moons again", snapshots: 5)
   expect is_open(tab, 8) and tab.is_visible("5 of 5 left") and stars_of(tab, 8) == "0 of 3 stars"
   tab.click("Make a window")
@@ -135,7 +135,7 @@ test "on a phone, a friend's window is copied with every shape, size, turn and p
   tab.resize(360, 740)
   tab.visit(address_of(Design("From a friend", 4, cuts, flakes)))
   tab.set_frame_rate(5)
-  for index, flake in flakes { cut(tab, letter(index), flake.sheets, flake.grain) }
+  for index, flake in flakes { build_flake(tab, letter(index), flake.sheets, flake.grain) }
   tab.click("Lift the veil")
   wait(1s)
   button = tab.bounding_box(copy_button)
@@ -214,7 +214,7 @@ test "a yes doesn't cover what another tab did to the draft while the visitor wa
   second = open_tab("/")
   second.click(copy_button)
   first.click("Make a window")
-  cut(first, "C", 9, 15)
+  build_flake(first, "C", 9, 15)
   second.click("Replace it")
   expect is_asked(second) and flakes_shown(first) == first_flakes + ["9 sheets 15°"]
   second.click("Replace it")

@@ -33,8 +33,8 @@ pub view Filters() {
         <input
           type="checkbox"
           role="switch"
-          checked={bench.is_linked}
-          on.change={bench.link(checked)}
+          checked={bench.turns_together}
+          on.change={bench.turn_together(checked)}
         />
         "Turn together"
       </label>

@@ -1,6 +1,6 @@
 import test_tabs { css }
 import ../helpers/canvases { color_on, hidden_scope, own_scope }
-import ../helpers/controls { cut, snap_at, turn }
+import ../helpers/controls { build_flake, snap_at, turn }
 import ../helpers/saves { open_window }
 import ../rules/shape { at }
 
@@ -11,8 +11,8 @@ const body = at(50, 0)
 
 test "the test flake shifts a color a step up or down the chart, on both stages" {
   tab = open_window(:fish)
-  cut(tab, "E", 3, 45)
-  cut(tab, "A", 1, 0)
+  build_flake(tab, "E", 3, 45)
+  build_flake(tab, "A", 1, 0)
   snap_at(tab, 0)
   expect color_on(tab, own_scope, body) == (220, 158, 0)
   expect color_on(tab, hidden_scope, body) == (220, 158, 0)

@@ -1,5 +1,7 @@
 import test_tabs { BrowserTab, css }
-import ../helpers/controls { choose, copy_answer, cut, snap_at, stars_at_stake, stars_of, turn }
+import ../helpers/controls {
+  build_flake, choose, copy_answer, snap_at, stars_at_stake, stars_of, turn,
+}
 import ../helpers/fixtures { answer, built, quarter_turned, stack_of }
 import ../helpers/saves { open_game, open_window }
 import ../rules/optics { Flake, Setting }
@@ -26,16 +28,16 @@ test "the guide leads through the first window" {
   expect says(tab, "take a snapshot")
   snap_at(tab, 0)
   expect says(tab, "A is black in snapshot 1, so its grain lines up with a filter, at 0° or 90°")
-  cut(tab, "A", 4, 0)
+  build_flake(tab, "A", 4, 0)
   expect says(tab, "Now choose flake B")
-  cut(tab, "B", 7, 105)
-  cut(tab, "C", 9, 135)
-  cut(tab, "D", 3, 0)
+  build_flake(tab, "B", 7, 105)
+  build_flake(tab, "C", 9, 135)
+  build_flake(tab, "D", 3, 0)
   expect says(tab, "Your A matches, but so would another")
   snap_at(tab, 30)
-  cut(tab, "A", 2, 0)
+  build_flake(tab, "A", 2, 0)
   expect says(tab, "Your A doesn't match snapshot 2")
-  cut(tab, "A", 3, 0)
+  build_flake(tab, "A", 3, 0)
   expect says(tab, "Flakes A and B match alone, but not where they overlap")
   expect tab.count(css(".lift.primary")) == 0
   tab.click("Turn the grain 90°")
@@ -127,7 +129,7 @@ test "a snapshot that lights both flakes settles their overlap, and either may b
   snap_at(tab, 30)
   expect says(tab, "Flakes A and B match alone, but not where they overlap") and not is_lit(tab)
   expect marks(tab) == [clashes, clashes, pinned, pinned]
-  cut(tab, letter, sheets, grain)
+  build_flake(tab, letter, sheets, grain)
   expect says(tab, "Lift the veil!") and is_lit(tab)
   expect marks(tab) == [pinned, pinned, pinned, pinned]
   expect lifts_with_three_stars(tab)
@@ -196,13 +198,13 @@ test "the guide doesn't suggest a try until all that the hint named has been cha
 
   tab.click("Lift the veil")
   expect tab.is_visible("Try 1 didn't lift the veil. Look again at D and E.")
-  cut(tab, "D", 5, 30)
+  build_flake(tab, "D", 5, 30)
   expect says(tab, "another test would tell it from the hidden one")
 
   // Without the test flake, a quarter turn of a lone flake changes nothing.
-  cut(tab, "E", 9, 120)
+  build_flake(tab, "E", 9, 120)
   expect says(tab, "another test would tell it from the hidden one")
-  cut(tab, "E", 9, 60)
+  build_flake(tab, "E", 9, 60)
   expect says(tab, "so try lifting the veil")
 }
 
@@ -214,7 +216,7 @@ test "two flakes that are 90° out from each other lose their checks, though a l
   tab = after_every_45_degrees(hidden, quarter_turned(hidden, [2]))
   expect marks(tab) == [clashes, possible, clashes, pinned, pinned]
   expect says(tab, "Flakes B and C match alone") and not says(tab, "for B.")
-  cut(tab, "C", 7, 135)
+  build_flake(tab, "C", 7, 135)
   expect marks(tab) == [pinned, possible, pinned, pinned, pinned]
 }
 
@@ -224,7 +226,7 @@ test "two flakes are in doubt until a snapshot ties them together, even through 
   // B is black in the first snapshot, and A in the second.
   hidden = stack_of([(7, 15), (6, 90), (3, 0), (9, 165), (9, 15)])
   tab = after_two_snapshots(:tulip, hidden, [])
-  cut(tab, "B", 1, 0)
+  build_flake(tab, "B", 1, 0)
   expect marks(tab)[..3] == [in_doubt, differs, in_doubt]
   snap_at(tab, 45)
   expect marks(tab)[..3] == [pinned, differs, pinned]

@@ -3,8 +3,8 @@ import ../helpers/canvases {
   badges, color_on, drag_on, in_view, lone_points, screens, studio_scope,
 }
 import ../helpers/controls {
-  cut, flakes_shown, hide, is_open, open_studio, position, save_picture_and_wait, snap_at, stars_of,
-  stars_won, turn, win_two_moons, window_count,
+  build_flake, flakes_shown, hide, is_open, open_studio, position, save_picture_and_wait, snap_at,
+  stars_of, stars_won, turn, win_two_moons, window_count,
 }
 import ../helpers/fixtures { game_of, nine_discs, plain_design, two_moons }
 import ../helpers/saves { open_made }
@@ -18,8 +18,8 @@ with test_tabs
 test "a hidden window is veiled, is won as ours are, and is veiled again with its stars kept" {
   set_time_limit(180s)
   tab = open_studio()
-  cut(tab, "A", 7, 30)
-  cut(tab, "B", 5, 120)
+  build_flake(tab, "A", 7, 30)
+  build_flake(tab, "B", 5, 120)
   hide(tab, "   ")
   expect tab.texts(role(:alert)) == ["A title needs 1 to 30 characters."]
   tab.type("Title", " Two moons ")
@@ -32,8 +32,8 @@ test "a hidden window is veiled, is won as ours are, and is veiled again with it
   tab.click("Make a window")
   expect flakes_shown(tab) == ["4 sheets 45°", "3 sheets 45°"]
   tab.click("Window 7")
-  cut(tab, "A", 7, 30)
-  cut(tab, "B", 5, 30)
+  build_flake(tab, "A", 7, 30)
+  build_flake(tab, "B", 5, 30)
   tab.click("Lift the veil")
   tab.reload()
   expect tab.texts(role(:alert)) == ["Try 1 didn't lift the veil. Look again at B."]
@@ -67,7 +67,7 @@ test "on a phone, nine discs are placed and hidden, and three snapshots win thre
   tab.resize(360, 740)
   for _ in 0..7 { tab.click("Add a flake") }
   for index, disc in nine_discs {
-    cut(tab, letter(index), 9 - index, 15 * index)
+    build_flake(tab, letter(index), 9 - index, 15 * index)
     tab.click("Small")
     from = middle_of_chosen(tab)
     drag_on(tab, studio_scope, from, disc.middle())
@@ -79,7 +79,7 @@ test "on a phone, nine discs are placed and hidden, and three snapshots win thre
   tab.click("Test flake in")
   for bottom in [0, 30, 60] { snap_at(tab, bottom) }
   expect tab.is_visible("Snapshot 3: filters at 60° and 150°, test flake at 105°")
-  for index in 0..9 { cut(tab, letter(index), 9 - index, 15 * index) }
+  for index in 0..9 { build_flake(tab, letter(index), 9 - index, 15 * index) }
   expect tab.has_text(css(".guide"), "Lift the veil!")
   expect not tab.overflows_horizontally(css("html"))
   tab.click("Lift the veil")

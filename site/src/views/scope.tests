@@ -14,7 +14,7 @@ import ../rules/stack { deal }
 
 with test_tabs
 
-test "dragging a ring turns both filters, or just one if they're unlinked" {
+test "dragging a ring turns both filters, or just one if they don't turn together" {
   tab = open_tab("/")
   drag_on(tab, hidden_scope, polar(108.0, 200.0), polar(108.0, 232.0))
   expect filters(tab) == "30 120"

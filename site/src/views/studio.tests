@@ -1,6 +1,6 @@
 import test_tabs { css, open_tab }
 import ../helpers/canvases { color_on, studio_scope }
-import ../helpers/controls { choose, cut, flakes_shown, open_studio, snap_at, turn }
+import ../helpers/controls { build_flake, choose, flakes_shown, open_studio, snap_at, turn }
 import ../helpers/saves { open_buried_disc, open_window }
 import ../rules/optics { Flake, Setting, color_of }
 import ../rules/shape { at }
@@ -25,7 +25,7 @@ test "the first draft is lit, its overlap adds or takes away sheets, and a reloa
   expect [in_a, in_b, in_both].map(point => color_on(tab, studio_scope, point))
     == [4, 3, 7].map(chart)
 
-  cut(tab, "B", 3, 135)
+  build_flake(tab, "B", 3, 135)
   expect tab.is_disabled("Remove flake B")
   tab.reload()
   expect flakes_shown(tab) == ["4 sheets 45°", "3 sheets 135°"]
@@ -41,7 +41,7 @@ test "the studio has the filters and the test flake, and leaves the game that wa
   before = flakes_shown(tab)
   tab.click("Make a window")
   expect not tab.is_visible("Start over")
-  cut(tab, "A", 5, 45)
+  build_flake(tab, "A", 5, 45)
   tab.click("Test flake in")
   turn(tab, "Test flake", 45)
   expect color_on(tab, studio_scope, in_b) == chart(4)
@@ -73,9 +73,9 @@ test "two tabs share one draft, even if one removes the flake that the other has
   first = open_studio()
   first.click("Add a flake")
   second = open_tab("/")
-  cut(second, "B", 8, 15)
+  build_flake(second, "B", 8, 15)
   choose(second, "A")
   second.click("Remove flake A")
-  cut(first, "B", 2, 60)
+  build_flake(first, "B", 2, 60)
   for tab in [first, second] { expect flakes_shown(tab) == ["8 sheets 15°", "2 sheets 60°"] }
 }

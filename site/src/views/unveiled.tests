@@ -1,7 +1,7 @@
 import test_tabs { css, wait }
 import ../helpers/canvases { color_on }
 import ../helpers/controls {
-  copy_answer, cut, filters, hide, save_picture_and_wait, snap_at, stars_won, turn,
+  build_flake, copy_answer, filters, hide, save_picture_and_wait, snap_at, stars_won, turn,
 }
 import ../helpers/saves { open_older_save, open_window }
 import ../rules/album { Album }
@@ -17,7 +17,7 @@ test "a matching stack unveils a window in its own colors, even with a twin grai
   tab = open_window(:sailboat)
   snap_at(tab, 0)
   copy_answer(tab, :sailboat)
-  cut(tab, "C", 9, 45)
+  build_flake(tab, "C", 9, 45)
   tab.click("Lift the veil")
   expect tab.is_visible("The Sailboat") and tab.is_visible("1 snapshot, 1 try")
   expect stars_won(tab) == "3 of 3 stars"
@@ -66,7 +66,7 @@ test "the plaque says when every window is unveiled, and offers a new deal only 
   tab.click("Window 1")
   expect tab.texts(last_line) == ["Go on to window 7"]
   tab.click("Go on to window 7")
-  cut(tab, "B", 3, 45)
+  build_flake(tab, "B", 3, 45)
   tab.click("Lift the veil")
   expect tab.texts(last_line) == ["You've unveiled every window."]
 }

@@ -14,7 +14,7 @@ pub view StarRow(stars: Stars) {
   </span>
 }
 
-fn refusal(hint: [Pane]) -> Text? {
+fn hint_in_words(hint: [Pane]) -> Text? {
   first = try hint.first()
   named = letters(hint.flat_map(pane => pane.flakes))
   if first.flakes.size > 1 {
@@ -28,7 +28,7 @@ pub view Veil() {
   live is_repeat = visit.game.was_just_refused()
 
   <div class="veil">
-    if refusal(visit.evidence.hint) is some(hint) {
+    if hint_in_words(visit.evidence.hint) is some(hint) {
       <p role="alert">"Try {visit.game.misses} didn't lift the veil. {hint}"</p>
     }
     if @is_repeat and visit.game.last_miss != visit.game.stack {

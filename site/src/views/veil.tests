@@ -1,5 +1,5 @@
 import test_tabs { BrowserTab, open_tab, role }
-import ../helpers/controls { cut, stars_at_stake, stars_won }
+import ../helpers/controls { build_flake, stars_at_stake, stars_won }
 import ../helpers/fixtures { answer, built, quarter_turned, stack_of }
 import ../helpers/saves { open_game, open_window, restore, stored_in }
 import ../rules/optics { Flake }
@@ -8,7 +8,7 @@ import ../rules/picture { Picture }
 fn hint(picture: Picture, hidden: [Flake], own: [Flake]) -> Text? {
   var game = built(picture, hidden, own)
   game.try_to_unveil()
-  refusal(game.hint())
+  hint_in_words(game.hint())
 }
 
 type Slip = right | quarter_turn | other(Flake)
@@ -54,13 +54,13 @@ test "a stack that's accepted gets no hint" {
 test "a miss names what's wrong, and costs one star however often it's pressed" with test_tabs {
   set_time_limit(120s)
   tab = open_window(:sailboat)
-  cut(tab, "B", 7, 105)
-  cut(tab, "C", 9, 135)
+  build_flake(tab, "B", 7, 105)
+  build_flake(tab, "C", 9, 135)
   tab.double_click("Lift the veil")
   expect tab.texts(role(:alert)) == ["Try 1 didn't lift the veil. Look again at A and D."]
   expect stars_at_stake(tab) == "2 of 3 stars"
-  cut(tab, "D", 3, 0)
-  cut(tab, "A", 3, 0)
+  build_flake(tab, "D", 3, 0)
+  build_flake(tab, "A", 3, 0)
   tab.click("Lift the veil")
   expect tab.texts(role(:alert))
     == ["Try 2 didn't lift the veil. Look again at where A and B overlap."]
@@ -76,7 +76,7 @@ test "misses in two tabs add up, and the same stack isn't charged in both" with 
   first.click("Lift the veil")
   expect second.is_disabled("Lift the veil")
   expect stars_at_stake(second) == "2 of 3 stars"
-  cut(second, "A", 3, 90)
+  build_flake(second, "A", 3, 90)
   second.click("Lift the veil")
   for tab in [first, second] {
     expect tab.texts(role(:alert)) == ["Try 2 didn't lift the veil. Look again at B, C and D."]
@@ -110,12 +110,12 @@ fn is_held_back(tab: BrowserTab) -> Bool {
 test "a quarter turn of a lone flake is the same miss, and costs nothing" with test_tabs {
   set_time_limit(120s)
   tab = after_a_miss(:sailboat)
-  cut(tab, "C", 8, 45)
+  build_flake(tab, "C", 8, 45)
   expect is_held_back(tab) and stands_at(tab, tries: 1, stars: 2)
   tab.reload()
   expect is_held_back(tab) and stands_at(tab, tries: 1, stars: 2)
 
-  cut(tab, "C", 9, 45)
+  build_flake(tab, "C", 9, 45)
   expect not tab.is_visible(looks_the_same)
   tab.click("Lift the veil")
   expect stars_won(tab) == "2 of 3 stars"
@@ -124,15 +124,15 @@ test "a quarter turn of a lone flake is the same miss, and costs nothing" with t
 test "a quarter turn of all that overlap is the same miss" with test_tabs {
   set_time_limit(120s)
   tab = after_a_miss(:sailboat)
-  cut(tab, "A", 3, 0)
-  cut(tab, "B", 7, 15)
+  build_flake(tab, "A", 3, 0)
+  build_flake(tab, "B", 7, 15)
   expect is_held_back(tab) and stands_at(tab, tries: 1, stars: 2)
 }
 
 test "a turn that only an overlap shows is a new miss" with test_tabs {
   set_time_limit(120s)
   tab = after_a_miss(:sailboat)
-  cut(tab, "A", 3, 0)
+  build_flake(tab, "A", 3, 0)
   expect not tab.is_visible(looks_the_same)
   tab.click("Lift the veil")
   expect stands_at(tab, tries: 2, stars: 1)
@@ -141,7 +141,7 @@ test "a turn that only an overlap shows is a new miss" with test_tabs {
 test "a turn that only the test flake shows is a new miss" with test_tabs {
   set_time_limit(120s)
   tab = after_a_miss(:fish)
-  cut(tab, "C", 8, 30)
+  build_flake(tab, "C", 8, 30)
   expect not tab.is_visible(looks_the_same)
   tab.click("Lift the veil")
   expect stands_at(tab, tries: 2, stars: 1)
@@ -150,11 +150,11 @@ test "a turn that only the test flake shows is a new miss" with test_tabs {
 test "a tab that's out of date isn't charged for a miss that looks like the last" with test_tabs {
   set_time_limit(120s)
   first = after_a_miss(:sailboat)
-  cut(first, "C", 8, 45)
+  build_flake(first, "C", 8, 45)
   turned = stored_in(first)
 
   // The second tab sleeps through the last change, and so still offers a try.
-  cut(first, "C", 5, 45)
+  build_flake(first, "C", 5, 45)
   second = open_tab("/")
   restore(second, turned, is_heard: false)
   second.click("Lift the veil")
@@ -165,7 +165,7 @@ test "only the latest miss is remembered" with test_tabs {
   set_time_limit(120s)
   tab = after_a_miss(:sailboat)
   for sheets in [5, 8] {
-    cut(tab, "C", sheets, 135)
+    build_flake(tab, "C", sheets, 135)
     tab.click("Lift the veil")
   }
 
