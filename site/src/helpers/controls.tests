@@ -1,9 +1,9 @@
 // What a visitor does with the page's controls, and reads from them.
 import test_tabs { BrowserTab, css, open_tab, wait }
 import ../rules/design { Design }
+import ../rules/lettering { letter }
 import ../rules/link { code_of }
 import ../rules/picture { Picture }
-import ../rules/stack
 import ./fixtures { answer }
 
 // Turns a ring, and lets it come to rest.
@@ -19,20 +19,18 @@ pub fn snap_at(tab: BrowserTab, bottom: Int) {
   tab.click("Take a snapshot")
 }
 
-pub fn choose(tab: BrowserTab, letter: Str) { tab.click(css(".flake b", text: letter)) }
+pub fn choose(tab: BrowserTab, name: Str) { tab.click(css(".flake b", text: name)) }
 
-pub fn build_flake(tab: BrowserTab, letter: Str, sheets: Int, grain: Int) {
-  choose(tab, letter)
+pub fn build_flake(tab: BrowserTab, name: Str, sheets: Int, grain: Int) {
+  choose(tab, name)
   tab.click(css(".chart button", text: "{sheets}"))
-  tab.type("Grain of {letter}", "{grain}")
+  tab.type("Grain of {name}", "{grain}")
 }
 
 pub fn flakes_shown(tab: BrowserTab) -> List<Text> { tab.texts(css(".flake small")) }
 
 pub fn copy_answer(tab: BrowserTab, picture: Picture) {
-  for index, flake in answer(picture) {
-    build_flake(tab, stack.letter(index), flake.sheets, flake.grain)
-  }
+  for index, flake in answer(picture) { build_flake(tab, letter(index), flake.sheets, flake.grain) }
 }
 
 pub fn win_two_moons(tab: BrowserTab) {

@@ -3,6 +3,7 @@ import json
 import ../rules/album { Album }
 import ../rules/angle { turned }
 import ../rules/cut { Coordinate, Cut, Scale }
+import ../rules/dealing { deal }
 import ../rules/design { Design }
 import ../rules/draft { Draft }
 import ../rules/game { Game, WindowId }
@@ -11,7 +12,6 @@ import ../rules/optics { Flake, Setting }
 import ../rules/picture { Picture }
 import ../rules/progress { Progress }
 import ../rules/shape { Shape, at, polar }
-import ../rules/stack { deal }
 
 // Each pair is a flake's sheets and its grain.
 pub fn stack_of(pairs: [(Int, Int)]) -> List<Flake> {

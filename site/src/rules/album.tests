@@ -1,7 +1,7 @@
 import json
 import ../helpers/fixtures { older_text, progress_of, read_older }
+import ./dealing { deal }
 import ./optics { Flake, Setting }
-import ./stack { deal }
 
 test "starting over deals a new stack and keeps the stars" {
   var album = Album(7)

@@ -1,7 +1,7 @@
 import ../helpers/fixtures { built }
 import ./angle { Angle, turned }
+import ./dealing { deal }
 import ./picture { Picture }
-import ./stack { deal }
 
 test "a flake's index is its bare pane's" {
   layout = each(Picture.all).layout()

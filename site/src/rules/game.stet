@@ -1,5 +1,6 @@
 // One visitor's attempt at one window.
 import json { Json }
+import ./dealing { deal }
 import ./design { Design }
 import ./draft { Draft }
 import ./layout { Pane }
@@ -7,7 +8,7 @@ import ./optics { Flake, Pose, Setting }
 import ./picture { Picture }
 import ./puzzle { Puzzle }
 import ./stack {
-  Look, agree_on, are_alike, deal, differ_in, likeness_carries_over, look_alike_everywhere, look_of,
+  Look, agree_on, are_alike, differ_in, likeness_carries_over, look_alike_everywhere, look_of,
   panes_speak_for_the_stage, pane_color, shows,
 }
 

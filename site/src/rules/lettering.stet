@@ -1,7 +1,17 @@
-// Where each flake's letter goes on the stage.
+// Each flake's letter, and where it goes on the stage.
 import ./picture { Picture }
 import ./puzzle { Puzzle }
 import ./shape { Point, at }
+
+pub fn letter(flake: Int) -> Text { "{Char(u8(65 + flake))}" }
+
+pub fn letters(flakes: [Int]) -> Text {
+  names = flakes.map(letter)
+  if names.size < 2 { return names.join("") }
+  "{names[..names.size - 1].join(", ")} and {names[names.size - 1]}"
+}
+
+expect letters([1]) == "B" and letters([0, 2]) == "A and C" and letters([0, 1, 3]) == "A, B and D"
 
 // Letters don't shrink with the stage, so on a phone one reaches nearly this far from its middle.
 const letter_reach = 12.0

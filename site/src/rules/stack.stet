@@ -1,24 +1,13 @@
 // A stack has one Flake for each place of a window. Hidden stacks and visitors' are the same type.
-import random
 import ./angle { Angle, all_angles, turned }
 import ./color { Color }
 import ./kit { look_the_same_in_three_snapshots, three_snapshots_tell_flakes_apart }
 import ./layout { Layout, Pane, is_pile }
 import ./optics { Flake, Pose, Setting, color_of }
-import ./picture { Picture, panes_are_the_regions }
+import ./picture { panes_are_the_regions }
 import ./puzzle { Puzzle }
 
 part proofs/stack
-
-pub fn letter(flake: Int) -> Text { "{Char(u8(65 + flake))}" }
-
-pub fn letters(flakes: [Int]) -> Text {
-  names = flakes.map(letter)
-  if names.size < 2 { return names.join("") }
-  "{names[..names.size - 1].join(", ")} and {names[names.size - 1]}"
-}
-
-expect letters([1]) == "B" and letters([0, 2]) == "A and C" and letters([0, 1, 3]) == "A, B and D"
 
 // The color of a stack where just these flakes lie, with the light passing them in this order.
 pub spec fn color_through(stack: [Flake], flakes: [Int], pose: Pose) -> Color {
@@ -139,24 +128,6 @@ pub fn quarter_turns(stack: [Flake], flakes: [Int]) -> List<List<Flake>> {
 
   stacks
 }
-
-// Grains are dealt at these angles from one secret direction. None is nearly along it or across
-// it, so crossed filters can always be turned to light the whole picture at once.
-const slants = [30, 45, 60, 120, 135, 150]
-
-pub fn deal(picture: Picture, seed: Int) -> List<Flake> {
-  var rng = random.new(seed)
-  direction = any_of(all_angles, edit rng)
-  var stack = List<Flake>()
-  for piece in picture.pieces() {
-    sheets = any_of(piece.thicknesses, edit rng)
-    stack.push(Flake { sheets, grain: turned(direction, any_of(slants, edit rng)) })
-  }
-
-  stack
-}
-
-fn any_of<T: Copy>(choices: [T], edit rng: random.Rng) -> T { choices[rng.below(choices.size)] }
 
 // The crossed filters that show a stack best, by lighting its dimmest flakes most.
 pub fn brightest_setting(stack: [Flake]) -> Setting {

@@ -1,15 +1,13 @@
 import ./color { black }
+import ./dealing { deal }
 import ./optics { max_sheets }
+import ./picture { Picture }
 
 test "a deal fills every place, and can be lit all at once" (picture: Picture, seed: Int) {
   stack = deal(picture, seed)
   expect stack.size == picture.flake_count()
   expect stack.all(flake => color_of([flake], brightest_setting(stack).pose()) != black)
   expect stack.all(flake => degrees_from_dark(flake, brightest_setting(stack).bottom) >= 30)
-}
-
-test "deals differ from seed to seed" {
-  expect Set.of(List.filled_by(20, seed => deal(:sailboat, seed))).size == 20
 }
 
 test "light passes a pane's flakes from the lowest up, and the order shows" {

@@ -4,8 +4,8 @@ import ../bench
 import ../rules/angle { Angle, turned }
 import ../rules/color { Color }
 import ../rules/evidence { Fit }
+import ../rules/lettering { letter }
 import ../rules/optics { Flake, Setting, Sheets, color_of, max_sheets }
-import ../rules/stack { letter }
 import ../visit
 import ./comparison { FitMark, SideBySide, Swatch }
 import ./filters { AngleSlider }

@@ -3,7 +3,7 @@ import icons { Icon }
 import ../bench
 import ../rules/color { Color }
 import ../rules/evidence { Comparison, Fit }
-import ../rules/stack { letter }
+import ../rules/lettering { letter }
 import ../visit
 
 pub view Swatch(color: Color) {

@@ -10,8 +10,8 @@ import ../helpers/saves {
 }
 import ../paint/rose { rose_radius }
 import ../rules/cut as outlines { Cut }
+import ../rules/lettering { letter }
 import ../rules/shape { at }
-import ../rules/stack { letter }
 
 with test_tabs
 

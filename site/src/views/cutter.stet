@@ -3,7 +3,7 @@ import icons { Icon }
 import ../bench
 import ../rules/angle { notch }
 import ../rules/cut { Cut, Form, Scale, Turn }
-import ../rules/stack { letter }
+import ../rules/lettering { letter }
 import ../visit
 import ./slider { Slider }
 

@@ -2,8 +2,8 @@
 import icons { Icon }
 import ../bench
 import ../rules/advice { Advice, advise }
+import ../rules/lettering { letter, letters }
 import ../rules/picture { Picture }
-import ../rules/stack { letter, letters }
 import ../visit
 
 pub view Guide() {

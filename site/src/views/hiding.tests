@@ -10,8 +10,8 @@ import ../helpers/fixtures { game_of, nine_discs, plain_design, two_moons }
 import ../helpers/saves { open_made }
 import ../paint/rose { rose_radius }
 import ../rules/cut as cuts { Cut }
+import ../rules/lettering { letter }
 import ../rules/shape { Point, at }
-import ../rules/stack { letter }
 
 with test_tabs
 

@@ -5,11 +5,11 @@ import ../paint/drawing { fresh_pen, resize, sharp_size }
 import ../paint/rim { paint_rim }
 import ../paint/stage { paint_choice, paint_clear, paint_lit }
 import ../rules/angle { Angle, nearest_angle }
-import ../rules/lettering { letter_at }
+import ../rules/lettering { letter, letter_at }
 import ../rules/rings { Ring, ring_at, scope_radius }
 import ../rules/room { lies_alone }
 import ../rules/shape { Point }
-import ../rules/stack { Look, letter }
+import ../rules/stack { Look }
 import ../visit
 import ./easel { easel }
 

@@ -6,11 +6,11 @@ import ../helpers/canvases {
 import ../helpers/controls { choose, filters, turn }
 import ../helpers/fixtures { built }
 import ../helpers/saves { open_game, open_window }
+import ../rules/dealing { deal }
 import ../rules/layout { Layout }
 import ../rules/optics { Flake, Setting, color_of }
 import ../rules/picture { Picture }
 import ../rules/shape { at, polar }
-import ../rules/stack { deal }
 
 with test_tabs
 

@@ -1,8 +1,9 @@
 // The screen where the visitor makes a window of their own.
 import icons { Icon }
 import ../bench
+import ../rules/lettering { letter, letters }
 import ../rules/room { crowded }
-import ../rules/stack { Look, letter, letters }
+import ../rules/stack { Look }
 import ../visit
 import ./builder { FlakeChooser, GrainControls, ThicknessChart }
 import ./cutter { Cutter, step_by_key }

@@ -5,8 +5,8 @@ import ../helpers/controls {
 }
 import ../helpers/saves { open_older_save, open_window }
 import ../rules/album { Album }
+import ../rules/dealing { deal }
 import ../rules/shape { at }
-import ../rules/stack { deal }
 
 with test_tabs
 

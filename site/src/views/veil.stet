@@ -2,7 +2,7 @@
 import icons { Icon }
 import ../rules/game { Stars, max_stars }
 import ../rules/layout { Pane }
-import ../rules/stack { letters }
+import ../rules/lettering { letters }
 import ../visit
 
 // High contrast has no dim color, so there the missing stars are hollow instead.
