@@ -102,7 +102,7 @@ fn paint_streaks(pen: Pen, place: Place, flake: Flake) {
   isolated(pen, () => {
     trace_shape(pen, place.outline)
     pen.clip()
-    pen.translate(place.bare_spot.x, place.bare_spot.y)
+    pen.translate(place.lone_spot.x, place.lone_spot.y)
     pen.rotate(-F64(flake.grain).to_radians())
     for y in -60..60 by 8 {
       trace_line(pen, at(-120, y), at(120, y))

@@ -33,7 +33,7 @@ pub fn paint_clear(pen: Pen, layout: Layout) {
 
   // The sheen is soft, since stripes would be mistaken for a grain.
   for place in layout.places {
-    spot = place.bare_spot
+    spot = place.lone_spot
     sheen = pen.create_linear_gradient(spot.x - 36.0, spot.y - 36.0, spot.x + 36.0, spot.y + 36.0)
     for (offset, opacity) in [(0.0, 0.08), (0.35, 0.26), (0.7, 0.08), (1.0, 0.15)] {
       sheen.add_color_stop(offset, "rgb(255 248 232 / {opacity})")

@@ -12,7 +12,7 @@ part proofs/evidence
 // Both stacks in the light of one snapshot.
 pub data Comparison { setting: Setting, hidden: Look, own: Look }
 
-// A layout's first panes are its lone flakes, so a flake's index is its bare pane's too.
+// A layout's lone panes come first, so a flake's index is its lone pane's too.
 pub fn Comparison.agrees(self, pane: Int) -> Bool { @hidden.panes[pane] == @own.panes[pane] }
 
 // Whether the hidden flake at this index could be the candidate, for all that this snapshot shows.

@@ -3,7 +3,7 @@ import ./angle { Angle, turned }
 import ./dealing { deal }
 import ./picture { Picture }
 
-test "a flake's index is its bare pane's" {
+test "a flake's index is its lone pane's" {
   layout = each(Picture.all).layout()
   for index in 0..layout.places.size { expect layout.panes[index].flakes == [index] }
 }

@@ -1,11 +1,11 @@
 // Where the flakes of a stack lie, and the panes that their overlaps cut the stage into.
 import ./shape { Point, Shape }
 
-// The least radius of a flake's bare patch.
-pub const bare_radius = 7.0
+// The least radius of a flake's lone patch in our six windows. room.stet asks more of a made one.
+pub const our_lone_radius = 7.0
 
 // A flake's outline, and the middle of a patch of it that no other flake is over or under.
-pub data Place { outline: Shape, bare_spot: Point }
+pub data Place { outline: Shape, lone_spot: Point }
 
 // A region where just these flakes lie, lowest first. Its outline takes in any deeper panes too.
 pub data Pane { flakes: List<Int>, outline: Shape }
@@ -30,8 +30,8 @@ pub type Layout { pub readonly places: List<Place>, pub readonly panes: List<Pan
     if i < @places.size { pane.flakes == [i] } else { pane.flakes.size > 1 }
   }
 
-fn Place.is_within(self, shape: Shape) -> Bool { shape.depth(@bare_spot) >= bare_radius }
-fn Place.is_clear_of(self, shape: Shape) -> Bool { shape.depth(@bare_spot) <= -bare_radius }
+fn Place.is_within(self, shape: Shape) -> Bool { shape.depth(@lone_spot) >= our_lone_radius }
+fn Place.is_clear_of(self, shape: Shape) -> Bool { shape.depth(@lone_spot) <= -our_lone_radius }
 
 // Our six windows are laid out by this, and nothing changes a Layout.
 pub fn Layout.new(places: [Place]) -> Layout {
@@ -107,5 +107,5 @@ pub fn Layout.flakes_at(self, point: Point) -> List<Int> {
 
 // The flake that someone who points here most likely means.
 pub fn Layout.pick(self, point: Point) -> Int? {
-  @flakes_at(point).min_by(i => (@places[i].bare_spot - point).length())
+  @flakes_at(point).min_by(i => (@places[i].lone_spot - point).length())
 }

@@ -26,8 +26,8 @@ table spot_at_edge(picture: Picture, flake: Int) -> Point? {
 
 pub fn letter_spots(puzzle: Puzzle) -> List<Point> {
   places = puzzle.layout().places
-  :ours(picture) = puzzle else return places.map(place => place.bare_spot)
-  List.filled_by(places.size, flake => spot_at_edge(picture, flake) else places[flake].bare_spot)
+  :ours(picture) = puzzle else return places.map(place => place.lone_spot)
+  List.filled_by(places.size, flake => spot_at_edge(picture, flake) else places[flake].lone_spot)
 }
 
 pub fn letter_at(spots: [Point], point: Point) -> Int? {

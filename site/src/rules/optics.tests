@@ -5,7 +5,7 @@ fn crossed(bottom: Angle, test_flake: Angle? = none) -> Pose {
   Setting { bottom, top: turned(bottom, 90), test_flake }.pose()
 }
 
-test "bare filters follow Malus's law" {
+test "filters with no mica follow Malus's law" {
   expect color_of([], Pose { bottom: 30.0, top: 30.0 }) == white
   expect color_of([], Pose { bottom: 30.0, top: 90.0 }) == Color.of_spectrum(_ => 0.25)
   expect color_of([], crossed(30)) == black

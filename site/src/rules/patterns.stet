@@ -6,8 +6,8 @@ import ./shape { Point, Shape, at, disc, drop, leaf, oval, polar }
 // A hidden flake gets one of the thicknesses whose colors suit its part of the picture.
 pub data Piece { place: Place, thicknesses: List<Sheets> }
 
-fn piece(outline: Shape, bare_spot: Point, thicknesses: [Sheets]) -> Piece {
-  Piece { place: Place { outline, bare_spot }, thicknesses }
+fn piece(outline: Shape, lone_spot: Point, thicknesses: [Sheets]) -> Piece {
+  Piece { place: Place { outline, lone_spot }, thicknesses }
 }
 
 pub fn sailboat() -> List<Piece> {

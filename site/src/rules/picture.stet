@@ -26,12 +26,12 @@ pub fn Picture.pieces(self) -> List<Piece> {
   }
 }
 
-// These are worked out by the build, which stops if any flake has no bare patch.
+// These are worked out by the build, which stops if any flake has no lone patch.
 const layouts: List<Layout> = Picture.all.map(picture => laid_out(picture))
 
 fn laid_out(picture: Picture) -> Layout {
   Layout(picture.pieces().map(piece => piece.place)) catch covered {
-    panic("flake {covered.flake} of the {picture.name} has no bare patch")
+    panic("flake {covered.flake} of the {picture.name} has no lone patch")
   }
 }
 

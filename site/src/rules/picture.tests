@@ -6,11 +6,11 @@ test "every flake is on the stage" {
   }
 }
 
-test "all round its bare spot, a flake lies alone" {
+test "all round its lone spot, a flake lies alone" {
   layout = each(Picture.all).layout()
   for flake, place in layout.places {
     for degrees in 0..360 by 20 {
-      expect layout.flakes_at(place.bare_spot + polar(6.9, F64(degrees))) == [flake]
+      expect layout.flakes_at(place.lone_spot + polar(6.9, F64(degrees))) == [flake]
     }
   }
 }

@@ -4,7 +4,7 @@ import ./layout { Place }
 import ./shape { Point, Shape }
 
 // A circle of this radius has twice the area of a letter, at the largest that one is drawn.
-pub const lone_radius = 17.0
+pub const made_lone_radius = 17.0
 
 // No point is more than 1.8 from this grid, so the search misses no circle of radius 19.
 const grid = 2.5
@@ -23,7 +23,7 @@ fn room_at(point: Point, outlines: [Shape], flake: Int) -> F64 {
 
 // The roomiest point of the grid, or the flake's middle if none has room enough.
 fn roomiest_spot(middle: Point, outlines: [Shape], flake: Int) -> Point {
-  var spot = middle, best = max(room_at(middle, outlines, flake), lone_radius - 2.0 * rounding)
+  var spot = middle, best = max(room_at(middle, outlines, flake), made_lone_radius - 2.0 * rounding)
   for row in -grid_steps..=grid_steps {
     var column = -grid_steps
     while column <= grid_steps {
@@ -43,7 +43,7 @@ pub fn places_of(cuts: [Cut]) -> List<Place> {
   outlines = cuts.map(cut => cut.outline())
   List.filled_by(cuts.size, flake => Place {
     outline: outlines[flake],
-    bare_spot: roomiest_spot(cuts[flake].middle(), outlines, flake),
+    lone_spot: roomiest_spot(cuts[flake].middle(), outlines, flake),
   })
 }
 
@@ -51,9 +51,9 @@ pub fn places_of(cuts: [Cut]) -> List<Place> {
 pub fn lies_alone(places: [Place], flake: Int) -> Bool {
   require 0 <= flake < places.size
 
-  spot = places[flake].bare_spot
-  places[flake].outline.depth(spot) >= lone_radius - rounding and every i, other in places {
-    i == flake or other.outline.distance_to(spot) >= lone_radius - rounding
+  spot = places[flake].lone_spot
+  places[flake].outline.depth(spot) >= made_lone_radius - rounding and every i, other in places {
+    i == flake or other.outline.distance_to(spot) >= made_lone_radius - rounding
   }
 }
 

@@ -12,7 +12,7 @@ test "a flake is named if two others cover it together" { expect named(buried_di
 
 test "nine small discs can all lie alone, each lettered at its roomiest" {
   expect named(nine_discs) == []
-  expect places_of(nine_discs)[0].bare_spot == at(0, 0)
+  expect places_of(nine_discs)[0].lone_spot == at(0, 0)
 }
 
 test "room is measured to a neighbor's tip, and not to the lines of its edges" {
@@ -47,7 +47,7 @@ test "a flake that isn't named lies alone all round its spot" (drawn: [Cut; 5]) 
   for flake, place in places {
     if crowded(places).has(flake) { continue }
     for degrees in 0..360 by 5 {
-      point = place.bare_spot + polar(16.99, F64(degrees))
+      point = place.lone_spot + polar(16.99, F64(degrees))
       expect every i, other in places { other.outline.covers(point) == (i == flake) }
     }
   }

@@ -32,7 +32,7 @@ pub fn pane_color(stack: [Flake], pane: Pane, pose: Pose) -> Color {
   color_of(layers(stack, pane), pose)
 }
 
-// A whole stack in one light: the bare stage, and each pane in its layout's order.
+// A whole stack in one light: the empty stage, and each pane in its layout's order.
 pub data Look { background: Color, panes: List<Color> }
 
 // Each pane's color comes from all of its own flakes, lowest first, and from no others.

@@ -15,5 +15,5 @@ pub fn Stage.of_window(puzzle: Puzzle) -> Stage {
 
 pub fn Stage.of_draft(cuts: [Cut]) -> Stage {
   layout = Layout.sketch(places_of(cuts))
-  Stage { kit: :with_test_flake, letters: layout.places.map(place => place.bare_spot), layout }
+  Stage { kit: :with_test_flake, letters: layout.places.map(place => place.lone_spot), layout }
 }

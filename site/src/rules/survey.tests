@@ -36,7 +36,7 @@ test "any layout has a pane for each region, and for nothing else" (
     points = corners[flake].map(((across, down)) => at(10 * across, 10 * down))
     Place {
       outline: Shape.around(points + square(x - 10, y - 10, 20).corners),
-      bare_spot: at(x, y),
+      lone_spot: at(x, y),
     }
   })
 
