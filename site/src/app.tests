@@ -1,6 +1,7 @@
 import test_tabs { css, open_tab, role }
 import ./helpers/controls {
-  choose, copy_answer, filters, hide, is_in_studio, is_open, remove_open_window, snap_at, stars_of,
+  build_flake, choose, copy_answer, filters, hide, is_in_studio, is_open, remove_open_window,
+  snap_at, stars_of, stars_won,
 }
 import ./helpers/saves { open_window }
 
@@ -113,4 +114,20 @@ test "a tab stays where it is, and a reload goes to where any tab went last" {
   expect is_open(first, 4) and not is_in_studio(first)
   first.reload()
   expect not is_open(first, 4) and is_in_studio(first)
+}
+
+test "the example in README.md runs as it's written" {
+  set_time_limit(120s)
+  tab = open_tab(
+    "/#gi5C2XCiAizhl_AYHgcYeAWD7SRsLbmVA0lUd28gbW9vbnOiBTFDH4fmnout-LIAwGwJwNniOBgAAMBsCcDZ4hgZAAgkc3AZ"
+  )
+  expect is_open(tab, 7)
+  tab.click("Test flake in")
+  for bottom in [0, 30, 60] { snap_at(tab, bottom) }
+  build_flake(tab, "A", 7, 30)
+  expect tab.texts(css("button.pair")) == ["1 =", "2 =", "3 ="]
+  build_flake(tab, "B", 5, 120)
+  expect tab.has_text(css(".guide"), "Lift the veil!")
+  tab.click("Lift the veil")
+  expect tab.is_visible("Two moons") and stars_won(tab) == "3 of 3 stars"
 }
